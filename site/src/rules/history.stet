@@ -1,0 +1,133 @@
+// Where some soup has been since it was cooked. No age is ever stored, so there's none to reset.
+// Each clock is read from this record, which is why a cut can be logged long after it happened.
+import json { Json }
+import ./limits { Limit, Limits, Minute, hour }
+import ./power { Conditions, Spell }
+
+part proofs/history
+
+pub table Place | label: Str {
+  stove         | "Stove"
+  fridge        | "Fridge"
+  freezer       | "Freezer"
+  thawing       | "Thawing"
+}
+
+pub Place is Json
+
+pub data Stay { place: Place, from: Minute, until: Minute } where from <= until
+
+pub Stay is Json
+
+pub type History {
+  pub readonly cooked_at: Minute,
+  pub readonly earlier: List<Stay>,
+  pub readonly place: Place,
+  pub readonly since: Minute,
+  // When it first left the freezer. Freezing it again doesn't change this.
+  pub readonly thawed_at: Minute?,
+}
+  // No minute since cooking is left out.
+  claim @cooked_at + @earlier.sum(stay => stay.until - stay.from) == @since
+
+pub History is Json
+
+pub fn History.new(place: Place, cooked_at: Minute) -> History {
+  History { cooked_at, earlier: [], place, since: cooked_at, thawed_at: none }
+}
+
+// The stay that it's in now, up to this time. A device's clock can be set back, but a stay can't
+// end before it began.
+fn History.present(self, at: Minute) -> Stay {
+  Stay { place: @place, from: @since, until: max(at, @since) }
+}
+
+pub fn History.moved(self, place: Place, at: Minute) -> History {
+  claim result.place == place and result.cooked_at == @cooked_at
+
+  if place == @place { return self }
+
+  ended = @present(at)
+  until = ended.until
+  History {
+    cooked_at: @cooked_at,
+    earlier: @earlier + [ended],
+    place,
+    since: until,
+    thawed_at: if @place == :freezer and @thawed_at is none { until } else { @thawed_at },
+  }
+}
+
+// Some of the places, as a clock sees them.
+type Zone = on_stove | in_fridge | in_freezer | out_of_freezer
+
+// Soup thaws in the fridge, so a cut reaches both alike.
+table includes(zone: Zone, place: Place) -> Bool {
+  :on_stove       | :stove                        => true
+  :in_fridge      | :fridge or :thawing           => true
+  :in_freezer     | :freezer                      => true
+  :out_of_freezer | :stove or :fridge or :thawing => true
+  _               | _                             => false
+}
+
+fn Stay.minutes_in(self, zone: Zone, from: Int, until: Int) -> Int {
+  (first, last) = (max(@from, from), min(@until, until))
+  if includes(zone, @place) and first < last { last - first } else { 0 }
+}
+
+fn History.minutes_in(self, zone: Zone, from: Int, until: Minute) -> Int {
+  claim never panics
+
+  proof sum_le(@earlier, stay => stay.minutes_in(zone, from, until), stay => stay.until - stay.from)
+  @earlier.sum(stay => stay.minutes_in(zone, from, until))
+    + @present(until).minutes_in(zone, from, until)
+}
+
+// When frozen soup would start to count as thawing, if this spell lasted that long.
+fn History.softens_at(self, spell: Spell, limits: Limits) -> Int {
+  max(spell.from + limits.freezer_holds_hours * hour, @cooked_at)
+}
+
+// What one spell without power has put on a limit's clock.
+fn History.cut_clock(self, limit: Limit, spell: Spell, limits: Limits, at: Minute) -> Int {
+  until = min(spell.until, at)
+  match limit {
+    :fridge_cut => @minutes_in(:in_fridge, spell.from, until)
+    :freezer_cut => @minutes_in(:in_freezer, spell.from, until)
+    :thawed => {
+      softens_at = @softens_at(spell, limits)
+      if @minutes_in(:in_freezer, softens_at, until) > 0 { at - softens_at } else { 0 }
+    }
+    else => 0
+  }
+}
+
+// What a limit's clock would read if the power had never gone.
+fn History.plain_clock(self, limit: Limit, at: Minute) -> Int {
+  match limit {
+    :stove => @minutes_in(:on_stove, @cooked_at, at)
+    :unfrozen => @minutes_in(:out_of_freezer, @cooked_at, at)
+    :thawed => max(0, at - (@thawed_at else at))
+    :age => max(0, at - @cooked_at)
+    :fridge_cut | :freezer_cut => 0
+  }
+}
+
+// The minutes that count against a limit at this time, if the soup stays where it is until then.
+pub fn History.clock(self, limit: Limit, conditions: Conditions, at: Minute) -> Int {
+  spec plain = @plain_clock(limit, at)
+  claim result >= plain
+  claim every spell in conditions.spells {
+    result >= @cut_clock(limit, spell, conditions.limits, at)
+  }
+
+  claim result == plain
+    or any spell in conditions.spells { result == @cut_clock(limit, spell, conditions.limits, at) }
+
+  var worst = @plain_clock(limit, at)
+  for spell in conditions.spells {
+    worst = max(worst, @cut_clock(limit, spell, conditions.limits, at))
+  }
+
+  worst
+}
