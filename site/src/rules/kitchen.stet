@@ -1,0 +1,200 @@
+// Every pot that was cooked and every container of it. Only this file can change them.
+import json { Json }
+import ./history { History, Place }
+import ./limits { Minute }
+import ./soup { Soup }
+import ./tub { Tub }
+
+pub type Portions = Int where 1 <= it <= 200, "Enter from 1 to 200 portions."
+
+// The ways for a portion to leave the kitchen.
+pub table Fate | label: Str {
+  eaten        | "Eaten"
+  shared       | "Shared"
+  discarded    | "Discarded"
+}
+
+pub Fate is Json
+
+pub data Pot {
+  soup: Soup,
+  cooked_at: Minute,
+  cooked: Portions,
+  eaten: Size = 0,
+  shared: Size = 0,
+  discarded: Size = 0,
+}
+
+pub Pot is Json
+
+pub type Refusal = gone | too_few | different_soups | same_tub | pot_in_use
+
+pub type Kitchen {
+  pub readonly pots: Map<Int, Pot> = Map(),
+  // The containers, by the numbers on their labels.
+  pub readonly tubs: Map<Int, Tub> = Map(),
+  next_pot: Int = 1,
+  pub readonly next_tub: Int = 1,
+}
+  // For each pot, what's stored, eaten, shared and discarded adds up to what was cooked.
+  // allow(slow-guard): A household has a few dozen containers at a time.
+  claim every id, pot in @pots {
+    @tubs.values().sum(tub => tub.portions_of(id)) + pot.eaten + pot.shared + pot.discarded
+      == pot.cooked
+  }
+  // Every portion came from a pot, and its container remembers when that pot was cooked.
+  claim every _, tub in @tubs {
+    every id in tub.portions { @pots.get(id) is some(pot) and remembers(tub, pot) }
+  }
+  claim every id, _ in @pots { id < @next_pot }
+  claim every number, _ in @tubs { number < @next_tub }
+
+pub Kitchen is Json
+
+fn remembers(tub: Tub, pot: Pot) -> Bool {
+  tub.soup == pot.soup and tub.histories.any(past => past.cooked_at == pot.cooked_at)
+}
+
+pub fn Kitchen.new() -> Kitchen { Kitchen {} }
+
+// How many portions of this pot are still in containers.
+pub fn Kitchen.stored(self, pot: Int) -> Int { @tubs.values().sum(tub => tub.portions_of(pot)) }
+
+// Adds a pot that has been in `place` since it was cooked, and returns its container's number.
+pub fn Kitchen.cook(edit self, soup: Soup, portions: Portions, at: Minute, place: Place) -> Int {
+  claim every number, tub in old @tubs { @tubs.get(number) == tub }
+  claim @tubs.get(result) is some(tub)
+    and tub.portions.size == portions
+    and tub.histories == [History(place, at)]
+
+  // No container holds any of the new pot yet.
+  proof sum_bounds(@tubs.values(), tub => tub.portions_of(@next_pot), 0, 0)
+
+  number = @next_tub
+  @pots[@next_pot] = Pot { soup, cooked_at: at, cooked: portions }
+  @tubs[number] = Tub(soup, List.filled(portions, @next_pot), History(place, at))
+  @next_pot += 1
+  @next_tub += 1
+  number
+}
+
+pub fn Kitchen.move(edit self, number: Int, place: Place, at: Minute) {
+  claim succeeds == (old @tubs).has(number)
+  claim @pots == old @pots
+  claim every other, tub in old @tubs {
+    @tubs.get(other) == if other == number { tub.moved(place, at) } else { tub }
+  }
+
+  tub = @tubs.get(number) else fail Refusal.gone
+  @tubs[number] = tub.moved(place, at)
+}
+
+// Ladles some portions into a new container beside this one, and returns its number.
+pub fn Kitchen.split(edit self, number: Int, count: Portions) -> Int {
+  claim succeeds == ((old @tubs).get(number) is some(tub) and count < tub.portions.size)
+  claim @pots == old @pots
+  claim every other, tub in old @tubs {
+    @tubs.get(other) is some(after) and after.histories == tub.histories
+  }
+
+  claim if succeeds {
+    @tubs[result].histories == (old @tubs)[number].histories
+      and @tubs[result].portions.size == count
+  }
+
+  tub = @tubs.get(number) else fail Refusal.gone
+  if count >= tub.portions.size { fail Refusal.too_few }
+  new_number = @next_tub
+  ladled = tub.part(0, count)
+  @tubs[number] = tub.part(count, tub.portions.size)
+  @tubs[new_number] = ladled
+  @next_tub += 1
+  new_number
+}
+
+// Carries one container to another, and pours it in.
+pub fn Kitchen.combine(edit self, from: Int, into: Int, at: Minute) {
+  spec before = old @tubs
+  claim succeeds
+    == (from != into
+      and before.has(from)
+      and before.has(into)
+      and before[from].soup == before[into].soup)
+  claim @pots == old @pots
+  claim if succeeds {
+    not @tubs.has(from)
+      and @tubs[into] == before[into].mixed(before[from].moved(before[into].place, at))
+  }
+
+  claim every other, tub in before {
+    if fails or (other != from and other != into) { @tubs.get(other) == tub }
+  }
+
+  if from == into { fail Refusal.same_tub }
+  poured = @tubs.get(from) else fail Refusal.gone
+  tub = @tubs.get(into) else fail Refusal.gone
+  if poured.soup != tub.soup { fail Refusal.different_soups }
+  @tubs[into] = tub.mixed(poured.moved(tub.place, at))
+  _ = @tubs.swap_remove(from)
+}
+
+pub fn Pot.gone(self, fate: Fate) -> Int {
+  match fate {
+    :eaten => @eaten
+    :shared => @shared
+    :discarded => @discarded
+  }
+}
+
+fn Pot.after(self, fate: Fate, count: Size) -> Pot {
+  match fate {
+    :eaten => Pot { ..self, eaten: @eaten + count }
+    :shared => Pot { ..self, shared: @shared + count }
+    :discarded => Pot { ..self, discarded: @discarded + count }
+  }
+}
+
+// Takes portions out for good, and puts each down to its own pot. An emptied container goes.
+pub fn Kitchen.take_out(edit self, number: Int, count: Portions, fate: Fate) {
+  spec before = old @tubs
+  claim succeeds == (before.has(number) and count <= before[number].portions.size)
+  claim if fails { identical(self, old self) }
+  claim if succeeds {
+    every id, pot in old @pots {
+      @pots.get(id) == pot.after(fate, before[number].portions[..count].count(it => it == id))
+    }
+  }
+
+  claim every other, tub in @tubs {
+    before.has(other) and tub.histories == before[other].histories
+  }
+
+  tub = @tubs.get(number) else fail Refusal.gone
+  if count > tub.portions.size { fail Refusal.too_few }
+  for id, edit pot in @pots { pot = pot.after(fate, tub.part(0, count).portions_of(id)) }
+
+  if count == tub.portions.size {
+    _ = @tubs.swap_remove(number)
+  } else {
+    @tubs[number] = tub.part(count, tub.portions.size)
+  }
+}
+
+// A pot can be struck out until some of it has been used, or mixed with another's.
+pub fn Kitchen.can_strike_out(self, id: Int) -> Bool {
+  pot = @pots.get(id) else return false
+  pot.eaten + pot.shared + pot.discarded == 0
+    and @tubs.all((_, tub) => not tub.portions.has(id) or tub.portions.all(it => it == id))
+}
+
+// Removes a pot that was entered by mistake, along with its containers.
+pub fn Kitchen.strike_out(edit self, id: Int) {
+  claim every number, tub in @tubs { (old @tubs).get(number) == tub }
+  claim every other, pot in old @pots {
+    if other != id { @pots.get(other) == pot }
+  }
+
+  if not @can_strike_out(id) { fail Refusal.pot_in_use }
+  @tubs.retain((_, tub) => not tub.portions.has(id))
+  _ = @pots.swap_remove(id)
+}

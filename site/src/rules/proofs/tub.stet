@@ -1,0 +1,53 @@
+part of tub
+
+// However long after a move you look, no clock reads less than it did before the move.
+pub proof fn moving_never_resets_age(
+  tub: Tub,
+  place: Place,
+  limit: Limit,
+  conditions: Conditions,
+  at: Minute,
+  later: Minute,
+) {
+  require at <= later
+  claim tub.moved(place, at).clock(limit, conditions, later) >= tub.clock(limit, conditions, at)
+
+  moved = tub.moved(place, at)
+  prove every i in 0..tub.histories.size {
+    tub.histories[i].clock(limit, conditions, at) <= moved.clock(limit, conditions, later)
+  } by {
+    history.moving_keeps_every_clock(tub.histories[i], place, limit, conditions, at)
+    history.clocks_only_run_forward(moved.histories[i], limit, conditions, at, later)
+  }
+}
+
+// Nor does any clock of a mixture read less than that of either part.
+pub proof fn mixing_never_resets_age(
+  tub: Tub,
+  other: Tub,
+  limit: Limit,
+  conditions: Conditions,
+  at: Minute,
+) {
+  require other.place == tub.place
+  claim tub.mixed(other).clock(limit, conditions, at) >= tub.clock(limit, conditions, at)
+  claim tub.mixed(other).clock(limit, conditions, at) >= other.clock(limit, conditions, at)
+}
+
+// Waiting doesn't bring soup back within a limit.
+pub proof fn waiting_never_resets_age(
+  tub: Tub,
+  limit: Limit,
+  conditions: Conditions,
+  at: Minute,
+  later: Minute,
+) {
+  require at <= later
+  claim tub.clock(limit, conditions, later) >= tub.clock(limit, conditions, at)
+
+  prove every past in tub.histories {
+    past.clock(limit, conditions, at) <= tub.clock(limit, conditions, later)
+  } by {
+    history.clocks_only_run_forward(past, limit, conditions, at, later)
+  }
+}

@@ -1,0 +1,74 @@
+// A container of soup. The big pot on the stove is one too, until it has been dished out.
+import json { Json }
+import ./history { History, Place }
+import ./limits { Limit, Minute }
+import ./power { Conditions }
+import ./soup { Soup }
+
+part proofs/tub
+
+pub type Tub {
+  pub readonly soup: Soup,
+  pub readonly place: Place,
+  // For each portion, the id of the pot that it was cooked in.
+  pub readonly portions: List<Int>,
+  // The history of everything that has been poured in. Soup can't be unmixed, so these all stay,
+  // whichever portions are taken out.
+  pub readonly histories: List<History>,
+}
+  claim @portions.size > 0 and @histories.size > 0
+  claim every past in @histories { past.place == @place }
+
+pub Tub is Json
+
+pub fn Tub.new(soup: Soup, take portions: List<Int>, take past: History) -> Tub {
+  require portions.size > 0
+
+  Tub { soup, place: past.place, portions, histories: [past] }
+}
+
+pub fn Tub.portions_of(self, pot: Int) -> Size { @portions.count(id => id == pot) }
+
+// A container of just these portions, which is every bit as old as this one.
+pub fn Tub.part(self, from: Size, until: Size) -> Tub {
+  require from < until <= @portions.size
+
+  Tub { ..self, portions: @portions[from..until] }
+}
+
+pub fn Tub.moved(self, place: Place, at: Minute) -> Tub {
+  Tub { ..self, place, histories: @histories.map(past => past.moved(place, at)) }
+}
+
+// This tub with another poured into it.
+pub fn Tub.mixed(self, other: Tub) -> Tub {
+  require other.place == @place
+  claim result.soup == @soup and result.place == @place
+  claim result.portions == @portions + other.portions
+  claim every past in @histories { result.histories.has(past) }
+  claim every past in other.histories { result.histories.has(past) }
+
+  added = other.histories.filter(past => not @histories.has(past))
+  Tub { ..self, portions: @portions + other.portions, histories: @histories + added }
+}
+
+// A mixture is as old as the oldest thing in it, by each clock separately.
+pub fn Tub.clock(self, limit: Limit, conditions: Conditions, at: Minute) -> Int {
+  claim every past in @histories { result >= past.clock(limit, conditions, at) }
+  claim any past in @histories { result == past.clock(limit, conditions, at) }
+
+  var worst = @histories[0].clock(limit, conditions, at)
+  for past in @histories { worst = max(worst, past.clock(limit, conditions, at)) }
+  worst
+}
+
+pub fn Tub.is_over(self, limit: Limit, conditions: Conditions, at: Minute) -> Bool {
+  @clock(limit, conditions, at) > conditions.limits.minutes(limit)
+}
+
+// Whether it's past any of the household's limits at this time, if it stays where it is till then.
+pub fn Tub.is_past(self, conditions: Conditions, at: Minute) -> Bool {
+  claim result == any limit: Limit { @is_over(limit, conditions, at) }
+
+  Limit.all.any(limit => @is_over(limit, conditions, at))
+}
