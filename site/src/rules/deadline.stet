@@ -1,0 +1,34 @@
+// When a container will pass a limit, or why it already has.
+import ./limits { Limit, Minute }
+import ./power { Conditions }
+import ./tub { Tub }
+
+// `at` is the last minute that's still within the limit.
+pub data Deadline { limit: Limit, at: Int }
+
+// The first limit that it will reach if it stays where it is, and the power stays on.
+pub fn next(tub: Tub, conditions: Conditions, now: Minute) -> Deadline {
+  var first = reached(tub, :age, conditions, now)
+  for limit in Limit.all {
+    if not is_running(tub, limit, conditions, now) { continue }
+    deadline = reached(tub, limit, conditions, now)
+    if deadline.at < first.at { first = deadline }
+  }
+
+  first
+}
+
+pub fn is_running(tub: Tub, limit: Limit, conditions: Conditions, now: Minute) -> Bool {
+  tub.clock(limit, conditions, now + 1) > tub.clock(limit, conditions, now)
+}
+
+fn reached(tub: Tub, limit: Limit, conditions: Conditions, now: Minute) -> Deadline {
+  Deadline { limit, at: now + conditions.limits.minutes(limit) - tub.clock(limit, conditions, now) }
+}
+
+// The limit that it's past. If there are several, a power cut is named first, as the likely cause.
+pub fn broken(tub: Tub, conditions: Conditions, now: Minute) -> Limit? {
+  claim (result is none) == not tub.is_past(conditions, now)
+
+  Limit.all.last_where(limit => tub.is_over(limit, conditions, now))
+}

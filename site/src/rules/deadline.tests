@@ -1,0 +1,35 @@
+import ./history { History, Place }
+import ./limits { Limits, day, hour }
+import ./power { Spell }
+
+const calm = Conditions { limits: Limits {}, spells: [] }
+
+fn okra(place: Place) -> Tub { Tub(:okra, [1], History(place, 0)) }
+
+test "the deadline depends on where the soup is" {
+  expect next(okra(:stove), calm, hour) == Deadline { limit: :stove, at: 4 * hour }
+  expect next(okra(:fridge), calm, hour) == Deadline { limit: :unfrozen, at: 4 * day }
+  expect next(okra(:freezer), calm, hour) == Deadline { limit: :age, at: 30 * day }
+  thawing = okra(:freezer).moved(:thawing, day)
+  expect next(thawing, calm, day) == Deadline { limit: :thawed, at: 3 * day }
+}
+
+test "the deadline is the last minute within every limit" (
+  moves: List<(Place, u8)>,
+  from: u8,
+  length: u8,
+) {
+  var tub = okra(:fridge), now = 0
+  for (place, wait) in moves {
+    now += wait
+    tub = tub.moved(place, now)
+  }
+
+  now = max(now, Int(from) + length)
+  spell = Spell { from, until: Int(from) + length }
+  conditions = Conditions { limits: Limits { freezer_holds_hours: 1 }, spells: [spell] }
+  if tub.is_past(conditions, now) { return }
+  deadline = next(tub, conditions, now)
+  expect broken(tub, conditions, deadline.at) is none
+  expect tub.is_over(deadline.limit, conditions, deadline.at + 1)
+}

@@ -1,0 +1,82 @@
+// What may be served at a meal. Every helping in a plan comes through here.
+import ./deadline
+import ./limits { Minute }
+import ./power { Conditions }
+import ./soup { Soup }
+import ./tub { Tub }
+
+// Anything frozen that a meal needs has to come out at `thaw_at`.
+pub data Meal { at: Minute, thaw_at: Minute, portions: Size } where thaw_at <= at
+
+// Some portions from one container, for the meal at this position. `thaw_at` is when the container
+// is to leave the freezer, if it's there now.
+pub data Helping { meal: Size, tub: Int, soup: Soup, portions: Size, thaw_at: Minute? }
+
+// The container as it will be on the day, if the plan is followed.
+pub fn as_served(tub: Tub, thaw_at: Minute?) -> Tub {
+  if thaw_at is some(at) { tub.moved(:thawing, at) } else { tub }
+}
+
+pub spec fn total_from(helpings: [Helping], tub: Int) -> Int {
+  helpings.sum(it => if it.tub == tub { it.portions } else { 0 })
+}
+
+// How many portions of a container the plan uses.
+pub fn planned_from(helpings: [Helping], tub: Int) -> Int {
+  claim result == total_from(helpings, tub)
+
+  helpings.sum(it => if it.tub == tub { it.portions } else { 0 })
+}
+
+// What's left of a container that could be served at a meal. It's `untouched` if it's frozen and no
+// earlier meal has had it thawed, and `use_by` is its deadline if this meal leaves it alone.
+pub data Offer {
+  tub: Int,
+  soup: Soup,
+  portions: Size,
+  thaw_at: Minute?,
+  is_untouched: Bool,
+  use_by: Int,
+}
+
+pub spec fn is_honest(
+  found: Offer,
+  tub: Tub,
+  meal: Meal,
+  helpings: [Helping],
+  conditions: Conditions,
+  now: Minute,
+) -> Bool {
+  earlier = helpings.first_where(it => it.tub == found.tub)?.thaw_at
+  found.soup == tub.soup
+    and found.portions == tub.portions.size - total_from(helpings, found.tub)
+    and found.thaw_at
+      == (if tub.place == :freezer and earlier is none { some(meal.thaw_at) } else { earlier })
+    and not tub.is_past(conditions, now)
+    and not as_served(tub, found.thaw_at).is_past(conditions, meal.at)
+}
+
+// What can be had from one container, after the `helpings` that are planned already.
+pub fn offer(
+  number: Int,
+  tub: Tub,
+  meal: Meal,
+  helpings: [Helping],
+  conditions: Conditions,
+  now: Minute,
+) -> Offer? {
+  claim if result is some(found) {
+    found.tub == number and is_honest(found, tub, meal, helpings, conditions, now)
+  }
+
+  portions = tub.portions.size - planned_from(helpings, number)
+  if portions <= 0 or tub.is_past(conditions, now) { return none }
+
+  thawed_earlier = helpings.first_where(it => it.tub == number)?.thaw_at
+  is_untouched = tub.place == :freezer and thawed_earlier is none
+  thaw_at = if is_untouched { some(meal.thaw_at) } else { thawed_earlier }
+  if as_served(tub, thaw_at).is_past(conditions, meal.at) { return none }
+
+  use_by = deadline.next(as_served(tub, thawed_earlier), conditions, meal.at).at
+  Offer { tub: number, soup: tub.soup, portions, thaw_at, is_untouched, use_by }
+}

@@ -1,0 +1,126 @@
+// Shares the containers out among the coming meals. offers.stet says what may be served, and
+// taste.stet picks from that.
+import ./limits { Minute }
+import ./offers { Helping, Meal, Offer, as_served, is_honest, offer, total_from }
+import ./power { Conditions }
+import ./soup { Soup }
+import ./taste
+import ./tub { Tub }
+
+// The container is within every limit now, and will still be at the meal, after any thawing.
+spec fn may_serve(
+  tub: Tub,
+  thaw_at: Minute?,
+  conditions: Conditions,
+  now: Minute,
+  at: Minute,
+) -> Bool {
+  not tub.is_past(conditions, now)
+    and not as_served(tub, thaw_at).is_past(conditions, at)
+    and (thaw_at is not none) == (tub.place == :freezer)
+    and now <= (thaw_at else at) <= at
+}
+
+spec fn total_for(helpings: [Helping], meal: Int) -> Int {
+  helpings.sum(it => if it.meal == meal { it.portions } else { 0 })
+}
+
+spec fn is_sound(
+  helpings: [Helping],
+  tubs: Map<Int, Tub>,
+  conditions: Conditions,
+  now: Minute,
+  meals: [Meal],
+) -> Bool {
+  // Nothing is served past a limit.
+  is_within_limits = every it in helpings {
+    it.meal < meals.size
+      and tubs.has(it.tub)
+      and it.soup == tubs[it.tub].soup
+      and may_serve(tubs[it.tub], it.thaw_at, conditions, now, meals[it.meal].at)
+  }
+
+  // A container that feeds several meals leaves the freezer just once.
+  is_thawed_once = every a in helpings {
+    every b in helpings {
+      if a.tub == b.tub { a.thaw_at == b.thaw_at }
+    }
+  }
+
+  // No portion is planned twice.
+  is_in_stock = every number, tub in tubs { total_from(helpings, number) <= tub.portions.size }
+  is_within_limits and is_thawed_once and is_in_stock
+}
+
+// `meals` are in order, and `recent` is the soups that were eaten last, oldest first.
+pub fn plan(
+  tubs: Map<Int, Tub>,
+  conditions: Conditions,
+  now: Minute,
+  meals: [Meal],
+  recent: [Soup],
+) -> List<Helping> {
+  require every meal in meals { now <= meal.thaw_at }
+  require every later in 0..meals.size {
+    every earlier in 0..later { meals[earlier].at <= meals[later].at }
+  }
+
+  claim is_sound(result, tubs, conditions, now, meals)
+  claim every index, meal in meals { total_for(result, index) <= meal.portions }
+
+  var helpings = List<Helping>()
+  for index, meal in meals {
+    invariant is_sound(helpings, tubs, conditions, now, meals)
+    invariant every it in helpings { it.meal < index }
+    invariant every at in 0..meals.size {
+      total_for(helpings, at) <= if at < index { meals[at].portions } else { 0 }
+    }
+
+    var wanted = meal.portions
+    while wanted > 0 {
+      invariant is_sound(helpings, tubs, conditions, now, meals)
+      invariant every it in helpings { it.meal <= index }
+      invariant every at in 0..meals.size {
+        total_for(helpings, at) <= if at <= index { meals[at].portions } else { 0 }
+      }
+
+      invariant total_for(helpings, index) + wanted <= meal.portions
+
+      turn = taste.Turn { meals, index, wanted, recent, helpings }
+      best = best_offer(tubs, conditions, now, turn) else break
+      portions = min(wanted, best.portions)
+      helpings.push(Helping {
+        meal: index,
+        tub: best.tub,
+        soup: best.soup,
+        portions,
+        thaw_at: best.thaw_at,
+      })
+
+      wanted -= portions
+    }
+  }
+
+  helpings
+}
+
+fn best_offer(
+  tubs: Map<Int, Tub>,
+  conditions: Conditions,
+  now: Minute,
+  turn: taste.Turn,
+) -> Offer? {
+  claim if result is some(best) {
+    tubs.has(best.tub)
+      and is_honest(best, tubs[best.tub], turn.meals[turn.index], turn.helpings, conditions, now)
+  }
+
+  var found = List<Offer>()
+  for number, tub in tubs {
+    if offer(number, tub, turn.meals[turn.index], turn.helpings, conditions, now) is some(it) {
+      found.push(it)
+    }
+  }
+
+  if found.is_empty() { none } else { found[taste.pick(found, turn)] }
+}
