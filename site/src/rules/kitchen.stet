@@ -89,7 +89,8 @@ pub fn Kitchen.move(edit self, number: Int, place: Place, at: Minute) {
   @tubs[number] = tub.moved(place, at)
 }
 
-// Ladles some portions into a new container beside this one, and returns its number.
+// Leaves `count` portions in a container, ladles the rest into a new one beside it, and returns the
+// new one's number.
 pub fn Kitchen.split(edit self, number: Int, count: Portions) -> Int {
   claim succeeds == ((old @tubs).get(number) is some(tub) and count < tub.portions.size)
   claim @pots == old @pots
@@ -99,14 +100,14 @@ pub fn Kitchen.split(edit self, number: Int, count: Portions) -> Int {
 
   claim if succeeds {
     @tubs[result].histories == (old @tubs)[number].histories
-      and @tubs[result].portions.size == count
+      and @tubs[number].portions.size == count
   }
 
   tub = @tubs.get(number) else fail Refusal.gone
   if count >= tub.portions.size { fail Refusal.too_few }
   new_number = @next_tub
-  ladled = tub.part(0, count)
-  @tubs[number] = tub.part(count, tub.portions.size)
+  ladled = tub.part(count, tub.portions.size)
+  @tubs[number] = tub.part(0, count)
   @tubs[new_number] = ladled
   @next_tub += 1
   new_number

@@ -1,0 +1,102 @@
+// All that the page saves, and the changes that touch several parts of it.
+import json { Json }
+import ./history { Place }
+import ./household { Household, Slot }
+import ./kitchen { Fate, Kitchen, Portions, Refusal }
+import ./limits { Limits, Minute, day }
+import ./power { Cut }
+import ./soup { Soup }
+
+// The pots keep the totals for good, so the diary only has to go back far enough to vary the menu.
+const diary_length = 14 * day
+
+// Some portions that left the kitchen. If they were eaten at a meal, they count towards it.
+pub data Serving { at: Minute, tub: Int, soup: Soup, portions: Portions, fate: Fate, meal: Slot? }
+
+pub Serving is Json
+
+pub data Home {
+  kitchen: Kitchen = Kitchen(),
+  household: Household = Household {},
+  limits: Limits = Limits {},
+  cuts: List<Cut> = [],
+  diary: List<Serving> = [],
+  // The containers' numbers as the cook has arranged them. Newer ones come after these.
+  order: List<Int> = [],
+  is_sample: Bool = false,
+}
+
+pub Home is Json
+
+pub fn Home.arranged(self) -> List<Int> {
+  added = @kitchen.tubs.keys().filter(number => not @order.has(number))
+  @order.filter(number => @kitchen.tubs.has(number)) + added.sorted()
+}
+
+// Moves a container to a place, and puts its card ahead of the card `before`, or else last.
+pub fn Home.put(edit self, number: Int, place: Place, now: Minute, before: Int? = none) {
+  @kitchen.move(number, place, now)
+  @order = @arranged().filter(it => it != number)
+  @order.insert(@order.find_where(it => it == before) else @order.size, number)
+}
+
+// The containers that some portions fill. The last may be only partly full.
+pub fn fillings(portions: Size, size: Portions) -> List<Size> {
+  List.filled_by(portions.ceil_div(size), at => min(size, portions - at * size))
+}
+
+// Shares one container out into several of this size, and sends each to its place. The first keeps
+// the old label. It's refused if the container has changed, so that the places no longer match.
+pub fn Home.dish_out(edit self, number: Int, size: Portions, places: [Place], now: Minute) {
+  tub = @kitchen.tubs.get(number) else fail Refusal.gone
+  if fillings(tub.portions.size, size).size != places.size { fail Refusal.too_few }
+
+  var rest = number
+  for place in places[..places.size - 1] {
+    filled = rest
+    rest = @kitchen.split(filled, size)
+    @put(filled, place, now)
+  }
+
+  @put(rest, places[places.size - 1], now)
+}
+
+pub fn Home.take_out(
+  edit self,
+  number: Int,
+  portions: Portions,
+  fate: Fate,
+  meal: Slot?,
+  now: Minute,
+) {
+  soup = @kitchen.tubs.get(number)?.soup else fail Refusal.gone
+  @kitchen.take_out(number, portions, fate)
+  @diary.retain(it => now - it.at < diary_length)
+  @diary.push(Serving {
+    at: now,
+    tub: number,
+    soup,
+    portions,
+    fate,
+    meal: if fate == :eaten { meal } else { none },
+  })
+}
+
+pub fn Home.eaten_at(self, slot: Slot) -> List<Serving> { @diary.filter(it => it.meal == slot) }
+
+// The cut that's still going on.
+pub fn Home.open_cut(self) -> Cut? { @cuts.first_where(cut => cut.until is none) }
+
+// The power can only be off once at a time, so a second cut with no end just extends the first.
+pub fn Home.log_cut(edit self, from: Minute, until: Minute?) {
+  if until is none and edit @cuts.first_where(it => it.until is none) is some(cut) {
+    cut.from = min(cut.from, from)
+    return
+  }
+
+  @cuts.push(Cut { id: (@cuts.map(cut => cut.id).max() else 0) + 1, from, until })
+}
+
+pub fn Home.end_cut(edit self, at: Minute) {
+  for edit cut in @cuts { cut.until = cut.end(at) }
+}

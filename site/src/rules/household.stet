@@ -1,0 +1,101 @@
+// Who lives here, and who will be home for each meal.
+import json { Json }
+import time
+
+// A meal stays in the plan until `closes`, since nobody eats on the dot. Both are hours of the day.
+pub table Sitting | label: Str | served: Int | closes: Int {
+  lunch           | "Lunch"    | 13          | 16
+  dinner          | "Dinner"   | 19          | 24
+}
+
+pub Sitting is Json
+
+// One meal on the calendar.
+pub data Slot { date: time.Date, sitting: Sitting }
+
+pub Slot is Json
+
+// The kinds of meal that someone may usually miss.
+pub table Routine | label: Str {
+  weekday_lunch   | "Weekday lunch"
+  weekday_dinner  | "Weekday dinner"
+  weekend_lunch   | "Weekend lunch"
+  weekend_dinner  | "Weekend dinner"
+}
+
+pub Routine is Json
+
+fn Slot.routine(self) -> Routine {
+  is_weekend = @date.weekday() >= 6
+  match @sitting {
+    :lunch => if is_weekend { :weekend_lunch } else { :weekday_lunch }
+    :dinner => if is_weekend { :weekend_dinner } else { :weekday_dinner }
+  }
+}
+
+pub data Person { key id: Int, name: Text, misses: List<Routine> = [] }
+
+pub Person is Json
+
+pub type Guests = Int where 0 <= it <= 200, "Enter from 0 to 200 guests."
+
+// How one meal differs from the routine. `is_home` has only the people who are breaking theirs.
+pub data Note {
+  slot: Slot,
+  is_home: Map<Int, Bool> = Map(),
+  guests: Guests = 0,
+  has_soup: Bool = true,
+}
+
+pub Note is Json
+
+// Monday is 1.
+pub type Weekday = Int where 1 <= it <= 7
+
+pub data Household {
+  people: List<Person> = [],
+  next_person: Int = 1,
+  notes: List<Note> = [],
+  cooking_day: Weekday = 6,
+}
+
+pub Household is Json
+
+pub fn Note.expects(self, person: Person) -> Bool {
+  @is_home.get(person.id) else (not person.misses.has(@slot.routine()))
+}
+
+pub fn Note.set_home(edit self, person: Person, is_home: Bool) {
+  _ = @is_home.swap_remove(person.id)
+  if @expects(person) != is_home { @is_home[person.id] = is_home }
+}
+
+pub fn Household.note(self, slot: Slot) -> Note {
+  @notes.first_where(note => note.slot == slot) else Note { slot }
+}
+
+// Everyone at the table gets one portion.
+pub fn Household.portions(self, slot: Slot) -> Size {
+  note = @note(slot)
+  if note.has_soup { @people.count(person => note.expects(person)) + note.guests } else { 0 }
+}
+
+// Notes about days that have gone are dropped at the same time.
+pub fn Household.set_note(edit self, take note: Note, today: time.Date) {
+  @notes.retain(it => it.slot != note.slot and it.slot.date >= today)
+  if note != (Note { slot: note.slot }) { @notes.push(note) }
+}
+
+pub fn Household.add_person(edit self, name: Str, take misses: List<Routine> = []) {
+  @people.push(Person { id: @next_person, name, misses })
+  @next_person += 1
+}
+
+pub fn Household.remove_person(edit self, id: Int) { @people.retain(person => person.id != id) }
+
+pub fn Household.set_routine(edit self, id: Int, routine: Routine, is_home: Bool) {
+  if edit @people.first_where(it => it.id == id) is some(person) {
+    person.misses.retain(it => it != routine)
+    if not is_home { person.misses.push(routine) }
+  }
+}

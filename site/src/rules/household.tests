@@ -1,0 +1,37 @@
+// The first of March 2027 is a Monday.
+fn march(day: Int, sitting: Sitting) -> Slot {
+  Slot { date: time.Date.of(2027, 3, day) else panic("that's a date"), sitting }
+}
+
+fn family() -> Household {
+  var household = Household {}
+  household.add_person("Ada")
+  household.add_person("Tunde", misses: [:weekday_lunch, :weekend_dinner])
+  household
+}
+
+test "people keep to their routines" {
+  slots = [march(5, :lunch), march(5, :dinner), march(6, :lunch), march(7, :dinner)]
+  expect slots.map(slot => family().portions(slot)) == [1, 2, 2, 1]
+}
+
+test "a note changes one meal and no other" {
+  var household = family(), note = Note { slot: march(2, :lunch), guests: 3 }
+  note.set_home(household.people[1], true)
+  household.set_note(note, note.slot.date)
+  expect [2, 3, 9].map(day => household.portions(march(day, :lunch))) == [5, 1, 1]
+
+  household.remove_person(2)
+  expect household.portions(note.slot) == 4
+  household.set_note(Note { ..note, has_soup: false }, note.slot.date)
+  expect household.portions(note.slot) == 0
+}
+
+test "only notes that still matter are kept" {
+  var household = family(), note = Note { slot: march(4, :lunch) }
+  household.set_note(Note { slot: march(1, :lunch), guests: 1 }, march(1, :lunch).date)
+  note.set_home(household.people[0], false)
+  note.set_home(household.people[0], true)
+  household.set_note(note, march(2, :lunch).date)
+  expect household.notes == []
+}
