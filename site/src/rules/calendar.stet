@@ -1,0 +1,54 @@
+// The coming days, as instants. The page works these out in the device's time zone, so that the
+// rules don't have to know about zones.
+import time
+import ./household { Sitting }
+import ./limits { Minute, day, hour }
+
+// Clocks never change between noon and midnight, so every time of day that matters is counted from
+// a noon.
+pub data Day { date: time.Date, noon: Minute, noon_before: Minute }
+
+// `days` begins with today.
+pub data Calendar { now: Minute, days: List<Day> } where days.size > 0
+
+pub const days_ahead = 35
+
+const thawing_hour = 21
+
+pub fn Calendar.today(self) -> time.Date { @days[0].date }
+
+pub fn Calendar.midnight(self) -> Minute { @days[0].noon_before + 12 * hour }
+
+fn Day.at(self, hour_of_day: Int) -> Minute { @noon + (hour_of_day - 12) * hour }
+
+pub fn Day.served_at(self, sitting: Sitting) -> Minute { @at(sitting.served) }
+
+pub fn Day.closes_at(self, sitting: Sitting) -> Minute { @at(sitting.closes) }
+
+pub fn Day.night_before(self) -> Minute { @noon_before + (thawing_hour - 12) * hour }
+
+// `noon_of` gives the instant of noon on a date.
+pub fn Calendar.starting(
+  now: Minute,
+  today: time.Date,
+  noon_of: fn(time.Date) -> Minute,
+) -> Calendar {
+  dates =
+    List.filled_by(days_ahead + 1, at => time.Date.from_day_number(today.day_number() + at - 1))
+  noons = dates.map(date => noon_of(date))
+  days = List.filled_by(days_ahead, at => Day {
+    date: dates[at + 1],
+    noon: noons[at + 1],
+    noon_before: noons[at],
+  })
+
+  Calendar { now, days }
+}
+
+pub fn Calendar.in_utc(now: Minute) -> Calendar {
+  Calendar.starting(
+    now,
+    time.Date.from_day_number(now / day),
+    date => date.day_number() * day + 12 * hour,
+  )
+}
