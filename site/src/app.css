@@ -1,0 +1,34 @@
+.page { --gutter: max(1rem, 50vw - 44rem); display: flex; flex-direction: column; min-height: 100dvh }
+
+/* Indigo with rings and dots, after adire cloth. */
+.masthead {
+  display: flex;
+  flex-wrap: wrap;
+  align-items: center;
+  gap: .5rem .75rem;
+  padding: .55rem var(--gutter) 1.3rem;
+  background:
+    radial-gradient(circle, #f5e9cf 0 1.3px, #0000 1.8px 3.6px, #f5e9cf99 4.1px 4.8px, #0000 5.3px) bottom / 16px 14px repeat-x,
+    linear-gradient(#161a45 0 0) bottom / 100% 14px no-repeat,
+    #232a68;
+  color: #fff;
+}
+
+.logo { width: 3rem }
+hgroup { display: block; margin-right: auto }
+h1 { margin: 0; color: inherit; font-size: 1.4rem; line-height: 1.15 }
+hgroup p { margin: 0; color: #cfd3f5; font-size: .82rem }
+
+.steps { display: flex }
+.masthead .ghost { color: #fff }
+.masthead .ghost:hover { background: #fff2 }
+
+main { display: grid; gap: 1rem; padding: 1rem var(--gutter) }
+
+footer {
+  margin-top: auto;
+  padding: .5rem var(--gutter) 1.5rem;
+  color: var(--muted-foreground);
+  font-size: .85rem;
+  text-align: center;
+}

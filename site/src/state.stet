@@ -1,0 +1,75 @@
+// The saved home, the time, and what follows from them. Every change goes through `change`.
+import storage
+import extra/undo
+import widgets/toasts
+import ./clock
+import ./rules/home { Home }
+import ./rules/kitchen { Refusal }
+import ./rules/limits { Minute }
+import ./rules/outlook { Outlook }
+import ./rules/sample { sample }
+
+pub var now = clock.now()
+var first_home = sample(clock.calendar_at(clock.now()))
+var steps = undo.History<Home>.new(max_steps: 100)
+
+// An Undo here would wipe out what another tab has done, so its changes end the history.
+live saved = storage.slot("soup-pot-board", @first_home, on.outside_change: @steps.clear())
+
+pub live home = @saved.value
+pub live calendar = clock.calendar_at(@now)
+pub live today = @calendar.today()
+pub live outlook = Outlook.of(@home, @calendar)
+pub live conditions = @outlook.conditions
+pub live can_undo = @steps.can_undo()
+pub live can_redo = @steps.can_redo()
+
+task keep_time {
+  loop {
+    await sleep(clock.until_next_minute())
+    @now = clock.now()
+  }
+}
+
+// A phone stops its timers while it sleeps, so the time is read again as soon as it's looked at.
+task catch_up {
+  loop {
+    await Window.wait_for(["focus", "visibilitychange"])
+    @now = clock.now()
+  }
+}
+
+// Makes a change as one step of Undo. If it's refused, nothing is saved, and the person is told.
+pub fn change(make: pure fn(edit Home, Minute) fails Refusal) -> ignorable Bool {
+  at = clock.now()
+  @now = at
+  before = @saved.change(it => {
+    var changed = copy it
+    make(edit changed, at)
+    replace(edit it, changed)
+  }) catch refusal {
+    toasts.show(explain(refusal), kind: :error)
+    return false
+  }
+
+  if before != @home { @steps.record(before) }
+  true
+}
+
+table explain(refusal: Refusal) -> Str {
+  :gone            => "That container isn't there any more."
+  :too_few         => "That container no longer has those portions."
+  :different_soups => "Only containers of the same soup can be combined."
+  :same_tub        => "A container can't be poured into itself."
+  :pot_in_use      => "Some of that pot has been used or mixed, so it has to stay on the record."
+}
+
+pub fn undo() {
+  var restored = copy @home
+  if @steps.undo(edit restored) { @saved.set(restored) }
+}
+
+pub fn redo() {
+  var restored = copy @home
+  if @steps.redo(edit restored) { @saved.set(restored) }
+}

@@ -1,0 +1,22 @@
+// What the page tests share. Their clock starts at 9 am on Monday 1 March 2027.
+import test_tabs { BrowserTab, css }
+
+pub fn card(number: Int) -> Text { css("[data-tub='{number}']") }
+
+pub fn lane(place: Str) -> Text { css("[data-place={place}] .cards") }
+
+// The numbers of the containers in a lane, in order.
+pub fn numbers_in(tab: BrowserTab, place: Str) -> List<Int> {
+  var numbers = List<Int>()
+  for at in 1..=tab.count(css("[data-place={place}] .cards > li")) {
+    target = css("[data-place={place}] .cards > li:nth-of-type({at}) [data-tub]")
+    numbers.push(tab.attribute(target, "data-tub")?.to_int() else panic("a card has a number"))
+  }
+
+  numbers
+}
+
+// Each line of a card, from the soup's name down.
+pub fn card_lines(tab: BrowserTab, number: Int) -> List<Text> {
+  tab.texts(css("[data-tub='{number}'] > :not(.vessel)"))
+}

@@ -1,0 +1,19 @@
+.tub {
+  display: grid;
+  justify-items: center;
+  align-content: start;
+  width: 100%;
+  padding: .45rem .15rem;
+  font-size: .8rem;
+  line-height: 1.3;
+  text-align: center;
+}
+
+.vessel { width: 4.4rem; margin-bottom: .2rem }
+strong { font-size: .92rem }
+
+.limit { color: var(--muted-foreground); font-size: .74rem }
+.limit.soon, .spare { color: var(--warm); font-size: .74rem; font-weight: 600 }
+
+.past .vessel { filter: grayscale(.85); opacity: .7 }
+.past .limit { padding: .05rem .35rem; border-radius: .4rem; background: #b3261e; color: #fff; font-weight: 600 }
