@@ -3,6 +3,7 @@ import storage
 import extra/undo
 import widgets/toasts
 import ./clock
+import ./rules/forecast { forecast }
 import ./rules/home { Home }
 import ./rules/kitchen { Refusal }
 import ./rules/limits { Minute }
@@ -21,17 +22,18 @@ pub live calendar = clock.calendar_at(@now)
 pub live today = @calendar.today()
 pub live outlook = Outlook.of(@home, @calendar)
 pub live conditions = @outlook.conditions
+pub live next_cooking = forecast(@home, @calendar, @outlook)
 pub live can_undo = @steps.can_undo()
 pub live can_redo = @steps.can_redo()
 
 task keep_time {
   loop {
     await sleep(clock.until_next_minute())
-    @now = clock.now()
+    if Window.is_visible() { @now = clock.now() }
   }
 }
 
-// A phone stops its timers while it sleeps, so the time is read again as soon as it's looked at.
+// The time stands still while the page is out of sight, so it's read as soon as anyone looks.
 task catch_up {
   loop {
     await Window.wait_for(["focus", "visibilitychange"])

@@ -58,6 +58,16 @@ pub fn length(minutes: Int) -> Text {
 
 pub fn portions(count: Int) -> Text { count.with_noun("portion", "portions") }
 
+// Names each soup once, as in "Egusi & Okra".
+pub fn soups(served: [Soup]) -> Text {
+  var names = List<Text>()
+  for soup in served {
+    if not names.has(soup.label) { names.push(soup.label) }
+  }
+
+  names.join(" & ")
+}
+
 pub fn label(soup: Soup, number: Int) -> Text { "{soup.label} #{number}" }
 
 expect [0, 59, 60, 2879, 2880].map(rough_length) == ["0 min", "59 min", "1 h", "47 h", "2 days"]

@@ -54,15 +54,7 @@ fn thaw_time(home: Home, day: Day, meal_at: Minute, now: Minute) -> Minute {
 
 pub fn Menu.short(self) -> Int { @wanted - @helpings.sum(it => it.portions) }
 
-// The soups, each once, in the order that they were picked.
-pub fn Menu.soups(self) -> List<Soup> {
-  var soups = List<Soup>()
-  for helping in @helpings {
-    if not soups.has(helping.soup) { soups.push(helping.soup) }
-  }
-
-  soups
-}
+pub fn Menu.soups(self) -> List<Soup> { @helpings.map(it => it.soup) }
 
 pub fn Outlook.menu(self, slot: Slot) -> Menu? { @menus.first_where(menu => menu.slot == slot) }
 

@@ -1,5 +1,5 @@
 // What the page tests share. Their clock starts at 9 am on Monday 1 March 2027.
-import test_tabs { BrowserTab, css }
+import test_tabs { BrowserTab, css, wait }
 
 pub fn card(number: Int) -> Text { css("[data-tub='{number}']") }
 
@@ -19,4 +19,16 @@ pub fn numbers_in(tab: BrowserTab, place: Str) -> List<Int> {
 // Each line of a card, from the soup's name down.
 pub fn card_lines(tab: BrowserTab, number: Int) -> List<Text> {
   tab.texts(css("[data-tub='{number}'] > :not(.vessel)"))
+}
+
+// What's written on a meal, below its name. `day` is the day of the month.
+pub fn meal_lines(tab: BrowserTab, day: Int, sitting: Str) -> List<Text> {
+  tab.texts(css("[data-day='{day}'] [data-meal={sitting}] :is(strong, .from > span)"))
+}
+
+// Puts the page away for a while, and comes back to it.
+pub fn leave(tab: BrowserTab, time: Duration) {
+  tab.hide()
+  wait(time)
+  tab.show()
 }

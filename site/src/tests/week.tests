@@ -1,0 +1,50 @@
+import test_tabs { css, open_blank_tab, open_tab }
+import ./helpers { leave, meal_lines }
+
+with test_tabs
+
+// The sample has 35 portions put away, and the family eats 7 on a weekday.
+test "the week shows where every portion comes from, until the soup runs out" {
+  tab = open_tab("/")
+  expect [1, 2, 3, 4, 5, 6].map(day => meal_lines(tab, day, "lunch")) == [
+    ["Stew", "2 from #10"],
+    ["Stew", "1 from #10", "1 from #7"],
+    ["Stew", "1 from #7", "1 from #8"],
+    ["Stew", "2 from #8"],
+    ["Egusi", "2 from #6"],
+    ["No soup yet", "5 short"],
+  ]
+  expect [1, 2, 3, 4, 5].map(day => meal_lines(tab, day, "dinner")) == [
+    ["Egusi", "5 from #4"],
+    ["Efo riro", "5 from #2"],
+    ["Egusi", "5 from #5"],
+    ["Stew", "2 from #8", "3 from #9"],
+    ["Stew & Egusi", "2 from #9", "3 from #6"],
+  ]
+  expect tab.texts(css("[data-day='1'] [data-meal=lunch] .avatar")) == ["M", "G"]
+  expect tab.attribute(css("[data-day='2'] [data-meal=dinner] svg"), "data-soup") == "efo_riro"
+}
+
+test "each frozen container is thawed the night before its first meal" {
+  tab = open_tab("/")
+  jobs = [1, 2, 3, 4, 5, 6].map(day => tab.texts(css("[data-day='{day}'] .jobs > span")).join(" "))
+  expect jobs == ["Thaw #2", "Thaw #8, #5", "Thaw #9", "Thaw #6", "", "Cook"]
+}
+
+test "a meal that goes by unrecorded gives its soup back, and the week moves on at midnight" {
+  tab = open_tab("/")
+  leave(tab, 7h)
+  expect meal_lines(tab, 1, "lunch") == ["Not recorded"]
+  expect meal_lines(tab, 1, "dinner") == ["Stew", "3 from #10", "2 from #7"]
+  leave(tab, 8h)
+  expect tab.texts(css(".day h3"))[..3] == ["Today 2 Mar", "Tomorrow 3 Mar", "Thursday 4 Mar"]
+}
+
+test "days and meals go by the device's own clock" {
+  tab = open_blank_tab()
+  tab.set_time_zone("Pacific/Honolulu")
+  tab.visit("/")
+  expect tab.is_visible("Sun 28 Feb, 11 pm")
+  expect meal_lines(tab, 28, "lunch") == ["Not recorded"]
+  expect meal_lines(tab, 28, "dinner") == ["Okra", "5 from #11"]
+}

@@ -1,0 +1,50 @@
+header { display: flex; flex-wrap: wrap; align-items: center; gap: .25rem .75rem; margin-bottom: .4rem }
+h2 { margin: 0; font: bold 1.15rem var(--font-heading) }
+
+ol {
+  display: grid;
+  grid-template-columns: repeat(7, minmax(0, 1fr));
+  gap: .3rem .6rem;
+  margin: 0;
+  padding: 0;
+  list-style: none;
+}
+
+.day { display: grid; grid-row: span 4; grid-template-rows: subgrid; margin: 0 }
+h3 { margin: 0; padding-left: .2rem; font-size: .9rem }
+h3 small { color: var(--muted-foreground); font-size: .8rem; font-weight: normal }
+.today h3 { color: var(--primary-text) }
+
+.meal {
+  display: grid;
+  grid-template: "bowl sitting" auto "bowl title" auto "from from" 1fr "diners diners" auto / 2.9rem minmax(0, 1fr);
+  gap: 0 .5rem;
+  padding: .5rem .6rem;
+  border: 1px solid var(--border);
+  border-radius: .8rem;
+  background: color-mix(in oklab, var(--lid, var(--card)) 7%, var(--card));
+  line-height: 1.25;
+  text-align: left;
+}
+
+.meal.short { border: 1px dashed var(--warm) }
+.meal.quiet, .meal.short:not([data-soup]) { background: none }
+.meal:not([data-soup]) strong { color: var(--muted-foreground); font-weight: normal }
+.meal:not([data-soup]) .bowl { opacity: .55 }
+
+.bowl { grid-area: bowl; align-self: center }
+.sitting { grid-area: sitting; color: var(--muted-foreground); font-size: .72rem }
+strong { grid-area: title; font-size: .92rem }
+
+.from { display: flex; flex-wrap: wrap; grid-area: from; align-content: start; column-gap: .6rem; margin: .25rem 0; font-size: .78rem }
+.missing { color: var(--warm); font-weight: 600 }
+
+.diners { display: flex; flex-wrap: wrap; grid-area: diners; align-items: center; gap: 2px }
+.diners :global(.avatar) { width: 1.2rem; height: 1.2rem; font-size: .62rem }
+.guests { padding: .1rem .4rem; border-radius: 1rem; background: #2b3480; color: #fff; font-size: .7rem }
+
+.jobs { display: flex; flex-wrap: wrap; align-items: start; gap: .25rem; margin: 0; font-size: .78rem; font-weight: 600 }
+.jobs span { display: flex; align-items: center; gap: .25rem; padding: .1rem .5rem; border-radius: .7rem }
+.jobs :global(svg) { flex: none; width: .85rem; height: .85rem }
+.thaw { background: #8b7be02e; color: var(--indigo) }
+.cook { background: var(--primary); color: var(--primary-foreground) }

@@ -1,0 +1,85 @@
+// The next seven days' meals.
+import avatar { Avatar }
+import icons { Icon }
+import time
+import ../clock
+import ../rules/outlook { Menu }
+import ../state
+import ../words
+import ./art { Bowl }
+
+pub view Week() {
+  <section class="week" aria-labelledby="week-title">
+    <header><h2 id="week-title">"This week's meals"</h2></header>
+    <ol>
+      for day in state.calendar.days[..7] key day.date { <DayColumn date={day.date}/> }
+    </ol>
+  </section>
+}
+
+view DayColumn(date: time.Date) {
+  live thaws = state.outlook.thaws().filter(thaw => clock.date_of(thaw.at) == date)
+
+  <li class="day" class.today={date == state.today} data-day={date.day}>
+    <h3>{words.near_date(date, state.today)} " " <small>{words.day_and_month(date)}</small></h3>
+    for menu in state.outlook.menus.filter(it => it.slot.date == date) key menu.slot {
+      <MealCell menu={menu}/>
+    }
+    <p class="jobs">
+      if state.next_cooking?.cook_on == date {
+        <span class="cook"><Icon name={icons.cooking_pot}/>"Cook"</span>
+      }
+      if not @thaws.is_empty() {
+        <span class="thaw">
+          <Icon name={icons.moon}/>"Thaw {@thaws.map(it => "#{it.tub}").join(", ")}"
+        </span>
+      }
+    </p>
+  </li>
+}
+
+view MealCell(menu: Menu) {
+  live eaten = state.home.eaten_at(menu.slot)
+  live soup = menu.soups().first() else @eaten.first()?.soup
+
+  <div
+    class="meal"
+    class.short={menu.short() > 0}
+    class.quiet={menu.wanted == 0}
+    data-meal={menu.slot.sitting.name}
+    data-soup={@soup?.name}
+  >
+    <span class="sitting">{menu.slot.sitting.label}</span>
+    <span class="bowl"><Bowl soup={@soup}/></span>
+    <strong>{title(menu)}</strong>
+    <span class="from">
+      if not @eaten.is_empty() { <span>"{@eaten.sum(it => it.portions)} eaten"</span> }
+      for helping in menu.helpings key helping.tub {
+        <span>"{helping.portions} from #{helping.tub}"</span>
+      }
+      if menu.short() > 0 { <span class="missing">"{menu.short()} short"</span> }
+    </span>
+    <Diners menu={menu}/>
+  </div>
+}
+
+pub fn title(menu: Menu) -> Text {
+  if not menu.helpings.is_empty() { return words.soups(menu.soups()) }
+  eaten = state.home.eaten_at(menu.slot)
+  if not eaten.is_empty() { return words.soups(eaten.map(it => it.soup)) }
+  if not state.home.household.note(menu.slot).has_soup { return "Other food" }
+  if state.home.household.portions(menu.slot) == 0 { return "Nobody home" }
+  if menu.is_over { "Not recorded" } else { "No soup yet" }
+}
+
+view Diners(menu: Menu) {
+  live note = state.home.household.note(menu.slot)
+  live at_home = state.home.household.people.filter(person => @note.expects(person))
+
+  <span class="diners">
+    for person in @at_home { <Avatar name={person.name} title={person.name}/> }
+    if @note.guests > 0 {
+      <span class="guests">"+{@note.guests.with_noun("guest", "guests")}"</span>
+    }
+  </span>
+}
