@@ -4,6 +4,7 @@ import widgets/toasts
 import ./state
 import ./views/art { PotArt }
 import ./views/board { Board }
+import ./views/briefing { Briefing }
 import ./views/week { Week }
 import ./words
 
@@ -12,7 +13,7 @@ const config = site.Config { base: "./" }
 view Page() {
   <div class="page">
     <Masthead/>
-    <main><Board/><Week/></main>
+    <main><Briefing/><Board/><Week/></main>
     <footer>
       "This board only counts time against your family's own limits. It can't tell you whether food is fit to eat."
     </footer>

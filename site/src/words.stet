@@ -56,6 +56,8 @@ pub fn length(minutes: Int) -> Text {
   parts.join(" ")
 }
 
+pub fn capitalized(text: Str) -> Text { text.first_bytes(1).upper_ascii() + text[1..] }
+
 pub fn portions(count: Int) -> Text { count.with_noun("portion", "portions") }
 
 // Names each soup once, as in "Egusi & Okra".

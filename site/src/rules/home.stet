@@ -4,6 +4,7 @@ import ./history { Place }
 import ./household { Household, Slot }
 import ./kitchen { Fate, Kitchen, Portions, Refusal }
 import ./limits { Limits, Minute, day }
+import ./offers { Helping }
 import ./power { Cut }
 import ./soup { Soup }
 
@@ -80,6 +81,14 @@ pub fn Home.take_out(
     fate,
     meal: if fate == :eaten { meal } else { none },
   })
+}
+
+// Records a meal as it was planned. Whatever is left of a frozen container has been thawed too.
+pub fn Home.serve(edit self, helpings: [Helping], meal: Slot, now: Minute) {
+  for helping in helpings {
+    if helping.thaw_at is not none { @put(helping.tub, :thawing, now) }
+    @take_out(helping.tub, helping.portions, :eaten, meal, now)
+  }
 }
 
 pub fn Home.eaten_at(self, slot: Slot) -> List<Serving> { @diary.filter(it => it.meal == slot) }

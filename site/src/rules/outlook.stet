@@ -60,6 +60,11 @@ pub fn Outlook.menu(self, slot: Slot) -> Menu? { @menus.first_where(menu => menu
 
 pub fn Outlook.next_meal(self) -> Menu? { @menus.first_where(menu => menu.wanted > 0) }
 
+// The meal that anything eaten now would belong to.
+pub fn Outlook.current_meal(self) -> Slot {
+  @menus.first_where(menu => not menu.is_over)?.slot else panic("tomorrow isn't over")
+}
+
 pub fn Outlook.planned(self, tub: Int) -> Int { planned_from(@helpings, tub) }
 
 pub fn Outlook.meals_from(self, tub: Int) -> List<Slot> {

@@ -1,5 +1,5 @@
 import test_tabs { css, open_tab, wait }
-import ./helpers { card, card_lines, lane, numbers_in }
+import ./helpers { card, card_lines, lane, leave, numbers_in }
 
 with test_tabs
 
@@ -37,7 +37,7 @@ test "a container can be moved by the keys, and Escape puts it back" {
 
 test "a pot that's left out passes its limit, and the freezer doesn't bring it back" {
   tab = open_tab("/")
-  wait(210m)
+  leave(tab, 210m)
   expect card_lines(tab, 11)[2] == "Limit in 0 min"
   wait(1m)
   expect card_lines(tab, 11)[2] == "Past your limit"
