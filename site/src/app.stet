@@ -1,6 +1,7 @@
 import icons { Icon }
 import site
 import widgets/toasts
+import ./dialogs/dialogs { Dialogs }
 import ./state
 import ./views/art { PotArt }
 import ./views/board { Board }
@@ -17,6 +18,7 @@ view Page() {
     <footer>
       "This board only counts time against your family's own limits. It can't tell you whether food is fit to eat."
     </footer>
+    <Dialogs/>
     <toasts.ToastList/>
   </div>
 }

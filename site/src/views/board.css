@@ -17,6 +17,7 @@
 [data-place=fridge] { --tint: #35a383 }
 [data-place=freezer] { --tint: #3d97dd }
 [data-place=thawing] { --tint: #8b7be0 }
+[data-place=table] { --tint: #b98a3c }
 
 header {
   display: flex;
@@ -60,3 +61,8 @@ h2 :global(svg) { width: 1rem; color: color-mix(in oklab, var(--tint) 75%, var(-
   text-align: center;
   pointer-events: none;
 }
+
+.diary { margin: 0; padding: 0 .6rem .5rem; font-size: .78rem; list-style: none }
+.diary li { display: flex; align-items: center; gap: .35rem; margin: 0 }
+.diary li::before { content: ""; flex: none; width: .55rem; height: .55rem; border-radius: 50%; background: var(--soup) }
+.diary small { margin-left: auto; color: var(--muted-foreground); white-space: nowrap }

@@ -1,0 +1,26 @@
+// Draws whichever dialog is open.
+import ../panel
+import ../rules/tub { Tub }
+import ../state
+import ./parts { Frame }
+import ./take_out { TakeOut }
+
+pub view Dialogs() {
+  match panel.shown {
+    none => {}
+    some(:take_out(number, fate)) => {
+      <WithTub number={number}>
+        view found(tub) { <TakeOut number={number} tub={tub} first_fate={fate}/> }
+      </WithTub>
+    }
+  }
+}
+
+// Another tab can empty a container while its dialog is open here.
+view WithTub(number: Int, found: view(Tub)) {
+  if state.home.kitchen.tubs.get(number) is some(tub) {
+    found(tub)
+  } else {
+    <Frame title="Container #{number}"><p>"That container isn't there any more."</p></Frame>
+  }
+}

@@ -1,0 +1,55 @@
+import test_tabs { css, open_tab }
+import ./helpers { card, card_lines, lane, leave, meal_lines, numbers_in }
+
+with test_tabs
+
+test "a drop on the table offers what the plan has for this meal" {
+  tab = open_tab("/")
+  tab.drag(card(10), lane("table"))
+  expect tab.value("Portions") == "2" and tab.is_visible("That leaves 1 of 3.")
+  tab.click(css("dialog .primary"))
+  expect card_lines(tab, 10)[1] == "1 portion"
+  expect meal_lines(tab, 1, "lunch") == ["Stew", "2 eaten"]
+  expect tab.texts(css(".diary li")) == ["2 Stew eaten 1 Mar", "3 Stew shared 28 Feb"]
+}
+
+test "soup that's shared doesn't feed the family" {
+  tab = open_tab("/")
+  tab.drag(card(4), lane("table"))
+  tab.click("Shared")
+  tab.click("Portions: one fewer")
+  tab.click("Mark shared")
+  expect card_lines(tab, 4)[1] == "1 portion"
+  expect not meal_lines(tab, 1, "lunch").has("4 eaten")
+  expect tab.texts(css("#next-cooking .answer")) == ["Friday Earlier than usual"]
+}
+
+test "too many portions, none at all and Cancel each leave the container alone" {
+  tab = open_tab("/")
+  tab.drag(card(4), lane("table"))
+  for typed in ["6", "0", ""] {
+    tab.type("Portions", typed)
+    tab.click(css("dialog .primary"))
+  }
+
+  tab.click("Cancel")
+  expect numbers_in(tab, "fridge") == [4, 7] and tab.is_disabled("Undo")
+}
+
+test "soup that's past a limit is offered for discarding" {
+  tab = open_tab("/")
+  leave(tab, 4h)
+  tab.drag(card(11), lane("table"))
+  expect tab.is_visible("This is past your limit, so it isn't in the plan.")
+  tab.click("Mark discarded")
+  expect numbers_in(tab, "stove") == []
+    and tab.texts(css(".diary li"))[0] == "12 Okra discarded 1 Mar"
+}
+
+test "a dialog says so if another tab has emptied its container" {
+  (first, second) = (open_tab("/"), open_tab("/"))
+  first.drag(card(4), lane("table"))
+  second.drag(card(4), lane("table"))
+  second.click(css("dialog .primary"))
+  expect first.is_visible("That container isn't there any more.")
+}
