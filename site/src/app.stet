@@ -2,6 +2,7 @@ import icons { Icon }
 import site
 import widgets/toasts
 import ./dialogs/dialogs { Dialogs }
+import ./panel
 import ./state
 import ./views/art { PotArt }
 import ./views/board { Board }
@@ -47,5 +48,8 @@ view Masthead() {
         <Icon name={icons.redo_2}/>
       </button>
     </div>
+    <button class="primary" on.click={panel.open(:cook)}>
+      <Icon name={icons.plus}/>"Cook a pot"
+    </button>
   </header>
 }

@@ -12,7 +12,7 @@ pub fn until_next_minute() -> Duration {
   Duration.from_ms(ms_per_minute - Clock.now().ms() % ms_per_minute)
 }
 
-fn moment(at: Minute) -> Moment {
+pub fn moment(at: Minute) -> Moment {
   Moment.checked_from_ms(at * ms_per_minute) else panic("every Minute is a Moment")
 }
 
@@ -22,16 +22,16 @@ pub fn date_of(at: Minute) -> time.Date { time.date(local(at)) }
 
 pub fn time_of(at: Minute) -> time.TimeOfDay { time.time_of_day(local(at)) }
 
-// Returns none for a date before 1970, which is what a half-typed year gives.
-pub fn minute_at(date: time.Date, of_day: time.TimeOfDay) -> Minute? {
-  Minute.of((try locale.moment_at(date, of_day)).ms() / ms_per_minute)
+// Reads a field that asks when something happened. It's none for a blank, for a time that's still
+// to come, and for one before 1970, which is what a half-typed year gives.
+pub fn past_minute(entered: Moment?, latest: Minute) -> Minute? {
+  at = try Minute.of((try entered).ms() / ms_per_minute)
+  if at <= latest { at } else { none }
 }
 
-pub fn calendar_at(at: Minute) -> Calendar {
+pub fn calendar_at(at: Minute) -> Calendar { Calendar.starting(at, date_of(at), noon_on) }
+
+fn noon_on(date: time.Date) -> Minute {
   noon = time.TimeOfDay { hour: 12, minute: 0, second: 0, ms: 0 }
-  Calendar.starting(
-    at,
-    date_of(at),
-    date => minute_at(date, noon) else panic("the clock is before 1970"),
-  )
+  (locale.moment_at(date, noon) else date.at(noon)).ms() / ms_per_minute
 }

@@ -2,12 +2,20 @@
 import ../panel
 import ../rules/tub { Tub }
 import ../state
+import ./cook { Cook }
+import ./dish_out { DishOut }
 import ./parts { Frame }
 import ./take_out { TakeOut }
 
 pub view Dialogs() {
   match panel.shown {
     none => {}
+    some(:cook) => <Cook/>
+    some(:dish_out(number)) => {
+      <WithTub number={number}>
+        view found(tub) { <DishOut number={number} tub={tub}/> }
+      </WithTub>
+    }
     some(:take_out(number, fate)) => {
       <WithTub number={number}>
         view found(tub) { <TakeOut number={number} tub={tub} first_fate={fate}/> }

@@ -5,7 +5,10 @@ import ./limits { Minute }
 import ./soup { Soup }
 import ./tub { Tub }
 
-pub type Portions = Int where 1 <= it <= 200, "Enter from 1 to 200 portions."
+// More than any household's pot holds, so it catches a slip of the finger.
+pub const most_portions = 200
+
+pub type Portions = Int where 1 <= it <= most_portions
 
 // The ways for a portion to leave the kitchen.
 pub table Fate | label: Str {

@@ -32,3 +32,11 @@ pub fn leave(tab: BrowserTab, time: Duration) {
   wait(time)
   tab.show()
 }
+
+// Cooks a pot just now, and leaves its "Dish out" dialog open.
+pub fn cook(tab: BrowserTab, soup: Str, portions: Int) {
+  tab.click("Cook a pot")
+  tab.click(css("dialog button", text: soup))
+  tab.type("Portions", "{portions}")
+  tab.click("Add the pot")
+}

@@ -1,0 +1,82 @@
+// Shares a pot, or any container, out into smaller ones.
+import ../panel
+import ../rules/history { Place }
+import ../rules/home { fillings }
+import ../rules/kitchen { Portions }
+import ../rules/outlook { Outlook }
+import ../rules/tub { Tub }
+import ../state
+import ../views/art { Vessel }
+import ../words
+import ./parts { Frame, Stepper }
+
+pub view DishOut(number: Int, tub: Tub) {
+  var size: Int? = min(tub.portions.size, usual_size())
+  var in_fridge: Int? = if tub.place == :freezer { 0 } else { 1 }
+
+  live valid_size = Portions.of(@size else 0)
+  live filled = @valid_size.map(it => fillings(tub.portions.size, it)) else []
+  live places = List.filled_by(@filled.size, at => if at < (@in_fridge else 0) {
+    Place.fridge
+  } else {
+    Place.freezer
+  })
+
+  // Larger containers can leave fewer of them than were meant for the fridge.
+  task keep_fridge_count {
+    restart on @filled.size
+
+    if @filled.size > 0 { @in_fridge = @in_fridge.map(it => min(it, @filled.size)) }
+  }
+
+  <Frame title="Dish out the {tub.soup.label}">
+    <form on.submit={save(number, @valid_size else return, @places)}>
+      <Stepper label="Portions in each" count={edit @size} low={1} high={tub.portions.size}/>
+      <Stepper
+        label="Containers for the fridge"
+        count={edit @in_fridge}
+        low={0}
+        high={@filled.size}
+      />
+      <ul class="containers">
+        for at, place in @places key at {
+          label = if at == 0 { number } else { state.home.kitchen.next_tub + at - 1 }
+          <li class.frozen={place == :freezer}>
+            <Vessel soup={tub.soup} place={place} portions={@filled[at]} number={label}/>
+            <span><strong>"{@filled[at]}"</strong> " to {place.name}"</span>
+          </li>
+        }
+      </ul>
+      if @valid_size is some(each_has) {
+        <p class="muted" role="status">{verdict(number, each_has, @places)}</p>
+      }
+      <footer>
+        <button type="button" on.click={panel.close()}>"Not now"</button>
+        <button class="primary">"Put away"</button>
+      </footer>
+    </form>
+  </Frame>
+}
+
+// A container that feeds the whole family once.
+fn usual_size() -> Int { max(2, state.home.household.people.size) }
+
+// Tries the split on a copy of the home, to see what the plan would make of it.
+fn verdict(number: Int, size: Portions, places: [Place]) -> Text {
+  var trial = copy state.home
+  trial.dish_out(number, size, places, state.now) catch _ { return "" }
+  outlook = Outlook.of(trial, state.calendar)
+  var spare = 0
+  for other, tub in trial.kitchen.tubs {
+    if other == number or not state.home.kitchen.tubs.has(other) {
+      spare += tub.portions.size - outlook.planned(other)
+    }
+  }
+
+  if spare == 0 { return "Every portion has a meal in the plan." }
+  "{words.portions(spare)} would have no meal within your limits."
+}
+
+fn save(number: Int, size: Portions, places: [Place]) {
+  if state.change((home, now) => home.dish_out(number, size, places, now)) { panel.close() }
+}
