@@ -21,3 +21,5 @@ body { background: light-dark(#faf4e8, #171412) }
 [data-soup=ewedu] { --soup: #2f7d3b; --oil: #6fb04c; --leaf: #1b4f25; --lid: #2f7fbf }
 [data-soup=banga] { --soup: #b9481a; --oil: #f08a1c; --leaf: #4c4a1f; --lid: #e0661c }
 [data-soup=pepper] { --soup: #b08a4c; --oil: #d3ab62; --leaf: #c8321c; --lid: #8548a8 }
+
+dialog form p { margin: 0 }

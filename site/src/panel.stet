@@ -2,7 +2,7 @@
 import ./rules/kitchen { Fate }
 import ./state
 
-pub type Panel = cook | dish_out(tub: Int) | take_out(tub: Int, fate: Fate)
+pub type Panel = cook | details(tub: Int) | dish_out(tub: Int) | take_out(tub: Int, fate: Fate)
 
 pub var shown: Panel? = none
 

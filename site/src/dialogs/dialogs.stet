@@ -3,6 +3,7 @@ import ../panel
 import ../rules/tub { Tub }
 import ../state
 import ./cook { Cook }
+import ./details { Details }
 import ./dish_out { DishOut }
 import ./parts { Frame }
 import ./take_out { TakeOut }
@@ -11,6 +12,11 @@ pub view Dialogs() {
   match panel.shown {
     none => {}
     some(:cook) => <Cook/>
+    some(:details(number)) => {
+      <WithTub number={number}>
+        view found(tub) { <Details number={number} tub={tub}/> }
+      </WithTub>
+    }
     some(:dish_out(number)) => {
       <WithTub number={number}>
         view found(tub) { <DishOut number={number} tub={tub}/> }

@@ -9,7 +9,7 @@ test "the sample kitchen shows each container in its place, with each place's to
   expect places.map(place => numbers_in(tab, place)) == [[11], [4, 7], [2, 5, 6, 8, 9], [10]]
   expect tab.texts(css(".lane .total"))
     == ["12 portions", "7 portions", "25 portions", "3 portions"]
-  expect card_lines(tab, 11) == ["Okra", "12 portions", "Limit in 3 h", "12 unplanned"]
+  expect card_lines(tab, 11) == ["Okra", "12 portions", "Limit in 3 h"]
   expect card_lines(tab, 10) == ["Stew", "3 portions", "Limit in 36 h"]
   expect card_lines(tab, 2) == ["Efo riro", "5 portions", "Limit in 21 days"]
 }

@@ -1,4 +1,10 @@
+.container { display: grid; width: 100% }
+.container .small { margin: 0 .4rem .4rem }
+
 .tub {
+  gap: 0;
+  border-radius: inherit;
+  cursor: inherit;
   display: grid;
   justify-items: center;
   align-content: start;

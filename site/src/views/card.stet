@@ -1,4 +1,5 @@
 // One container, as it appears on the board.
+import ../panel
 import ../rules/deadline
 import ../rules/limits { day }
 import ../rules/tub { Tub }
@@ -11,17 +12,34 @@ pub view Card(number: Int, tub: Tub) {
   live left = deadline.next(tub, state.conditions, state.now).at - state.now
   live spare = tub.portions.size - state.outlook.planned(number)
 
-  <div class="tub" class.past={@is_past} data-tub={number}>
-    <span class="vessel">
-      <Vessel soup={tub.soup} place={tub.place} portions={tub.portions.size} number={number}/>
-    </span>
-    <strong>{tub.soup.label}</strong>
-    <span class="amount">{words.portions(tub.portions.size)}</span>
-    if @is_past {
-      <span class="limit">"Past your limit"</span>
-    } else {
-      <span class="limit" class.soon={@left < day}>"Limit in {words.rough_length(@left)}"</span>
-      if @spare > 0 { <span class="spare">"{@spare} unplanned"</span> }
+  <div class="container">
+    <button
+      class="plain tub"
+      class.past={@is_past}
+      data-tub={number}
+      on.click={panel.open(:details(number))}
+    >
+      <span class="vessel">
+        <Vessel soup={tub.soup} place={tub.place} portions={tub.portions.size} number={number}/>
+        <span class="sr-only">"#{number}"</span>
+      </span>
+      <strong>{tub.soup.label}</strong>
+      <span>{words.portions(tub.portions.size)}</span>
+      if @is_past {
+        <span class="limit">"Past your limit"</span>
+      } else {
+        <span class="limit" class.soon={@left < day}>"Limit in {words.rough_length(@left)}"</span>
+        if @spare > 0 and tub.place != :stove { <span class="spare">"{@spare} unplanned"</span> }
+      }
+    </button>
+    if tub.place == :stove and not @is_past {
+      <button
+        class="small primary"
+        aria-label="Dish out {words.label(tub.soup, number)}"
+        on.click={panel.open(:dish_out(number))}
+      >
+        "Dish out"
+      </button>
     }
   </div>
 }
