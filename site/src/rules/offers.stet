@@ -29,7 +29,8 @@ pub fn planned_from(helpings: [Helping], tub: Int) -> Int {
 }
 
 // What's left of a container that could be served at a meal. It's `untouched` if it's frozen and no
-// earlier meal has had it thawed, and `use_by` is its deadline if this meal leaves it alone.
+// earlier meal has had it thawed. `use_by` is its deadline if this meal leaves it alone, and
+// `rest_use_by` is the deadline of its leftovers if this meal has some.
 pub data Offer {
   tub: Int,
   soup: Soup,
@@ -37,6 +38,7 @@ pub data Offer {
   thaw_at: Minute?,
   is_untouched: Bool,
   use_by: Int,
+  rest_use_by: Int,
 }
 
 pub spec fn is_honest(
@@ -75,8 +77,10 @@ pub fn offer(
   thawed_earlier = helpings.first_where(it => it.tub == number)?.thaw_at
   is_untouched = tub.place == :freezer and thawed_earlier is none
   thaw_at = if is_untouched { some(meal.thaw_at) } else { thawed_earlier }
-  if as_served(tub, thaw_at).is_past(conditions, meal.at) { return none }
+  served = as_served(tub, thaw_at)
+  if served.is_past(conditions, meal.at) { return none }
 
-  use_by = deadline.next(as_served(tub, thawed_earlier), conditions, meal.at).at
-  Offer { tub: number, soup: tub.soup, portions, thaw_at, is_untouched, use_by }
+  rest_use_by = deadline.next(served, conditions, meal.at).at
+  use_by = if is_untouched { deadline.next(tub, conditions, meal.at).at } else { rest_use_by }
+  Offer { tub: number, soup: tub.soup, portions, thaw_at, is_untouched, use_by, rest_use_by }
 }

@@ -61,6 +61,11 @@ test "variety gives way when soup would be lost, and only then" {
   expect menu(one_okra, [2, 2, 2, 2]) == ["2 of #1", "2 of #2", "2 of #2", "2 of #1"]
 }
 
+test "a container isn't thawed if its leftovers would crowd out what's in the fridge" {
+  tubs = stock([(:stew, 1, :fridge, 3), (:stew, 5, :freezer, 1), (:okra, 5, :fridge, 1)])
+  expect menu(tubs, [2, 2, 2, 2]) == ["1 of #1, 1 of #3", "2 of #3", "2 of #3", "2 of #2"]
+}
+
 test "a meal sticks to one soup while there's enough of it" {
   tubs = stock([(:okra, 1, :freezer, 1), (:stew, 2, :freezer, 1), (:stew, 2, :freezer, 1)])
   expect menu(tubs, [3]) == ["2 of #2, 1 of #3"]

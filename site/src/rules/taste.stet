@@ -6,18 +6,20 @@ import ./soup { Soup }
 // The meal that's being filled, which still needs `wanted` portions, and what came before it.
 pub data Turn { meals: [Meal], index: Size, wanted: Size, recent: [Soup], helpings: [Helping] }
 
-// Returns a position in `offers`. Each line of the ranking only breaks the ties above it.
+// Returns a position in `offers`. The best offer wastes the least. After that, in order, it matches
+// what's on the table, differs from the last meal, can feed everyone, needs no thawing, is the soup
+// that has gone longest uneaten, and is the oldest.
 pub fn pick(offers: [Offer], turn: Turn) -> Size {
   require offers.size > 0
   claim result < offers.size
 
-  pressing_until = pressing_until(offers, turn)
+  deadlines = slacks(offers, turn)
   served = turn.recent + turn.helpings.map(it => it.soup)
   on_table = turn.soups_at(turn.index)
   previous = turn.previous_soups()
   ranks = offers.map(
     offer => (
-      not (pressing_until is some(until) and offer.use_by <= until),
+      deadlines.sum(slack => slack.loss(offer, turn.wanted)),
       not on_table.has(offer.soup),
       previous.has(offer.soup),
       offers.sum(it => if it.soup == offer.soup { it.portions } else { 0 }) < turn.wanted,
@@ -36,15 +38,32 @@ pub fn pick(offers: [Offer], turn: Turn) -> Size {
   best
 }
 
-// The earliest deadline by which more soup is due than the later meals can eat. Some of that soup
-// would be lost unless this meal takes it.
-fn pressing_until(offers: [Offer], turn: Turn) -> Int? {
+// How many more portions will be eaten by a deadline than have to be. It's negative if some soup
+// will be lost.
+data Slack { until: Int, portions: Int }
+
+fn slacks(offers: [Offer], turn: Turn) -> List<Slack> {
   later = turn.meals[turn.index + 1..]
   horizon = turn.meals[turn.meals.size - 1].at
-  offers.map(it => it.use_by).sorted().first_where(until => {
+  deadlines = Set.of(offers.map(it => it.use_by) + offers.map(it => it.rest_use_by))
+  var found = List<Slack>()
+  for until in deadlines {
+    if until > horizon { continue }
+    eaten = turn.wanted + later.sum(meal => if meal.at <= until { meal.portions } else { 0 })
     due = offers.sum(it => if it.use_by <= until { it.portions } else { 0 })
-    until <= horizon and due > later.sum(meal => if meal.at <= until { meal.portions } else { 0 })
-  })
+    found.push(Slack { until, portions: eaten - due })
+  }
+
+  found
+}
+
+// How much soup would miss this deadline if the meal took the offer. Taking it uses up some of the
+// family's appetite, and thawing a container brings its leftovers' deadline forward.
+fn Slack.loss(self, offer: Offer, wanted: Size) -> Int {
+  taken = min(wanted, offer.portions)
+  was_due = if offer.use_by <= @until { offer.portions } else { 0 }
+  still_due = if offer.rest_use_by <= @until { offer.portions - taken } else { 0 }
+  max(0, taken + still_due - was_due - @portions)
 }
 
 fn Turn.soups_at(self, meal: Size) -> List<Soup> {
