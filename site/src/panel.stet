@@ -1,8 +1,14 @@
 // Which dialog is open. There's only ever one.
+import ./rules/household { Slot }
 import ./rules/kitchen { Fate }
 import ./state
 
-pub type Panel = cook | details(tub: Int) | dish_out(tub: Int) | take_out(tub: Int, fate: Fate)
+pub type Panel =
+  | cook
+  | meal(Slot)
+  | details(tub: Int)
+  | dish_out(tub: Int)
+  | take_out(tub: Int, fate: Fate)
 
 pub var shown: Panel? = none
 

@@ -3,6 +3,7 @@ import storage
 import extra/undo
 import widgets/toasts
 import ./clock
+import ./rules/changes { Replanned, compare }
 import ./rules/forecast { forecast }
 import ./rules/home { Home }
 import ./rules/kitchen { Refusal }
@@ -14,8 +15,11 @@ pub var now = clock.now()
 var first_home = sample(clock.calendar_at(clock.now()))
 var steps = undo.History<Home>.new(max_steps: 100)
 
+// The meals that the latest change rearranged, if it was one that the week should point out.
+pub var replanned = List<Replanned>()
+
 // An Undo here would wipe out what another tab has done, so its changes end the history.
-live saved = storage.slot("soup-pot-board", @first_home, on.outside_change: @steps.clear())
+live saved = storage.slot("soup-pot-board", @first_home, on.outside_change: forget_steps())
 
 pub live home = @saved.value
 pub live calendar = clock.calendar_at(@now)
@@ -25,6 +29,11 @@ pub live conditions = @outlook.conditions
 pub live next_cooking = forecast(@home, @calendar, @outlook)
 pub live can_undo = @steps.can_undo()
 pub live can_redo = @steps.can_redo()
+
+fn forget_steps() {
+  @steps.clear()
+  @replanned = []
+}
 
 task keep_time {
   loop {
@@ -55,7 +64,14 @@ pub fn change(make: pure fn(edit Home, Minute) fails Refusal) -> ignorable Bool 
   }
 
   if before != @home { @steps.record(before) }
+  @replanned = []
   true
+}
+
+// Makes a change, and has the week mark the meals that it rearranges.
+pub fn replan(make: pure fn(edit Home, Minute) fails Refusal) {
+  before = copy @home
+  if change(make) { @replanned = compare(before, @home, @calendar).meals }
 }
 
 table explain(refusal: Refusal) -> Str {
@@ -68,10 +84,15 @@ table explain(refusal: Refusal) -> Str {
 
 pub fn undo() {
   var restored = copy @home
-  if @steps.undo(edit restored) { @saved.set(restored) }
+  if @steps.undo(edit restored) { restore(restored) }
 }
 
 pub fn redo() {
   var restored = copy @home
-  if @steps.redo(edit restored) { @saved.set(restored) }
+  if @steps.redo(edit restored) { restore(restored) }
+}
+
+fn restore(version: Home) {
+  @saved.set(version)
+  @replanned = []
 }

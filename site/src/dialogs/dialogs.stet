@@ -5,6 +5,7 @@ import ../state
 import ./cook { Cook }
 import ./details { Details }
 import ./dish_out { DishOut }
+import ./meal { Meal }
 import ./parts { Frame }
 import ./take_out { TakeOut }
 
@@ -12,6 +13,7 @@ pub view Dialogs() {
   match panel.shown {
     none => {}
     some(:cook) => <Cook/>
+    some(:meal(slot)) => <Meal slot={slot}/>
     some(:details(number)) => {
       <WithTub number={number}>
         view found(tub) { <Details number={number} tub={tub}/> }

@@ -37,7 +37,9 @@ pub data Person { key id: Int, name: Text, misses: List<Routine> = [] }
 
 pub Person is Json
 
-pub type Guests = Int where 0 <= it <= 200, "Enter from 0 to 200 guests."
+pub const most_guests = 200
+
+pub type Guests = Int where 0 <= it <= most_guests
 
 // How one meal differs from the routine. `is_home` has only the people who are breaking theirs.
 pub data Note {

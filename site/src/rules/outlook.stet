@@ -56,6 +56,13 @@ pub fn Menu.short(self) -> Int { @wanted - @helpings.sum(it => it.portions) }
 
 pub fn Menu.soups(self) -> List<Soup> { @helpings.map(it => it.soup) }
 
+// Each container's number, and how many portions come from it.
+pub fn Menu.sources(self) -> List<(Int, Size)> {
+  @helpings.map(it => (it.tub, it.portions)).sorted()
+}
+
+pub fn Outlook.this_week(self) -> [Menu] { @menus[..7 * Sitting.all.size] }
+
 pub fn Outlook.menu(self, slot: Slot) -> Menu? { @menus.first_where(menu => menu.slot == slot) }
 
 pub fn Outlook.next_meal(self) -> Menu? { @menus.first_where(menu => menu.wanted > 0) }

@@ -72,3 +72,8 @@ pub fn Tub.is_past(self, conditions: Conditions, at: Minute) -> Bool {
 
   Limit.all.any(limit => @is_over(limit, conditions, at))
 }
+
+// Whether it's in the freezer with its thawing clock running, as it is after a long cut.
+pub fn Tub.has_softened(self, conditions: Conditions, at: Minute) -> Bool {
+  @place == :freezer and @clock(:thawed, conditions, at) > 0
+}

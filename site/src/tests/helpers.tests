@@ -21,6 +21,8 @@ pub fn card_lines(tab: BrowserTab, number: Int) -> List<Text> {
   tab.texts(css("[data-tub='{number}'] > :not(.vessel)"))
 }
 
+pub fn meal(day: Int, sitting: Str) -> Text { css("[data-day='{day}'] [data-meal={sitting}]") }
+
 // What's written on a meal, below its name. `day` is the day of the month.
 pub fn meal_lines(tab: BrowserTab, day: Int, sitting: Str) -> List<Text> {
   tab.texts(css("[data-day='{day}'] [data-meal={sitting}] :is(strong, .from > span)"))

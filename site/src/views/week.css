@@ -1,6 +1,8 @@
 header { display: flex; flex-wrap: wrap; align-items: center; gap: .25rem .75rem; margin-bottom: .4rem }
 h2 { margin: 0; font: bold 1.15rem var(--font-heading) }
 
+header p { margin: 0; color: var(--muted-foreground); font-size: .85rem }
+
 ol {
   display: grid;
   grid-template-columns: repeat(7, minmax(0, 1fr));
@@ -16,6 +18,10 @@ h3 small { color: var(--muted-foreground); font-size: .8rem; font-weight: normal
 .today h3 { color: var(--primary-text) }
 
 .meal {
+  position: relative;
+  justify-items: start;
+  width: 100%;
+  white-space: normal;
   display: grid;
   grid-template: "bowl sitting" auto "bowl title" auto "from from" 1fr "diners diners" auto / 2.9rem minmax(0, 1fr);
   gap: 0 .5rem;
@@ -27,12 +33,30 @@ h3 small { color: var(--muted-foreground); font-size: .8rem; font-weight: normal
   text-align: left;
 }
 
+.meal:hover { border-color: var(--muted-foreground) }
 .meal.short { border: 1px dashed var(--warm) }
 .meal.quiet, .meal.short:not([data-soup]) { background: none }
 .meal:not([data-soup]) strong { color: var(--muted-foreground); font-weight: normal }
 .meal:not([data-soup]) .bowl { opacity: .55 }
 
-.bowl { grid-area: bowl; align-self: center }
+.meal.changed { border: 1px solid var(--indigo); box-shadow: 0 0 0 1px var(--indigo) }
+
+.was {
+  position: absolute;
+  top: -.5rem;
+  right: .5rem;
+  max-width: 85%;
+  padding: .05rem .45rem;
+  overflow: hidden;
+  border-radius: 1rem;
+  background: #2b3480;
+  color: #fff;
+  font-size: .68rem;
+  text-overflow: ellipsis;
+  white-space: nowrap;
+}
+
+.bowl { width: 100%; grid-area: bowl; align-self: center }
 .sitting { grid-area: sitting; color: var(--muted-foreground); font-size: .72rem }
 strong { grid-area: title; font-size: .92rem }
 

@@ -3,14 +3,19 @@ import avatar { Avatar }
 import icons { Icon }
 import time
 import ../clock
+import ../panel
 import ../rules/outlook { Menu }
+import ../rules/soup { Soup }
 import ../state
 import ../words
 import ./art { Bowl }
 
 pub view Week() {
   <section class="week" aria-labelledby="week-title">
-    <header><h2 id="week-title">"This week's meals"</h2></header>
+    <header>
+      <h2 id="week-title">"This week's meals"</h2>
+      <p>"Choose a meal to say who's home, or to add guests."</p>
+    </header>
     <ol>
       for day in state.calendar.days[..7] key day.date { <DayColumn date={day.date}/> }
     </ol>
@@ -41,15 +46,22 @@ view DayColumn(date: time.Date) {
 view MealCell(menu: Menu) {
   live eaten = state.home.eaten_at(menu.slot)
   live soup = menu.soups().first() else @eaten.first()?.soup
+  live was = state.replanned.first_where(it => it.slot == menu.slot)?.was
 
-  <div
-    class="meal"
+  <button
+    class="plain meal"
+    class.changed={@was is not none}
+    on.click={panel.open(:meal(menu.slot))}
     class.short={menu.short() > 0}
     class.quiet={menu.wanted == 0}
     data-meal={menu.slot.sitting.name}
     data-soup={@soup?.name}
   >
-    <span class="sitting">{menu.slot.sitting.label}</span>
+    <span class="sitting">
+      <span class="sr-only">"{words.date(menu.slot.date)} "</span>
+      {menu.slot.sitting.label}
+    </span>
+    if @was is some(soups) { <span class="was">{change_note(soups, menu)}</span> }
     <span class="bowl"><Bowl soup={@soup}/></span>
     <strong>{title(menu)}</strong>
     <span class="from">
@@ -60,7 +72,15 @@ view MealCell(menu: Menu) {
       if menu.short() > 0 { <span class="missing">"{menu.short()} short"</span> }
     </span>
     <Diners menu={menu}/>
-  </div>
+  </button>
+}
+
+fn change_note(was: [Soup], menu: Menu) -> Text {
+  if was.is_empty() or words.soups(was) == words.soups(menu.soups()) {
+    "Changed"
+  } else {
+    "Was {words.soups(was)}"
+  }
 }
 
 pub fn title(menu: Menu) -> Text {
