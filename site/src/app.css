@@ -22,6 +22,8 @@ hgroup p { margin: 0; color: #cfd3f5; font-size: .82rem }
 .steps { display: flex }
 .masthead .ghost { color: #fff }
 .masthead .ghost:hover { background: #fff2 }
+.cut { background: #ffd36b; color: #231c05 }
+.cut:hover { background: #ffe19a }
 
 main { display: grid; gap: 1rem; padding: 1rem var(--gutter) }
 

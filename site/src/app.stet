@@ -7,6 +7,7 @@ import ./state
 import ./views/art { PotArt }
 import ./views/board { Board }
 import ./views/briefing { Briefing }
+import ./views/notices { Notices }
 import ./views/week { Week }
 import ./words
 
@@ -15,7 +16,7 @@ const config = site.Config { base: "./" }
 view Page() {
   <div class="page">
     <Masthead/>
-    <main><Briefing/><Board/><Week/></main>
+    <main><Notices/><Briefing/><Board/><Week/></main>
     <footer>
       "This board only counts time against your family's own limits. It can't tell you whether food is fit to eat."
     </footer>
@@ -48,6 +49,9 @@ view Masthead() {
         <Icon name={icons.redo_2}/>
       </button>
     </div>
+    <button class="cut" on.click={panel.open(:power_cut)}>
+      <Icon name={icons.zap_off}/>"Power cut"
+    </button>
     <button class="primary" on.click={panel.open(:cook)}>
       <Icon name={icons.plus}/>"Cook a pot"
     </button>

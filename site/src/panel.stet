@@ -5,6 +5,7 @@ import ./state
 
 pub type Panel =
   | cook
+  | power_cut
   | meal(Slot)
   | details(tub: Int)
   | dish_out(tub: Int)

@@ -9,7 +9,9 @@ import ./rules/home { Home }
 import ./rules/kitchen { Refusal }
 import ./rules/limits { Minute }
 import ./rules/outlook { Outlook }
+import ./rules/power
 import ./rules/sample { sample }
+import ./words
 
 pub var now = clock.now()
 var first_home = sample(clock.calendar_at(clock.now()))
@@ -26,9 +28,17 @@ pub live calendar = clock.calendar_at(@now)
 pub live today = @calendar.today()
 pub live outlook = Outlook.of(@home, @calendar)
 pub live conditions = @outlook.conditions
+
+// The conditions if a cut that's going on were never to end, which is what a countdown has to show.
+pub live unrelieved = power.conditions(@home.limits, @home.cuts, @now + @home.limits.minutes(:age))
 pub live next_cooking = forecast(@home, @calendar, @outlook)
 pub live can_undo = @steps.can_undo()
 pub live can_redo = @steps.can_redo()
+
+// Names some containers, as in "Egusi #4, Stew #7".
+pub fn labels(numbers: [Int]) -> Text {
+  numbers.map(number => words.label(@home.kitchen.tubs[number].soup, number)).join(", ")
+}
 
 fn forget_steps() {
   @steps.clear()

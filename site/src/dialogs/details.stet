@@ -59,7 +59,7 @@ view Standing(number: Int, tub: Tub) {
     </p>
   } else {
     <p>
-      "Left here, it reaches your limit on {words.instant(deadline.next(tub, state.conditions, state.now).at)}."
+      "Left here, it reaches your limit on {words.instant(deadline.last_minute(tub, state.unrelieved, state.now))}."
     </p>
     if not @meals.is_empty() { <p>"Planned for {locale.list(@meals)}."</p> }
     if @spare > 0 {
@@ -76,7 +76,7 @@ view Clocks(tub: Tub) {
       for limit in Limit.all {
         used = tub.clock(limit, state.conditions, state.now)
         allowed = state.conditions.limits.minutes(limit)
-        is_running = deadline.is_running(tub, limit, state.conditions, state.now)
+        is_running = deadline.is_running(tub, limit, state.unrelieved, state.now)
         if used == 0 and not is_running { continue }
         <li class.over={used > allowed} class.running={is_running}>
           <span>{limit.label}</span>

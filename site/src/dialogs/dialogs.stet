@@ -3,6 +3,7 @@ import ../panel
 import ../rules/tub { Tub }
 import ../state
 import ./cook { Cook }
+import ./cut { PowerCut }
 import ./details { Details }
 import ./dish_out { DishOut }
 import ./meal { Meal }
@@ -13,6 +14,7 @@ pub view Dialogs() {
   match panel.shown {
     none => {}
     some(:cook) => <Cook/>
+    some(:power_cut) => <PowerCut/>
     some(:meal(slot)) => <Meal slot={slot}/>
     some(:details(number)) => {
       <WithTub number={number}>

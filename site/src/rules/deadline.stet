@@ -18,6 +18,19 @@ pub fn next(tub: Tub, conditions: Conditions, now: Minute) -> Deadline {
   first
 }
 
+// The last minute at which it's within every limit. Unlike `next`, this follows a cut that goes on
+// into the future, and it's too slow for the planner. Clocks only run forward, so it can bisect.
+pub fn last_minute(tub: Tub, conditions: Conditions, now: Minute) -> Minute {
+  var within = now
+  var past = max(now, tub.histories[0].cooked_at) + conditions.limits.minutes(:age) + 1
+  while past - within > 1 {
+    middle = (within + past) / 2
+    if tub.is_past(conditions, middle) { past = middle } else { within = middle }
+  }
+
+  within
+}
+
 pub fn is_running(tub: Tub, limit: Limit, conditions: Conditions, now: Minute) -> Bool {
   tub.clock(limit, conditions, now + 1) > tub.clock(limit, conditions, now)
 }

@@ -30,6 +30,15 @@ test "the deadline is the last minute within every limit" (
   conditions = Conditions { limits: Limits { freezer_holds_hours: 1 }, spells: [spell] }
   if tub.is_past(conditions, now) { return }
   deadline = next(tub, conditions, now)
+  expect last_minute(tub, conditions, now) == deadline.at
   expect broken(tub, conditions, deadline.at) is none
   expect tub.is_over(deadline.limit, conditions, deadline.at + 1)
+}
+
+test "a cut that goes on thaws the freezer, and that can be the first limit to be reached" {
+  spells = [Spell { from: 0, until: 99 * day }]
+  expect last_minute(okra(:fridge), Conditions { ..calm, spells }, hour) == 4 * hour
+  expect last_minute(okra(:freezer), Conditions { ..calm, spells }, hour) == 24 * hour
+  patient = Conditions { limits: Limits { freezer_cut_hours: 200 }, spells }
+  expect last_minute(okra(:freezer), patient, hour) == (12 + 48) * hour
 }

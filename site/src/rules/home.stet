@@ -91,6 +91,13 @@ pub fn Home.serve(edit self, helpings: [Helping], meal: Slot, now: Minute) {
   }
 }
 
+pub fn Home.discard(edit self, numbers: [Int], now: Minute) {
+  for number in numbers {
+    portions = @kitchen.tubs.get(number)?.portions.size else fail Refusal.gone
+    @take_out(number, portions, :discarded, none, now)
+  }
+}
+
 pub fn Home.eaten_at(self, slot: Slot) -> List<Serving> { @diary.filter(it => it.meal == slot) }
 
 // The cut that's still going on.

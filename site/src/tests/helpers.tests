@@ -42,3 +42,10 @@ pub fn cook(tab: BrowserTab, soup: Str, portions: Int) {
   tab.type("Portions", "{portions}")
   tab.click("Add the pot")
 }
+
+// Logs a cut that has just ended, by one of the dialog's buttons such as "6 h".
+pub fn log_cut(tab: BrowserTab, length: Str) {
+  tab.click("Power cut")
+  tab.click(length)
+  tab.click("Log the cut")
+}

@@ -9,7 +9,8 @@ import ./art { Vessel }
 
 pub view Card(number: Int, tub: Tub) {
   live is_past = tub.is_past(state.conditions, state.now)
-  live left = deadline.next(tub, state.conditions, state.now).at - state.now
+  live left = deadline.last_minute(tub, state.unrelieved, state.now) - state.now
+  live has_softened = tub.has_softened(state.conditions, state.now)
   live spare = tub.portions.size - state.outlook.planned(number)
 
   <div class="container">
@@ -20,7 +21,12 @@ pub view Card(number: Int, tub: Tub) {
       on.click={panel.open(:details(number))}
     >
       <span class="vessel">
-        <Vessel soup={tub.soup} place={tub.place} portions={tub.portions.size} number={number}/>
+        <Vessel
+          soup={tub.soup}
+          place={if @has_softened { :thawing } else { tub.place }}
+          portions={tub.portions.size}
+          number={number}
+        />
         <span class="sr-only">"#{number}"</span>
       </span>
       <strong>{tub.soup.label}</strong>
@@ -29,6 +35,7 @@ pub view Card(number: Int, tub: Tub) {
         <span class="limit">"Past your limit"</span>
       } else {
         <span class="limit" class.soon={@left < day}>"Limit in {words.rough_length(@left)}"</span>
+        if @has_softened { <span class="spare">"Counts as thawed"</span> }
         if @spare > 0 and tub.place != :stove { <span class="spare">"{@spare} unplanned"</span> }
       }
     </button>

@@ -10,10 +10,10 @@ pub view Effects(trial: Home) {
 
   <ul class="effects" role="status">
     if not @changes.lost.is_empty() {
-      <li class="danger">"Past your limits: {labels(@changes.lost)}."</li>
+      <li class="danger">"Past your limits: {state.labels(@changes.lost)}."</li>
     }
     if not @changes.softened.is_empty() {
-      <li>"Thawing in the freezer: {labels(@changes.softened)}."</li>
+      <li>"Thawing in the freezer: {state.labels(@changes.softened)}."</li>
     }
     if @changes.meals.is_empty() {
       <li>"This week's meals stay as they are."</li>
@@ -26,10 +26,6 @@ pub view Effects(trial: Home) {
       </li>
     }
   </ul>
-}
-
-fn labels(numbers: [Int]) -> Text {
-  numbers.map(number => words.label(state.home.kitchen.tubs[number].soup, number)).join(", ")
 }
 
 fn cooking_day(date: time.Date?) -> Text {

@@ -1,0 +1,133 @@
+// Logs a power cut, or ends the one that's going on.
+import ../clock
+import ../panel
+import ../rules/home { Home }
+import ../rules/limits { Minute, hour }
+import ../rules/power { Cut }
+import ../state
+import ../views/effects { Effects }
+import ../words
+import ./parts { Buttons, Choice, Frame }
+
+const usual_hours = [1, 3, 6, 13, 25]
+
+pub view PowerCut() {
+  <Frame title="Power cut">
+    if state.home.open_cut() is some(cut) { <EndCut cut={cut}/> } else { <NewCut/> }
+    <EarlierCuts/>
+  </Frame>
+}
+
+view NewCut() {
+  var is_back = true
+  var went_off: Moment? = none
+  var came_back: Moment? = clock.moment(state.now)
+
+  live until = if @is_back { clock.past_minute(@came_back, state.now) } else { some(state.now) }
+  live from = clock.past_minute(@went_off, @until else state.now)
+  live cut = if @from is some(start) and @until is some(end) {
+    some(Cut { id: 0, from: start, until: if @is_back { end } else { none } })
+  } else {
+    none
+  }
+
+  fn set_hours(hours: Int) {
+    @went_off = Minute.of((@until else state.now) - hours * hour).map(clock.moment)
+  }
+
+  <form on.submit={log(@cut else return)}>
+    <Choice
+      label="The light"
+      options={[true, false]}
+      name={it => if it { "Light is back" } else { "Still off" }}
+      chosen={@is_back}
+      on.choose={@is_back = value}
+    />
+    <div class="lengths" role="group" aria-label="How long">
+      <span>"Off for"</span>
+      if not @is_back {
+        <button type="button" class="small" on.click={set_hours(0)}>"Just now"</button>
+      }
+      for hours in usual_hours {
+        <button type="button" class="small" on.click={set_hours(hours)}>"{hours} h"</button>
+      }
+    </div>
+    <label>"Went off" <input type="datetime-local" required value={edit @went_off}/></label>
+    if @is_back {
+      <label>"Came back" <input type="datetime-local" required value={edit @came_back}/></label>
+    }
+    if @cut is some(valid) {
+      <p><strong>"{words.length(valid.end(state.now) - valid.from)} without power"</strong></p>
+      <Effects trial={with_cut(valid)}/>
+    } else if @went_off is not none {
+      <p class="danger" role="alert">"Both times have to be in the past, and in that order."</p>
+    }
+    <Buttons><button class="primary">"Log the cut"</button></Buttons>
+  </form>
+}
+
+fn with_cut(cut: Cut) -> Home {
+  var trial = copy state.home
+  trial.log_cut(cut.from, cut.until)
+  trial
+}
+
+fn log(cut: Cut) {
+  state.replan((home, _) => home.log_cut(cut.from, cut.until))
+  panel.close()
+}
+
+view EndCut(cut: Cut) {
+  var came_back: Moment? = clock.moment(state.now)
+
+  live until = clock.past_minute(@came_back, state.now)
+  live is_valid = @until is some(at) and at >= cut.from
+
+  <form on.submit={if @is_valid { end(@until else return) }}>
+    <p>"The light went off on {words.instant(cut.from)}."</p>
+    <label>"Came back" <input type="datetime-local" required value={edit @came_back}/></label>
+    if not @is_valid {
+      <p class="danger" role="alert">"Enter a time between then and now."</p>
+    }
+    <Buttons><button class="primary">"Up NEPA!"</button></Buttons>
+  </form>
+}
+
+fn end(at: Minute) {
+  state.replan((home, _) => home.end_cut(at))
+  panel.close()
+}
+
+view EarlierCuts() {
+  live cuts = state.home.cuts.sorted_by(cut => -cut.from)
+
+  if not @cuts.is_empty() {
+    <details>
+      <summary>"Logged cuts ({@cuts.size})"</summary>
+      <ul class="cuts" tabindex="-1">
+        for cut in @cuts {
+          <li>
+            <span>
+              "{words.instant(cut.from)}: {cut.until.map(it => words.length(it - cut.from)) else "still off"}"
+            </span>
+            <button
+              class="small ghost"
+              aria-label="Remove the cut of {words.instant(cut.from)}"
+              on.click={remove(cut.id)}
+            >
+              "Remove"
+            </button>
+          </li>
+        }
+      </ul>
+    </details>
+  }
+}
+
+// The next row slides under the pointer, so the second half of a double click is ignored.
+action remove(id: Int) {
+  skip if running
+
+  state.replan((home, _) => home.cuts.retain(cut => cut.id != id))
+  await sleep(400ms)
+}

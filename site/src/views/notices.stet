@@ -1,0 +1,61 @@
+// Whatever needs attention before anything else.
+import icons { Icon }
+import widgets/toasts
+import ../panel
+import ../rules/deadline
+import ../rules/power { Cut }
+import ../state
+import ../words
+
+pub view Notices() {
+  if state.home.open_cut() is some(cut) { <PowerOff cut={cut}/> }
+  <PastLimits/>
+}
+
+view PowerOff(cut: Cut) {
+  <section id="power-off" class="notice dark">
+    <Icon name={icons.zap_off}/>
+    <p>
+      <strong>"No light for {words.length(cut.end(state.now) - cut.from)}."</strong>
+      " {warning()} The plan is redone every minute, as if the light had just come back."
+    </p>
+    <button class="small" on.click={panel.open(:power_cut)}>"The light is back"</button>
+  </section>
+}
+
+// Names the container that the cut will reach first.
+fn warning() -> Text {
+  var deadlines = List<(Int, Text)>()
+  for number in state.home.arranged() {
+    tub = state.home.kitchen.tubs[number]
+    if tub.place == :stove or tub.is_past(state.conditions, state.now) { continue }
+    deadlines.push(
+      (deadline.last_minute(tub, state.unrelieved, state.now), words.label(tub.soup, number))
+    )
+  }
+
+  (at, label) = deadlines.min_by(it => it.0) else return ""
+  "If it stays off, {label} is the first to reach your limit, on {words.instant(at)}."
+}
+
+view PastLimits() {
+  live numbers = state.home.arranged()
+    .filter(it => state.home.kitchen.tubs[it].is_past(state.conditions, state.now))
+  live portions = @numbers.sum(it => state.home.kitchen.tubs[it].portions.size)
+
+  if not @numbers.is_empty() {
+    <section id="past-limits" class="notice past">
+      <Icon name={icons.triangle_alert}/>
+      <p><strong>"Past your limits, and out of the plan:"</strong> " {state.labels(@numbers)}."</p>
+      <button class="small" on.click={discard(@numbers, @portions)}>
+        "Discard {words.portions(@portions)}"
+      </button>
+    </section>
+  }
+}
+
+fn discard(numbers: [Int], portions: Int) {
+  if state.change((home, now) => home.discard(numbers, now)) {
+    toasts.show("{words.portions(portions)} discarded.")
+  }
+}
