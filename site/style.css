@@ -23,3 +23,18 @@ body { background: light-dark(#faf4e8, #171412) }
 [data-soup=pepper] { --soup: #b08a4c; --oil: #d3ab62; --leaf: #c8321c; --lid: #8548a8 }
 
 dialog form p { margin: 0 }
+
+/* A card that holds one section of a screen. */
+.paper {
+  display: grid;
+  grid-template-columns: minmax(0, 1fr);
+  align-content: start;
+  gap: .75rem;
+  padding: 1.1rem 1.25rem;
+  border: 1px solid var(--border);
+  border-radius: 1rem;
+  background: var(--card);
+}
+
+:where(.paper > *) { margin: 0 }
+.paper h2 { font: bold 1.25rem var(--font-heading) }

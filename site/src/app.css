@@ -15,9 +15,13 @@
 }
 
 .logo { width: 3rem }
-hgroup { display: block; margin-right: auto }
+hgroup { display: block }
 h1 { margin: 0; color: inherit; font-size: 1.4rem; line-height: 1.15 }
 hgroup p { margin: 0; color: #cfd3f5; font-size: .82rem }
+
+.screens { display: flex; gap: .2rem; margin: 0 auto 0 1.5rem; border: 0; background: none; box-shadow: none }
+.screens :global([role=tab]) { height: 2.2rem; padding: 0 .9rem; border: 0; border-radius: 2rem; color: #cfd3f5; box-shadow: none }
+.screens :global([role=tab][aria-selected=true]) { background: #ffffff26; color: #fff }
 
 .steps { display: flex }
 .masthead .ghost { color: #fff }
@@ -25,7 +29,9 @@ hgroup p { margin: 0; color: #cfd3f5; font-size: .82rem }
 .cut { background: #ffd36b; color: #231c05 }
 .cut:hover { background: #ffe19a }
 
-main { display: grid; gap: 1rem; padding: 1rem var(--gutter) }
+main { padding: .8rem var(--gutter) }
+.screen { display: grid; grid-template-columns: minmax(0, 1fr); gap: .8rem; margin: 0; padding: 0 }
+.household { display: grid; grid-template-columns: repeat(auto-fit, minmax(min(28rem, 100%), 1fr)); align-items: start; gap: .8rem }
 
 footer {
   margin-top: auto;

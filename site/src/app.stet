@@ -1,12 +1,16 @@
 import icons { Icon }
 import site
+import widgets/tabs
 import widgets/toasts
 import ./dialogs/dialogs { Dialogs }
 import ./panel
+import ./screen { Screen }
 import ./state
 import ./views/art { PotArt }
 import ./views/board { Board }
 import ./views/briefing { Briefing }
+import ./views/family { Family }
+import ./views/limits_form { LimitsForm }
 import ./views/notices { Notices }
 import ./views/week { Week }
 import ./words
@@ -16,7 +20,15 @@ const config = site.Config { base: "./" }
 view Page() {
   <div class="page">
     <Masthead/>
-    <main><Notices/><Briefing/><Board/><Week/></main>
+    <main>
+      <tabs.Panel id="screens" class="screen">
+        <Notices/>
+        match screen.shown {
+          :board => { <Briefing/><Board/><Week/> }
+          :household => <Household/>
+        }
+      </tabs.Panel>
+    </main>
     <footer>
       "This board only counts time against your family's own limits. It can't tell you whether food is fit to eat."
     </footer>
@@ -25,10 +37,27 @@ view Page() {
   </div>
 }
 
+view Household() {
+  <div class="household">
+    <Family/>
+    <LimitsForm key={state.home.limits} saved={state.home.limits}/>
+  </div>
+}
+
 view Masthead() {
   <header class="masthead">
     <span class="logo"><PotArt soup={:egusi}/></span>
     <hgroup><h1>"Soup Pot Board"</h1><p>{words.instant(state.now)}</p></hgroup>
+    <tabs.Tabs
+      id="screens"
+      class="screens"
+      aria-label="Screens"
+      items={Screen.all}
+      selected={screen.shown}
+      on.select={screen.show(value)}
+    >
+      view label(item) { {item.label} }
+    </tabs.Tabs>
     <div class="steps">
       <button
         class="icon ghost"

@@ -1,0 +1,9 @@
+// Which of the page's screens is showing.
+pub table Screen | label: Str {
+  board          | "Board"
+  household      | "Household"
+}
+
+pub var shown = Screen.board
+
+pub fn show(screen: Screen) { @shown = screen }
