@@ -1,5 +1,6 @@
 import icons { Icon }
 import site
+import widgets/dialog
 import widgets/tabs
 import widgets/toasts
 import ./dialogs/dialogs { Dialogs }
@@ -10,6 +11,7 @@ import ./views/art { PotArt }
 import ./views/board { Board }
 import ./views/briefing { Briefing }
 import ./views/family { Family }
+import ./views/ledger { Ledger }
 import ./views/limits_form { LimitsForm }
 import ./views/notices { Notices }
 import ./views/week { Week }
@@ -25,6 +27,7 @@ view Page() {
         <Notices/>
         match screen.shown {
           :board => { <Briefing/><Board/><Week/> }
+          :pots => <Ledger/>
           :household => <Household/>
         }
       </tabs.Panel>
@@ -33,6 +36,7 @@ view Page() {
       "This board only counts time against your family's own limits. It can't tell you whether food is fit to eat."
     </footer>
     <Dialogs/>
+    <dialog.ConfirmDialog/>
     <toasts.ToastList/>
   </div>
 }

@@ -1,6 +1,7 @@
 // Which of the page's screens is showing.
 pub table Screen | label: Str {
   board          | "Board"
+  pots           | "Pots"
   household      | "Household"
 }
 
