@@ -31,6 +31,7 @@ hgroup p { margin: 0; color: #cfd3f5; font-size: .82rem }
 
 main { padding: .8rem var(--gutter) }
 .screen { display: grid; grid-template-columns: minmax(0, 1fr); gap: .8rem; margin: 0; padding: 0 }
+.stack { --gap: .8rem }
 .household { display: grid; grid-template-columns: repeat(auto-fit, minmax(min(28rem, 100%), 1fr)); align-items: start; gap: .8rem }
 
 footer {

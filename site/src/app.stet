@@ -8,6 +8,7 @@ import ./panel
 import ./screen { Screen }
 import ./state
 import ./views/art { PotArt }
+import ./views/backup { Backups }
 import ./views/board { Board }
 import ./views/briefing { Briefing }
 import ./views/family { Family }
@@ -43,7 +44,7 @@ view Page() {
 
 view Household() {
   <div class="household">
-    <Family/>
+    <div class="stack"><Family/><Backups/></div>
     <LimitsForm key={state.home.limits} saved={state.home.limits}/>
   </div>
 }

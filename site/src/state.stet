@@ -24,6 +24,7 @@ pub var replanned = List<Replanned>()
 live saved = storage.slot("soup-pot-board", @first_home, on.outside_change: forget_steps())
 
 pub live home = @saved.value
+pub live is_unreadable = @saved.is_unreadable
 pub live calendar = clock.calendar_at(@now)
 pub live today = @calendar.today()
 pub live outlook = Outlook.of(@home, @calendar)

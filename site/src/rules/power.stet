@@ -3,7 +3,7 @@ import json { Json }
 import ./limits { Limits, Minute, hour }
 
 // A cut as it was logged. It has no end while the power is still off.
-pub data Cut { key id: Int, from: Minute, until: Minute? }
+pub data Cut { key id: Int, from: Minute, until: Minute? } where from <= (until else from)
 
 pub Cut is Json
 

@@ -111,6 +111,8 @@ view NextCooking() {
           if next.is_early { " " <span class="badge warning">"Earlier than usual"</span> }
         </p>
         <p class="detail">{advice(next)}</p>
+      } else if state.outlook.next_meal() is none {
+        <p class="answer">"Nobody to cook for"</p>
       } else {
         <p class="answer">"Not for four weeks"</p>
         <p class="detail">"No meal is short before then."</p>

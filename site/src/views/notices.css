@@ -8,3 +8,7 @@ p { flex: 1 1 14rem; margin: 0 }
 .past { background: #d9302520 }
 .past > :global(svg), .past strong { color: var(--alarm) }
 .past button { background: var(--card) }
+
+.sample { padding-block: .3rem; background: #5560c01c }
+.sample strong { color: var(--indigo) }
+.sample button:not(.ghost) { background: var(--card) }

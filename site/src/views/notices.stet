@@ -6,10 +6,30 @@ import ../rules/deadline
 import ../rules/power { Cut }
 import ../state
 import ../words
+import ./backup
 
 pub view Notices() {
+  if state.is_unreadable {
+    <p class="alert danger" role="alert">
+      "The board that this browser saved is damaged, so this is the sample. If you have a saved copy, open it under Household."
+    </p>
+  }
+  if state.home.is_sample { <Sample/> }
   if state.home.open_cut() is some(cut) { <PowerOff cut={cut}/> }
   <PastLimits/>
+}
+
+view Sample() {
+  <section id="sample" class="notice sample">
+    <p>
+      <strong>"This is a sample kitchen."</strong>
+      " Dish out the okra, drag a container, add guests to a meal or log a power cut."
+    </p>
+    <button class="small ghost" on.click={state.change((home, _) => home.is_sample = false)}>
+      "Keep it"
+    </button>
+    <button class="small" on.click={backup.start_again()}>"Start my own"</button>
+  </section>
 }
 
 view PowerOff(cut: Cut) {

@@ -1,0 +1,64 @@
+import test_tabs { css, open_blank_tab, open_tab }
+import ./helpers { card_lines, cook, meal_lines, numbers_in }
+
+with test_tabs
+
+test "a family starts its own kitchen from nothing" {
+  tab = open_tab("/")
+  tab.click("Start my own")
+  tab.click("Empty it")
+  expect tab.is_visible("Nobody yet. Add the first person below.")
+    and tab.count(css("#sample")) == 0
+  tab.click("Pots")
+  expect tab.is_visible("No pots yet. Cook one to start the record.")
+  tab.click("Board")
+  expect tab.texts(css(".answer"))
+    == ["Nobody is expected", "Nothing tonight", "Nobody to cook for"]
+  expect meal_lines(tab, 1, "lunch") == ["Nobody home"]
+
+  tab.click("Household")
+  tab.type("Name", "Ada")
+  tab.click("Add person")
+  cook(tab, "Egusi", 4)
+  tab.click("Put away")
+  tab.click("Board")
+  expect meal_lines(tab, 2, "dinner") == ["Egusi", "1 from #2"]
+  expect tab.texts(css("#next-cooking .answer")) == ["Wednesday Earlier than usual"]
+}
+
+test "the sample can be kept" {
+  tab = open_tab("/")
+  tab.click("Keep it")
+  tab.reload()
+  expect tab.count(css("#sample")) == 0 and numbers_in(tab, "fridge") == [4, 7]
+}
+
+test "a saved copy opens on another phone, unless it's been tampered with" {
+  tab = open_tab("/")
+  tab.click("Mark eaten")
+  tab.click("Household")
+  tab.click("Save a copy")
+  saved = tab.downloads()[0].body
+
+  phone = open_tab("/", browser: "phone")
+  phone.click("Household")
+  for at, wrong in [saved.replace(`"eaten":2`, `"eaten":1`), concat(["\{}"]), concat(["egusi"])] {
+    phone.add_file("wrong{at}.json", "application/json", wrong)
+    phone.type(css("input[type=file]"), "wrong{at}.json")
+    expect phone.is_visible("That isn't a saved board, or its portions don't add up.")
+    expect phone.count(css("dialog")) == 0
+  }
+
+  phone.add_file("board.json", "application/json", saved)
+  phone.type(css("input[type=file]"), "board.json")
+  phone.click("Replace")
+  phone.click("Board")
+  expect card_lines(phone, 10)[1] == "1 portion"
+}
+
+test "damaged storage is owned up to" {
+  tab = open_blank_tab()
+  tab.store(:local, "soup-pot-board", "\{\"kitchen\":")
+  tab.visit("/")
+  expect tab.has_text(css(".alert"), "is damaged")
+}
