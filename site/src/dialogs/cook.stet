@@ -3,7 +3,7 @@ import ../clock
 import ../panel
 import ../rules/forecast { soup_to_cook }
 import ../rules/history { Place }
-import ../rules/kitchen { Portions, most_portions }
+import ../rules/kitchen { PotSize, most_portions }
 import ../rules/limits { Minute }
 import ../rules/soup { Soup }
 import ../state
@@ -20,7 +20,7 @@ pub view Cook() {
   live earlier_at = clock.past_minute(@cooked_at, state.now)
 
   fn save() {
-    portions = Portions.of(@count else return) else return
+    portions = PotSize.of(@count else return) else return
     if @is_earlier {
       cook(@soup, portions, @earlier_at else return, @kept_in)
     } else {
@@ -69,7 +69,7 @@ pub view Cook() {
   </Frame>
 }
 
-fn cook(soup: Soup, portions: Portions, at: Minute, place: Place) {
+fn cook(soup: Soup, portions: PotSize, at: Minute, place: Place) {
   state.change((home, _) => { _ = home.kitchen.cook(soup, portions, at, place) })
   panel.open(:dish_out(state.home.kitchen.next_tub - 1))
 }

@@ -4,7 +4,7 @@ import ./calendar { Calendar }
 import ./history { Place }
 import ./home { Home }
 import ./household { Sitting, Slot }
-import ./kitchen { Portions }
+import ./kitchen { PotSize }
 import ./limits { Minute, day, hour }
 import ./soup { Soup }
 
@@ -18,7 +18,7 @@ pub fn at(date: Int, hours: Int) -> Minute { march(date).day_number() * day + ho
 pub fn on(date: Int, hours: Int) -> Calendar { Calendar.in_utc(at(date, hours)) }
 
 // Two people who eat every meal, and containers that were cooked at 8 on Monday morning.
-pub fn couple(tubs: [(Soup, Portions, Place)]) -> Home {
+pub fn couple(tubs: [(Soup, PotSize, Place)]) -> Home {
   var home = Home {}
   home.household.add_person("Ada")
   home.household.add_person("Tunde")

@@ -50,3 +50,14 @@ test "only one cut is open at a time, and ending it leaves the others alone" {
   home.end_cut(70)
   expect home.cuts == [Cut { id: 1, from: 10, until: 20 }, Cut { id: 2, from: 40, until: 70 }]
 }
+
+test "a container can hold more than any one pot" {
+  var home = Home {}
+  home.kitchen.combine(
+    home.kitchen.cook(:stew, 200, 0, :fridge),
+    home.kitchen.cook(:stew, 150, 0, :fridge),
+    0,
+  )
+  home.discard([2], hour)
+  expect home.kitchen.pots.values().map(pot => pot.discarded) == [200, 150]
+}

@@ -8,7 +8,10 @@ import ./tub { Tub }
 // More than any household's pot holds, so it catches a slip of the finger.
 pub const most_portions = 200
 
-pub type Portions = Int where 1 <= it <= most_portions
+pub type PotSize = Int where 1 <= it <= most_portions
+
+// Containers can be combined, so one may hold more than any pot did.
+pub type Portions = Size where it >= 1
 
 // The ways for a portion to leave the kitchen.
 pub table Fate | label: Str {
@@ -22,7 +25,7 @@ pub Fate is Json
 pub data Pot {
   soup: Soup,
   cooked_at: Minute,
-  cooked: Portions,
+  cooked: PotSize,
   eaten: Size = 0,
   shared: Size = 0,
   discarded: Size = 0,
@@ -64,7 +67,7 @@ pub fn Kitchen.new() -> Kitchen { Kitchen {} }
 pub fn Kitchen.stored(self, pot: Int) -> Int { @tubs.values().sum(tub => tub.portions_of(pot)) }
 
 // Adds a pot that has been in `place` since it was cooked, and returns its container's number.
-pub fn Kitchen.cook(edit self, soup: Soup, portions: Portions, at: Minute, place: Place) -> Int {
+pub fn Kitchen.cook(edit self, soup: Soup, portions: PotSize, at: Minute, place: Place) -> Int {
   claim every number, tub in old @tubs { @tubs.get(number) == tub }
   claim @tubs.get(result) is some(tub)
     and tub.portions.size == portions

@@ -2,7 +2,7 @@
 import ./calendar { Calendar }
 import ./history { Place }
 import ./home { Home }
-import ./kitchen { Portions }
+import ./kitchen { PotSize }
 import ./limits { Minute, day, hour }
 import ./soup { Soup }
 
@@ -32,6 +32,6 @@ fn stock(edit home: Home, calendar: Calendar) {
 }
 
 // Cooks a pot, and dishes it out in fives an hour later.
-fn cook(edit home: Home, soup: Soup, portions: Portions, at: Minute, places: [Place]) {
+fn cook(edit home: Home, soup: Soup, portions: PotSize, at: Minute, places: [Place]) {
   home.dish_out(home.kitchen.cook(soup, portions, at, :stove), 5, places, at + hour)
 }
