@@ -22,6 +22,8 @@ body { background: light-dark(#faf4e8, #171412) }
 [data-soup=banga] { --soup: #b9481a; --oil: #f08a1c; --leaf: #4c4a1f; --lid: #e0661c }
 [data-soup=pepper] { --soup: #b08a4c; --oil: #d3ab62; --leaf: #c8321c; --lid: #8548a8 }
 
+/* A dialog grows downward as its preview changes, so its buttons don't slide from under a finger. */
+dialog:modal { max-height: 88dvh; margin-top: 6dvh; overflow: auto }
 dialog form p { margin: 0 }
 
 /* A card that holds one section of a screen. */

@@ -41,3 +41,16 @@ footer {
   font-size: .85rem;
   text-align: center;
 }
+
+@media (max-width: 56rem) {
+  .masthead { column-gap: .5rem }
+  hgroup { flex: 1 1 calc(100% - 10rem) }
+  .screens { order: 1; flex: 1 0 100%; margin: 0 }
+  .screens :global([role=tab]), .masthead > button { flex: 1 1 30% }
+  .screens :global([role=tab]) { justify-content: center }
+}
+
+@media (max-width: 32rem) {
+  .page { --gutter: .6rem }
+  h1 { font-size: 1.2rem }
+}

@@ -3,6 +3,7 @@ import site
 import widgets/dialog
 import widgets/tabs
 import widgets/toasts
+import widgets/tooltips
 import ./dialogs/dialogs { Dialogs }
 import ./panel
 import ./screen { Screen }
@@ -39,6 +40,7 @@ view Page() {
     <Dialogs/>
     <dialog.ConfirmDialog/>
     <toasts.ToastList/>
+    <tooltips.Tooltips/>
   </div>
 }
 
@@ -67,7 +69,7 @@ view Masthead() {
       <button
         class="icon ghost"
         aria-label="Undo"
-        title="Undo"
+        data-tip="Undo"
         disabled={not state.can_undo}
         on.click={state.undo()}
       >
@@ -76,7 +78,7 @@ view Masthead() {
       <button
         class="icon ghost"
         aria-label="Redo"
-        title="Redo"
+        data-tip="Redo"
         disabled={not state.can_redo}
         on.click={state.redo()}
       >

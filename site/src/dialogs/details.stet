@@ -59,7 +59,7 @@ view Standing(number: Int, tub: Tub) {
     </p>
   } else {
     <p>
-      "Left here, it reaches your limit on {words.instant(deadline.last_minute(tub, state.unrelieved, state.now))}."
+      "Left here{if state.home.open_cut() is none { "" } else { " with no light" }}, it reaches your limit on {words.instant(deadline.last_minute(tub, state.unrelieved, state.now))}."
     </p>
     if not @meals.is_empty() { <p>"Planned for {locale.list(@meals)}."</p> }
     if @spare > 0 {

@@ -37,7 +37,7 @@ test "a cut that outlasts the freezer thaws it, and a day-long one loses it" {
   expect tab.texts(css(".effects li"))[1]
     == "Thawing in the freezer: Efo riro #2, Egusi #5, Egusi #6, Stew #8, Stew #9."
   tab.click("Log the cut")
-  expect card_lines(tab, 2)[2..4] == ["Limit in 47 h", "Counts as thawed"]
+  expect card_lines(tab, 2)[2..4] == ["Limit in 47 h", "Thawing"]
   expect meal_lines(tab, 3, "lunch") == ["No soup yet", "2 short"]
   log_cut(tab, "25 h")
   expect tab.is_visible("Discard 35 portions")
@@ -68,7 +68,8 @@ test "a cut that's still on counts down, and is ended at the time that the light
     css("#power-off"),
     "No light for 1 h. If it stays off, Egusi #4 is the first to reach your limit, on Mon 1 Mar, 12 pm.",
   )
-  expect card_lines(tab, 4)[2] == "Limit in 3 h" and card_lines(tab, 5)[2] == "Limit in 23 h"
+  expect card_lines(tab, 4)[2..] == ["Limit in 3 h", "if no light"]
+    and card_lines(tab, 5)[2] == "Limit in 23 h"
   leave(tab, 181m)
   expect card_lines(tab, 4)[2] == "Past your limit" and not tab.has_text(css(".week"), "#4")
 

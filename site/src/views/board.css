@@ -1,7 +1,7 @@
 .kitchen {
   display: grid;
   grid-template-columns: 1.4fr 2.35fr 5.65fr 1.4fr 2fr;
-  gap: .6rem;
+  gap: .5rem;
 }
 
 .lane {
@@ -36,7 +36,7 @@ h2 :global(svg) { width: 1rem; color: color-mix(in oklab, var(--tint) 75%, var(-
 
 .cards {
   display: grid;
-  grid-template-columns: repeat(auto-fill, minmax(6.4rem, 1fr));
+  grid-template-columns: repeat(auto-fill, minmax(5.9rem, 1fr));
   align-content: start;
   gap: .35rem;
   min-height: 6rem;
@@ -66,3 +66,15 @@ h2 :global(svg) { width: 1rem; color: color-mix(in oklab, var(--tint) 75%, var(-
 .diary li { display: flex; align-items: center; gap: .35rem; margin: 0 }
 .diary li::before { content: ""; flex: none; width: .55rem; height: .55rem; border-radius: 50%; background: var(--soup) }
 .diary small { margin-left: auto; color: var(--muted-foreground); white-space: nowrap }
+
+@media (max-width: 72rem) {
+  .kitchen { grid-template-columns: repeat(6, minmax(0, 1fr)) }
+  [data-place=stove], [data-place=table] { grid-column: span 2 }
+  [data-place=fridge], [data-place=thawing] { grid-column: span 4 }
+  [data-place=freezer] { grid-column: span 6 }
+}
+
+@media (max-width: 32rem) {
+  [data-place=thawing], [data-place=table] { grid-column: span 3 }
+  .cards { grid-template-columns: repeat(auto-fill, minmax(5.7rem, 1fr)); min-height: 4rem }
+}

@@ -56,7 +56,7 @@ pub view Board() {
       <section class="lane" data-place={place.name}>
         <header>
           <h2><Icon name={icon(place)}/>{place.label}</h2>
-          <span class="total" title={words.portions(total)}>
+          <span class="total" data-tip={words.portions(total)}>
             "{total}"<span class="sr-only">" portions"</span>
           </span>
         </header>

@@ -1,4 +1,4 @@
-.briefing { display: grid; grid-template-columns: repeat(auto-fit, minmax(min(20rem, 100%), 1fr)); gap: .6rem }
+.briefing { display: grid; grid-template-columns: 1fr 1.2fr 1.1fr; gap: .6rem }
 
 section {
   display: flex;
@@ -26,5 +26,11 @@ p { margin: 0; line-height: 1.3 }
 .detail { color: var(--muted-foreground); font-size: .82rem }
 
 .thaw { display: flex; align-items: center; justify-content: space-between; gap: .5rem }
-.thaw + .thaw { margin-top: .3rem }
-.thaw .detail { display: block }
+.thaw + .thaw { margin-top: .15rem }
+.thaw:only-of-type .detail { display: block }
+.thaw:not(:only-of-type) .answer { font-size: .9rem }
+
+@media (max-width: 64rem) {
+  .briefing { grid-template-columns: minmax(0, 1fr) }
+  .picture { width: 2.9rem }
+}

@@ -18,8 +18,8 @@
 .vessel { width: 4.4rem; margin-bottom: .2rem }
 strong { font-size: .92rem }
 
-.limit { color: var(--muted-foreground); font-size: .74rem }
-.limit.soon, .spare { color: var(--warm); font-size: .74rem; font-weight: 600 }
+.limit { color: var(--muted-foreground); font-size: .72rem }
+.limit.soon, .spare { color: var(--warm); font-size: .72rem; font-weight: 600 }
 
 .past .vessel { filter: grayscale(.85); opacity: .7 }
-.past .limit { padding: .05rem .35rem; border-radius: .4rem; background: #b3261e; color: #fff; font-weight: 600 }
+.past .limit { padding: .05rem .25rem; border-radius: .4rem; background: #b3261e; color: #fff; font-weight: 600 }

@@ -10,6 +10,7 @@ import ./art { Vessel }
 pub view Card(number: Int, tub: Tub) {
   live is_past = tub.is_past(state.conditions, state.now)
   live left = deadline.last_minute(tub, state.unrelieved, state.now) - state.now
+  live left_with_light = deadline.next(tub, state.conditions, state.now).at - state.now
   live has_softened = tub.has_softened(state.conditions, state.now)
   live spare = tub.portions.size - state.outlook.planned(number)
 
@@ -35,7 +36,8 @@ pub view Card(number: Int, tub: Tub) {
         <span class="limit">"Past your limit"</span>
       } else {
         <span class="limit" class.soon={@left < day}>"Limit in {words.rough_length(@left)}"</span>
-        if @has_softened { <span class="spare">"Counts as thawed"</span> }
+        if @left < @left_with_light { <span class="spare">"if no light"</span> }
+        if @has_softened { <span class="spare">"Thawing"</span> }
         if @spare > 0 and tub.place != :stove { <span class="spare">"{@spare} unplanned"</span> }
       }
     </button>

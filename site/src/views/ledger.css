@@ -5,7 +5,7 @@
 
 .totals { display: flex; flex-wrap: wrap; align-items: end; gap: .5rem 1rem }
 .totals div { display: grid }
-dt { color: var(--muted-foreground); font-size: .85rem }
+dt { border-bottom: 3px solid transparent; color: var(--muted-foreground); font-size: .85rem }
 dd { margin: 0; font: bold 2rem / 1.2 var(--font-heading) }
 
 /* The totals read as a sum: cooked = stored + eaten + shared + discarded. */
@@ -17,5 +17,15 @@ dd { margin: 0; font: bold 2rem / 1.2 var(--font-heading) }
 .shares div { background: var(--share) }
 .shares:empty { display: none }
 
+.paper :global(table) { --background: var(--card); --row-background: var(--card) }
+
 .pot { display: flex; align-items: center; gap: .6rem; font-weight: 600 }
 .bowl { flex: none; width: 2.2rem }
+
+@media (max-width: 32rem) {
+  .totals { gap: .3rem }
+  dt { font-size: .7rem }
+  dd { font-size: 1.15rem }
+  [data-share] dt { margin-left: 1.1rem }
+  [data-share] dd::before { width: 1.1rem }
+}

@@ -112,6 +112,7 @@ view StrikeOut(row: Account) {
   if state.home.kitchen.can_strike_out(row.id) {
     <button
       class="icon ghost small"
+      data-tip="Entered by mistake"
       aria-label="Strike out the {row.soup.label} of {words.instant(row.cooked_at)}"
       on.click={strike_out(row.id, row.soup)}
     >

@@ -12,3 +12,8 @@ p { flex: 1 1 14rem; margin: 0 }
 .sample { padding-block: .3rem; background: #5560c01c }
 .sample strong { color: var(--indigo) }
 .sample button:not(.ghost) { background: var(--card) }
+
+@media (max-width: 32rem) {
+  .notice { justify-content: end; padding-block: .55rem }
+  .sample p { flex-basis: 100% }
+}

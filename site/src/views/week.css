@@ -56,11 +56,11 @@ h3 small { color: var(--muted-foreground); font-size: .8rem; font-weight: normal
   white-space: nowrap;
 }
 
-.bowl { width: 100%; grid-area: bowl; align-self: center }
+.bowl { grid-area: bowl; align-self: start; width: 100%; margin-top: .15rem }
 .sitting { grid-area: sitting; color: var(--muted-foreground); font-size: .72rem }
 strong { grid-area: title; font-size: .92rem }
 
-.from { display: flex; flex-wrap: wrap; grid-area: from; align-content: start; column-gap: .6rem; margin: .25rem 0; font-size: .78rem }
+.from { display: flex; flex-wrap: wrap; grid-area: from; align-self: start; column-gap: .6rem; margin: .25rem 0; font-size: .78rem }
 .missing { color: var(--warm); font-weight: 600 }
 
 .diners { display: flex; flex-wrap: wrap; grid-area: diners; align-items: center; gap: 2px }
@@ -72,3 +72,10 @@ strong { grid-area: title; font-size: .92rem }
 .jobs :global(svg) { flex: none; width: .85rem; height: .85rem }
 .thaw { background: #8b7be02e; color: var(--indigo) }
 .cook { background: var(--primary); color: var(--primary-foreground) }
+
+/* On a narrow screen the days run down the page, with their two meals side by side. */
+@media (max-width: 64rem) {
+  ol { grid-template-columns: repeat(auto-fill, minmax(min(19rem, 100%), 1fr)); gap: .6rem 1rem }
+  .day { grid-row: auto; grid-template: auto 1fr auto / repeat(2, minmax(0, 1fr)); gap: .3rem .4rem }
+  h3, .jobs { grid-column: 1 / -1 }
+}

@@ -97,7 +97,7 @@ view Diners(menu: Menu) {
   live at_home = state.home.household.people.filter(person => @note.expects(person))
 
   <span class="diners">
-    for person in @at_home { <Avatar name={person.name} title={person.name}/> }
+    for person in @at_home { <Avatar name={person.name} data-tip={person.name}/> }
     if @note.guests > 0 {
       <span class="guests">"+{@note.guests.with_noun("guest", "guests")}"</span>
     }
