@@ -9,7 +9,6 @@ import ./rules/home { Home }
 import ./rules/kitchen { Refusal }
 import ./rules/limits { Minute }
 import ./rules/outlook { Outlook }
-import ./rules/power
 import ./rules/sample { sample }
 import ./words
 
@@ -31,7 +30,7 @@ pub live outlook = Outlook.of(@home, @calendar)
 pub live conditions = @outlook.conditions
 
 // The conditions if a cut that's going on were never to end, which is what a countdown has to show.
-pub live unrelieved = power.conditions(@home.limits, @home.cuts, @now + @home.limits.minutes(:age))
+pub live unrelieved = @home.conditions(@now + @home.limits.minutes(:age))
 pub live next_cooking = forecast(@home, @calendar, @outlook)
 pub live can_undo = @steps.can_undo()
 pub live can_redo = @steps.can_redo()

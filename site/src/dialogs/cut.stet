@@ -105,7 +105,7 @@ view EarlierCuts() {
     <details>
       <summary>"Logged cuts ({@cuts.size})"</summary>
       <ul class="cuts" tabindex="-1">
-        for cut in @cuts {
+        for cut in @cuts row_height 32 {
           <li>
             <span>
               "{words.instant(cut.from)}: {cut.until.map(it => words.length(it - cut.from)) else "still off"}"

@@ -90,6 +90,7 @@ fn History.softens_at(self, spell: Spell, limits: Limits) -> Int {
 
 // What one spell without power has put on a limit's clock.
 fn History.cut_clock(self, limit: Limit, spell: Spell, limits: Limits, at: Minute) -> Int {
+  if spell.until <= @cooked_at { return 0 }
   until = min(spell.until, at)
   match limit {
     :fridge_cut => @minutes_in(:in_fridge, spell.from, until)
@@ -125,6 +126,7 @@ pub fn History.clock(self, limit: Limit, conditions: Conditions, at: Minute) -> 
     or any spell in conditions.spells { result == @cut_clock(limit, spell, conditions.limits, at) }
 
   var worst = @plain_clock(limit, at)
+  if limit is :stove | :unfrozen | :age { return worst }
   for spell in conditions.spells {
     worst = max(worst, @cut_clock(limit, spell, conditions.limits, at))
   }

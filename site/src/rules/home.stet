@@ -5,7 +5,7 @@ import ./household { Household, Slot }
 import ./kitchen { Fate, Kitchen, Portions, Refusal }
 import ./limits { Limits, Minute, day }
 import ./offers { Helping }
-import ./power { Cut }
+import ./power { Conditions, Cut }
 import ./soup { Soup }
 
 // The pots keep the totals for good, so the diary only has to go back far enough to vary the menu.
@@ -99,6 +99,11 @@ pub fn Home.discard(edit self, numbers: [Int], now: Minute) {
 }
 
 pub fn Home.eaten_at(self, slot: Slot) -> List<Serving> { @diary.filter(it => it.meal == slot) }
+
+// What the containers are judged by. A cut that's still going on counts up to `now`.
+pub fn Home.conditions(self, now: Minute) -> Conditions {
+  @kitchen.narrowed(power.conditions(@limits, @cuts, now))
+}
 
 // The cut that's still going on.
 pub fn Home.open_cut(self) -> Cut? { @cuts.first_where(cut => cut.until is none) }

@@ -2,6 +2,7 @@
 import json { Json }
 import ./history { History, Place }
 import ./limits { Minute }
+import ./power { Conditions }
 import ./soup { Soup }
 import ./tub { Tub }
 
@@ -204,4 +205,20 @@ pub fn Kitchen.strike_out(edit self, id: Int) {
   if not @can_strike_out(id) { fail Refusal.pot_in_use }
   @tubs.retain((_, tub) => not tub.portions.has(id))
   _ = @pots.swap_remove(id)
+}
+
+// Leaves out the spells that were over before anything here was cooked. They can't count against
+// it, and after a year or two there are so many that they'd make planning slow.
+pub fn Kitchen.narrowed(self, conditions: Conditions) -> Conditions {
+  claim result.limits == conditions.limits
+  claim every spell in conditions.spells {
+    result.spells.has(spell) or every _, tub in @tubs {
+      every past in tub.histories { spell.until <= past.cooked_at }
+    }
+  }
+
+  spells = conditions.spells.filter(
+    spell => @tubs.any((_, tub) => tub.histories.any(past => past.cooked_at < spell.until))
+  )
+  Conditions { limits: conditions.limits, spells }
 }

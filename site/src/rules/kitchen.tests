@@ -1,6 +1,5 @@
 import json
 import ./limits { Limits, day, hour }
-import ./power { Conditions }
 
 const calm = Conditions { limits: Limits {}, spells: [] }
 

@@ -18,7 +18,7 @@ pub data Thaw { key tub: Int, soup: Soup, at: Minute, meal: Slot }
 pub data Outlook { conditions: Conditions, menus: List<Menu>, helpings: List<Helping> }
 
 pub fn Outlook.of(home: Home, calendar: Calendar) -> Outlook {
-  conditions = power.conditions(home.limits, home.cuts, calendar.now)
+  conditions = home.conditions(calendar.now)
   var menus = List<Menu>(), meals = List<Meal>()
   for day in calendar.days {
     for sitting in Sitting.all {

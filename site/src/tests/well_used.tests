@@ -1,0 +1,45 @@
+import json
+import test_tabs { css, open_blank_tab }
+import ../clock
+import ../rules/history { Place }
+import ../rules/home { Home }
+import ../rules/limits { day, hour }
+import ../rules/soup { Soup }
+import ./helpers { meal }
+
+with test_tabs
+
+// Two years of three pots a week and two cuts a day, with the last three weeks' pots still frozen.
+fn two_years_on() -> Home {
+  var home = Home {}
+  for name in ["Ada", "Bisi", "Chidi", "Dayo", "Efe"] { home.household.add_person(name) }
+  for days_ago in reverse 1..=730 {
+    morning = clock.now() - days_ago * day
+    home.log_cut(morning, morning + 3 * hour)
+    home.log_cut(morning + 9 * hour, morning + 11 * hour)
+    if days_ago % 7 != 2 { continue }
+    for soup in [Soup.egusi, :okra, :stew] {
+      number = home.kitchen.cook(soup, 20, morning, :stove)
+      if days_ago > 21 {
+        home.take_out(number, 20, :eaten, none, morning)
+      } else {
+        home.dish_out(number, 4, List.filled(5, Place.freezer), morning + hour)
+      }
+    }
+  }
+
+  home
+}
+
+test "a board that's been used for two years still adds up and plans" {
+  tab = open_blank_tab()
+  tab.store(:local, "soup-pot-board", json.encode(two_years_on()))
+  tab.visit("/")
+  expect tab.texts(css("[data-place=freezer] .total")) == ["180 portions"]
+  tab.click(meal(1, "dinner"))
+  tab.click("Guests: one more")
+  tab.click("Save")
+  tab.click("Mark eaten")
+  tab.click("Pots")
+  expect tab.texts(css(".totals dd")) == ["6300", "175", "6125", "0", "0"]
+}
