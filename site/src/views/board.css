@@ -74,7 +74,10 @@ h2 :global(svg) { width: 1rem; color: color-mix(in oklab, var(--tint) 75%, var(-
   [data-place=freezer] { grid-column: span 6 }
 }
 
+/* A narrow lane grows when a card is dragged across it, and that would push the next lane out from
+   under the finger. So only the last two share a row. */
 @media (max-width: 32rem) {
+  .lane { grid-column: span 6 }
   [data-place=thawing], [data-place=table] { grid-column: span 3 }
   .cards { grid-template-columns: repeat(auto-fill, minmax(5.7rem, 1fr)); min-height: 4rem }
 }
