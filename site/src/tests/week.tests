@@ -48,3 +48,25 @@ test "days and meals go by the device's own clock" {
   expect meal_lines(tab, 28, "lunch") == ["Not recorded"]
   expect meal_lines(tab, 28, "dinner") == ["Okra", "5 from #11"]
 }
+
+test "the week is copied as a message, without the meals that are done" {
+  tab = open_tab("/")
+  tab.click("Mark eaten")
+  tab.click("Copy for the family chat")
+  lines = (tab.copied() else "").lines()
+  expect lines[..10] == [
+    "Soup plan, as of Mon 1 Mar, 9 am",
+    "",
+    "*Mon 1 Mar*",
+    "Dinner: Egusi (5 from #4)",
+    "Thaw #2",
+    "",
+    "*Tue 2 Mar*",
+    "Lunch: Stew (1 from #10, 1 from #7)",
+    "Dinner: Efo riro (5 from #2)",
+    "Thaw #8, #5",
+  ]
+  saturday = lines.find("*Sat 6 Mar*") else panic("Saturday is in the week")
+  expect lines[saturday + 1..saturday + 3]
+    == ["Cooking day", "Lunch: No soup yet (5 portions short)"]
+}

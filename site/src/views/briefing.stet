@@ -3,6 +3,7 @@ import icons { Icon }
 import time
 import widgets/toasts
 import ../clock
+import ../menus
 import ../rules/forecast { Forecast }
 import ../rules/outlook { Menu, Thaw }
 import ../state
@@ -22,7 +23,7 @@ view NextMeal() {
       <div>
         <h2>{words.capitalized(words.meal(menu.slot, state.today))}</h2>
         <p class="answer">{dish(menu)}</p>
-        <p class="detail">{sources(menu)}</p>
+        <p class="detail">{menus.sources(menu)}</p>
       </div>
       if menu.slot == state.outlook.current_meal() and not menu.helpings.is_empty() {
         <button class="small" on.click={serve(menu)}>"Mark eaten"</button>
@@ -40,12 +41,6 @@ view NextMeal() {
 fn dish(menu: Menu) -> Text {
   first = menu.soups().first() else return "No soup to serve"
   "{words.soups(menu.soups())} with {first.goes_with}"
-}
-
-fn sources(menu: Menu) -> Text {
-  var parts = menu.helpings.map(it => "{it.portions} from #{it.tub}")
-  if menu.short() > 0 { parts.push("{words.portions(menu.short())} short") }
-  parts.join(", ")
 }
 
 fn serve(menu: Menu) {

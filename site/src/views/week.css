@@ -1,6 +1,7 @@
-header { display: flex; flex-wrap: wrap; align-items: center; gap: .25rem .75rem; margin-bottom: .4rem }
+header { display: flex; flex-wrap: wrap; align-items: center; gap: .25rem .75rem; margin-bottom: .2rem }
 h2 { margin: 0; font: bold 1.15rem var(--font-heading) }
 
+header button { margin-left: auto }
 header p { margin: 0; color: var(--muted-foreground); font-size: .85rem }
 
 ol {

@@ -2,7 +2,8 @@
 import avatar { Avatar }
 import icons { Icon }
 import time
-import ../clock
+import widgets/toasts
+import ../menus
 import ../panel
 import ../rules/outlook { Menu }
 import ../rules/soup { Soup }
@@ -15,6 +16,9 @@ pub view Week() {
     <header>
       <h2 id="week-title">"This week's meals"</h2>
       <p>"Choose a meal to say who's home, or to add guests."</p>
+      <button class="small ghost" on.click={copy_week()}>
+        <Icon name={icons.copy_icon}/>"Copy for the family chat"
+      </button>
     </header>
     <ol>
       for day in state.calendar.days[..7] key day.date { <DayColumn date={day.date}/> }
@@ -22,9 +26,17 @@ pub view Week() {
   </section>
 }
 
-view DayColumn(date: time.Date) {
-  live thaws = state.outlook.thaws().filter(thaw => clock.date_of(thaw.at) == date)
+action copy_week() {
+  skip if running
 
+  if await Clipboard.write(menus.message()) {
+    toasts.show("The week is copied, ready to paste.")
+  } else {
+    toasts.show("This browser wouldn't copy it.", kind: :error)
+  }
+}
+
+view DayColumn(date: time.Date) {
   <li class="day" class.today={date == state.today} data-day={date.day}>
     <h3>{words.near_date(date, state.today)} " " <small>{words.day_and_month(date)}</small></h3>
     for menu in state.outlook.menus.filter(it => it.slot.date == date) key menu.slot {
@@ -34,10 +46,8 @@ view DayColumn(date: time.Date) {
       if state.next_cooking?.cook_on == date {
         <span class="cook"><Icon name={icons.cooking_pot}/>"Cook"</span>
       }
-      if not @thaws.is_empty() {
-        <span class="thaw">
-          <Icon name={icons.moon}/>"Thaw {@thaws.map(it => "#{it.tub}").join(", ")}"
-        </span>
+      if menus.thawing(date) is some(job) {
+        <span class="thaw"><Icon name={icons.moon}/>{job}</span>
       }
     </p>
   </li>
@@ -63,7 +73,7 @@ view MealCell(menu: Menu) {
     </span>
     if @was is some(soups) { <span class="was">{change_note(soups, menu)}</span> }
     <span class="bowl"><Bowl soup={@soup}/></span>
-    <strong>{title(menu)}</strong>
+    <strong>{menus.title(menu)}</strong>
     <span class="from">
       if not @eaten.is_empty() { <span>"{@eaten.sum(it => it.portions)} eaten"</span> }
       for helping in menu.helpings key helping.tub {
@@ -81,15 +91,6 @@ fn change_note(was: [Soup], menu: Menu) -> Text {
   } else {
     "Was {words.soups(was)}"
   }
-}
-
-pub fn title(menu: Menu) -> Text {
-  if not menu.helpings.is_empty() { return words.soups(menu.soups()) }
-  eaten = state.home.eaten_at(menu.slot)
-  if not eaten.is_empty() { return words.soups(eaten.map(it => it.soup)) }
-  if not state.home.household.note(menu.slot).has_soup { return "Other food" }
-  if state.home.household.portions(menu.slot) == 0 { return "Nobody home" }
-  if menu.is_over { "Not recorded" } else { "No soup yet" }
 }
 
 view Diners(menu: Menu) {

@@ -1,0 +1,44 @@
+// How the plan is put into words, on the page and in the message for the family.
+import time
+import ./clock
+import ./rules/outlook { Menu }
+import ./state
+import ./words
+
+pub fn title(menu: Menu) -> Text {
+  if not menu.helpings.is_empty() { return words.soups(menu.soups()) }
+  eaten = state.home.eaten_at(menu.slot)
+  if not eaten.is_empty() { return words.soups(eaten.map(it => it.soup)) }
+  if not state.home.household.note(menu.slot).has_soup { return "Other food" }
+  if state.home.household.portions(menu.slot) == 0 { return "Nobody home" }
+  if menu.is_over { "Not recorded" } else { "No soup yet" }
+}
+
+pub fn sources(menu: Menu) -> Text {
+  var parts = menu.helpings.map(it => "{it.portions} from #{it.tub}")
+  if menu.short() > 0 { parts.push("{words.portions(menu.short())} short") }
+  parts.join(", ")
+}
+
+// What has to come out of the freezer on a day, as in "Thaw #8, #5".
+pub fn thawing(date: time.Date) -> Text? {
+  thaws = state.outlook.thaws().filter(thaw => clock.date_of(thaw.at) == date)
+  if thaws.is_empty() { none } else { "Thaw {thaws.map(it => "#{it.tub}").join(", ")}" }
+}
+
+// The week as plain text. Chat apps show a line between asterisks in bold.
+pub fn message() -> Text {
+  var lines: List<Text> = ["Soup plan, as of {words.instant(state.now)}"]
+  for day in state.calendar.days[..7] {
+    lines.push("\n*{words.date(day.date)}*")
+    if state.next_cooking?.cook_on == day.date { lines.push("Cooking day") }
+    for menu in state.outlook.this_week() {
+      if menu.slot.date != day.date or menu.wanted == 0 { continue }
+      lines.push("{menu.slot.sitting.label}: {title(menu)} ({sources(menu)})")
+    }
+
+    if thawing(day.date) is some(job) { lines.push(job) }
+  }
+
+  lines.join("\n")
+}
