@@ -124,10 +124,6 @@ view EarlierCuts() {
   }
 }
 
-// The next row slides under the pointer, so the second half of a double click is ignored.
-action remove(id: Int) {
-  skip if running
-
+fn remove(id: Int) {
   state.replan((home, _) => home.cuts.retain(cut => cut.id != id))
-  await sleep(400ms)
 }

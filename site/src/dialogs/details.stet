@@ -112,15 +112,10 @@ view Combine(number: Int, tub: Tub) {
   }
 }
 
-// The next button slides under the pointer, so the second half of a double click is ignored.
-action pour(from: Int, into: Int) {
-  skip if running
-
+fn pour(from: Int, into: Int) {
   if state.change((home, now) => home.kitchen.combine(from, into, now)) {
     toasts.show("Poured #{from} into #{into}.")
   }
-
-  await sleep(400ms)
 }
 
 view Journey(past: History) {

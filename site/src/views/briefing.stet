@@ -87,13 +87,7 @@ fn when(thaw: Thaw) -> Text {
   "{words.near_date(clock.date_of(thaw.at), state.today)} at {words.time_of_day(thaw.at)}"
 }
 
-// The next row slides under the pointer, so the second half of a double click is ignored.
-action take_out(number: Int) {
-  skip if running
-
-  state.change((home, now) => home.put(number, :thawing, now))
-  await sleep(400ms)
-}
+fn take_out(number: Int) { state.change((home, now) => home.put(number, :thawing, now)) }
 
 view NextCooking() {
   <section id="next-cooking">

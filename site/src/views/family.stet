@@ -56,13 +56,7 @@ fn set_routine(id: Int, routine: Routine, is_home: Bool) {
   state.replan((home, _) => home.household.set_routine(id, routine, is_home))
 }
 
-// The next row slides under the pointer, so the second half of a double click is ignored.
-action remove(id: Int) {
-  skip if running
-
-  state.replan((home, _) => home.household.remove_person(id))
-  await sleep(400ms)
-}
+fn remove(id: Int) { state.replan((home, _) => home.household.remove_person(id)) }
 
 view NewMember() {
   var typed = ""
