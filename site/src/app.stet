@@ -1,6 +1,7 @@
 import icons { Icon }
 import site
 import widgets/dialog
+import widgets/shortcuts
 import widgets/tabs
 import widgets/toasts
 import widgets/tooltips
@@ -21,8 +22,25 @@ import ./words
 
 const config = site.Config { base: "./" }
 
+type Step = undo | redo
+
+const commands = [
+  shortcuts.Command { id: Step.undo, label: "Undo", keys: "mod+z" },
+  shortcuts.Command { id: Step.redo, label: "Redo", keys: "mod+shift+z" },
+]
+
 view Page() {
-  <div class="page">
+  var listener = shortcuts.Listener()
+
+  fn press(key: KeyEvent) {
+    match @listener.press(key, commands) {
+      some(:undo) => state.undo()
+      some(:redo) => state.redo()
+      none => {}
+    }
+  }
+
+  <div class="page" on.keydown={press(event)}>
     <Masthead/>
     <main>
       <tabs.Panel id="screens" class="screen">

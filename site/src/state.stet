@@ -13,6 +13,7 @@ import ./rules/sample { sample }
 import ./words
 
 pub var now = clock.now()
+var is_visible = true
 var first_home = sample(clock.calendar_at(clock.now()))
 var steps = undo.History<Home>.new(max_steps: 100)
 
@@ -46,9 +47,11 @@ fn forget_steps() {
 }
 
 task keep_time {
+  run while @is_visible
+
   loop {
     await sleep(clock.until_next_minute())
-    if Window.is_visible() { @now = clock.now() }
+    @now = clock.now()
   }
 }
 
@@ -56,6 +59,7 @@ task keep_time {
 task catch_up {
   loop {
     await Window.wait_for(["focus", "visibilitychange"])
+    @is_visible = Window.is_visible()
     @now = clock.now()
   }
 }

@@ -52,6 +52,8 @@ test "a move can be undone and redone" {
   expect card_lines(tab, 2)[2] == "Limit in 21 days" and tab.is_disabled("Undo")
   tab.click("Redo")
   expect numbers_in(tab, "thawing").has(2)
+  tab.press("ctrl+z")
+  expect numbers_in(tab, "thawing") == [10]
 }
 
 test "two tabs keep each other's moves, and neither can undo the other's" {
