@@ -51,3 +51,27 @@ pub proof fn waiting_never_resets_age(
     history.clocks_only_run_forward(past, limit, conditions, at, later)
   }
 }
+
+// The lemmas above would hold even if every clock were stopped. These two say, without reading a
+// clock, that the plainest kinds of old soup do count as past the limits.
+pub proof fn old_soup_is_past(tub: Tub, part: Size, conditions: Conditions, at: Minute) {
+  require part < tub.histories.size
+  require at - tub.histories[part].cooked_at > conditions.limits.age_days * 24 * 60
+  claim tub.is_past(conditions, at)
+
+  prove tub.is_over(:age, conditions, at)
+}
+
+pub proof fn a_long_cut_spoils_the_fridge(
+  tub: Tub,
+  spell: power.Spell,
+  conditions: Conditions,
+  at: Minute,
+) {
+  require tub.place is :fridge | :thawing and tub.histories[0].since <= spell.from
+  require conditions.spells.has(spell) and spell.until <= at
+  require spell.until - spell.from > conditions.limits.fridge_cut_hours * 60
+  claim tub.is_past(conditions, at)
+
+  prove tub.is_over(:fridge_cut, conditions, at)
+}
