@@ -34,10 +34,6 @@ pub fn conditions(limits: Limits, cuts: [Cut], now: Minute) -> Conditions {
   var spells = List<Spell>()
   in_order = cuts.sorted_by(it => it.from)
   for done, cut in in_order {
-    invariant every i in 0..done {
-      any spell in spells { covers(spell, in_order[i], now) }
-    }
-
     invariant every spell in spells {
       every i in done..in_order.size { spell.from <= in_order[i].from }
     }

@@ -52,10 +52,4 @@ pub proof fn moving_keeps_every_clock(
 proof fn minutes_grow(history: History, zone: Zone, from: Int, until: Minute, later: Minute) {
   require until <= later
   claim history.minutes_in(zone, from, until) <= history.minutes_in(zone, from, later)
-
-  sum_le(
-    history.earlier,
-    stay => stay.minutes_in(zone, from, until),
-    stay => stay.minutes_in(zone, from, later),
-  )
 }

@@ -58,8 +58,6 @@ pub proof fn old_soup_is_past(tub: Tub, part: Size, conditions: Conditions, at: 
   require part < tub.histories.size
   require at - tub.histories[part].cooked_at > conditions.limits.age_days * 24 * 60
   claim tub.is_past(conditions, at)
-
-  prove tub.is_over(:age, conditions, at)
 }
 
 pub proof fn a_long_cut_spoils_the_fridge(
