@@ -62,3 +62,13 @@ test "damaged storage is owned up to" {
   tab.visit("/")
   expect tab.has_text(css(".alert"), "is damaged")
 }
+
+test "emptying the board keeps the family's limits" {
+  tab = open_tab("/")
+  tab.click("Household")
+  tab.type("Out on the stove", "2")
+  tab.click("Save limits")
+  tab.click("Empty the board")
+  tab.click("Empty it")
+  expect tab.count(css(".family li")) == 0 and tab.value("Out on the stove") == "2"
+}

@@ -63,3 +63,12 @@ test "two tabs keep each other's moves, and neither can undo the other's" {
   expect numbers_in(first, "thawing").sorted() == [2, 5, 10]
   expect first.is_disabled("Undo") and second.is_enabled("Undo")
 }
+
+test "a container is drawn as deep as it has portions" {
+  tab = open_tab("/")
+  depths = [7, 10, 4].map(number => tab.bounding_box(css("[data-tub='{number}'] .soup")).height)
+
+  // These hold 2, 3 and 5 portions, so the second step is twice the first.
+  step = depths[1] - depths[0]
+  expect step > 1.0 and (depths[2] - depths[1] - 2.0 * step).abs() < 0.1
+}

@@ -1,5 +1,5 @@
 import test_tabs { css, open_tab }
-import ./helpers { card_lines, leave, meal_lines, numbers_in }
+import ./helpers { card_lines, leave, log_cut, meal_lines, numbers_in }
 
 with test_tabs
 
@@ -55,4 +55,12 @@ test "soup that wasn't taken out last night is due now" {
   expect tab.texts(css("#to-thaw p"))[0] == "Efo riro #2 Now, for today's dinner"
   tab.double_click("Take out Efo riro #2")
   expect numbers_in(tab, "thawing") == [10, 2]
+}
+
+test "what's left of a container that was served from the freezer is thawing" {
+  tab = open_tab("/")
+  log_cut(tab, "6 h")
+  tab.click("Mark eaten")
+  expect numbers_in(tab, "thawing") == [10, 8]
+  expect card_lines(tab, 8) == ["Stew", "3 portions", "Limit in 2 days"]
 }

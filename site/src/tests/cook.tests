@@ -52,3 +52,24 @@ test "a pot needs some portions, and its containers need a size" {
   tab.click("Put away")
   expect numbers_in(tab, "stove") == [11, 12] and tab.is_visible("Put away")
 }
+
+test "a pot from last week that was kept frozen isn't charged for the fridge" {
+  tab = open_tab("/")
+  tab.click("Cook a pot")
+  tab.click("Cooked earlier")
+  tab.type("Cooked at", "2027-02-19T09:00")
+  tab.type("Kept since then", "In the freezer")
+  tab.click("Add the pot")
+  tab.click("Put away")
+  expect numbers_in(tab, "freezer")[5..] == [12, 13, 14]
+  expect card_lines(tab, 12)[2] == "Limit in 20 days"
+}
+
+// As above, the family can eat 18 of the 30 in time.
+test "a card says how many of its portions have no meal" {
+  tab = open_tab("/")
+  cook(tab, "Banga", 30)
+  tab.type("Portions in each", "30")
+  tab.click("Put away")
+  expect card_lines(tab, 12) == ["Banga", "30 portions", "Limit in 4 days", "12 unplanned"]
+}

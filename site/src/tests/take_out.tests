@@ -53,3 +53,17 @@ test "a dialog says so if another tab has emptied its container" {
   second.click(css("dialog .primary"))
   expect first.is_visible("That container isn't there any more.")
 }
+
+test "what's eaten counts towards the meal that's chosen, or towards none" {
+  tab = open_tab("/")
+  for choice in ["Today's dinner", "Some other time"] {
+    tab.click(card(4))
+    tab.click("Eat, share or discard")
+    tab.type("Portions", "2")
+    tab.type("Meal", choice)
+    tab.click(css("dialog .primary"))
+  }
+
+  expect meal_lines(tab, 1, "dinner").has("2 eaten")
+  expect not meal_lines(tab, 1, "lunch").has("2 eaten") and card_lines(tab, 4)[1] == "1 portion"
+}
