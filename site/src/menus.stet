@@ -29,6 +29,10 @@ pub fn thawing(date: time.Date) -> Text? {
 // The week as plain text. Chat apps show a line between asterisks in bold.
 pub fn message() -> Text {
   var lines: List<Text> = ["Soup plan, as of {words.instant(state.now)}"]
+  if state.home.open_cut() is not none {
+    lines.push("The light is still off, so check the board before each meal.")
+  }
+
   for day in state.calendar.days[..7] {
     lines.push("\n*{words.date(day.date)}*")
     if state.next_cooking?.cook_on == day.date { lines.push("Cooking day") }

@@ -70,3 +70,13 @@ test "the week is copied as a message, without the meals that are done" {
   expect lines[saturday + 1..saturday + 3]
     == ["Cooking day", "Lunch: No soup yet (5 portions short)"]
 }
+
+test "a week that's copied during a cut says that it may not hold" {
+  tab = open_tab("/")
+  for step in ["Power cut", "Still off", "1 h", "Log the cut", "Copy for the family chat"] {
+    tab.click(step)
+  }
+
+  expect (tab.copied() else "").lines()[1]
+    == "The light is still off, so check the board before each meal."
+}
