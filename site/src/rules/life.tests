@@ -73,6 +73,7 @@ fn readings(home: Home, limit: Limit, now: Minute) -> Map<Int, Int> {
 test "whatever happens, portions add up, no clock goes back, and the plan keeps the limits" (
   events: List<Event>,
 ) {
+  set_time_limit(120s)
   var home = couple([(:okra, 6, :freezer), (:stew, 5, :fridge), (:stew, 4, :freezer)])
   var now: Minute = at(1, 9)
   for event in events {

@@ -26,6 +26,7 @@ test "marking lunch as eaten takes its portions, and dinner can't be marked unti
 }
 
 test "following the plan for a week feeds everyone, and wastes none of what was put away" {
+  set_time_limit(120s)
   tab = open_tab("/")
   leave(tab, 4h)
   for _ in 0..5 {

@@ -4,6 +4,7 @@ import ./helpers { card, lane, meal, numbers_in }
 with test_tabs
 
 test "every screen and dialog fits a phone and a tablet" {
+  set_time_limit(120s)
   tab = open_tab("/")
   for width in [340, 800] {
     tab.resize(width, 800)

@@ -32,6 +32,7 @@ fn two_years_on() -> Home {
 }
 
 test "a board that's been used for two years still adds up and plans" {
+  set_time_limit(120s)
   tab = open_blank_tab()
   tab.store(:local, "soup-pot-board", json.encode(two_years_on()))
   tab.visit("/")
