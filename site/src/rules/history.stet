@@ -29,6 +29,11 @@ pub type History {
 }
   // No minute since cooking is left out.
   claim @cooked_at + @earlier.sum(stay => stay.until - stay.from) == @since
+  // Each stay begins where the one before it ended.
+  claim @cooked_at == (@earlier.first()?.from else @since)
+  claim every at, stay in @earlier { stay.until == (@earlier.get(at + 1)?.from else @since) }
+  // The thawing clock starts at the end of its first stay in the freezer, and at no other time.
+  claim @thawed_at == @earlier.first_where(stay => stay.place == :freezer)?.until
 
 pub History is Json
 

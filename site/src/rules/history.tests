@@ -1,3 +1,5 @@
+import json
+
 // The soup is cooked at hour 0, and then moved at each of these hours.
 fn after_moves(moves: [(Int, Place)]) -> History {
   var history = History(:stove, 0)
@@ -42,6 +44,23 @@ test "frozen soup begins to thaw once a cut outlasts the freezer" {
   soup = after_moves([(1, :freezer)])
   expect soup.hours(:thawed, 50, spells: [cut(10, 22)]) == 0
   expect soup.hours(:thawed, 50, spells: [cut(10, 23)]) == 28
+}
+
+test "saved text whose thawing time or stays don't fit together isn't read" {
+  soup = after_moves([(1, :freezer), (10, :thawing), (12, :freezer), (20, :fridge)])
+  saved = json.encode(soup)
+  expect json.try_decode<History>(saved) == soup
+  for (right, wrong) in [
+    (`,"thawed_at":600`, ""),
+    (`"thawed_at":600`, `"thawed_at":null`),
+    (`"thawed_at":600`, `"thawed_at":1200`),
+    // These stays are as long as they were, but have slid to where no clock would count them.
+    (`"from":0,"until":60`, `"from":9000,"until":9060`),
+    (`"from":600,"until":720`, `"from":9000,"until":9120`),
+  ] {
+    expect saved.contains(right)
+    expect json.try_decode<History>(saved.replace(right, wrong)) is none
+  }
 }
 
 // This model looks at one minute at a time, and shares no code with the clocks.

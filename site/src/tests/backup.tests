@@ -1,4 +1,5 @@
 import test_tabs { css, open_blank_tab, open_tab }
+import ../clock
 import ./helpers { card_lines, cook, meal_lines, numbers_in }
 
 with test_tabs
@@ -45,7 +46,7 @@ test "a saved copy opens on another phone, unless it's been tampered with" {
   for at, wrong in [saved.replace(`"eaten":2`, `"eaten":1`), concat(["\{}"]), concat(["egusi"])] {
     phone.add_file("wrong{at}.json", "application/json", wrong)
     phone.type(css("input[type=file]"), "wrong{at}.json")
-    expect phone.is_visible("That isn't a saved board, or its portions don't add up.")
+    expect phone.is_visible("That isn't a saved board, or its portions or times don't add up.")
     expect phone.count(css("dialog")) == 0
   }
 
@@ -60,6 +61,19 @@ test "damaged storage is owned up to" {
   tab = open_blank_tab()
   tab.store(:local, "soup-pot-board", "\{\"kitchen\":")
   tab.visit("/")
+  expect tab.has_text(css(".alert"), "is damaged")
+}
+
+test "a board that has lost the time when soup began to thaw isn't opened" {
+  tab = open_tab("/")
+  tab.click("Keep it")
+  saved = tab.stored(:local, "soup-pot-board") else panic("it has just been saved")
+
+  // Stew #10 came out of the freezer at 9 last night.
+  thawed_at = `,"thawed_at":` + "{clock.now() - 12 * 60}"
+  expect saved.contains(thawed_at) and tab.count(css(".alert")) == 0
+  tab.store(:local, "soup-pot-board", saved.replace(thawed_at, ""))
+  tab.reload()
   expect tab.has_text(css(".alert"), "is damaged")
 }
 

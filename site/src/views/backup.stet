@@ -43,7 +43,7 @@ action open_copy(file: File) {
 
   text = await Files.read_text(file)
   backup = json.try_decode<Backup>(text else "") else {
-    toasts.show("That isn't a saved board, or its portions don't add up.", kind: :error)
+    toasts.show("That isn't a saved board, or its portions or times don't add up.", kind: :error)
     return
   }
 
