@@ -10,12 +10,16 @@ import ./rules/kitchen { Refusal }
 import ./rules/limits { Minute }
 import ./rules/outlook { Outlook }
 import ./rules/sample { sample }
+import ./rules/versions { Version, may_swap, undo_minutes }
 import ./words
 
 pub var now = clock.now()
 var is_visible = true
 var first_home = sample(clock.calendar_at(clock.now()))
-var steps = undo.History<Home>.new(max_steps: 100)
+var steps = undo.History<Version>.new(max_steps: 100)
+
+// When the change was made that left the home as it is, or 0 if Undo can't reach that change.
+var made_at: Minute = 0
 
 // The meals that the latest change rearranged, if it was one that the week should point out.
 pub var replanned = List<Replanned>()
@@ -43,6 +47,7 @@ pub fn labels(numbers: [Int]) -> Text {
 
 fn forget_steps() {
   @steps.clear()
+  @made_at = 0
   @replanned = []
 }
 
@@ -77,7 +82,11 @@ pub fn change(make: pure fn(edit Home, Minute) fails Refusal) -> ignorable Bool 
     return false
   }
 
-  if before != @home { @steps.record(before) }
+  if before != @home {
+    @steps.record(Version { home: before, made_at: @made_at })
+    @made_at = at
+  }
+
   @replanned = []
   true
 }
@@ -97,16 +106,28 @@ table explain(refusal: Refusal) -> Str {
 }
 
 pub fn undo() {
-  var restored = copy @home
-  if @steps.undo(edit restored) { restore(restored) }
+  var version = Version { home: @home, made_at: @made_at }
+  if @steps.undo(edit version) and not restore(version) { @steps.redo(edit version) }
 }
 
 pub fn redo() {
-  var restored = copy @home
-  if @steps.redo(edit restored) { restore(restored) }
+  var version = Version { home: @home, made_at: @made_at }
+  if @steps.redo(edit version) and not restore(version) { @steps.undo(edit version) }
 }
 
-fn restore(version: Home) {
-  @saved.set(version)
+// Returns false, and tells the person, if it's too late.
+fn restore(version: Version) -> Bool {
+  @now = clock.now()
+  if not may_swap(Version { home: @home, made_at: @made_at }, version, @now) {
+    toasts.show(
+      "A change to the soup can only be undone or redone for {undo_minutes} minutes.",
+      kind: :error,
+    )
+    return false
+  }
+
+  @saved.set(version.home)
+  @made_at = version.made_at
   @replanned = []
+  true
 }

@@ -49,3 +49,10 @@ pub fn log_cut(tab: BrowserTab, length: Str) {
   tab.click(length)
   tab.click("Log the cut")
 }
+
+// Moves a container by its dialog, to a place such as "Freezer".
+pub fn move(tab: BrowserTab, number: Int, place: Str) {
+  tab.click(card(number))
+  tab.click(css("dialog button", text: place))
+  tab.click("Close")
+}

@@ -1,0 +1,19 @@
+// How far Undo and Redo may go. They put back a whole earlier home, and so rewrite where its soup
+// has been. That's right for a slip of the finger, but not once the soup has really stood there.
+import ./home { Home }
+import ./limits { Minute }
+
+pub const undo_minutes = 10
+
+// The home as some change left it.
+pub data Version { home: Home, made_at: Minute }
+
+// Whether Undo or Redo may go between two versions that are one change apart.
+pub fn may_swap(shown: Version, wanted: Version, now: Minute) -> Bool {
+  // The change made the later of the two.
+  spec is_recent = now - shown.made_at <= 10 or now - wanted.made_at <= 10
+  claim result == (is_recent or wanted.home.kitchen == shown.home.kitchen)
+
+  now - max(shown.made_at, wanted.made_at) <= undo_minutes
+    or wanted.home.kitchen == shown.home.kitchen
+}

@@ -1,0 +1,59 @@
+import test_tabs { BrowserTab, css, open_tab }
+import ./helpers { card_lines, leave, meal, move, numbers_in }
+
+with test_tabs
+
+const too_late = "A change to the soup can only be undone or redone for 10 minutes."
+
+fn add_guest(tab: BrowserTab) {
+  tab.click(meal(6, "dinner"))
+  tab.click("Guests: one more")
+  tab.click("Save")
+}
+
+test "Undo doesn't put soup that has been thawing for days back in the freezer" {
+  tab = open_tab("/")
+  move(tab, 2, "Thawing")
+  leave(tab, 72h)
+  tab.click("Undo")
+  expect tab.is_visible(too_late) and tab.is_disabled("Redo")
+  expect numbers_in(tab, "thawing").has(2) and card_lines(tab, 2)[2] == "Past your limit"
+  expect not tab.has_text(css(".week"), "#2")
+}
+
+test "Redo doesn't freeze soup that has stood in the fridge for days" {
+  tab = open_tab("/")
+  move(tab, 4, "Freezer")
+  tab.click("Undo")
+  leave(tab, 72h)
+  tab.click("Redo")
+  expect tab.is_visible(too_late) and tab.is_disabled("Undo")
+  expect numbers_in(tab, "fridge").has(4) and card_lines(tab, 4)[2] == "Past your limit"
+}
+
+test "each move has its own ten minutes, which a later change doesn't renew" {
+  tab = open_tab("/")
+  move(tab, 2, "Thawing")
+  leave(tab, 1m)
+  move(tab, 5, "Thawing")
+  leave(tab, 9m)
+  move(tab, 6, "Thawing")
+  leave(tab, 1m)
+  tab.click("Undo")
+  tab.click("Undo")
+  expect numbers_in(tab, "thawing") == [10, 2] and not tab.is_visible(too_late)
+  tab.click("Undo")
+  expect numbers_in(tab, "thawing") == [10, 2] and tab.is_visible(too_late)
+  tab.click("Redo")
+  expect numbers_in(tab, "thawing") == [10, 2, 5]
+}
+
+test "a change that leaves the soup alone can be undone and redone days later" {
+  tab = open_tab("/")
+  add_guest(tab)
+  leave(tab, 72h)
+  tab.click("Undo")
+  expect tab.count(css(".guests")) == 0
+  tab.click("Redo")
+  expect tab.texts(css(".guests")) == ["+1 guest"]
+}
