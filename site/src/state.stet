@@ -10,10 +10,11 @@ import ./rules/kitchen { Refusal }
 import ./rules/limits { Minute }
 import ./rules/outlook { Outlook }
 import ./rules/sample { sample }
+import ./rules/timekeeping { board_time, is_behind }
 import ./rules/versions { Version, may_swap, undo_minutes }
 import ./words
 
-pub var now = clock.now()
+pub var device_now = clock.now()
 var is_visible = true
 var first_home = sample(clock.calendar_at(clock.now()))
 var steps = undo.History<Version>.new(max_steps: 100)
@@ -27,8 +28,14 @@ pub var replanned = List<Replanned>()
 // An Undo here would wipe out what another tab has done, so its changes end the history.
 live saved = storage.slot("soup-pot-board", @first_home, on.outside_change: forget_steps())
 
+// The latest time that the device's clock has shown. It's kept apart from the home, so that neither
+// Undo nor a saved copy can take it back.
+live seen = storage.slot("soup-pot-board-seen", Minute(0), shows_notice: false)
+
 pub live home = @saved.value
 pub live is_unreadable = @saved.is_unreadable
+pub live now = board_time(@device_now, @seen.value, @home)
+pub live is_clock_behind = is_behind(@device_now, @now)
 pub live calendar = clock.calendar_at(@now)
 pub live today = @calendar.today()
 pub live outlook = Outlook.of(@home, @calendar)
@@ -51,12 +58,17 @@ fn forget_steps() {
   @replanned = []
 }
 
+fn read_clock() {
+  @device_now = clock.now()
+  if @device_now > @seen.value { @seen.set(@device_now) }
+}
+
 task keep_time {
   run while @is_visible
 
   loop {
+    read_clock()
     await sleep(clock.until_next_minute())
-    @now = clock.now()
   }
 }
 
@@ -65,17 +77,18 @@ task catch_up {
   loop {
     await Window.wait_for(["focus", "visibilitychange"])
     @is_visible = Window.is_visible()
-    @now = clock.now()
+    read_clock()
   }
 }
 
 // Makes a change as one step of Undo. If it's refused, nothing is saved, and the person is told.
 pub fn change(make: pure fn(edit Home, Minute) fails Refusal) -> ignorable Bool {
-  at = clock.now()
-  @now = at
+  read_clock()
+  (at, is_undated) = (@now, @is_clock_behind)
   before = @saved.change(it => {
     var changed = copy it
     make(edit changed, at)
+    if is_undated and changed.kitchen != it.kitchen { fail Refusal.clock_behind }
     replace(edit it, changed)
   }) catch refusal {
     toasts.show(explain(refusal), kind: :error)
@@ -103,6 +116,7 @@ table explain(refusal: Refusal) -> Str {
   :different_soups => "Only containers of the same soup can be combined."
   :same_tub        => "A container can't be poured into itself."
   :pot_in_use      => "Some of that pot has been used or mixed, so it has to stay on the record."
+  :clock_behind    => "This device's clock is behind. Put it right before you change the soup."
 }
 
 pub fn undo() {
@@ -115,9 +129,14 @@ pub fn redo() {
   if @steps.redo(edit version) and not restore(version) { @steps.undo(edit version) }
 }
 
-// Returns false, and tells the person, if it's too late.
+// Returns false, and tells the person, if it's refused.
 fn restore(version: Version) -> Bool {
-  @now = clock.now()
+  read_clock()
+  if @is_clock_behind and version.home.kitchen != @home.kitchen {
+    toasts.show(explain(:clock_behind), kind: :error)
+    return false
+  }
+
   if not may_swap(Version { home: @home, made_at: @made_at }, version, @now) {
     toasts.show(
       "A change to the soup can only be undone or redone for {undo_minutes} minutes.",

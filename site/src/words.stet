@@ -40,6 +40,10 @@ pub fn time_of_day(at: Minute) -> Text {
 
 pub fn instant(at: Minute) -> Text { "{date(clock.date_of(at))}, {time_of_day(at)}" }
 
+pub fn instant_and_year(at: Minute) -> Text {
+  "{date(clock.date_of(at))} {clock.date_of(at).year}, {time_of_day(at)}"
+}
+
 // This rounds down, so it never makes a limit seem further off than it is.
 pub fn rough_length(minutes: Int) -> Text {
   if minutes >= 2 * day { return "{minutes / day} days" }

@@ -22,9 +22,9 @@ pub view Cook() {
   fn save() {
     portions = PotSize.of(@count else return) else return
     if @is_earlier {
-      cook(@soup, portions, @earlier_at else return, @kept_in)
+      cook(@soup, portions, some(@earlier_at else return), @kept_in)
     } else {
-      cook(@soup, portions, clock.now(), :stove)
+      cook(@soup, portions, none, :stove)
     }
   }
 
@@ -69,7 +69,10 @@ pub view Cook() {
   </Frame>
 }
 
-fn cook(soup: Soup, portions: PotSize, at: Minute, place: Place) {
-  state.change((home, _) => { _ = home.kitchen.cook(soup, portions, at, place) })
-  panel.open(:dish_out(state.home.kitchen.next_tub - 1))
+fn cook(soup: Soup, portions: PotSize, earlier_at: Minute?, place: Place) {
+  is_added = state.change((home, now) => {
+    _ = home.kitchen.cook(soup, portions, earlier_at else now, place)
+  })
+
+  if is_added { panel.open(:dish_out(state.home.kitchen.next_tub - 1)) }
 }

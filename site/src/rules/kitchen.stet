@@ -34,7 +34,7 @@ pub data Pot {
 
 pub Pot is Json
 
-pub type Refusal = gone | too_few | different_soups | same_tub | pot_in_use
+pub type Refusal = gone | too_few | different_soups | same_tub | pot_in_use | clock_behind
 
 pub type Kitchen {
   pub readonly pots: Map<Int, Pot> = Map(),

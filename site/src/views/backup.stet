@@ -66,7 +66,6 @@ pub action start_again() {
     accept: "Empty it",
     is_destructive: true,
   ) {
-    state.change((home, _) => home = Home { limits: home.limits })
-    screen.show(:household)
+    if state.change((home, _) => home = Home { limits: home.limits }) { screen.show(:household) }
   }
 }

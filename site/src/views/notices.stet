@@ -14,9 +14,21 @@ pub view Notices() {
       "The board that this browser saved is damaged, so this is the sample. If you have a saved copy, open it under Household."
     </p>
   }
+  if state.is_clock_behind { <ClockBehind/> }
   if state.home.is_sample { <Sample/> }
   if state.home.open_cut() is some(cut) { <PowerOff cut={cut}/> }
   <PastLimits/>
+}
+
+view ClockBehind() {
+  <section id="clock-behind" class="notice past" role="alert">
+    <Icon name={icons.clock_alert}/>
+    <p>
+      <strong>"This device's clock has gone back."</strong>
+      " It says {words.instant_and_year(state.device_now)}, but the board has already reached {words.instant_and_year(state.now)}."
+      " The soup may be older than it shows, and can't be changed until the clock is put right."
+    </p>
+  </section>
 }
 
 view Sample() {

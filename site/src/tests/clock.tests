@@ -1,0 +1,96 @@
+// A page test's clock can't be set back. So these tests check what the page saves as time passes,
+// and then open it on what it would have saved four days from now.
+import json
+import test_tabs { BrowserTab, css, open_blank_tab, open_tab, wait }
+import ../clock
+import ../rules/home { Home }
+import ../rules/limits { day }
+import ./helpers { card_lines, cook, leave, move, numbers_in }
+
+with test_tabs
+
+const seen_key = "soup-pot-board-seen"
+const refusal = "This device's clock is behind. Put it right before you change the soup."
+
+// Egusi #1 went into the fridge a day ago, by the device's clock.
+fn with_egusi() -> Home {
+  var home = Home {}
+  home.household.add_person("Ada")
+  _ = home.kitchen.cook(:egusi, 4, clock.now() - day, :fridge)
+  home
+}
+
+fn open_board(home: Home, minutes_behind: Int) -> BrowserTab {
+  tab = open_blank_tab()
+  tab.store(:local, "soup-pot-board", json.encode(home))
+  tab.store(:local, seen_key, "{clock.now() + minutes_behind}")
+  tab.visit("/")
+  tab
+}
+
+test "the page notes the time on opening, each minute, and on being looked at again" {
+  start = clock.now()
+  tab = open_tab("/")
+  expect tab.stored(:local, seen_key) == "{start}"
+  wait(1m)
+  expect tab.stored(:local, seen_key) == "{start + 1}"
+  leave(tab, 96h)
+  expect tab.stored(:local, seen_key) == "{start + 1 + 4 * day}"
+}
+
+test "setting the clock back doesn't let old soup be frozen in the past" {
+  tab = open_board(with_egusi(), 4 * day)
+  expect tab.has_text(
+    css("#clock-behind"),
+    "It says Mon 1 Mar 2027, 9 am, but the board has already reached Fri 5 Mar 2027, 9 am.",
+  )
+  expect card_lines(tab, 1)[2] == "Past your limit"
+  move(tab, 1, "Freezer")
+  expect tab.is_visible(refusal) and numbers_in(tab, "fridge") == [1]
+
+  leave(tab, 96h)
+  expect tab.count(css("#clock-behind")) == 0
+  move(tab, 1, "Freezer")
+  expect numbers_in(tab, "freezer") == [1] and card_lines(tab, 1)[2] == "Past your limit"
+  expect not tab.has_text(css(".week"), "#1")
+}
+
+test "no pot is cooked while the clock is behind, but the family can still be changed" {
+  tab = open_board(with_egusi(), 6)
+  cook(tab, "Okra", 4)
+  expect tab.is_visible(refusal) and tab.texts(css("dialog h2")) == ["Cook a pot"]
+  tab.click("Cancel")
+  expect numbers_in(tab, "stove") == []
+  tab.click("Household")
+  tab.type("Name", "Bisi")
+  tab.click("Add person")
+  expect tab.count(css(".family li")) == 2
+}
+
+test "a step back of a few minutes stops nothing, and a move is dated by the later time" {
+  tab = open_board(with_egusi(), 5)
+  expect tab.count(css("#clock-behind")) == 0
+  move(tab, 1, "Freezer")
+  saved = json.decode_saved<Home>(tab.stored(:local, "soup-pot-board") else "")
+  expect saved.kitchen.tubs[1].histories[0].since == clock.now() + 5
+}
+
+test "a board from a phone whose clock was later brings that time with it" {
+  var moved = with_egusi(), cut = with_egusi()
+  moved.put(1, :stove, clock.now() + 4 * day)
+  cut.log_cut(clock.now() + 3 * day, clock.now() + 4 * day)
+  for home in [moved, cut] {
+    tab = open_board(home, 0)
+    expect tab.has_text(css("#clock-behind"), "reached Fri 5 Mar 2027, 9 am.")
+    expect card_lines(tab, 1)[2] == "Past your limit"
+    tab.close()
+  }
+}
+
+test "a move can't be undone once the clock is behind" {
+  tab = open_board(with_egusi(), 0)
+  move(tab, 1, "Stove")
+  tab.store(:local, seen_key, "{clock.now() + 6}")
+  tab.click("Undo")
+  expect tab.is_visible(refusal) and numbers_in(tab, "stove") == [1]
+}
