@@ -63,6 +63,15 @@ fn read_clock() {
   if @device_now > @seen.value { @seen.set(@device_now) }
 }
 
+// The way out for a board that has seen a time that was wrong, and would otherwise wait for it.
+pub fn trust_clock() {
+  at = clock.now()
+  @device_now = at
+  @saved.change(it => it.pull_back(at))
+  @seen.set(at)
+  forget_steps()
+}
+
 task keep_time {
   run while @is_visible
 

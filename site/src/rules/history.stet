@@ -63,6 +63,25 @@ pub fn History.moved(self, place: Place, at: Minute) -> History {
   }
 }
 
+fn Stay.clipped(self, now: Minute) -> Stay {
+  Stay { place: @place, from: min(@from, now), until: min(@until, now) }
+}
+
+// This record, with whatever a fast clock dated later than now counted as happening now.
+pub fn History.pulled_back(self, now: Minute) -> History {
+  claim result.place == @place and result.cooked_at == min(@cooked_at, now)
+  claim result.since <= now
+
+  proof clipped_stays_add_up(self, now, @earlier.size)
+  History {
+    cooked_at: min(@cooked_at, now),
+    earlier: @earlier.map(stay => stay.clipped(now)),
+    place: @place,
+    since: min(@since, now),
+    thawed_at: @thawed_at.map(it => min(it, now)),
+  }
+}
+
 // Some of the places, as a clock sees them.
 type Zone = on_stove | in_fridge | in_freezer | out_of_freezer
 

@@ -118,6 +118,15 @@ pub fn Home.log_cut(edit self, from: Minute, until: Minute?) {
   @cuts.push(Cut { id: (@cuts.map(cut => cut.id).max() else 0) + 1, from, until })
 }
 
+// Mends what a fast clock has dated in the future. Such a cut keeps its length, and ends now.
+pub fn Home.pull_back(edit self, now: Minute) {
+  @kitchen.pull_back(now)
+  for edit cut in @cuts {
+    ahead = max(0, cut.end(now) - now)
+    cut = Cut { ..cut, from: max(0, cut.from - ahead), until: cut.until.map(it => min(it, now)) }
+  }
+}
+
 pub fn Home.end_cut(edit self, at: Minute) {
   for edit cut in @cuts { cut.until = cut.end(at) }
 }

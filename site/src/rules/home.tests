@@ -61,3 +61,12 @@ test "a container can hold more than any one pot" {
   home.discard([2], hour)
   expect home.kitchen.pots.values().map(pot => pot.discarded) == [200, 150]
 }
+
+test "a cut that a fast clock dated in the future keeps its length when it's pulled back" {
+  var home = Home {}
+  for (from, until) in [(10, 20), (90, 130), (500, 530)] { home.log_cut(from, until) }
+  home.log_cut(600, none)
+  home.pull_back(100)
+  expect home.cuts.map(cut => (cut.from, cut.until))
+    == [(10, some(20)), (60, some(100)), (70, some(100)), (100, none)]
+}

@@ -207,6 +207,14 @@ pub fn Kitchen.strike_out(edit self, id: Int) {
   _ = @pots.swap_remove(id)
 }
 
+// Redates to now whatever was recorded as happening later.
+pub fn Kitchen.pull_back(edit self, now: Minute) {
+  claim every number, tub in old @tubs { @tubs.get(number) == tub.pulled_back(now) }
+
+  for _, edit pot in @pots { pot.cooked_at = min(pot.cooked_at, now) }
+  for _, edit tub in @tubs { tub = tub.pulled_back(now) }
+}
+
 // Leaves out the spells that were over before anything here was cooked. They can't count against
 // it, and after a year or two there are so many that they'd make planning slow.
 pub fn Kitchen.narrowed(self, conditions: Conditions) -> Conditions {

@@ -40,6 +40,10 @@ pub fn Tub.moved(self, place: Place, at: Minute) -> Tub {
   Tub { ..self, place, histories: @histories.map(past => past.moved(place, at)) }
 }
 
+pub fn Tub.pulled_back(take self, now: Minute) -> Tub {
+  Tub { ..self, histories: @histories.map(past => past.pulled_back(now)) }
+}
+
 // This tub with another poured into it.
 pub fn Tub.mixed(self, other: Tub) -> Tub {
   require other.place == @place

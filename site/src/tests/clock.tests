@@ -94,3 +94,23 @@ test "a move can't be undone once the clock is behind" {
   tab.click("Undo")
   expect tab.is_visible(refusal) and numbers_in(tab, "stove") == [1]
 }
+
+test "a clock that ran a year fast doesn't hold the board there for a year" {
+  var home = with_egusi()
+  next_year = clock.now() + 365 * day
+  home.put(home.kitchen.cook(:okra, 4, clock.now() - day, :freezer), :thawing, next_year)
+  _ = home.kitchen.cook(:stew, 4, next_year, :stove)
+  tab = open_board(home, 365 * day)
+  tab.click("The clock is right")
+  tab.click("Cancel")
+  expect card_lines(tab, 1)[2] == "Past your limit"
+
+  tab.click("The clock is right")
+  tab.click("Take it back")
+  tab.reload()
+  expect tab.count(css("#clock-behind")) == 0
+
+  // What was done by the fast clock counts from now, and not from next year.
+  expect [1, 2, 3].map(number => card_lines(tab, number)[2])
+    == ["Limit in 3 days", "Limit in 2 days", "Limit in 4 h"]
+}

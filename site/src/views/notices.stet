@@ -1,5 +1,6 @@
 // Whatever needs attention before anything else.
 import icons { Icon }
+import widgets/dialog
 import widgets/toasts
 import ../panel
 import ../rules/deadline
@@ -28,7 +29,22 @@ view ClockBehind() {
       " It says {words.instant_and_year(state.device_now)}, but the board has already reached {words.instant_and_year(state.now)}."
       " The soup may be older than it shows, and can't be changed until the clock is put right."
     </p>
+    <button class="small" on.click={trust_clock()}>"The clock is right"</button>
   </section>
+}
+
+action trust_clock() {
+  skip if running
+
+  detail = "Only do this if the later time was wrong. The soup will count as younger, and some that's past your limits may come back into the plan."
+  if await dialog.confirm(
+    "Take the board back to {words.instant_and_year(state.device_now)}?",
+    detail: detail,
+    accept: "Take it back",
+    is_destructive: true,
+  ) {
+    state.trust_clock()
+  }
 }
 
 view Sample() {
