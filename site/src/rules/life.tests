@@ -7,7 +7,8 @@ import ./history { Place }
 import ./home { Home, fillings }
 import ./household { Note }
 import ./kitchen { Fate }
-import ./limits { Limit, Minute, hour }
+import ./limits { Limit, Limits, Minute, hour }
+import ./notebook { Entry, dark_hours }
 import ./outlook { Outlook }
 import ./power
 import ./soup { Soup }
@@ -19,12 +20,13 @@ type Wait = Int where 0 <= it <= 30
 type Event =
   | cook(is_okra: Bool, portions: Few, place: Place)
   | move(tub: Few, place: Place)
-  | dish_out(tub: Few, size: Few)
+  | dish_out(tub: Few, size: Few, first: Place)
   | combine(from: Few, into: Few)
   | take_out(tub: Few, portions: Few, fate: Fate)
   | serve
   | guests(meal: Few, count: Few)
   | cut(hours: Wait, is_over: Bool)
+  | earlier_cut(hours: Wait, ago: Wait)
   | light
   | wait(hours: Wait)
 
@@ -32,26 +34,53 @@ fn Home.number(self, position: Few) -> Int {
   @arranged().get(position % max(1, @kitchen.tubs.size)) else 0
 }
 
-fn apply(edit home: Home, event: Event, edit now: Minute) {
+// Makes the change in the home, and if that isn't refused, writes it in the notebook too.
+fn apply(edit home: Home, edit notebook: Map<Int, Entry>, event: Event, edit now: Minute) {
   outlook = Outlook.of(home, Calendar.in_utc(now))
   match event {
-    :cook(is_okra, portions, place) =>
-      _ = home.kitchen.cook(if is_okra { Soup.okra } else { :stew }, portions, now, place)
-    :move(tub, place) => home.put(home.number(tub), place, now)
-    :dish_out(tub, size) => {
-      portions = home.kitchen.tubs.get(home.number(tub))?.portions.size else 0
-      home.dish_out(home.number(tub), size, fillings(portions, size).map(_ => Place.freezer), now)
+    :cook(is_okra, portions, place) => {
+      number = home.kitchen.cook(if is_okra { Soup.okra } else { :stew }, portions, now, place)
+      notebook[number] = Entry(place, now / hour)
     }
-    :combine(from, into) => home.kitchen.combine(home.number(from), home.number(into), now)
+    :move(tub, place) => {
+      number = home.number(tub)
+      home.put(number, place, now)
+      notebook[number] = notebook[number].moved(place, now / hour)
+    }
+    :dish_out(tub, size, first) => {
+      (number, first_new) = (home.number(tub), home.kitchen.next_tub)
+      count = fillings(home.kitchen.tubs.get(number)?.portions.size else 0, size).size
+      home.dish_out(
+        number,
+        size,
+        List.filled_by(count, i => if i == 0 { first } else { Place.freezer }),
+        now,
+      )
+      for i in 1..count {
+        notebook[first_new + i - 1] = notebook[number].moved(:freezer, now / hour)
+      }
+
+      notebook[number] = notebook[number].moved(first, now / hour)
+    }
+    :combine(from, into) => {
+      (poured, number) = (home.number(from), home.number(into))
+      home.kitchen.combine(poured, number, now)
+      notebook[number] = notebook[number].joined(notebook[poured], now / hour)
+    }
     :take_out(tub, portions, fate) => home.take_out(home.number(tub), portions, fate, none, now)
     :serve => if outlook.menu(outlook.current_meal()) is some(menu) {
       home.serve(menu.helpings, menu.slot, now)
+      for helping in menu.helpings {
+        edit entry = notebook[helping.tub]
+        if entry.place() == :freezer { entry = entry.moved(:thawing, now / hour) }
+      }
     }
     :guests(meal, count) => home.household.set_note(
       Note { slot: outlook.menus[meal].slot, guests: count },
       outlook.menus[0].slot.date,
     )
     :cut(hours, is_over) => home.log_cut(now - hours * hour, if is_over { now } else { none })
+    :earlier_cut(hours, ago) => home.log_cut(now - (ago + hours) * hour, now - ago * hour)
     :light => home.end_cut(now)
     :wait(hours) => now += hours * hour
   }
@@ -70,15 +99,44 @@ fn readings(home: Home, limit: Limit, now: Minute) -> Map<Int, Int> {
   found
 }
 
+// The notebook agrees about which soup is past a limit. And if each container is thawed when the
+// page says, each helping is within the saved limits at the time of its meal.
+fn expect_limits_kept(home: Home, notebook: Map<Int, Entry>, outlook: Outlook, now: Minute) {
+  dark = dark_hours(home.cuts, home.limits, now / hour)
+  for number, tub in home.kitchen.tubs {
+    expect tub.is_past(outlook.conditions, now)
+      == notebook[number].is_past(home.limits, dark, now / hour)
+  }
+
+  thaws = outlook.thaws()
+  for menu in outlook.menus {
+    served = menu.slot.date.day_number() * 24 + if menu.slot.sitting == :lunch { 13 } else { 19 }
+    eaten = max(served, now / hour)
+    for helping in menu.helpings {
+      var entry = copy notebook[helping.tub]
+      if thaws.first_where(it => it.tub == helping.tub) is some(thaw) {
+        expect entry.place() == :freezer and now <= thaw.at <= eaten * hour
+        entry = entry.moved(:thawing, thaw.at / hour)
+      }
+
+      expect entry.place() != :freezer and not entry.is_past(home.limits, dark, eaten)
+    }
+  }
+}
+
 test "whatever happens, portions add up, no clock goes back, and the plan keeps the limits" (
   events: List<Event>,
+  own_limits: Limits?,
 ) {
   set_time_limit(120s)
   var home = couple([(:okra, 6, :freezer), (:stew, 5, :fridge), (:stew, 4, :freezer)])
+  home.limits = own_limits else Limits {}
+  var notebook = Map<Int, Entry>()
+  for number, tub in home.kitchen.tubs { notebook[number] = Entry(tub.place, at(1, 8) / hour) }
   var now: Minute = at(1, 9)
   for event in events {
     before = Limit.all.map(limit => readings(home, limit, now))
-    _ = apply(edit home, event, edit now) catch _ { continue }
+    _ = apply(edit home, edit notebook, event, edit now) catch _ { continue }
 
     // Using a container up takes its readings with it.
     if event is not :take_out(..) | :serve {
@@ -94,6 +152,7 @@ test "whatever happens, portions add up, no clock goes back, and the plan keeps 
       expect not home.kitchen.tubs[helping.tub].is_past(outlook.conditions, now)
     }
 
+    expect_limits_kept(home, notebook, outlook, now)
     if forecast(home, calendar, outlook) is some(next) {
       expect calendar.today() <= next.cook_on <= next.runs_out.date and next.portions > 0
     }
