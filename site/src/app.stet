@@ -23,7 +23,12 @@ import ./words
 const config = site.Config { base: "./" }
 
 // Nothing is saved except by these, whatever handler is added later.
-claim never uses Storage.set except [state.change, state.restore, state.trust_clock, state.read_clock]
+claim never uses Storage.set except [
+  state.change,
+  state.restore,
+  state.trust_clock,
+  state.read_clock,
+]
 
 // The board's time only goes back once someone has agreed to that.
 claim before state.trust_clock() { dialog.confirm returned true }

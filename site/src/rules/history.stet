@@ -5,6 +5,7 @@ import ./limits { Limit, Limits, Minute, hour }
 import ./power { Conditions, Spell }
 
 part proofs/history
+part proofs/minutes
 
 pub table Place | label: Str {
   stove         | "Stove"
@@ -37,7 +38,23 @@ pub type History {
 
 pub History is Json
 
+// Where the soup was during one minute, or none if it hadn't been cooked yet.
+pub spec fn History.place_at(self, minute: Int) -> Place? {
+  if minute < @cooked_at { return none }
+  @earlier.first_where(stay => minute < stay.until)?.place else @place
+}
+
+// How many of these minutes it spent in any of these places, counted one at a time.
+pub spec fn History.time_in(self, places: [Place], from: Int, until: Int) -> Int {
+  range_list(from, until).count(minute => @place_at(minute) is some(place) and places.has(place))
+}
+
 pub fn History.new(place: Place, cooked_at: Minute) -> History {
+  claim result.cooked_at == cooked_at
+  claim every minute: Minute {
+    if minute >= cooked_at { result.place_at(minute) == place }
+  }
+
   History { cooked_at, earlier: [], place, since: cooked_at, thawed_at: none }
 }
 

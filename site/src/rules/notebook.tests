@@ -1,5 +1,5 @@
-// A cook's notebook of where each container has been, and a slow way to judge it, hour by hour. It's
-// written from README.md, and shares no code with the histories, the clocks or the spells.
+// A cook's notebook of where each container has been, and a slow way to judge it, hour by hour.
+// It's written from README.md, and shares no code with the histories, the clocks or the spells.
 import ./history { Place }
 import ./limits { Limits }
 import ./power { Cut }
