@@ -7,6 +7,7 @@ import ./limits { Limits, Minute, day }
 import ./offers { Helping }
 import ./power { Conditions, Cut }
 import ./soup { Soup }
+import ./spoilage
 
 // The pots keep the totals for good, so the diary only has to go back far enough to vary the menu.
 const diary_length = 14 * day
@@ -102,6 +103,9 @@ pub fn Home.eaten_at(self, slot: Slot) -> List<Serving> { @diary.filter(it => it
 
 // What the containers are judged by. A cut that's still going on counts up to `now`.
 pub fn Home.conditions(self, now: Minute) -> Conditions {
+  claim result.limits == @limits
+  claim every _, tub in @kitchen.tubs { spoilage.is_enough_for(tub, result, @cuts, now) }
+
   @kitchen.narrowed(power.conditions(@limits, @cuts, now))
 }
 

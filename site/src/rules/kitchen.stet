@@ -219,6 +219,7 @@ pub fn Kitchen.pull_back(edit self, now: Minute) {
 // it, and after a year or two there are so many that they'd make planning slow.
 pub fn Kitchen.narrowed(self, conditions: Conditions) -> Conditions {
   claim result.limits == conditions.limits
+  claim every spell in result.spells { conditions.spells.has(spell) }
   claim every spell in conditions.spells {
     result.spells.has(spell) or every _, tub in @tubs {
       every past in tub.histories { spell.until <= past.cooked_at }

@@ -14,6 +14,9 @@ pub data Helping { meal: Size, tub: Int, soup: Soup, portions: Size, thaw_at: Mi
 
 // The container as it will be on the day, if the plan is followed.
 pub fn as_served(tub: Tub, thaw_at: Minute?) -> Tub {
+  // The claims about the plan call this too, so a slip here would get past them.
+  claim if thaw_at is some(at) { result == tub.moved(:thawing, at) } else { result == tub }
+
   if thaw_at is some(at) { tub.moved(:thawing, at) } else { tub }
 }
 

@@ -4,10 +4,14 @@ import ./calendar { Calendar, Day }
 import ./home { Home }
 import ./household { Sitting, Slot }
 import ./limits { Minute }
-import ./offers { Helping, Meal, planned_from }
+import ./offers { Helping, Meal, as_served, planned_from, total_from }
 import ./planner
 import ./power { Conditions }
 import ./soup { Soup }
+import ./spoilage { is_spoiled }
+import ./tub { Tub }
+
+part proofs/outlook
 
 // One meal of the plan. `wanted` leaves out what's been eaten, and is 0 once the meal is over.
 pub data Menu { slot: Slot, at: Minute, is_over: Bool, wanted: Size, helpings: List<Helping> }
@@ -17,11 +21,65 @@ pub data Thaw { key tub: Int, soup: Soup, at: Minute, meal: Slot }
 
 pub data Outlook { conditions: Conditions, menus: List<Menu>, helpings: List<Helping> }
 
+// By the saved limits and cuts, the helping's container isn't spoiled now, and won't be at `at`.
+// `served` is that container after any thawing. Nothing is served straight from the freezer.
+spec fn keeps_limits(helping: Helping, served: Tub, home: Home, now: Minute, at: Minute) -> Bool {
+  tub = home.kitchen.tubs.get(helping.tub) else return false
+  helping.soup == tub.soup
+    and (helping.thaw_at is not none) == (tub.place == :freezer)
+    and now <= (helping.thaw_at else at) <= at
+    and not is_spoiled(tub, home.limits, home.cuts, now, now)
+    and not is_spoiled(served, home.limits, home.cuts, now, at)
+}
+
+// A meal is judged at its usual hour on its own day, or now if that has gone by.
+spec fn is_timed(menu: Menu, calendar: Calendar) -> Bool {
+  after_noon = if menu.slot.sitting == :lunch { 60 } else { 7 * 60 }
+  any day in calendar.days {
+    day.date == menu.slot.date and menu.at == max(calendar.now, day.noon + after_noon)
+  }
+}
+
 pub fn Outlook.of(home: Home, calendar: Calendar) -> Outlook {
+  claim every menu in result.menus { is_timed(menu, calendar) }
+  claim every menu in result.menus {
+    every it in menu.helpings {
+      home.kitchen.tubs.has(it.tub)
+        and if as_served(home.kitchen.tubs[it.tub], it.thaw_at) returns served {
+          keeps_limits(it, served, home, calendar.now, menu.at)
+        }
+    }
+  }
+
+  // The menus and the list of helpings are the same plan, and it thaws each container just once.
+  claim every index, menu in result.menus {
+    menu.helpings == result.helpings.filter(it => it.meal == index)
+  }
+
+  claim every a in result.helpings {
+    a.meal < result.menus.size and every b in result.helpings {
+      if a.tub == b.tub { a.thaw_at == b.thaw_at }
+    }
+  }
+
+  // No portion is planned twice, and no meal gets more than it asks for.
+  claim every number, tub in home.kitchen.tubs {
+    total_from(result.helpings, number) <= tub.portions.size
+  }
+
+  claim every menu in result.menus { menu.helpings.sum(it => it.portions) <= menu.wanted }
+
+  // The cards are judged by these too.
+  claim result.conditions == home.conditions(calendar.now)
+
   conditions = home.conditions(calendar.now)
   var menus = List<Menu>(), meals = List<Meal>()
   for day in calendar.days {
+    invariant are_waiting(menus, meals, calendar)
+
     for sitting in Sitting.all {
+      invariant are_waiting(menus, meals, calendar)
+
       menu = empty_menu(home, day, sitting, calendar.now)
       meals.push(Meal {
         at: menu.at,
@@ -35,7 +93,24 @@ pub fn Outlook.of(home: Home, calendar: Calendar) -> Outlook {
 
   recent = home.diary.filter(it => it.fate == :eaten).map(it => it.soup)
   helpings = planner.plan(home.kitchen.tubs, conditions, calendar.now, meals, recent)
-  for helping in helpings { menus[helping.meal].helpings.push(helping) }
+  prove every it in helpings {
+    if as_served(home.kitchen.tubs[it.tub], it.thaw_at) returns served {
+      keeps_limits(it, served, home, calendar.now, meals[it.meal].at)
+    }
+  } by {
+    within_limits(it, home, conditions, calendar.now, meals[it.meal].at)
+  }
+
+  spec empty = menus
+  for done, helping in helpings {
+    invariant menus.size == empty.size
+    invariant every index, menu in menus {
+      menu == Menu { ..empty[index], helpings: helpings[..done].filter(it => it.meal == index) }
+    }
+
+    menus[helping.meal].helpings.push(helping)
+  }
+
   Outlook { conditions, menus, helpings }
 }
 
@@ -79,6 +154,15 @@ pub fn Outlook.meals_from(self, tub: Int) -> List<Slot> {
 }
 
 pub fn Outlook.thaws(self) -> List<Thaw> {
+  // The cook is told to thaw all that the plan needs, at the plan's own times.
+  claim every helping in @helpings {
+    helping.thaw_at is none or any thaw in result { thaw.tub == helping.tub }
+  }
+
+  claim every thaw in result {
+    any helping in @helpings { helping.tub == thaw.tub and helping.thaw_at == thaw.at }
+  }
+
   var thaws = List<Thaw>()
   for helping in @helpings {
     at = helping.thaw_at else continue

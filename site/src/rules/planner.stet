@@ -8,7 +8,7 @@ import ./taste
 import ./tub { Tub }
 
 // The container is within every limit now, and will still be at the meal, after any thawing.
-spec fn may_serve(
+pub spec fn may_serve(
   tub: Tub,
   thaw_at: Minute?,
   conditions: Conditions,

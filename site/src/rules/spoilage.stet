@@ -48,3 +48,13 @@ pub spec fn is_spoiled(tub: Tub, limits: Limits, cuts: [Cut], now: Minute, at: M
     }
   }
 }
+
+// The conditions have every logged cut that could have reached the soup in this container.
+pub spec fn is_enough_for(tub: Tub, conditions: Conditions, cuts: [Cut], now: Minute) -> Bool {
+  every past in tub.histories {
+    every cut in cuts {
+      cut.end(now) <= past.cooked_at
+        or any spell in conditions.spells { spell.from <= cut.from and cut.end(now) <= spell.until }
+    }
+  }
+}

@@ -1,12 +1,17 @@
 part of spoilage
 
 // Each of the six limits does put soup past the limits, whichever part of a mixture broke it.
-pub proof fn spoiled_soup_is_past(tub: Tub, limits: Limits, cuts: [Cut], now: Minute, at: Minute) {
-  claim if is_spoiled(tub, limits, cuts, now, at) {
-    tub.is_past(power.conditions(limits, cuts, now), at)
-  }
+pub proof fn spoiled_soup_is_past(
+  tub: Tub,
+  conditions: Conditions,
+  cuts: [Cut],
+  now: Minute,
+  at: Minute,
+) {
+  require is_enough_for(tub, conditions, cuts, now)
+  claim if is_spoiled(tub, conditions.limits, cuts, now, at) { tub.is_past(conditions, at) }
 
-  conditions = power.conditions(limits, cuts, now)
+  limits = conditions.limits
   prove every past in tub.histories {
     if is_too_old(past, limits, at) { tub.is_past(conditions, at) }
   } by {
@@ -21,9 +26,34 @@ pub proof fn spoiled_soup_is_past(tub: Tub, limits: Limits, cuts: [Cut], now: Mi
       }
     }
   } by {
+    an_earlier_cut_is_harmless(past, limits, cut.from, min(cut.end(now), at), at)
     lost_soup_is_over(past, conditions, cut.from, min(cut.end(now), at), at)
     one_part_is_enough(tub, past, conditions, at)
   }
+}
+
+// A plan's thawing changes no cooking time, so it brings no other cut into play.
+pub proof fn moving_needs_no_more(
+  tub: Tub,
+  place: history.Place,
+  at: Minute,
+  conditions: Conditions,
+  cuts: [Cut],
+  now: Minute,
+) {
+  require is_enough_for(tub, conditions, cuts, now)
+  claim is_enough_for(tub.moved(place, at), conditions, cuts, now)
+}
+
+proof fn an_earlier_cut_is_harmless(
+  past: History,
+  limits: Limits,
+  from: Minute,
+  until: Minute,
+  at: Minute,
+) {
+  require is_lost_in_cut(past, limits, from, until, at)
+  claim past.cooked_at < until
 }
 
 spec fn is_over(past: History, conditions: Conditions, at: Minute) -> Bool {
