@@ -8,6 +8,7 @@ import ./offers { Helping }
 import ./power { Conditions, Cut }
 import ./soup { Soup }
 import ./spoilage
+import ./tub { Tub, a_moved_tub_is_as_old }
 
 // The pots keep the totals for good, so the diary only has to go back far enough to vary the menu.
 const diary_length = 14 * day
@@ -35,8 +36,29 @@ pub fn Home.arranged(self) -> List<Int> {
   @order.filter(number => @kitchen.tubs.has(number)) + added.sorted()
 }
 
+// Every container was there before, and none of its clocks has gone back.
+spec fn keeps_ages(before: Map<Int, Tub>, after: Map<Int, Tub>, now: Minute) -> Bool {
+  every number, tub in after { before.has(number) and tub.is_as_old_as(before[number], now) }
+}
+
 // Moves a container to a place, and puts its card ahead of the card `before`, or else last.
 pub fn Home.put(edit self, number: Int, place: Place, now: Minute, before: Int? = none) {
+  spec tubs = old @kitchen.tubs
+  claim keeps_ages(tubs, @kitchen.tubs, now)
+  claim succeeds == tubs.has(number)
+  claim if succeeds { @kitchen.tubs.get(number)?.place == place }
+  claim every other: Int {
+    if other != number { @kitchen.tubs.get(other) == tubs.get(other) }
+  }
+
+  claim if succeeds { @kitchen.tubs[number] == tubs[number].moved(place, now) }
+  claim @kitchen.next_tub == old @kitchen.next_tub
+  claim @limits == old @limits and @cuts == old @cuts
+
+  if @kitchen.tubs.get(number) is some(tub) {
+    proof a_moved_tub_is_as_old(tub, place, now)
+  }
+
   @kitchen.move(number, place, now)
   @order = @arranged().filter(it => it != number)
   @order.insert(@order.find_where(it => it == before) else @order.size, number)
@@ -50,13 +72,53 @@ pub fn fillings(portions: Size, size: Portions) -> List<Size> {
 // Shares one container out into several of this size, and sends each to its place. The first keeps
 // the old label. It's refused if the container has changed, so that the places no longer match.
 pub fn Home.dish_out(edit self, number: Int, size: Portions, places: [Place], now: Minute) {
+  // Each new container is as old as the one that it was ladled from.
+  spec before = old @kitchen.tubs
+  claim every label, after in @kitchen.tubs {
+    (before.get(label) else before.get(number)) is some(source) and after.is_as_old_as(source, now)
+  }
+
+  claim if succeeds {
+    every at, place in places {
+      @kitchen.tubs.get(if at == 0 { number } else { old @kitchen.next_tub + at - 1 })?.place
+        == place
+    }
+  }
+
+  claim @limits == old @limits and @cuts == old @cuts
+
   tub = @kitchen.tubs.get(number) else fail Refusal.gone
   if fillings(tub.portions.size, size).size != places.size { fail Refusal.too_few }
 
   var rest = number
-  for place in places[..places.size - 1] {
+  spec first_new = @kitchen.next_tub
+  prove number < first_new
+  for done, place in places[..places.size - 1] {
+    invariant @limits == old @limits and @cuts == old @cuts
+    invariant @kitchen.next_tub == first_new + done and @kitchen.tubs.has(rest)
+    invariant rest == if done == 0 { number } else { first_new + done - 1 }
+    invariant every label, after in @kitchen.tubs {
+      after.is_as_old_as(before.get(label) else before[number], now)
+    }
+
+    invariant every at in 0..done {
+      @kitchen.tubs.get(if at == 0 { number } else { first_new + at - 1 })?.place == places[at]
+    }
+
     filled = rest
+    spec whole = @kitchen.tubs[filled]
     rest = @kitchen.split(filled, size)
+    prove whole.is_as_old_as(before[number], now)
+    prove @kitchen.tubs[rest].is_as_old_as(whole, now)
+      and @kitchen.tubs[filled].is_as_old_as(whole, now)
+    prove every label, after in @kitchen.tubs {
+      after.is_as_old_as(before.get(label) else before[number], now)
+    }
+
+    prove every at in 0..done {
+      @kitchen.tubs.get(if at == 0 { number } else { first_new + at - 1 })?.place == places[at]
+    }
+
     @put(filled, place, now)
   }
 
@@ -71,6 +133,15 @@ pub fn Home.take_out(
   meal: Slot?,
   now: Minute,
 ) {
+  claim every other, tub in @kitchen.tubs {
+    (old @kitchen.tubs).get(other) is some(before)
+      and tub.histories == before.histories
+      and tub.place == before.place
+  }
+
+  claim keeps_ages(old @kitchen.tubs, @kitchen.tubs, now)
+  claim @limits == old @limits and @cuts == old @cuts
+
   soup = @kitchen.tubs.get(number)?.soup else fail Refusal.gone
   @kitchen.take_out(number, portions, fate)
   @diary.retain(it => now - it.at < diary_length)
@@ -84,16 +155,37 @@ pub fn Home.take_out(
   })
 }
 
+spec fn are_thawing(helpings: [Helping], tubs: Map<Int, Tub>) -> Bool {
+  every helping in helpings {
+    if helping.thaw_at is not none and tubs.get(helping.tub) is some(rest) {
+      rest.place == :thawing
+    }
+  }
+}
+
 // Records a meal as it was planned. Whatever is left of a frozen container has been thawed too.
 pub fn Home.serve(edit self, helpings: [Helping], meal: Slot, now: Minute) {
-  for helping in helpings {
+  claim keeps_ages(old @kitchen.tubs, @kitchen.tubs, now)
+  claim if succeeds { are_thawing(helpings, @kitchen.tubs) }
+  claim @limits == old @limits and @cuts == old @cuts
+
+  for done, helping in helpings {
+    invariant keeps_ages(old @kitchen.tubs, @kitchen.tubs, now)
+    invariant are_thawing(helpings[..done], @kitchen.tubs)
+
     if helping.thaw_at is not none { @put(helping.tub, :thawing, now) }
+    prove keeps_ages(old @kitchen.tubs, @kitchen.tubs, now)
+    prove are_thawing(helpings[..done + 1], @kitchen.tubs)
     @take_out(helping.tub, helping.portions, :eaten, meal, now)
   }
 }
 
 pub fn Home.discard(edit self, numbers: [Int], now: Minute) {
+  claim keeps_ages(old @kitchen.tubs, @kitchen.tubs, now)
+
   for number in numbers {
+    invariant keeps_ages(old @kitchen.tubs, @kitchen.tubs, now)
+
     portions = @kitchen.tubs.get(number)?.portions.size else fail Refusal.gone
     @take_out(number, portions, :discarded, none, now)
   }

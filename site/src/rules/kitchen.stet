@@ -110,6 +110,12 @@ pub fn Kitchen.split(edit self, number: Int, count: Portions) -> Int {
       and @tubs[number].portions.size == count
   }
 
+  claim if fails { identical(self, old self) }
+  claim if succeeds { result == old @next_tub and @next_tub == result + 1 }
+  claim every other: Int {
+    if succeeds and other != number and other != result { @tubs.get(other) == (old @tubs).get(other) }
+  }
+
   tub = @tubs.get(number) else fail Refusal.gone
   if count >= tub.portions.size { fail Refusal.too_few }
   new_number = @next_tub

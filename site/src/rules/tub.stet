@@ -37,6 +37,9 @@ pub fn Tub.part(self, from: Size, until: Size) -> Tub {
 }
 
 pub fn Tub.moved(self, place: Place, at: Minute) -> Tub {
+  claim result.place == place and result.soup == @soup and result.portions == @portions
+  claim result.histories == @histories.map(past => past.moved(place, at))
+
   Tub { ..self, place, histories: @histories.map(past => past.moved(place, at)) }
 }
 
@@ -64,6 +67,15 @@ pub fn Tub.clock(self, limit: Limit, conditions: Conditions, at: Minute) -> Int 
   var worst = @histories[0].clock(limit, conditions, at)
   for past in @histories { worst = max(worst, past.clock(limit, conditions, at)) }
   worst
+}
+
+// No clock reads less than the other's, whatever the limits are and whatever cuts are logged.
+pub spec fn Tub.is_as_old_as(self, other: Tub, at: Minute) -> Bool {
+  opaque
+
+  every limit: Limit {
+    every conditions: Conditions { @clock(limit, conditions, at) >= other.clock(limit, conditions, at) }
+  }
 }
 
 pub fn Tub.is_over(self, limit: Limit, conditions: Conditions, at: Minute) -> Bool {

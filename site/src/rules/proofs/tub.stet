@@ -52,6 +52,29 @@ pub proof fn waiting_never_resets_age(
   }
 }
 
+pub proof fn a_moved_tub_is_as_old(tub: Tub, place: Place, at: Minute) {
+  claim tub.moved(place, at).is_as_old_as(tub, at)
+
+  prove every limit: Limit {
+    every conditions: Conditions {
+      tub.moved(place, at).clock(limit, conditions, at) >= tub.clock(limit, conditions, at)
+    }
+  } by {
+    moving_never_resets_age(tub, place, limit, conditions, at, at)
+  }
+}
+
+// A container that has all of another's histories is as old as it.
+pub proof fn age_is_in_the_histories(tub: Tub, other: Tub, at: Minute) {
+  about tub.is_as_old_as(other, at)
+  claim if every past in other.histories { tub.histories.has(past) } { tub.is_as_old_as(other, at) }
+}
+
+pub proof fn age_carries_on(last: Tub, middle: Tub, first: Tub, at: Minute) {
+  about last.is_as_old_as(middle, at), middle.is_as_old_as(first, at)
+  claim if last.is_as_old_as(middle, at) and middle.is_as_old_as(first, at) { last.is_as_old_as(first, at) }
+}
+
 // The lemmas above would hold even if every clock were stopped. These two say, without reading a
 // clock, that the plainest kinds of old soup do count as past the limits.
 pub proof fn old_soup_is_past(tub: Tub, part: Size, conditions: Conditions, at: Minute) {
