@@ -49,6 +49,13 @@ pub spec fn History.time_in(self, places: [Place], from: Int, until: Int) -> Int
   range_list(from, until).count(minute => @place_at(minute) is some(place) and places.has(place))
 }
 
+// This is the older record, or that with more moves added.
+pub spec fn History.continues(self, older: History) -> Bool {
+  @cooked_at == older.cooked_at
+    and older.earlier.is_prefix_of(@earlier)
+    and (@earlier.get(older.earlier.size)?.place else @place) == older.place
+}
+
 pub fn History.new(place: Place, cooked_at: Minute) -> History {
   claim result.cooked_at == cooked_at
   claim every minute: Minute {
@@ -66,6 +73,7 @@ fn History.present(self, at: Minute) -> Stay {
 
 pub fn History.moved(self, place: Place, at: Minute) -> History {
   claim result.place == place and result.cooked_at == @cooked_at
+  claim result.continues(self)
 
   if place == @place { return self }
 

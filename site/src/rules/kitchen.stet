@@ -4,7 +4,7 @@ import ./history { History, Place }
 import ./limits { Minute }
 import ./power { Conditions }
 import ./soup { Soup }
-import ./tub { Tub }
+import ./tub { Tub, a_moved_tub_is_as_old }
 
 // More than any household's pot holds, so it catches a slip of the finger.
 pub const most_portions = 200
@@ -55,11 +55,21 @@ pub type Kitchen {
   }
   claim every id, _ in @pots { id < @next_pot }
   claim every number, _ in @tubs { number < @next_tub }
+  // No change drops or rewrites a container's history, and that goes for one that's added later.
+  claim every method except [pull_back] {
+    every number, tub in @tubs {
+      if (old @tubs).get(number) is some(before) { carries_on(tub, before) }
+    }
+  }
 
 pub Kitchen is Json
 
 fn remembers(tub: Tub, pot: Pot) -> Bool {
   tub.soup == pot.soup and tub.histories.any(past => past.cooked_at == pot.cooked_at)
+}
+
+spec fn carries_on(tub: Tub, before: Tub) -> Bool {
+  every at, past in before.histories { tub.histories.get(at) is some(it) and it.continues(past) }
 }
 
 pub fn Kitchen.new() -> Kitchen { Kitchen {} }
@@ -113,7 +123,9 @@ pub fn Kitchen.split(edit self, number: Int, count: Portions) -> Int {
   claim if fails { identical(self, old self) }
   claim if succeeds { result == old @next_tub and @next_tub == result + 1 }
   claim every other: Int {
-    if succeeds and other != number and other != result { @tubs.get(other) == (old @tubs).get(other) }
+    if succeeds and other != number and other != result {
+      @tubs.get(other) == (old @tubs).get(other)
+    }
   }
 
   tub = @tubs.get(number) else fail Refusal.gone
@@ -140,6 +152,10 @@ pub fn Kitchen.combine(edit self, from: Int, into: Int, at: Minute) {
       and @tubs[into] == before[into].mixed(before[from].moved(before[into].place, at))
   }
 
+  claim if succeeds {
+    @tubs[into].is_as_old_as(before[into], at) and @tubs[into].is_as_old_as(before[from], at)
+  }
+
   claim every other, tub in before {
     if fails or (other != from and other != into) { @tubs.get(other) == tub }
   }
@@ -148,6 +164,8 @@ pub fn Kitchen.combine(edit self, from: Int, into: Int, at: Minute) {
   poured = @tubs.get(from) else fail Refusal.gone
   tub = @tubs.get(into) else fail Refusal.gone
   if poured.soup != tub.soup { fail Refusal.different_soups }
+  proof a_moved_tub_is_as_old(poured, tub.place, at)
+  prove tub.mixed(poured.moved(tub.place, at)).is_as_old_as(poured.moved(tub.place, at), at)
   @tubs[into] = tub.mixed(poured.moved(tub.place, at))
   _ = @tubs.swap_remove(from)
 }

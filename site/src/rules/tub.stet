@@ -52,6 +52,7 @@ pub fn Tub.mixed(self, other: Tub) -> Tub {
   require other.place == @place
   claim result.soup == @soup and result.place == @place
   claim result.portions == @portions + other.portions
+  claim @histories.is_prefix_of(result.histories)
   claim every past in @histories { result.histories.has(past) }
   claim every past in other.histories { result.histories.has(past) }
 
@@ -74,7 +75,9 @@ pub spec fn Tub.is_as_old_as(self, other: Tub, at: Minute) -> Bool {
   opaque
 
   every limit: Limit {
-    every conditions: Conditions { @clock(limit, conditions, at) >= other.clock(limit, conditions, at) }
+    every conditions: Conditions {
+      @clock(limit, conditions, at) >= other.clock(limit, conditions, at)
+    }
   }
 }
 

@@ -72,7 +72,9 @@ pub proof fn age_is_in_the_histories(tub: Tub, other: Tub, at: Minute) {
 
 pub proof fn age_carries_on(last: Tub, middle: Tub, first: Tub, at: Minute) {
   about last.is_as_old_as(middle, at), middle.is_as_old_as(first, at)
-  claim if last.is_as_old_as(middle, at) and middle.is_as_old_as(first, at) { last.is_as_old_as(first, at) }
+  claim if last.is_as_old_as(middle, at) and middle.is_as_old_as(first, at) {
+    last.is_as_old_as(first, at)
+  }
 }
 
 // The lemmas above would hold even if every clock were stopped. These two say, without reading a
