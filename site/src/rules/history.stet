@@ -30,11 +30,17 @@ pub type History {
 }
   // No minute since cooking is left out.
   claim @cooked_at + @earlier.sum(stay => stay.until - stay.from) == @since
+  claim fits_together(@cooked_at, @earlier, @since, @thawed_at)
+
+spec fn fits_together(cooked_at: Minute, stays: [Stay], since: Minute, thawed_at: Minute?) -> Bool {
+  opaque
+
   // Each stay begins where the one before it ended.
-  claim @cooked_at == (@earlier.first()?.from else @since)
-  claim every at, stay in @earlier { stay.until == (@earlier.get(at + 1)?.from else @since) }
-  // The thawing clock starts at the end of its first stay in the freezer, and at no other time.
-  claim @thawed_at == @earlier.first_where(stay => stay.place == :freezer)?.until
+  cooked_at == (stays.first()?.from else since)
+    and (every at, stay in stays { stay.until == (stays.get(at + 1)?.from else since) })
+    // The thawing clock starts at the end of the first stay in the freezer, and at no other time.
+    and thawed_at == stays.first_where(stay => stay.place == :freezer)?.until
+}
 
 pub History is Json
 
