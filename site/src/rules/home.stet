@@ -174,8 +174,6 @@ pub fn Home.serve(edit self, helpings: [Helping], meal: Slot, now: Minute) {
     invariant are_thawing(helpings[..done], @kitchen.tubs)
 
     if helping.thaw_at is not none { @put(helping.tub, :thawing, now) }
-    prove keeps_ages(old @kitchen.tubs, @kitchen.tubs, now)
-    prove are_thawing(helpings[..done + 1], @kitchen.tubs)
     @take_out(helping.tub, helping.portions, :eaten, meal, now)
   }
 }
@@ -184,8 +182,6 @@ pub fn Home.discard(edit self, numbers: [Int], now: Minute) {
   claim keeps_ages(old @kitchen.tubs, @kitchen.tubs, now)
 
   for number in numbers {
-    invariant keeps_ages(old @kitchen.tubs, @kitchen.tubs, now)
-
     portions = @kitchen.tubs.get(number)?.portions.size else fail Refusal.gone
     @take_out(number, portions, :discarded, none, now)
   }

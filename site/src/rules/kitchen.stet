@@ -164,9 +164,15 @@ pub fn Kitchen.combine(edit self, from: Int, into: Int, at: Minute) {
   poured = @tubs.get(from) else fail Refusal.gone
   tub = @tubs.get(into) else fail Refusal.gone
   if poured.soup != tub.soup { fail Refusal.different_soups }
+  carried = poured.moved(tub.place, at)
+  mixture = tub.mixed(carried)
   proof a_moved_tub_is_as_old(poured, tub.place, at)
-  prove tub.mixed(poured.moved(tub.place, at)).is_as_old_as(poured.moved(tub.place, at), at)
-  @tubs[into] = tub.mixed(poured.moved(tub.place, at))
+  prove mixture.is_as_old_as(carried, at)
+
+  // The mixture remembers each pot that either part did.
+  prove every id in poured.portions { remembers(carried, @pots[id]) }
+  prove every id in mixture.portions { @pots.get(id) is some(pot) and remembers(mixture, pot) }
+  @tubs[into] = mixture
   _ = @tubs.swap_remove(from)
 }
 

@@ -78,8 +78,6 @@ pub fn Outlook.of(home: Home, calendar: Calendar) -> Outlook {
     invariant are_waiting(menus, meals, calendar)
 
     for sitting in Sitting.all {
-      invariant are_waiting(menus, meals, calendar)
-
       menu = empty_menu(home, day, sitting, calendar.now)
       meals.push(Meal {
         at: menu.at,
@@ -103,7 +101,6 @@ pub fn Outlook.of(home: Home, calendar: Calendar) -> Outlook {
 
   spec empty = menus
   for done, helping in helpings {
-    invariant menus.size == empty.size
     invariant every index, menu in menus {
       menu == Menu { ..empty[index], helpings: helpings[..done].filter(it => it.meal == index) }
     }

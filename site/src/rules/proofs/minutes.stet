@@ -21,13 +21,6 @@ pub proof fn warm_minutes_count(past: History, conditions: Conditions, at: Minut
 pub proof fn thawing_counts(past: History, conditions: Conditions, left: Int, at: Minute) {
   require past.place_at(left - 1) == :freezer and past.place_at(left) != :freezer
   claim past.clock(:thawed, conditions, at) >= at - left
-
-  prove past.thawed_at is some(thawed_at) and thawed_at <= left by {
-    stays_are_in_order(past, past.earlier.size)
-    if past.earlier.find_where(stay => left - 1 < stay.until) is some(index) {
-      stays_are_in_order(past, index)
-    }
-  }
 }
 
 // `from..until` is any stretch of a spell without power that has gone by.
@@ -61,6 +54,7 @@ pub proof fn softening_counts(
   require spell.from + conditions.limits.freezer_holds_hours * 60 <= minute < min(spell.until, at)
   claim past.clock(:thawed, conditions, at) >= at - minute
 
+  // That one minute in the freezer is enough to start the clock, from when the cold gave out.
   softens_at = past.softens_at(spell, conditions.limits)
   one_minute_more(past, :in_freezer, softens_at, minute)
   minutes_grow(past, :in_freezer, softens_at, minute + 1, min(spell.until, at))
@@ -93,7 +87,6 @@ proof fn minutes_are_counted(
   if from < until {
     minutes_are_counted(past, zone, places, from, until - 1)
     one_minute_more(past, zone, from, until - 1)
-    range_list_join(from, until - 1, until)
   }
 }
 

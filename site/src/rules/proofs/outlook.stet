@@ -33,9 +33,5 @@ proof fn within_limits(
 
   tub = home.kitchen.tubs[helping.tub]
   spoilage.spoiled_soup_is_past(tub, conditions, home.cuts, now, now)
-  if helping.thaw_at is some(thaw_at) {
-    spoilage.moving_needs_no_more(tub, :thawing, thaw_at, conditions, home.cuts, now)
-  }
-
   spoilage.spoiled_soup_is_past(as_served(tub, helping.thaw_at), conditions, home.cuts, now, at)
 }

@@ -16,7 +16,6 @@ pub proof fn spoiled_soup_is_past(
     if is_too_old(past, limits, at) { tub.is_past(conditions, at) }
   } by {
     old_soup_is_over(past, conditions, at)
-    one_part_is_enough(tub, past, conditions, at)
   }
 
   prove every past in tub.histories {
@@ -26,34 +25,8 @@ pub proof fn spoiled_soup_is_past(
       }
     }
   } by {
-    an_earlier_cut_is_harmless(past, limits, cut.from, min(cut.end(now), at), at)
     lost_soup_is_over(past, conditions, cut.from, min(cut.end(now), at), at)
-    one_part_is_enough(tub, past, conditions, at)
   }
-}
-
-// A plan's thawing changes no cooking time, so it brings no other cut into play.
-pub proof fn moving_needs_no_more(
-  tub: Tub,
-  place: history.Place,
-  at: Minute,
-  conditions: Conditions,
-  cuts: [Cut],
-  now: Minute,
-) {
-  require is_enough_for(tub, conditions, cuts, now)
-  claim is_enough_for(tub.moved(place, at), conditions, cuts, now)
-}
-
-proof fn an_earlier_cut_is_harmless(
-  past: History,
-  limits: Limits,
-  from: Minute,
-  until: Minute,
-  at: Minute,
-) {
-  require is_lost_in_cut(past, limits, from, until, at)
-  claim past.cooked_at < until
 }
 
 spec fn is_over(past: History, conditions: Conditions, at: Minute) -> Bool {
@@ -62,17 +35,11 @@ spec fn is_over(past: History, conditions: Conditions, at: Minute) -> Bool {
   }
 }
 
-proof fn one_part_is_enough(tub: Tub, past: History, conditions: Conditions, at: Minute) {
-  require tub.histories.has(past) and is_over(past, conditions, at)
-  claim tub.is_past(conditions, at)
-}
-
 proof fn old_soup_is_over(past: History, conditions: Conditions, at: Minute) {
   require is_too_old(past, conditions.limits, at)
   claim is_over(past, conditions, at)
 
   history.warm_minutes_count(past, conditions, at)
-  prove past.clock(:age, conditions, at) >= at - past.cooked_at
   prove every left in 0..at {
     if past.place_at(left - 1) == :freezer and past.place_at(left) != :freezer {
       past.clock(:thawed, conditions, at) >= at - left
