@@ -1,5 +1,5 @@
 import test_tabs { BrowserTab, css, open_tab }
-import ./helpers { card_lines, leave, meal, move, numbers_in }
+import ./helpers { card_lines, leave, log_cut, meal, move, numbers_in }
 
 with test_tabs
 
@@ -29,6 +29,15 @@ test "Redo doesn't freeze soup that has stood in the fridge for days" {
   tab.click("Redo")
   expect tab.is_visible(too_late) and tab.is_disabled("Undo")
   expect numbers_in(tab, "fridge").has(4) and card_lines(tab, 4)[2] == "Past your limit"
+}
+
+test "Undo doesn't take back a power cut days after it was logged" {
+  tab = open_tab("/")
+  log_cut(tab, "25 h")
+  leave(tab, 72h)
+  tab.click("Undo")
+  expect card_lines(tab, 5)[2] == "Past your limit" and not tab.has_text(css(".week"), "#5")
+  expect tab.is_visible(too_late)
 }
 
 test "each move has its own ten minutes, which a later change doesn't renew" {
