@@ -2,17 +2,29 @@
 // has been. That's right for a slip of the finger, but not once the soup has really stood there.
 import ./home { Home }
 import ./limits { Minute }
+import ./spoilage { is_spoiled }
 
 pub const undo_minutes = 10
 
 // The home as some change left it.
 pub data Version { home: Home, made_at: Minute }
 
+// Each container is still there, and if it was past the limits, it still is.
+spec fn revives_nothing(before: Home, after: Home, now: Minute) -> Bool {
+  every number, tub in before.kitchen.tubs {
+    after.kitchen.tubs.get(number) is some(same)
+      and if is_spoiled(tub, before.limits, before.cuts, now, now) {
+        is_spoiled(same, after.limits, after.cuts, now, now)
+      }
+  }
+}
+
 // Whether Undo or Redo may go between two versions that are one change apart.
 pub fn may_swap(shown: Version, wanted: Version, now: Minute) -> Bool {
   // The change made the later of the two.
   spec is_recent = now - shown.made_at <= 10 or now - wanted.made_at <= 10
   claim result == (is_recent or wanted.home.kitchen == shown.home.kitchen)
+  claim if result and not is_recent { revives_nothing(shown.home, wanted.home, now) }
 
   now - max(shown.made_at, wanted.made_at) <= undo_minutes
     or wanted.home.kitchen == shown.home.kitchen
