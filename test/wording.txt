@@ -11,7 +11,7 @@
 47 h
 48 h
 59 min
-A change to the soup can only be undone or redone for {} minutes.
+A change to soup, cuts or limits can only be undone or redone for {} minutes.
 A container can't be poured into itself.
 Add person
 Add the pot

@@ -11,7 +11,7 @@ import ./rules/limits { Minute }
 import ./rules/outlook { Outlook }
 import ./rules/sample { sample }
 import ./rules/timekeeping { board_time, is_behind }
-import ./rules/versions { Version, may_swap, undo_minutes }
+import ./rules/versions { Version, has_same_soup, may_swap, undo_minutes }
 import ./words
 
 pub var device_now = clock.now()
@@ -141,14 +141,14 @@ pub fn redo() {
 // Returns false, and tells the person, if it's refused.
 fn restore(version: Version) -> Bool {
   read_clock()
-  if @is_clock_behind and version.home.kitchen != @home.kitchen {
+  if @is_clock_behind and not has_same_soup(version.home, @home) {
     toasts.show(explain(:clock_behind), kind: :error)
     return false
   }
 
   if not may_swap(Version { home: @home, made_at: @made_at }, version, @now) {
     toasts.show(
-      "A change to the soup can only be undone or redone for {undo_minutes} minutes.",
+      "A change to soup, cuts or limits can only be undone or redone for {undo_minutes} minutes.",
       kind: :error,
     )
     return false

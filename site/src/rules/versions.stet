@@ -1,5 +1,5 @@
-// How far Undo and Redo may go. They put back a whole earlier home, and so rewrite where its soup
-// has been. That's right for a slip of the finger, but not once the soup has really stood there.
+// How far Undo and Redo may go. They put back a whole earlier home, and so rewrite what its soup
+// has been through. That's right for a slip of the finger, but not for what has really happened.
 import ./home { Home }
 import ./limits { Minute }
 import ./spoilage { is_spoiled }
@@ -8,6 +8,11 @@ pub const undo_minutes = 10
 
 // The home as some change left it.
 pub data Version { home: Home, made_at: Minute }
+
+// Whether the two agree on all that decides which soup is past the limits.
+pub fn has_same_soup(a: Home, b: Home) -> Bool {
+  a.kitchen == b.kitchen and a.cuts == b.cuts and a.limits == b.limits
+}
 
 // Each container is still there, and if it was past the limits, it still is.
 spec fn revives_nothing(before: Home, after: Home, now: Minute) -> Bool {
@@ -23,9 +28,9 @@ spec fn revives_nothing(before: Home, after: Home, now: Minute) -> Bool {
 pub fn may_swap(shown: Version, wanted: Version, now: Minute) -> Bool {
   // The change made the later of the two.
   spec is_recent = now - shown.made_at <= 10 or now - wanted.made_at <= 10
-  claim result == (is_recent or wanted.home.kitchen == shown.home.kitchen)
+  claim result == (is_recent or has_same_soup(shown.home, wanted.home))
   claim if result and not is_recent { revives_nothing(shown.home, wanted.home, now) }
 
   now - max(shown.made_at, wanted.made_at) <= undo_minutes
-    or wanted.home.kitchen == shown.home.kitchen
+    or has_same_soup(shown.home, wanted.home)
 }

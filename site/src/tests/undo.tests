@@ -3,7 +3,7 @@ import ./helpers { card_lines, leave, log_cut, meal, move, numbers_in }
 
 with test_tabs
 
-const too_late = "A change to the soup can only be undone or redone for 10 minutes."
+const too_late = "A change to soup, cuts or limits can only be undone or redone for 10 minutes."
 
 fn add_guest(tab: BrowserTab) {
   tab.click(meal(6, "dinner"))
@@ -38,6 +38,19 @@ test "Undo doesn't take back a power cut days after it was logged" {
   tab.click("Undo")
   expect card_lines(tab, 5)[2] == "Past your limit" and not tab.has_text(css(".week"), "#5")
   expect tab.is_visible(too_late)
+}
+
+test "a cut or a limit can be undone at once, but a limit isn't loosened again days later" {
+  tab = open_tab("/")
+  log_cut(tab, "25 h")
+  tab.click("Undo")
+  expect card_lines(tab, 5)[2] == "Limit in 28 days"
+  tab.click("Household")
+  tab.type("Since cooking, even if frozen", "7")
+  tab.click("Save limits")
+  leave(tab, 72h)
+  tab.click("Undo")
+  expect tab.is_visible(too_late) and tab.value("Since cooking, even if frozen") == "7"
 }
 
 test "each move has its own ten minutes, which a later change doesn't renew" {
