@@ -1,5 +1,5 @@
 import test_tabs { css, open_tab }
-import ./helpers { card, card_lines, lane, leave, meal_lines, numbers_in }
+import ./helpers { card, card_lines, lane, leave, log_cut, meal_lines, numbers_in }
 
 with test_tabs
 
@@ -66,4 +66,14 @@ test "what's eaten counts towards the meal that's chosen, or towards none" {
 
   expect meal_lines(tab, 1, "dinner").has("2 eaten")
   expect not meal_lines(tab, 1, "lunch").has("2 eaten") and card_lines(tab, 4)[1] == "1 portion"
+}
+
+// After the cut, lunch is 2 from Stew #8, which has to be thawed first.
+test "what's left of a frozen container that was eaten from is thawing" {
+  tab = open_tab("/")
+  log_cut(tab, "6 h")
+  tab.drag(card(8), lane("table"))
+  tab.click(css("dialog .primary"))
+  expect card_lines(tab, 8) == ["Stew", "3 portions", "Limit in 2 days"]
+  expect numbers_in(tab, "thawing") == [10, 8]
 }
