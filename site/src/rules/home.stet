@@ -139,6 +139,7 @@ pub fn Home.take_out(
       and tub.place == before.place
   }
 
+  claim if succeeds and fate == :eaten { @kitchen.tubs.get(number)?.place != :freezer }
   claim keeps_ages(old @kitchen.tubs, @kitchen.tubs, now)
   claim @limits == old @limits and @cuts == old @cuts
 
