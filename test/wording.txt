@@ -203,6 +203,7 @@ The plan has no meal for {}.
 The soup may be older than it shows, and can't be changed until the clock is put right.
 The week is copied, ready to paste.
 These limits aren't saved yet.
+They will count as thawing. To keep them frozen, split the container first.
 This board only counts time against your family's own limits. It can't tell you whether food is fit to eat.
 This browser wouldn't copy it.
 This device's clock has gone back.

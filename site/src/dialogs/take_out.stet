@@ -48,6 +48,9 @@ pub view TakeOut(number: Int, tub: Tub, first_fate: Fate) {
       if @count is some(taken) and 1 <= taken <= tub.portions.size {
         <p class="muted" role="status">
           "That leaves {tub.portions.size - taken} of {tub.portions.size}."
+          if @fate == :eaten and tub.place == :freezer and taken < tub.portions.size {
+            " They will count as thawing. To keep them frozen, split the container first."
+          }
         </p>
       }
       <Buttons><button class="primary">"Mark {@fate.name}"</button></Buttons>

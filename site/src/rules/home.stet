@@ -125,6 +125,7 @@ pub fn Home.dish_out(edit self, number: Int, size: Portions, places: [Place], no
   @put(rest, places[places.size - 1], now)
 }
 
+// Frozen soup has to be thawed to be eaten, and so whatever is left of it has been thawed too.
 pub fn Home.take_out(
   edit self,
   number: Int,
@@ -135,8 +136,11 @@ pub fn Home.take_out(
 ) {
   claim every other, tub in @kitchen.tubs {
     (old @kitchen.tubs).get(other) is some(before)
-      and tub.histories == before.histories
-      and tub.place == before.place
+      and if succeeds and other == number and fate == :eaten and before.place == :freezer {
+        tub.place == :thawing and tub.histories == before.moved(:thawing, now).histories
+      } else {
+        tub.place == before.place and tub.histories == before.histories
+      }
   }
 
   claim if succeeds and fate == :eaten { @kitchen.tubs.get(number)?.place != :freezer }
@@ -145,6 +149,7 @@ pub fn Home.take_out(
 
   soup = @kitchen.tubs.get(number)?.soup else fail Refusal.gone
   @kitchen.take_out(number, portions, fate)
+  if fate == :eaten and @kitchen.tubs.get(number)?.place == :freezer { @put(number, :thawing, now) }
   @diary.retain(it => now - it.at < diary_length)
   @diary.push(Serving {
     at: now,
@@ -156,25 +161,19 @@ pub fn Home.take_out(
   })
 }
 
-spec fn are_thawing(helpings: [Helping], tubs: Map<Int, Tub>) -> Bool {
-  every helping in helpings {
-    if helping.thaw_at is not none and tubs.get(helping.tub) is some(rest) {
-      rest.place == :thawing
-    }
-  }
-}
-
-// Records a meal as it was planned. Whatever is left of a frozen container has been thawed too.
+// Records a meal as it was planned.
 pub fn Home.serve(edit self, helpings: [Helping], meal: Slot, now: Minute) {
   claim keeps_ages(old @kitchen.tubs, @kitchen.tubs, now)
-  claim if succeeds { are_thawing(helpings, @kitchen.tubs) }
+  claim if succeeds {
+    every it in helpings { @kitchen.tubs.get(it.tub)?.place != :freezer }
+  }
+
   claim @limits == old @limits and @cuts == old @cuts
 
   for done, helping in helpings {
     invariant keeps_ages(old @kitchen.tubs, @kitchen.tubs, now)
-    invariant are_thawing(helpings[..done], @kitchen.tubs)
+    invariant every it in helpings[..done] { @kitchen.tubs.get(it.tub)?.place != :freezer }
 
-    if helping.thaw_at is not none { @put(helping.tub, :thawing, now) }
     @take_out(helping.tub, helping.portions, :eaten, meal, now)
   }
 }

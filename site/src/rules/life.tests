@@ -67,12 +67,15 @@ fn apply(edit home: Home, edit notebook: Map<Int, Entry>, event: Event, edit now
       home.kitchen.combine(poured, number, now)
       notebook[number] = notebook[number].joined(notebook[poured], now / hour)
     }
-    :take_out(tub, portions, fate) => home.take_out(home.number(tub), portions, fate, none, now)
+    :take_out(tub, portions, fate) => {
+      number = home.number(tub)
+      home.take_out(number, portions, fate, none, now)
+      if fate == :eaten { notebook[number] = notebook[number].eaten_from(now / hour) }
+    }
     :serve => if outlook.menu(outlook.current_meal()) is some(menu) {
       home.serve(menu.helpings, menu.slot, now)
       for helping in menu.helpings {
-        edit entry = notebook[helping.tub]
-        if entry.place() == :freezer { entry = entry.moved(:thawing, now / hour) }
+        notebook[helping.tub] = notebook[helping.tub].eaten_from(now / hour)
       }
     }
     :guests(meal, count) => home.household.set_note(

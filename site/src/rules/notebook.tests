@@ -18,6 +18,10 @@ pub fn Entry.moved(self, to: Place, at: Int) -> Entry {
   Entry { lots: @lots.map(moves => moves + [Move { at, to }]) }
 }
 
+pub fn Entry.eaten_from(self, at: Int) -> Entry {
+  if @place() == :freezer { @moved(:thawing, at) } else { self }
+}
+
 pub fn Entry.joined(self, poured: Entry, at: Int) -> Entry {
   Entry { lots: @lots + poured.moved(@place(), at).lots }
 }

@@ -31,6 +31,5 @@ pub fn may_swap(shown: Version, wanted: Version, now: Minute) -> Bool {
   claim result == (is_recent or has_same_soup(shown.home, wanted.home))
   claim if result and not is_recent { revives_nothing(shown.home, wanted.home, now) }
 
-  now - max(shown.made_at, wanted.made_at) <= undo_minutes
-    or has_same_soup(shown.home, wanted.home)
+  now - max(shown.made_at, wanted.made_at) <= undo_minutes or has_same_soup(shown.home, wanted.home)
 }

@@ -73,7 +73,18 @@ test "what's left of a frozen container that was eaten from is thawing" {
   tab = open_tab("/")
   log_cut(tab, "6 h")
   tab.drag(card(8), lane("table"))
+  expect tab.has_text(css("dialog"), "That leaves 3 of 5. They will count as thawing.")
   tab.click(css("dialog .primary"))
   expect card_lines(tab, 8) == ["Stew", "3 portions", "Limit in 2 days"]
   expect numbers_in(tab, "thawing") == [10, 8]
+}
+
+test "sharing some frozen soup leaves the rest frozen" {
+  tab = open_tab("/")
+  tab.drag(card(8), lane("table"))
+  tab.click("Shared")
+  tab.type("Portions", "2")
+  expect tab.is_visible("That leaves 3 of 5.")
+  tab.click("Mark shared")
+  expect card_lines(tab, 8) == ["Stew", "3 portions", "Limit in 28 days"]
 }
