@@ -67,6 +67,13 @@ test "no pot is cooked while the clock is behind, but the family can still be ch
   expect tab.count(css(".family li")) == 2
 }
 
+test "a week that's copied while the clock is behind says that it may not hold" {
+  tab = open_board(with_egusi(), day)
+  tab.click("Copy for the family chat")
+  expect (tab.copied() else "").lines()[1]
+    == "This device's clock has gone back, so the soup may be older than this plan supposes."
+}
+
 test "a step back of a few minutes stops nothing, and a move is dated by the later time" {
   tab = open_board(with_egusi(), 5)
   expect tab.count(css("#clock-behind")) == 0

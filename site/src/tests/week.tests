@@ -80,3 +80,11 @@ test "a week that's copied during a cut says that it may not hold" {
   expect (tab.copied() else "").lines()[1]
     == "The light is still off, so check the board before each meal."
 }
+
+// #8 comes out on Tuesday for meals up to Thursday's dinner, so 6 pm would be too early.
+test "the week and its message say when soup is to come out" {
+  tab = open_tab("/")
+  tab.click("Copy for the family chat")
+  expect (tab.copied() else "").lines().has("Thaw #8, #5 at 9 pm")
+  expect tab.texts(css("[data-day='2'] .jobs > span")) == ["Thaw #8, #5 at 9 pm"]
+}
