@@ -1,5 +1,5 @@
 import test_tabs { css, open_blank_tab, open_tab }
-import ./helpers { leave, meal_lines }
+import ./helpers { leave, meal_lines, numbers_in }
 
 with test_tabs
 
@@ -87,4 +87,38 @@ test "the week and its message say when soup is to come out" {
   tab.click("Copy for the family chat")
   expect (tab.copied() else "").lines().has("Thaw #8, #5 at 9 pm")
   expect tab.texts(css("[data-day='2'] .jobs > span")) == ["Thaw #8, #5 at 9 pm"]
+}
+
+// Reads a time such as "9 pm".
+fn hour_of(text: Str) -> Int {
+  (number, half) = text.cut(' ')
+  (number.to_int() else panic("a whole hour")) % 12 + if half == "pm" { 12 } else { 0 }
+}
+
+test "someone who has only the message, and does as it says, keeps the limit on thawed soup" {
+  set_time_limit(120s)
+  limit = each(1, 6, 16, 17, 22, 40, 47)
+  tab = open_tab("/")
+  tab.click("Household")
+  tab.type("Since thawing began", "{limit}")
+  for step in ["Save limits", "Board", "Copy for the family chat"] { tab.click(step) }
+  days = (tab.copied() else "").split_text("\n\n").list()[1..]
+
+  for number in numbers_in(tab, "freezer") {
+    var out = List<Int>(), served = List<Int>()
+    for at, day in days {
+      for line in day.lines() {
+        if not line.replace(",", " ").replace(")", " ").split(' ').list().has("#{number}") {
+          continue
+        }
+
+        if line.starts_with("Lunch") { served.push(24 * at + 13) }
+        if line.starts_with("Dinner") { served.push(24 * at + 19) }
+        if line.cut_text(" at ").1 is some(time) { out.push(24 * at + hour_of(time)) }
+      }
+    }
+
+    expect out.size == 1 and not served.is_empty()
+    for hour in served { expect 0 <= hour - out[0] <= limit }
+  }
 }
