@@ -187,7 +187,7 @@ That container isn't there any more.
 That container no longer has those portions.
 That isn't a saved board, or its portions or times don't add up.
 That leaves {} of {}.
-Thaw {}
+Thaw {} at {}
 Thawing
 Thawing in the freezer: {}.
 The board that this browser saved is damaged, so this is the sample. If you have a saved copy, open it under Household.
@@ -206,6 +206,7 @@ These limits aren't saved yet.
 They will count as thawing. To keep them frozen, split the container first.
 This board only counts time against your family's own limits. It can't tell you whether food is fit to eat.
 This browser wouldn't copy it.
+This device's clock has gone back, so the soup may be older than this plan supposes.
 This device's clock has gone back.
 This device's clock is behind. Put it right before you change the soup.
 This is a sample kitchen.

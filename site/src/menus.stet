@@ -1,6 +1,7 @@
 // How the plan is put into words, on the page and in the message for the family.
 import time
 import ./clock
+import ./rules/limits { Minute }
 import ./rules/outlook { Menu }
 import ./state
 import ./words
@@ -20,15 +21,24 @@ pub fn sources(menu: Menu) -> Text {
   parts.join(", ")
 }
 
-// What has to come out of the freezer on a day, as in "Thaw #8, #5".
-pub fn thawing(date: time.Date) -> Text? {
-  thaws = state.outlook.thaws().filter(thaw => clock.date_of(thaw.at) == date)
-  if thaws.is_empty() { none } else { "Thaw {thaws.map(it => "#{it.tub}").join(", ")}" }
+// What has to come out of the freezer on a day, as in "Thaw #8, #5 at 9 pm". The time matters,
+// since soup that comes out earlier may be past a limit by its last meal.
+pub fn thawing(date: time.Date) -> List<Text> {
+  var labels_at = Map<Minute, List<Text>>()
+  for thaw in state.outlook.thaws() {
+    if clock.date_of(thaw.at) == date { labels_at.get_or_insert(thaw.at, []).push("#{thaw.tub}") }
+  }
+
+  labels_at.map((at, labels) => "Thaw {labels.join(", ")} at {words.time_of_day(at)}")
 }
 
 // The week as plain text. Chat apps show a line between asterisks in bold.
 pub fn message() -> Text {
   var lines: List<Text> = ["Soup plan, as of {words.instant(state.now)}"]
+  if state.is_clock_behind {
+    lines.push("This device's clock has gone back, so the soup may be older than this plan supposes.")
+  }
+
   if state.home.open_cut() is not none {
     lines.push("The light is still off, so check the board before each meal.")
   }
@@ -41,7 +51,7 @@ pub fn message() -> Text {
       lines.push("{menu.slot.sitting.label}: {title(menu)} ({sources(menu)})")
     }
 
-    if thawing(day.date) is some(job) { lines.push(job) }
+    lines += thawing(day.date)
   }
 
   lines.join("\n")

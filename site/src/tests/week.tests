@@ -28,7 +28,8 @@ test "the week shows where every portion comes from, until the soup runs out" {
 test "each frozen container is thawed the night before its first meal" {
   tab = open_tab("/")
   jobs = [1, 2, 3, 4, 5, 6].map(day => tab.texts(css("[data-day='{day}'] .jobs > span")).join(" "))
-  expect jobs == ["Thaw #2", "Thaw #8, #5", "Thaw #9", "Thaw #6", "", "Cook"]
+  expect jobs
+    == ["Thaw #2 at 9 pm", "Thaw #8, #5 at 9 pm", "Thaw #9 at 9 pm", "Thaw #6 at 9 pm", "", "Cook"]
 }
 
 test "a meal that goes by unrecorded gives its soup back, and the week moves on at midnight" {
@@ -59,12 +60,12 @@ test "the week is copied as a message, without the meals that are done" {
     "",
     "*Mon 1 Mar*",
     "Dinner: Egusi (5 from #4)",
-    "Thaw #2",
+    "Thaw #2 at 9 pm",
     "",
     "*Tue 2 Mar*",
     "Lunch: Stew (1 from #10, 1 from #7)",
     "Dinner: Efo riro (5 from #2)",
-    "Thaw #8, #5",
+    "Thaw #8, #5 at 9 pm",
   ]
   saturday = lines.find("*Sat 6 Mar*") else panic("Saturday is in the week")
   expect lines[saturday + 1..saturday + 3]

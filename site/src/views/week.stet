@@ -46,7 +46,7 @@ view DayColumn(date: time.Date) {
       if state.next_cooking?.cook_on == date {
         <span class="cook"><Icon name={icons.cooking_pot}/>"Cook"</span>
       }
-      if menus.thawing(date) is some(job) {
+      for job in menus.thawing(date) {
         <span class="thaw"><Icon name={icons.moon}/>{job}</span>
       }
     </p>
