@@ -88,3 +88,13 @@ test "sharing some frozen soup leaves the rest frozen" {
   tab.click("Mark shared")
   expect card_lines(tab, 8) == ["Stew", "3 portions", "Limit in 28 days"]
 }
+
+test "a dinner that's saved just after midnight doesn't count as the new day's" {
+  tab = open_tab("/")
+  leave(tab, 14h + 58m)
+  tab.click(card(4))
+  tab.click("Eat, share or discard")
+  leave(tab, 3m)
+  tab.click(css("dialog .primary"))
+  expect meal_lines(tab, 2, "dinner").all(line => not line.ends_with("eaten"))
+}
