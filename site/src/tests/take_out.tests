@@ -1,4 +1,8 @@
+import json
 import test_tabs { css, open_tab }
+import ../rules/examples { slot }
+import ../rules/home { Home }
+import ../rules/household { Sitting }
 import ./helpers { card, card_lines, lane, leave, log_cut, meal_lines, numbers_in }
 
 with test_tabs
@@ -97,4 +101,16 @@ test "a dinner that's saved just after midnight doesn't count as the new day's" 
   leave(tab, 3m)
   tab.click(css("dialog .primary"))
   expect meal_lines(tab, 2, "dinner").all(line => not line.ends_with("eaten"))
+}
+
+test "what's eaten counts towards the meal that it was entered for, however late it's saved" {
+  (opened_after, sitting) = each((0h, Sitting.lunch), (14h, Sitting.dinner))
+  tab = open_tab("/")
+  leave(tab, opened_after)
+  tab.click(card(4))
+  tab.click("Eat, share or discard")
+  leave(tab, each(1m, 8h, 16h, 50h))
+  tab.click(css("dialog .primary"))
+  saved = json.decode_saved<Home>(tab.stored(:local, "soup-pot-board") else "")
+  expect saved.diary.last()?.meal == slot(1, sitting)
 }
