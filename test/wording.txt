@@ -218,7 +218,6 @@ Thursday
 Tick the meals that each person is usually home for. Everyone gets one portion.
 To thaw
 Today
-Today's {}
 Tolu
 Tomorrow
 Tuesday

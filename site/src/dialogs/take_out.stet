@@ -13,12 +13,12 @@ pub view TakeOut(number: Int, tub: Tub, first_fate: Fate) {
   var count: Int? = likely_portions(number, tub, first_fate)
   var sitting: Sitting? = state.outlook.current_meal().sitting
 
+  // The meal that was meant doesn't change if midnight comes before it's saved.
+  var date = state.today
+
   fn save() {
     portions = Portions.of(@count else return) else return
-    record(number, tub, portions, @fate, @sitting.map(it => Slot {
-      date: state.today,
-      sitting: it,
-    }))
+    record(number, tub, portions, @fate, @sitting.map(it => Slot { date: @date, sitting: it }))
   }
 
   <Frame title="Take from {words.label(tub.soup, number)}">
@@ -39,7 +39,8 @@ pub view TakeOut(number: Int, tub: Tub, first_fate: Fate) {
           "Meal"
           <select value={edit @sitting}>
             for option in Sitting.all {
-              <option value={option.name}>"Today's {option.name}"</option>
+              meal = words.meal(Slot { date: @date, sitting: option }, state.today)
+              <option value={option.name}>{words.capitalized(meal)}</option>
             }
             <option value="">"Some other time"</option>
           </select>
