@@ -1,5 +1,5 @@
 import test_tabs { css, open_tab }
-import ./helpers { card_lines, meal_lines }
+import ./helpers { card_lines, leave, meal_lines }
 
 with test_tabs
 
@@ -34,6 +34,19 @@ test "the forecast follows the usual cooking day" {
     "Saturday Earlier than usual",
     "Soup runs short at Saturday lunch. 10 portions would last until Sun 7 Mar.",
   ]
+}
+
+test "the forecast doesn't advise a pot that would outlast the family's limit" {
+  tab = open_tab("/")
+  tab.click("Household")
+  tab.type("Since cooking, even if frozen", "4")
+  tab.click("Save limits")
+  tab.click("Board")
+  leave(tab, 120h)
+
+  // That's 10 portions on each day of the weekend, and 7 on Monday and on Tuesday.
+  expect tab.texts(css("#next-cooking p"))
+    == ["Today", "Soup runs short at today's lunch. 34 portions would last until Wed 10 Mar."]
 }
 
 test "a stricter limit applies to soup that's already stored, once it's saved" {
