@@ -1,4 +1,4 @@
-import ./examples { couple, march, on, slot }
+import ./examples { at, couple, march, on, slot }
 import ./household
 
 fn predict(home: Home, calendar: Calendar) -> Forecast? {
@@ -53,4 +53,36 @@ test "nothing is predicted beyond four weeks" (cooking_day: household.Weekday) {
 test "the soup to cook is the one that runs out first" {
   home = couple([(:egusi, 6, :fridge), (:okra, 2, :fridge)])
   expect soup_to_cook(home, Outlook.of(home, on(1, 9))) == :okra
+}
+
+type Few = Int where 1 <= it <= 9
+
+test "the pot that's advised is within the limit on age at every meal that it's meant for" (
+  stock: Few,
+  age_days: Few,
+  cooking_day: household.Weekday,
+  is_away: [Bool; 6],
+) {
+  var home = frozen(stock)
+  home.limits.age_days = age_days
+  home.household.cooking_day = cooking_day
+  for date, is_out in is_away {
+    for sitting in household.Sitting.all {
+      note = household.Note { slot: slot(date + 2, sitting), has_soup: not is_out }
+      home.household.set_note(note, march(1))
+    }
+  }
+
+  advice = predict(home, on(1, 9)) else panic("the soup is gone within four weeks")
+  expect advice.cook_on <= advice.runs_out.date < advice.lasts_until
+
+  short = Outlook.of(home, on(1, 9)).menus.filter(it => it.short() > 0)
+  meals = short.filter(it => it.slot.date < advice.lasts_until)
+  expect meals.sum(it => it.short()) == advice.portions
+
+  // The new pot is cooked early that day, and goes straight into the freezer.
+  number = home.kitchen.cook(:okra, 1, at(advice.cook_on.day, 5), :freezer)
+  for menu in meals {
+    expect not home.kitchen.tubs[number].is_past(home.conditions(menu.at), menu.at)
+  }
 }
