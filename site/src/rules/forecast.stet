@@ -9,7 +9,8 @@ import ./soup { Soup }
 // The plan's last week is only there so that a pot can be sized.
 pub const days_predicted = days_ahead - 7
 
-// `portions` would feed everyone from `cook_on` until the usual cooking day after that.
+// `portions` would feed everyone from `cook_on` until the usual cooking day after that, or until
+// the pot would be too old, if that's sooner.
 pub data Forecast {
   runs_out: Slot,
   cook_on: time.Date,
@@ -28,11 +29,15 @@ pub fn forecast(home: Home, calendar: Calendar, outlook: Outlook) -> Forecast? {
 
   // Someone who has just cooked is asking about the next time, and not about today.
   has_cooked = home.kitchen.pots.any((_, pot) => pot.cooked_at >= calendar.midnight())
-  usual =
-    usual_days.last_where(it => it <= runs_out.date and not (has_cooked and it == calendar.today()))
+  keeps_for = home.limits.age_days
+  usual = usual_days.last_where(
+    it => 0 <= time.days_between(it, runs_out.date) < keeps_for
+      and not (has_cooked and it == calendar.today())
+  )
+
   cook_on = usual else runs_out.date
-  lasts_until =
-    usual_days.first_where(it => it > cook_on) else panic("the plan goes a week further")
+  next_usual = usual_days.first_where(it => it > cook_on) else panic("the plan goes a week further")
+  lasts_until = min(next_usual, time.Date.from_day_number(cook_on.day_number() + keeps_for))
   portions = outlook.menus.sum(menu => if menu.slot.date < lasts_until { menu.short() } else { 0 })
   Forecast {
     runs_out,
