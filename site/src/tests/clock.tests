@@ -3,9 +3,10 @@
 import json
 import test_tabs { BrowserTab, css, open_blank_tab, open_tab, wait }
 import ../clock
+import ../rules/examples { slot }
 import ../rules/home { Home }
 import ../rules/limits { day }
-import ./helpers { card_lines, cook, leave, move, numbers_in }
+import ./helpers { card_lines, cook, leave, meal_lines, move, numbers_in }
 
 with test_tabs
 
@@ -120,4 +121,29 @@ test "a clock that ran a year fast doesn't hold the board there for a year" {
   // What was done by the fast clock counts from now, and not from next year.
   expect [1, 2, 3].map(number => card_lines(tab, number)[2])
     == ["Limit in 3 days", "Limit in 2 days", "Limit in 4 h"]
+}
+
+// The device has been a year fast all week, and has just been put right.
+test "soup that was cooked and thawed by a fast clock keeps its age when the board goes back" {
+  var home = Home {}
+  home.household.add_person("Ada")
+  board = clock.now() + 365 * day
+  _ = home.kitchen.cook(:egusi, 4, board - 5 * day, :fridge)
+  home.put(home.kitchen.cook(:okra, 4, clock.now() - 9 * day, :freezer), :thawing, board - 3 * day)
+  _ = home.kitchen.cook(:stew, 4, board - day, :fridge)
+  tab = open_board(home, 365 * day)
+  tab.click("The clock is right")
+  tab.click("Take it back")
+  expect [1, 2, 3].map(number => card_lines(tab, number)[2])
+    == ["Past your limit", "Past your limit", "Limit in 3 days"]
+}
+
+test "a meal that a fast clock dated on Wednesday doesn't cancel Wednesday's" {
+  var home = with_egusi()
+  home.take_out(1, 1, :eaten, slot(3, :lunch), clock.now() + 2 * day)
+  tab = open_board(home, 2 * day)
+  tab.click("The clock is right")
+  tab.click("Take it back")
+  expect not meal_lines(tab, 3, "lunch").has("1 eaten")
+  expect tab.texts(css(".diary li")) == ["1 Egusi eaten 1 Mar"]
 }
