@@ -7,7 +7,7 @@ import ./history { Place }
 import ./home { Home, fillings }
 import ./household { Note }
 import ./kitchen { Fate }
-import ./limits { Limit, Limits, Minute, hour }
+import ./limits { Limit, Limits, Minute, day, hour }
 import ./notebook { Entry, dark_hours }
 import ./outlook { Outlook }
 import ./power
@@ -166,4 +166,46 @@ test "whatever happens, portions add up, no clock goes back, and the plan keeps 
   expect stored + pots.sum(pot => pot.eaten + pot.shared + pot.discarded)
     == pots.sum(pot => pot.cooked)
   expect json.try_decode<Home>(json.encode(home)) == home
+}
+
+// One board's clock is always right. The other's jumps a year between `earlier` and `later`, and
+// is put right at the end.
+test "taking the board back from a fast clock leaves no soup younger than it really is" (
+  earlier: List<Event>,
+  later: List<Event>,
+) {
+  set_time_limit(120s)
+  (right, now) = lived(Home {}, earlier, at(1, 9), 0)
+  (truth, end) = lived(right, later, now, 0)
+  var mended = lived(right, later, now, 365 * day).0
+  mended.pull_back(end)
+
+  for number, tub in truth.kitchen.tubs {
+    for limit in Limit.all {
+      reading = mended.kitchen.tubs[number].clock(limit, mended.conditions(end), end)
+      expect reading >= tub.clock(limit, truth.conditions(end), end)
+    }
+  }
+
+  // If the clock was fast from the start, nothing is in doubt.
+  var always_fast = lived(Home {}, earlier + later, at(1, 9), 365 * day).0
+  always_fast.pull_back(end)
+  expect always_fast == truth
+}
+
+// The home after these events by a clock that's this many minutes fast, and the true time by then.
+fn lived(take start: Home, events: [Event], from: Minute, fast: Int) -> (Home, Minute) {
+  var home = start, now: Minute = from + fast
+  var notebook = Map<Int, Entry>()
+  for number, tub in home.kitchen.tubs { notebook[number] = Entry(tub.place, 0) }
+  for event in events {
+    // The plan goes by the date, so these would differ between the two boards.
+    if event is :serve | :guests(..) { continue }
+
+    // The page logs no other cut while one is still on.
+    if event is :cut(..) and home.open_cut() is not none { continue }
+    _ = apply(edit home, edit notebook, event, edit now) catch _ { continue }
+  }
+
+  (home, now - fast)
 }
