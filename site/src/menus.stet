@@ -36,7 +36,9 @@ pub fn thawing(date: time.Date) -> List<Text> {
 pub fn message() -> Text {
   var lines: List<Text> = ["Soup plan, as of {words.instant(state.now)}"]
   if state.is_clock_behind {
-    lines.push("This device's clock has gone back, so the soup may be older than this plan supposes.")
+    lines.push(
+      "This device's clock has gone back, so the soup may be older than this plan supposes."
+    )
   }
 
   if state.home.open_cut() is not none {

@@ -66,8 +66,9 @@ fn read_clock() {
 // The way out for a board that has seen a time that was wrong, and would otherwise wait for it.
 pub fn trust_clock() {
   at = clock.now()
+  (date, latest) = (clock.date_of(at), @seen.value)
   @device_now = at
-  @saved.change(it => it.pull_back(at))
+  @saved.change(it => it.pull_back(at, date, board_time(at, latest, it) - at))
   @seen.set(at)
   forget_steps()
 }

@@ -1,7 +1,7 @@
 // Where some soup has been since it was cooked. No age is ever stored, so there's none to reset.
 // Each clock is read from this record, which is why a cut can be logged long after it happened.
 import json { Json }
-import ./limits { Limit, Limits, Minute, hour }
+import ./limits { Limit, Limits, Minute, hour, redated }
 import ./power { Conditions, Spell }
 
 part proofs/history
@@ -94,23 +94,43 @@ pub fn History.moved(self, place: Place, at: Minute) -> History {
   }
 }
 
-fn Stay.clipped(self, now: Minute) -> Stay {
-  Stay { place: @place, from: min(@from, now), until: min(@until, now) }
+// Some minutes that a clock jumped over, and that never really passed.
+data Jump { from: Minute, length: Size }
+
+fn Jump.taken_from(self, at: Minute) -> Minute { min(at, max(@from, at - @length)) }
+
+fn Stay.without(self, jump: Jump) -> Stay {
+  Stay { place: @place, from: jump.taken_from(@from), until: jump.taken_from(@until) }
 }
 
-// This record, with whatever a fast clock dated later than now counted as happening now.
-pub fn History.pulled_back(self, now: Minute) -> History {
-  claim result.place == @place and result.cooked_at == min(@cooked_at, now)
-  claim result.since <= now
+fn History.without(self, jump: Jump) -> History {
+  claim result.place == @place and result.cooked_at == jump.taken_from(@cooked_at)
 
-  proof clipped_stays_add_up(self, now, @earlier.size)
+  proof shortened_stays_add_up(self, jump, @earlier.size)
   History {
-    cooked_at: min(@cooked_at, now),
-    earlier: @earlier.map(stay => stay.clipped(now)),
+    cooked_at: jump.taken_from(@cooked_at),
+    earlier: @earlier.map(stay => stay.without(jump)),
     place: @place,
-    since: min(@since, now),
-    thawed_at: @thawed_at.map(it => min(it, now)),
+    since: jump.taken_from(@since),
+    thawed_at: @thawed_at.map(it => jump.taken_from(it)),
   }
+}
+
+// What this record may really be, if the clock that dated it has turned out to be `fast` minutes
+// fast. Any date after now goes back by that much. If it has earlier dates too, nothing says when
+// the clock jumped, so there's a second record that keeps all it says up to now.
+pub fn History.pulled_back(self, now: Minute, fast: Size) -> List<History> {
+  claim every past in result { past.place == @place }
+  claim any past in result { past.cooked_at == redated(@cooked_at, now, fast) }
+
+  if @cooked_at > now { return [@without(Jump { from: 0, length: fast })] }
+  if @since <= now { return [self] }
+
+  first_wrong = @earlier.first_where(stay => stay.until > now)?.until else @since
+  [
+    @without(Jump { from: now, length: fast }),
+    @without(Jump { from: max(0, first_wrong - fast), length: fast }),
+  ]
 }
 
 // Some of the places, as a clock sees them.

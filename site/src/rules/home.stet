@@ -1,9 +1,10 @@
 // All that the page saves, and the changes that touch several parts of it.
 import json { Json }
+import time
 import ./history { Place }
 import ./household { Household, Slot }
 import ./kitchen { Fate, Kitchen, Portions, Refusal }
-import ./limits { Limits, Minute, day }
+import ./limits { Limits, Minute, day, redated }
 import ./offers { Helping }
 import ./power { Conditions, Cut }
 import ./soup { Soup }
@@ -210,12 +211,22 @@ pub fn Home.log_cut(edit self, from: Minute, until: Minute?) {
   @cuts.push(Cut { id: (@cuts.map(cut => cut.id).max() else 0) + 1, from, until })
 }
 
-// Mends what a fast clock has dated in the future. Such a cut keeps its length, and ends now.
-pub fn Home.pull_back(edit self, now: Minute) {
-  @kitchen.pull_back(now)
+// Mends what a clock that was `fast` minutes fast has dated in the future. A cut keeps its length,
+// so one that began before now is made to end now.
+pub fn Home.pull_back(edit self, now: Minute, today: time.Date, fast: Size) {
+  @kitchen.pull_back(now, fast)
   for edit cut in @cuts {
-    ahead = max(0, cut.end(now) - now)
-    cut = Cut { ..cut, from: max(0, cut.from - ahead), until: cut.until.map(it => min(it, now)) }
+    back = if cut.from > now { fast } else { max(0, cut.end(now) - now) }
+    cut = Cut {
+      ..cut,
+      from: max(0, cut.from - back),
+      until: cut.until.map(it => max(0, it - back)),
+    }
+  }
+
+  for edit serving in @diary {
+    serving.at = redated(serving.at, now, fast)
+    if serving.meal is some(meal) and meal.date > today { serving.meal = none }
   }
 }
 

@@ -64,9 +64,9 @@ test "a container can hold more than any one pot" {
 
 test "a cut that a fast clock dated in the future keeps its length when it's pulled back" {
   var home = Home {}
-  for (from, until) in [(10, 20), (90, 130), (500, 530)] { home.log_cut(from, until) }
+  for (from, until) in [(10, 20), (90, 130), (540, 570)] { home.log_cut(from, until) }
   home.log_cut(600, none)
-  home.pull_back(100)
+  home.pull_back(100, time.Date.from_day_number(0), 500)
   expect home.cuts.map(cut => (cut.from, cut.until))
-    == [(10, some(20)), (60, some(100)), (70, some(100)), (100, none)]
+    == [(10, some(20)), (60, some(100)), (40, some(70)), (100, none)]
 }

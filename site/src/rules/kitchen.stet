@@ -1,7 +1,7 @@
 // Every pot that was cooked and every container of it. Only this file can change them.
 import json { Json }
 import ./history { History, Place }
-import ./limits { Minute }
+import ./limits { Minute, redated }
 import ./power { Conditions }
 import ./soup { Soup }
 import ./tub { Tub, a_moved_tub_is_as_old }
@@ -237,12 +237,22 @@ pub fn Kitchen.strike_out(edit self, id: Int) {
   _ = @pots.swap_remove(id)
 }
 
-// Redates to now whatever was recorded as happening later.
-pub fn Kitchen.pull_back(edit self, now: Minute) {
-  claim every number, tub in old @tubs { @tubs.get(number) == tub.pulled_back(now) }
+// Redates whatever a clock that was `fast` minutes fast has put after now.
+pub fn Kitchen.pull_back(edit self, now: Minute, fast: Size) {
+  claim every number, tub in old @tubs {
+    if tub.pulled_back(now, fast) returns pulled { @tubs.get(number) == pulled }
+  }
 
-  for _, edit pot in @pots { pot.cooked_at = min(pot.cooked_at, now) }
-  for _, edit tub in @tubs { tub = tub.pulled_back(now) }
+  for _, edit pot in @pots { pot.cooked_at = redated(pot.cooked_at, now, fast) }
+  for _, edit tub in @tubs {
+    invariant every number, it in @tubs {
+      if not _rest.has(number) {
+        every id in it.portions { @pots.get(id) is some(pot) and remembers(it, pot) }
+      }
+    }
+
+    tub = tub.pulled_back(now, fast)
+  }
 }
 
 // Leaves out the spells that were over before anything here was cooked. They can't count against

@@ -178,7 +178,7 @@ test "taking the board back from a fast clock leaves no soup younger than it rea
   (right, now) = lived(Home {}, earlier, at(1, 9), 0)
   (truth, end) = lived(right, later, now, 0)
   var mended = lived(right, later, now, 365 * day).0
-  mended.pull_back(end)
+  mended.pull_back(end, Calendar.in_utc(end).today(), 365 * day)
 
   for number, tub in truth.kitchen.tubs {
     for limit in Limit.all {
@@ -189,7 +189,7 @@ test "taking the board back from a fast clock leaves no soup younger than it rea
 
   // If the clock was fast from the start, nothing is in doubt.
   var always_fast = lived(Home {}, earlier + later, at(1, 9), 365 * day).0
-  always_fast.pull_back(end)
+  always_fast.pull_back(end, Calendar.in_utc(end).today(), 365 * day)
   expect always_fast == truth
 }
 

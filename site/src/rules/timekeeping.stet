@@ -17,6 +17,7 @@ pub fn board_time(device: Minute, seen: Minute, home: Home) -> Minute {
   }
 
   claim every cut in home.cuts { result >= cut.end(device) }
+  claim every serving in home.diary { result >= serving.at }
 
   var latest = max(device, seen)
   for _, tub in home.kitchen.tubs {
@@ -24,6 +25,7 @@ pub fn board_time(device: Minute, seen: Minute, home: Home) -> Minute {
   }
 
   for cut in home.cuts { latest = max(latest, cut.end(device)) }
+  for serving in home.diary { latest = max(latest, serving.at) }
   latest
 }
 

@@ -1,7 +1,7 @@
 // A container of soup. The big pot on the stove is one too, until it has been dished out.
 import json { Json }
 import ./history { History, Place }
-import ./limits { Limit, Minute }
+import ./limits { Limit, Minute, redated }
 import ./power { Conditions }
 import ./soup { Soup }
 
@@ -43,8 +43,13 @@ pub fn Tub.moved(self, place: Place, at: Minute) -> Tub {
   Tub { ..self, place, histories: @histories.map(past => past.moved(place, at)) }
 }
 
-pub fn Tub.pulled_back(take self, now: Minute) -> Tub {
-  Tub { ..self, histories: @histories.map(past => past.pulled_back(now)) }
+pub fn Tub.pulled_back(take self, now: Minute, fast: Size) -> Tub {
+  claim result.soup == @soup and result.portions == @portions
+  claim every past in @histories {
+    any it in result.histories { it.cooked_at == redated(past.cooked_at, now, fast) }
+  }
+
+  Tub { ..self, histories: @histories.flat_map(past => past.pulled_back(now, fast)) }
 }
 
 // This tub with another poured into it.

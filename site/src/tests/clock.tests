@@ -84,10 +84,11 @@ test "a step back of a few minutes stops nothing, and a move is dated by the lat
 }
 
 test "a board from a phone whose clock was later brings that time with it" {
-  var moved = with_egusi(), cut = with_egusi()
+  var moved = with_egusi(), cut = with_egusi(), eaten = with_egusi()
   moved.put(1, :stove, clock.now() + 4 * day)
   cut.log_cut(clock.now() + 3 * day, clock.now() + 4 * day)
-  for home in [moved, cut] {
+  eaten.take_out(1, 1, :eaten, none, clock.now() + 4 * day)
+  for home in [moved, cut, eaten] {
     tab = open_board(home, 0)
     expect tab.has_text(css("#clock-behind"), "reached Fri 5 Mar 2027, 9 am.")
     expect card_lines(tab, 1)[2] == "Past your limit"

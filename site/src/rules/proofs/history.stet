@@ -67,63 +67,66 @@ proof fn stays_are_in_order(past: History, count: Size) {
   if count > 0 { stays_are_in_order(past, count - 1) }
 }
 
-// Mending a fast clock's dates loses none of the time that has really passed.
+// Mending a fast clock's dates takes nothing off a clock as it reads at the earlier time. That says
+// nothing about what was dated later, which is only tested.
 pub proof fn pulling_back_keeps_every_clock(
   history: History,
   limit: Limit,
   conditions: Conditions,
   now: Minute,
+  fast: Size,
 ) {
-  claim history.pulled_back(now).clock(limit, conditions, now)
+  require history.cooked_at <= now
+  claim history.pulled_back(now, fast)[0].clock(limit, conditions, now)
     == history.clock(limit, conditions, now)
 
-  pulled = history.pulled_back(now)
-  prove pulled.plain_clock(limit, now) == history.plain_clock(limit, now) by {
-    clipping_keeps_minutes(history, now, :on_stove, history.cooked_at, now)
-    clipping_keeps_minutes(history, now, :out_of_freezer, history.cooked_at, now)
+  a_later_jump_keeps_every_clock(history, limit, conditions, Jump { from: now, length: fast })
+}
+
+proof fn a_later_jump_keeps_every_clock(
+  past: History,
+  limit: Limit,
+  conditions: Conditions,
+  jump: Jump,
+) {
+  require past.cooked_at <= jump.from
+  claim past.without(jump).clock(limit, conditions, jump.from)
+    == past.clock(limit, conditions, jump.from)
+
+  (mended, now) = (past.without(jump), jump.from)
+  prove mended.plain_clock(limit, now) == past.plain_clock(limit, now) by {
+    a_later_jump_keeps_minutes(past, jump, :on_stove, past.cooked_at, now)
+    a_later_jump_keeps_minutes(past, jump, :out_of_freezer, past.cooked_at, now)
   }
 
   prove every spell in conditions.spells {
-    pulled.cut_clock(limit, spell, conditions.limits, now)
-      == history.cut_clock(limit, spell, conditions.limits, now)
+    mended.cut_clock(limit, spell, conditions.limits, now)
+      == past.cut_clock(limit, spell, conditions.limits, now)
   } by {
-    clipping_keeps_cut_clock(history, limit, spell, conditions.limits, now)
+    until = min(spell.until, now)
+    a_later_jump_keeps_minutes(past, jump, :in_fridge, spell.from, until)
+    a_later_jump_keeps_minutes(past, jump, :in_freezer, spell.from, until)
+    softens_at = past.softens_at(spell, conditions.limits)
+    a_later_jump_keeps_minutes(past, jump, :in_freezer, softens_at, until)
   }
 }
 
-proof fn clipping_keeps_cut_clock(
+proof fn a_later_jump_keeps_minutes(
   past: History,
-  limit: Limit,
-  spell: Spell,
-  limits: Limits,
-  now: Minute,
+  jump: Jump,
+  zone: Zone,
+  from: Int,
+  until: Minute,
 ) {
-  claim past.pulled_back(now).cut_clock(limit, spell, limits, now)
-    == past.cut_clock(limit, spell, limits, now)
-
-  (pulled, until) = (past.pulled_back(now), min(spell.until, now))
-  clipping_keeps_minutes(past, now, :in_fridge, spell.from, until)
-  clipping_keeps_minutes(past, now, :in_freezer, spell.from, until)
-  clipping_keeps_minutes(past, now, :in_freezer, past.softens_at(spell, limits), until)
-  if past.cooked_at > now {
-    stays_are_in_order(past, past.earlier.size)
-    prove pulled.minutes_in(:in_fridge, spell.from, until) == 0
-    prove pulled.minutes_in(:in_freezer, spell.from, until) == 0
-    prove pulled.cut_clock(limit, spell, limits, now) == 0
-    prove past.cut_clock(limit, spell, limits, now) == 0
-  }
+  require until <= jump.from
+  claim past.without(jump).minutes_in(zone, from, until) == past.minutes_in(zone, from, until)
 }
 
-proof fn clipping_keeps_minutes(past: History, now: Minute, zone: Zone, from: Int, until: Minute) {
-  require until <= now
-  claim past.pulled_back(now).minutes_in(zone, from, until) == past.minutes_in(zone, from, until)
-}
-
-proof fn clipped_stays_add_up(history: History, now: Minute, count: Size) {
+proof fn shortened_stays_add_up(history: History, jump: Jump, count: Size) {
   require count <= history.earlier.size
-  claim min(history.cooked_at, now)
-      + history.earlier[..count].map(stay => stay.clipped(now)).sum(stay => stay.until - stay.from)
-    == min(history.earlier.get(count)?.from else history.since, now)
+  claim jump.taken_from(history.cooked_at)
+      + history.earlier[..count].map(stay => stay.without(jump)).sum(stay => stay.until - stay.from)
+    == jump.taken_from(history.earlier.get(count)?.from else history.since)
 
-  if count > 0 { clipped_stays_add_up(history, now, count - 1) }
+  if count > 0 { shortened_stays_add_up(history, jump, count - 1) }
 }
