@@ -1,5 +1,7 @@
-import test_tabs { css, open_blank_tab, open_tab }
+import json
+import test_tabs { BrowserTab, css, open_blank_tab, open_tab }
 import ../clock
+import ../rules/home { Home }
 import ./helpers { card_lines, cook, meal_lines, numbers_in }
 
 with test_tabs
@@ -85,4 +87,27 @@ test "emptying the board keeps the family's limits" {
   tab.click("Empty the board")
   tab.click("Empty it")
   expect tab.count(css(".family li")) == 0 and tab.value("Out on the stove") == "2"
+}
+
+// Opens a copy in a new browser, and agrees to replace the board if it's asked.
+fn with_copy(saved: Str) -> BrowserTab {
+  tab = open_tab("/")
+  tab.click("Household")
+  tab.add_file("board.json", "application/json", concat([`{"soup_pot_board":`, saved, "}"]))
+  tab.type(css("input[type=file]"), "board.json")
+  if tab.count(css("dialog")) > 0 { tab.click("Replace") }
+  tab.reload()
+  tab
+}
+
+test "a copy with a date at the very end of the calendar doesn't break the page for good" {
+  tab = with_copy(`{"cuts":[{"id":1,"from":4223371000,"until":4223371600}]}`)
+  expect numbers_in(tab, "fridge") == [4, 7]
+}
+
+test "a copy that lists a container twice doesn't double its portions" {
+  var home = Home { order: [1, 1] }
+  _ = home.kitchen.cook(:egusi, 4, clock.now(), :fridge)
+  tab = with_copy(json.encode(home))
+  expect tab.texts(css("[data-place=fridge] .total")) == ["4 portions"]
 }
