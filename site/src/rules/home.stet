@@ -33,6 +33,9 @@ pub data Home {
 pub Home is Json
 
 pub fn Home.arranged(self) -> List<Int> {
+  // The board has one card for each container, whatever the saved order says.
+  claim is_permutation(result, @kitchen.tubs.keys())
+
   added = @kitchen.tubs.keys().filter(number => not @order.has(number))
   @order.filter(number => @kitchen.tubs.has(number)) + added.sorted()
 }

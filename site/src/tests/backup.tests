@@ -111,3 +111,16 @@ test "a copy that lists a container twice doesn't double its portions" {
   tab = with_copy(json.encode(home))
   expect tab.texts(css("[data-place=fridge] .total")) == ["4 portions"]
 }
+
+test "whichever date in a copy is at an end of the calendar, it's refused or the page shows it" {
+  set_time_limit(120s)
+  date = clock.now() - 60
+  var home = Home {}
+  home.take_out(home.kitchen.cook(:egusi, 4, date, :fridge), 1, :eaten, none, date + 1)
+  home.put(1, :freezer, date + 2)
+  home.log_cut(date + 3, date + 4)
+  home.log_cut(date + 5, none)
+  saved = json.encode(home).replace("{date + each(0..=5)}", each("0", "4223371679"))
+  tab = with_copy(saved)
+  expect tab.count(css(".day")) == 7
+}
