@@ -36,8 +36,7 @@ pub fn Home.arranged(self) -> List<Int> {
   // The board has one card for each container, whatever the saved order says.
   claim is_permutation(result, @kitchen.tubs.keys())
 
-  added = @kitchen.tubs.keys().filter(number => not @order.has(number))
-  @order.filter(number => @kitchen.tubs.has(number)) + added.sorted()
+  @kitchen.tubs.keys().sorted_by(number => (@order.find(number) else @order.size, number))
 }
 
 // Every container was there before, and none of its clocks has gone back.

@@ -2,7 +2,7 @@
 // rewrite days that the soup has already spent somewhere else.
 import ./history { Place }
 import ./home { Home }
-import ./limits { Limit, Minute }
+import ./limits { Limit, Minute, day }
 import ./power { Conditions }
 import ./tub { Tub, moving_never_resets_age, waiting_never_resets_age }
 
@@ -27,6 +27,11 @@ pub fn board_time(device: Minute, seen: Minute, home: Home) -> Minute {
   for cut in home.cuts { latest = max(latest, cut.end(device)) }
   for serving in home.diary { latest = max(latest, serving.at) }
   latest
+}
+
+// The plan and the countdowns look up to a year past the board's time, and the calendar has an end.
+pub fn can_plan_from(home: Home) -> Bool {
+  Minute.of(board_time(0, 0, home) + 2 * 365 * day) is not none
 }
 
 // If so, the true time is unknown, and nothing that happens to the soup can be dated.

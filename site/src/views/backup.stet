@@ -5,6 +5,7 @@ import uploads
 import widgets/dialog
 import widgets/toasts
 import ../rules/home { Home }
+import ../rules/timekeeping { can_plan_from }
 import ../screen
 import ../state
 
@@ -38,11 +39,16 @@ fn save_copy() {
   Files.download(File([text], "soup-pot-board-{state.today}.json"))
 }
 
+fn read_copy(text: Str) -> Backup? {
+  backup = try json.try_decode<Backup>(text)
+  if can_plan_from(backup.soup_pot_board) { backup } else { none }
+}
+
 action open_copy(file: File) {
   queue if running
 
   text = await Files.read_text(file)
-  backup = json.try_decode<Backup>(text else "") else {
+  backup = read_copy(text else "") else {
     toasts.show("That isn't a saved board, or its portions or times don't add up.", kind: :error)
     return
   }
