@@ -192,6 +192,7 @@ Thawing
 Thawing in the freezer: {}.
 The board that this browser saved is damaged, so this is the sample. If you have a saved copy, open it under Household.
 The clock is right
+The copy has none of the moves, meals or power cuts since it was saved, so soup that's past your limits may come back into the plan.
 The light
 The light is back
 The light is still off, so check the board before each meal.

@@ -54,6 +54,7 @@ test "a saved copy opens on another phone, unless it's been tampered with" {
 
   phone.add_file("board.json", "application/json", saved)
   phone.type(css("input[type=file]"), "board.json")
+  expect phone.has_text(css("dialog"), "past your limits may come back into the plan.")
   phone.click("Replace")
   phone.click("Board")
   expect card_lines(phone, 10)[1] == "1 portion"

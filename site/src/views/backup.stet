@@ -53,8 +53,10 @@ action open_copy(file: File) {
     return
   }
 
+  detail = "The copy has none of the moves, meals or power cuts since it was saved, so soup that's past your limits may come back into the plan."
   if await dialog.confirm(
     "Replace this board with the saved copy?",
+    detail: detail,
     accept: "Replace",
     is_destructive: true,
   ) {
