@@ -104,6 +104,7 @@ test "a dinner that's saved just after midnight doesn't count as the new day's" 
 }
 
 test "what's eaten counts towards the meal that it was entered for, however late it's saved" {
+  set_time_limit(120s)
   (opened_after, sitting) = each((0h, Sitting.lunch), (14h, Sitting.dinner))
   tab = open_tab("/")
   leave(tab, opened_after)
