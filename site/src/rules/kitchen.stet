@@ -55,7 +55,8 @@ pub type Kitchen {
   }
   claim every id, _ in @pots { id < @next_pot }
   claim every number, _ in @tubs { number < @next_tub }
-  // No change drops or rewrites a container's history, and that goes for one that's added later.
+  // No change, even one that's added later, drops a container's history or rewrites a stay that has
+  // ended. The present stay could still be cut short, by a move that's given too early a time.
   claim every method except [pull_back] {
     every number, tub in @tubs {
       if (old @tubs).get(number) is some(before) { carries_on(tub, before) }
@@ -218,7 +219,7 @@ pub fn Kitchen.take_out(edit self, number: Int, count: Portions, fate: Fate) {
   }
 }
 
-// A pot can be struck out until some of it has been used, or mixed with another's.
+// A pot can be struck out while none of its portions has gone or shares a container with another's.
 pub fn Kitchen.can_strike_out(self, id: Int) -> Bool {
   pot = @pots.get(id) else return false
   pot.eaten + pot.shared + pot.discarded == 0
