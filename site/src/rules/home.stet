@@ -173,12 +173,7 @@ pub fn Home.serve(edit self, helpings: [Helping], meal: Slot, now: Minute) {
 
   claim @limits == old @limits and @cuts == old @cuts
 
-  for done, helping in helpings {
-    invariant keeps_ages(old @kitchen.tubs, @kitchen.tubs, now)
-    invariant every it in helpings[..done] { @kitchen.tubs.get(it.tub)?.place != :freezer }
-
-    @take_out(helping.tub, helping.portions, :eaten, meal, now)
-  }
+  for helping in helpings { @take_out(helping.tub, helping.portions, :eaten, meal, now) }
 }
 
 pub fn Home.discard(edit self, numbers: [Int], now: Minute) {

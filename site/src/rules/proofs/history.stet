@@ -94,6 +94,8 @@ proof fn a_later_jump_keeps_every_clock(
     == past.clock(limit, conditions, jump.from)
 
   (mended, now) = (past.without(jump), jump.from)
+
+  // The clocks are read from the minutes in each place, and none of those before now has changed.
   prove mended.plain_clock(limit, now) == past.plain_clock(limit, now) by {
     a_later_jump_keeps_minutes(past, jump, :on_stove, past.cooked_at, now)
     a_later_jump_keeps_minutes(past, jump, :out_of_freezer, past.cooked_at, now)
@@ -102,12 +104,6 @@ proof fn a_later_jump_keeps_every_clock(
   prove every spell in conditions.spells {
     mended.cut_clock(limit, spell, conditions.limits, now)
       == past.cut_clock(limit, spell, conditions.limits, now)
-  } by {
-    until = min(spell.until, now)
-    a_later_jump_keeps_minutes(past, jump, :in_fridge, spell.from, until)
-    a_later_jump_keeps_minutes(past, jump, :in_freezer, spell.from, until)
-    softens_at = past.softens_at(spell, conditions.limits)
-    a_later_jump_keeps_minutes(past, jump, :in_freezer, softens_at, until)
   }
 }
 
