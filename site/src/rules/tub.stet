@@ -45,6 +45,7 @@ pub fn Tub.moved(self, place: Place, at: Minute) -> Tub {
 
 pub fn Tub.pulled_back(take self, now: Minute, fast: Size) -> Tub {
   claim result.soup == @soup and result.portions == @portions
+  claim result.histories == @histories.flat_map(past => past.pulled_back(now, fast))
   claim every past in @histories {
     any it in result.histories { it.cooked_at == redated(past.cooked_at, now, fast) }
   }
