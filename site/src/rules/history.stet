@@ -122,7 +122,11 @@ fn History.without(self, jump: Jump) -> History {
 pub fn History.pulled_back(self, now: Minute, fast: Size) -> List<History> {
   claim every past in result { past.place == @place }
   claim any past in result { past.cooked_at == redated(@cooked_at, now, fast) }
+  claim if @since <= now + fast {
+    every past in result { past.since <= now }
+  }
 
+  proof stays_are_in_order(self, @earlier.size)
   if @cooked_at > now { return [@without(Jump { from: 0, length: fast })] }
   if @since <= now { return [self] }
 
