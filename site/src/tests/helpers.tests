@@ -1,5 +1,7 @@
 // What the page tests share. Their clock starts at 9 am on Monday 1 March 2027.
-import test_tabs { BrowserTab, css, wait }
+import json
+import test_tabs { BrowserTab, css, open_blank_tab, wait }
+import ../rules/home { Home }
 
 pub fn card(number: Int) -> Text { css("[data-tub='{number}']") }
 
@@ -56,3 +58,58 @@ pub fn move(tab: BrowserTab, number: Int, place: Str) {
   tab.click(css("dialog button", text: place))
   tab.click("Close")
 }
+
+pub fn open_home(home: Home) -> BrowserTab {
+  tab = open_blank_tab()
+  tab.store(:local, "soup-pot-board", json.encode(home))
+  tab.visit("/")
+  tab
+}
+
+// A board with no soup, at 11 am on Saturday 6 March, for a family who eat every meal at home.
+pub fn open_on_saturday(people: Int = 2) -> BrowserTab {
+  var home = Home {}
+  for number in 1..=people { home.household.add_person("Person {number}") }
+  tab = open_home(home)
+  leave(tab, 122h)
+  tab
+}
+
+// Cooks a pot, and dishes it out at once. What isn't for the fridge is frozen.
+pub fn put_away(tab: BrowserTab, soup: Str, portions: Int, size: Int, in_fridge: Int) {
+  cook(tab, soup, portions)
+  tab.type("Portions in each", "{size}")
+  tab.type("Containers for the fridge", "{in_fridge}")
+  tab.click("Put away")
+}
+
+// The times are in March, as in "07T15:30".
+pub fn log_cut_between(tab: BrowserTab, from: Str, until: Str) {
+  tab.click("Power cut")
+  tab.type("Went off", "2027-03-{from}")
+  tab.type("Came back", "2027-03-{until}")
+  tab.click("Log the cut")
+}
+
+pub fn log_light_going(tab: BrowserTab) {
+  for step in ["Power cut", "Still off", "Just now", "Log the cut"] { tab.click(step) }
+}
+
+// Each line of the list of cuts, newest first.
+pub fn logged_cuts(tab: BrowserTab) -> List<Text> {
+  tab.click("Power cut")
+  if tab.count(css("dialog summary")) > 0 { tab.click(css("dialog summary")) }
+  lines = tab.texts(css(".cuts span"))
+  tab.click("Close")
+  lines
+}
+
+// The numbers of the containers that some text names, as it does in "Egusi #4, Stew #7."
+pub fn named_in(lines: [Text]) -> List<Int> {
+  lines.join(" ").split('#').list()[1..].map(
+    rest => rest[..rest.bytes.find_where(it => not it.is_digit()) else rest.size].to_int()
+      else panic("a number follows each #")
+  )
+}
+
+pub fn past_limits(tab: BrowserTab) -> List<Int> { named_in(tab.texts(css("#past-limits p"))) }
