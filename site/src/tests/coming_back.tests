@@ -1,8 +1,12 @@
 // Nothing that's done to a cut or a limit brings soup back from past the limits without a word.
 import test_tabs { BrowserTab, css }
+import ../clock
+import ../rules/history { Place }
+import ../rules/home { Home }
+import ../rules/limits { hour }
 import ./helpers {
-  leave, log_cut_between, log_light_going, logged_cuts, meal_lines, named_in, open_on_saturday,
-  past_limits, put_away,
+  leave, log_cut_between, log_light_going, logged_cuts, meal_lines, named_in, open_home,
+  open_on_saturday, past_limits, put_away,
 }
 
 with test_tabs
@@ -79,4 +83,82 @@ test "the limits form names the soup that a looser limit would bring back" {
   expect past_limits(tab) == [1]
   tab.type("Out of the freezer, in all", "3")
   expect not tab.has_text(css("main"), "come back") and named_in(tab.texts(css(".effects"))) == []
+}
+
+// Soup of many ages in every place, after a day-long cut and two close ones, with the light off for
+// the last five hours. Some containers are past one limit, some past several, and some past none.
+fn troubled_kitchen() -> Home {
+  now = clock.now()
+  var home = Home {}
+  home.household.add_person("Ada")
+  for hours_old in [3, 6, 60, 110, 31 * 24] {
+    for place in [Place.stove, :fridge, :freezer] {
+      _ = home.kitchen.cook(:egusi, 2, now - hours_old * hour, place)
+    }
+  }
+
+  home.put(home.kitchen.cook(:okra, 2, now - 60 * hour, :freezer), :thawing, now - 2 * hour)
+  for (from, until) in [(100, 74), (40, 33), (32, 25)] {
+    home.log_cut(now - from * hour, now - until * hour)
+  }
+
+  home.log_cut(now - 5 * hour, none)
+  home
+}
+
+type Which = Size where it < 8
+type Amount = Int where 1 <= it <= 240
+type Minutes = Int where 0 <= it <= 300
+type Change = remove(cut: Which) | end(minutes_ago: Minutes) | limits(List<(Which, Amount)>)
+type Changes = List<(Change, Minutes)> where 3 <= it.size <= 6
+
+// Goes as far as the last press, and returns the button for that, if the change can be made.
+fn prepare(tab: BrowserTab, change: Change) -> Text? {
+  match change {
+    :remove(which) => {
+      count = logged_cuts(tab).size
+      if count == 0 { return none }
+      tab.click("Power cut")
+      tab.click(css("dialog summary"))
+      tab.click(css(".cuts li:nth-of-type({which % count + 1}) button"))
+      "Remove it"
+    }
+    :end(minutes_ago) => {
+      if not tab.is_visible("The light is back") { return none }
+      tab.click("The light is back")
+      at = 9 * hour - minutes_ago
+      tab.type("Came back", "2027-03-01T{(at / hour).zero_pad(2)}:{(at % hour).zero_pad(2)}")
+      "Up NEPA!"
+    }
+    :limits(typed) => {
+      for (which, amount) in typed {
+        tab.type(css("form.paper label:nth-of-type({which + 1}) input"), "{amount}")
+      }
+
+      if tab.is_disabled("Save limits") { none } else { "Save limits" }
+    }
+  }
+}
+
+// The banner is the judge here, since it knows nothing of how the preview is worked out.
+test "whatever is done to the cuts or the limits, just the soup that comes back was named" (
+  changes: Changes,
+) {
+  set_time_limit(180s)
+  tab = open_home(troubled_kitchen())
+  tab.click("Household")
+  for (change, hesitation) in changes {
+    before = past_limits(tab)
+    button = prepare(tab, change) else continue
+    expect past_limits(tab) == before
+
+    // More soup may pass a limit while someone makes up their mind.
+    leave(tab, 1m * hesitation)
+    was_past = past_limits(tab)
+    named = named_in(tab.texts(css(".coming-back")))
+    tab.click(button)
+    if tab.count(css("dialog")) > 0 { tab.click("Close") }
+    still_past = past_limits(tab)
+    expect named == was_past.filter(it => not still_past.has(it))
+  }
 }
