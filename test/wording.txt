@@ -77,6 +77,7 @@ In the freezer
 In the freezer without power
 In the fridge
 In the fridge without power
+It began on {}, and {}.
 It says {}, but the board has already reached {}.
 It's kept in this browser, and sent nowhere. Save a copy to keep it or to move it to another phone.
 Its clocks, against your limits
@@ -146,7 +147,9 @@ Power cut
 Put away
 Redo
 Remove
+Remove it
 Remove the cut of {}
+Remove this power cut?
 Remove {}
 Replace
 Replace this board with the saved copy?
@@ -241,6 +244,7 @@ Where it is
 Where it went
 Who eats here
 Who will be home?
+Would come back from past your limits: {}.
 Your board
 Your limits are saved.
 Your storage limits
@@ -287,6 +291,8 @@ icons.utensils
 icons.x
 icons.zap_off
 if no light
+is still on
+lasted {}
 meal changes
 meals change
 mod+shift+z

@@ -3,7 +3,7 @@ import storage
 import extra/undo
 import widgets/toasts
 import ./clock
-import ./rules/changes { Replanned, compare }
+import ./rules/changes { Replanned, compare, revived }
 import ./rules/forecast { forecast }
 import ./rules/home { Home }
 import ./rules/kitchen { Refusal }
@@ -50,6 +50,11 @@ pub live can_redo = @steps.can_redo()
 // Names some containers, as in "Egusi #4, Stew #7".
 pub fn labels(numbers: [Int]) -> Text {
   numbers.map(number => words.label(@home.kitchen.tubs[number].soup, number)).join(", ")
+}
+
+// The containers that would come back from past the limits, if the home were changed to this.
+pub fn revived_by(trial: Home) -> List<Int> {
+  revived(@home, @now, trial, board_time(@device_now, @seen.value, trial))
 }
 
 fn forget_steps() {

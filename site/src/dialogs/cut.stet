@@ -1,21 +1,29 @@
-// Logs a power cut, or ends the one that's going on.
+// Logs a power cut, ends the one that's going on, or removes one.
+import widgets/dialog
 import ../clock
 import ../panel
 import ../rules/home { Home }
 import ../rules/limits { Minute, hour }
 import ../rules/power { Cut }
 import ../state
-import ../views/effects { Effects }
+import ../views/effects { ComingBack, Effects }
 import ../words
 import ./parts { Buttons, Choice, Frame }
 
 const usual_hours = [1, 3, 6, 13, 25]
 
 pub view PowerCut() {
+  var to_remove: Cut? = none
+
   <Frame title="Power cut">
     if state.home.open_cut() is some(cut) { <EndCut cut={cut}/> } else { <NewCut/> }
-    <EarlierCuts/>
+    <EarlierCuts on.remove={@to_remove = value}/>
   </Frame>
+
+  // Another tab may end or remove the cut while the question is open.
+  if @to_remove is some(cut) and state.home.cuts.has(cut) {
+    <RemoveCut cut={cut} on.close={@to_remove = none}/>
+  }
 }
 
 view NewCut() {
@@ -86,11 +94,19 @@ view EndCut(cut: Cut) {
   <form on.submit={if @is_valid { end(@until else return) }}>
     <p>"The light went off on {words.instant(cut.from)}."</p>
     <label>"Came back" <input type="datetime-local" required value={edit @came_back}/></label>
-    if not @is_valid {
+    if @is_valid and @until is some(at) {
+      <ComingBack trial={ended(at)}/>
+    } else {
       <p class="danger" role="alert">"Enter a time between then and now."</p>
     }
     <Buttons><button class="primary">"Up NEPA!"</button></Buttons>
   </form>
+}
+
+fn ended(at: Minute) -> Home {
+  var trial = copy state.home
+  trial.end_cut(at)
+  trial
 }
 
 fn end(at: Minute) {
@@ -98,7 +114,7 @@ fn end(at: Minute) {
   panel.close()
 }
 
-view EarlierCuts() {
+view EarlierCuts(on.remove: Cut) {
   live cuts = state.home.cuts.sorted_by(cut => -cut.from)
 
   if not @cuts.is_empty() {
@@ -113,7 +129,7 @@ view EarlierCuts() {
             <button
               class="small ghost"
               aria-label="Remove the cut of {words.instant(cut.from)}"
-              on.click={remove(cut.id)}
+              on.click={on.remove(cut)}
             >
               "Remove"
             </button>
@@ -124,6 +140,25 @@ view EarlierCuts() {
   }
 }
 
-fn remove(id: Int) {
-  state.replan((home, _) => home.cuts.retain(cut => cut.id != id))
+// This isn't dialog.confirm, whose words are fixed when it opens. More soup can pass a limit while
+// the question waits.
+view RemoveCut(cut: Cut, on.close) {
+  live trial = Home { ..state.home, cuts: state.home.cuts.filter(it => it != cut) }
+  live how_long = cut.until.map(it => "lasted {words.length(it - cut.from)}") else "is still on"
+
+  fn remove() {
+    removed = cut
+    state.replan((home, _) => home.cuts.retain(it => it != removed))
+    on.close()
+  }
+
+  <dialog.AlertDialog aria-label="Remove this power cut?" on.close={on.close()}>
+    <h2>"Remove this power cut?"</h2>
+    <p>"It began on {words.instant(cut.from)}, and {@how_long}."</p>
+    <ComingBack trial={@trial}/>
+    <footer>
+      <button autofocus on.click={on.close()}>"Cancel"</button>
+      <button class="danger" on.click={remove()}>"Remove it"</button>
+    </footer>
+  </dialog.AlertDialog>
 }

@@ -1,11 +1,13 @@
-// What guests or a power cut would do to the plan, so that the page can say so.
+// What guests, a power cut or a limit would do to the plan, so that the page can say so.
 import time
 import ./calendar { Calendar }
 import ./forecast { forecast }
 import ./home { Home }
 import ./household { Slot }
+import ./limits { Minute }
 import ./outlook { Outlook }
 import ./soup { Soup }
+import ./spoilage { is_spoiled, spoiled_soup_is_past }
 
 // A meal of the coming week that's now filled differently, and the soups that it had before.
 pub data Replanned { slot: Slot, was: List<Soup> }
@@ -47,4 +49,36 @@ pub fn compare(before: Home, after: Home, calendar: Calendar) -> Changes {
     cook_was: forecast(before, calendar, earlier)?.cook_on,
     cook_on: forecast(after, calendar, later)?.cook_on,
   }
+}
+
+// The containers that are past the limits, and wouldn't be after a change to the cuts or the
+// limits. The board's time would be `then`. That's earlier than `now` if the change removes a cut
+// that came from a phone whose clock was later.
+pub fn revived(before: Home, now: Minute, after: Home, then: Minute) -> List<Int> {
+  require after.kitchen == before.kitchen
+  claim every number in result { before.kitchen.tubs.has(number) }
+  claim every number, tub in before.kitchen.tubs {
+    result.has(number)
+      == (tub.is_past(before.conditions(now), now)
+        and not tub.is_past(after.conditions(then), then))
+  }
+
+  // Soup that has broken a limit is named, or else it stays out of the plan.
+  claim every number, tub in before.kitchen.tubs {
+    if is_spoiled(tub, before.limits, before.cuts, now, now) {
+      result.has(number) or tub.is_past(after.conditions(then), then)
+    }
+  }
+
+  (earlier, later) = (before.conditions(now), after.conditions(then))
+  prove every _, tub in before.kitchen.tubs {
+    if is_spoiled(tub, before.limits, before.cuts, now, now) { tub.is_past(earlier, now) }
+  } by {
+    spoiled_soup_is_past(tub, earlier, before.cuts, now, now)
+  }
+
+  before.arranged().filter(number => {
+    tub = before.kitchen.tubs[number]
+    tub.is_past(earlier, now) and not tub.is_past(later, then)
+  })
 }

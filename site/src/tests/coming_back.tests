@@ -1,5 +1,6 @@
 // Nothing that's done to a cut or a limit brings soup back from past the limits without a word.
-import test_tabs { BrowserTab, css }
+import random
+import test_tabs { BrowserTab, css, open_tab, wait }
 import ../clock
 import ../rules/history { Place }
 import ../rules/home { Home }
@@ -60,6 +61,35 @@ test "Remove asks even if no soup would come back" {
   expect named_in(tab.texts(css(question))) == []
 }
 
+test "the question keeps up with a cut that's still on, and goes if another tab ends it" {
+  set_time_limit(120s)
+  tab = with_two_containers()
+  log_light_going(tab)
+  leave(tab, 4h)
+  press_remove(tab, "Sat 6 Mar, 11 am")
+  expect tab.texts(css("{question} p")) == ["It began on Sat 6 Mar, 11 am, and is still on."]
+  expect named_in(tab.texts(css(question))) == []
+  wait(1m)
+  expect named_in(tab.texts(css(question))) == [1]
+
+  other = open_tab("/")
+  other.click("The light is back")
+  other.click("Up NEPA!")
+  expect tab.count(css(question)) == 0
+  expect tab.texts(css(".cuts span")) == ["Sat 6 Mar, 11 am: 4 h 1 min"]
+}
+
+test "Remove names the soup that's only past a limit by the cut's own date" {
+  var home = Home {}
+  _ = home.kitchen.cook(:egusi, 4, clock.now(), :fridge)
+  home.log_cut(clock.now() + 120 * hour, clock.now() + 121 * hour)
+  tab = open_home(home)
+  press_remove(tab, "Sat 6 Mar, 9 am")
+  expect named_in(tab.texts(css(question))) == [1]
+  tab.click("Remove it")
+  expect past_limits(tab) == []
+}
+
 test "the form that ends a cut names the soup that an earlier time would bring back" {
   tab = with_two_containers()
   leave(tab, 3h)
@@ -106,11 +136,8 @@ fn troubled_kitchen() -> Home {
   home
 }
 
-type Which = Size where it < 8
-type Amount = Int where 1 <= it <= 240
-type Minutes = Int where 0 <= it <= 300
-type Change = remove(cut: Which) | end(minutes_ago: Minutes) | limits(List<(Which, Amount)>)
-type Changes = List<(Change, Minutes)> where 3 <= it.size <= 6
+// A cut and a limit's field are each named by position.
+type Change = remove(cut: Int) | end(minutes_ago: Int) | limits(List<(Int, Int)>)
 
 // Goes as far as the last press, and returns the button for that, if the change can be made.
 fn prepare(tab: BrowserTab, change: Change) -> Text? {
@@ -141,24 +168,33 @@ fn prepare(tab: BrowserTab, change: Change) -> Text? {
 }
 
 // The banner is the judge here, since it knows nothing of how the preview is worked out.
-test "whatever is done to the cuts or the limits, just the soup that comes back was named" (
-  changes: Changes,
-) {
+test "whatever is done to the cuts or the limits, just the soup that comes back was named" {
   set_time_limit(180s)
+  var rng = random.new(each(1..=6))
   tab = open_home(troubled_kitchen())
   tab.click("Household")
-  for (change, hesitation) in changes {
+  for _ in 0..6 {
+    change: Change = match rng.below(3) {
+      0 => :remove(rng.below(12))
+      1 => :end(rng.below(300))
+      else => :limits(List.filled_by(1 + rng.below(3), _ => (rng.below(8), 1 + rng.below(40))))
+    }
+
     before = past_limits(tab)
     button = prepare(tab, change) else continue
     expect past_limits(tab) == before
 
     // More soup may pass a limit while someone makes up their mind.
-    leave(tab, 1m * hesitation)
+    leave(tab, 1m * rng.below(90))
     was_past = past_limits(tab)
-    named = named_in(tab.texts(css(".coming-back")))
+    asker = if change is :remove(_) { question } else { "form" }
+    named = named_in(tab.texts(css("{asker} .coming-back")))
     tab.click(button)
     if tab.count(css("dialog")) > 0 { tab.click("Close") }
     still_past = past_limits(tab)
     expect named == was_past.filter(it => not still_past.has(it))
+
+    // A toast would cover the next button.
+    wait(10s)
   }
 }

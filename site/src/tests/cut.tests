@@ -98,6 +98,7 @@ test "times that can't be right are refused, and a wrong cut can be removed" {
   tab.click("Logged cuts (1)")
   expect tab.texts(css(".cuts span")) == ["Mon 1 Mar, 3 am: 6 h"]
   tab.click("Remove the cut of Mon 1 Mar, 3 am")
+  tab.click("Remove it")
   tab.click("Close")
   expect card_lines(tab, 4)[2] == "Limit in 2 days"
 }

@@ -106,10 +106,13 @@ pub fn logged_cuts(tab: BrowserTab) -> List<Text> {
 
 // The numbers of the containers that some text names, as it does in "Egusi #4, Stew #7."
 pub fn named_in(lines: [Text]) -> List<Int> {
-  lines.join(" ").split('#').list()[1..].map(
-    rest => rest[..rest.bytes.find_where(it => not it.is_digit()) else rest.size].to_int()
-      else panic("a number follows each #")
-  )
+  lines.join(" ")
+    .split('#')
+    .list()[1..]
+    .map(
+      rest => rest[..rest.bytes.find_where(it => not it.is_digit()) else rest.size].to_int()
+        else panic("a number follows each #")
+    )
 }
 
 pub fn past_limits(tab: BrowserTab) -> List<Int> { named_in(tab.texts(css("#past-limits p"))) }

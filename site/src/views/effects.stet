@@ -28,6 +28,17 @@ pub view Effects(trial: Home) {
   </ul>
 }
 
+// Names the soup that a change to the cuts or the limits would bring back, if there is any.
+pub view ComingBack(trial: Home) {
+  live numbers = state.revived_by(trial)
+
+  if not @numbers.is_empty() {
+    <div class="alert danger coming-back" role="alert">
+      "Would come back from past your limits: {state.labels(@numbers)}."
+    </div>
+  }
+}
+
 fn cooking_day(date: time.Date?) -> Text {
   date.map(it => words.date(it)) else "over four weeks away"
 }

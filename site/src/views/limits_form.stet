@@ -3,7 +3,7 @@ import widgets/toasts
 import ../rules/home { Home }
 import ../rules/limits { Days, Hours, Limits }
 import ../state
-import ./effects { Effects }
+import ./effects { ComingBack, Effects }
 
 pub view LimitsForm(saved: Limits) {
   var draft = saved
@@ -24,7 +24,9 @@ pub view LimitsForm(saved: Limits) {
     <HoursField label="Frozen soup counts as thawed after" hours={edit @draft.freezer_holds_hours}/>
     <HoursField label="Two cuts count as one if closer than" hours={edit @draft.recovery_hours}/>
     if @draft != saved {
-      <Effects trial={Home { ..state.home, limits: @draft }}/>
+      trial = Home { ..state.home, limits: @draft }
+      <ComingBack trial={trial}/>
+      <Effects trial={trial}/>
       <p class="danger">"These limits aren't saved yet."</p>
     }
     <button class="primary" disabled={@draft == saved}>"Save limits"</button>
