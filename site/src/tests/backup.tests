@@ -2,7 +2,10 @@ import json
 import test_tabs { BrowserTab, css, open_blank_tab, open_tab }
 import ../clock
 import ../rules/home { Home }
-import ./helpers { card_lines, cook, meal_lines, numbers_in }
+import ./helpers {
+  card_lines, cook, leave, log_cut_between, log_light_going, logged_cuts, meal_lines, numbers_in,
+  open_on_saturday, past_limits, put_away,
+}
 
 with test_tabs
 
@@ -58,6 +61,57 @@ test "a saved copy opens on another phone, unless it's been tampered with" {
   phone.click("Replace")
   phone.click("Board")
   expect card_lines(phone, 10)[1] == "1 portion"
+}
+
+// Leaves the copy where `open_saved` will find it.
+fn save_a_copy(tab: BrowserTab) {
+  for step in ["Household", "Save a copy", "Board"] { tab.click(step) }
+  tab.add_file("board.json", "application/json", tab.downloads()[0].body)
+}
+
+// Returns the question that was asked.
+fn open_saved(tab: BrowserTab) -> ignorable List<Text> {
+  tab.click("Household")
+  tab.type(css("input[type=file]"), "board.json")
+  asked = tab.texts(css("dialog p"))
+  tab.click("Replace")
+  tab.click("Board")
+  asked
+}
+
+test "opening Saturday's copy keeps Sunday's cut, however often it's opened" {
+  set_time_limit(120s)
+  tab = open_on_saturday()
+  put_away(tab, "Egusi", 12, 4, 0)
+  save_a_copy(tab)
+  leave(tab, 46h)
+  log_cut_between(tab, "07T07:00", "08T08:00")
+  leave(tab, 1h)
+  for _ in 0..2 {
+    asked = open_saved(tab)
+    expect logged_cuts(tab) == ["Sun 7 Mar, 7 am: 25 h"] and past_limits(tab) == [1, 2, 3]
+    expect meal_lines(tab, 8, "lunch") == ["No soup yet", "2 short"]
+    expect asked == [
+      "This board's power cuts are kept, along with the copy's. Other changes since it was saved are lost, such as moves, meals and limits, so soup that's past your limits may come back into the plan.",
+    ]
+  }
+}
+
+test "a copy that was saved during a cut doesn't put the light off again" {
+  set_time_limit(120s)
+  tab = open_on_saturday()
+  put_away(tab, "Egusi", 8, 4, 1)
+  leave(tab, 3h)
+  log_light_going(tab)
+  leave(tab, 1h)
+  save_a_copy(tab)
+  leave(tab, 1h)
+  tab.click("The light is back")
+  tab.click("Up NEPA!")
+  leave(tab, 3h)
+  open_saved(tab)
+  expect logged_cuts(tab) == ["Sat 6 Mar, 2 pm: 2 h"] and tab.count(css("#power-off")) == 0
+  expect meal_lines(tab, 6, "dinner") == ["Egusi", "2 from #1"]
 }
 
 test "damaged storage is owned up to" {
