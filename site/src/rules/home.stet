@@ -6,7 +6,7 @@ import ./household { Household, Slot }
 import ./kitchen { Fate, Kitchen, Portions, Refusal }
 import ./limits { Limits, Minute, day, redated }
 import ./offers { Helping }
-import ./power { Conditions, Cut }
+import ./power { Conditions, Cut, is_among, is_kept }
 import ./soup { Soup }
 import ./spoilage
 import ./tub { Tub, a_moved_tub_is_as_old }
@@ -206,6 +206,16 @@ pub fn Home.log_cut(edit self, from: Minute, until: Minute?) {
   }
 
   @cuts.push(Cut { id: (@cuts.map(cut => cut.id).max() else 0) + 1, from, until })
+}
+
+// Goes back to a saved copy. The cuts that were logged since still happened.
+pub fn Home.open_copy(edit self, saved: Home) {
+  claim every cut in old @cuts { is_kept(cut, @cuts, saved.cuts) }
+  claim every cut in saved.cuts { is_kept(cut, @cuts, old @cuts) }
+  claim every cut in @cuts { is_among(cut, old @cuts) or is_among(cut, saved.cuts) }
+  claim identical(self, Home { ..saved, cuts: @cuts })
+
+  self = saved
 }
 
 // Mends what a clock that was `fast` minutes fast has dated in the future. A cut keeps its length,

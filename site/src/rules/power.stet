@@ -15,6 +15,22 @@ pub data Conditions { limits: Limits, spells: List<Spell> }
 
 pub fn Cut.end(self, now: Minute) -> Minute { @until else max(now, @from) }
 
+// The cut is among `kept`, and is no shorter. If it was still on, it may have been ended, but only by
+// one of `others` that went off in the same minute.
+pub spec fn is_kept(cut: Cut, kept: [Cut], others: [Cut]) -> Bool {
+  if cut.until is some(end) {
+    return any it in kept { it.from == cut.from and it.until is some(later) and later >= end }
+  }
+
+  any it in kept {
+    if it.until is none { it.from <= cut.from } else { it.from == cut.from and is_among(it, others) }
+  }
+}
+
+pub spec fn is_among(cut: Cut, cuts: [Cut]) -> Bool {
+  any it in cuts { it.from == cut.from and it.until == cut.until }
+}
+
 spec fn covers(spell: Spell, cut: Cut, now: Minute) -> Bool {
   spell.from <= cut.from and cut.end(now) <= spell.until
 }

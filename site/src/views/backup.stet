@@ -60,7 +60,7 @@ action open_copy(file: File) {
     accept: "Replace",
     is_destructive: true,
   ) {
-    state.change((home, _) => home = copy backup.soup_pot_board)
+    state.change((home, _) => home.open_copy(backup.soup_pot_board))
   }
 }
 
