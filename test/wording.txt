@@ -195,7 +195,6 @@ Thawing
 Thawing in the freezer: {}.
 The board that this browser saved is damaged, so this is the sample. If you have a saved copy, open it under Household.
 The clock is right
-The copy has none of the moves, meals or power cuts since it was saved, so soup that's past your limits may come back into the plan.
 The light
 The light is back
 The light is still off, so check the board before each meal.
@@ -209,6 +208,7 @@ The week is copied, ready to paste.
 These limits aren't saved yet.
 They will count as thawing. To keep them frozen, split the container first.
 This board only counts time against your family's own limits. It can't tell you whether food is fit to eat.
+This board's power cuts are kept, along with the copy's. Other changes since it was saved are lost, such as moves, meals and limits, so soup that's past your limits may come back into the plan.
 This browser wouldn't copy it.
 This device's clock has gone back, so the soup may be older than this plan supposes.
 This device's clock has gone back.

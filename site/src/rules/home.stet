@@ -215,7 +215,7 @@ pub fn Home.open_copy(edit self, saved: Home) {
   claim every cut in @cuts { is_among(cut, old @cuts) or is_among(cut, saved.cuts) }
   claim identical(self, Home { ..saved, cuts: @cuts })
 
-  self = saved
+  self = Home { ..saved, cuts: power.merged(@cuts, saved.cuts) }
 }
 
 // Mends what a clock that was `fast` minutes fast has dated in the future. A cut keeps its length,

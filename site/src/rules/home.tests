@@ -130,3 +130,9 @@ test "opening a copy again, or the board's own copy, changes no cut" (ours: Log,
   expect Set.of(home.cuts.map(it => it.id)).size == home.cuts.size
   expect home.cuts.count(it => it.until is none) <= 1
 }
+
+test "a cut that's still on isn't ended by a shorter one that both logs have from that minute" {
+  var home = with_cuts([(1, some(2)), (1, none)])
+  home.open_copy(with_cuts([(1, some(2))]))
+  expect home.times() == [(1, some(3)), (1, none)]
+}

@@ -53,7 +53,7 @@ action open_copy(file: File) {
     return
   }
 
-  detail = "The copy has none of the moves, meals or power cuts since it was saved, so soup that's past your limits may come back into the plan."
+  detail = "This board's power cuts are kept, along with the copy's. Other changes since it was saved are lost, such as moves, meals and limits, so soup that's past your limits may come back into the plan."
   if await dialog.confirm(
     "Replace this board with the saved copy?",
     detail: detail,
