@@ -1,5 +1,6 @@
 import ./examples { at, couple, on, slot }
 import ./household { Note }
+import ./limits { day }
 
 fn Outlook.first_soups(self, count: Size) -> List<Text> {
   @menus[..count].map(menu => menu.soups().map(it => it.name).join("+"))
@@ -46,4 +47,42 @@ test "guests leave less for the meals after them" {
   var home = couple([(:egusi, 8, :fridge)])
   home.household.set_note(Note { slot: slot(1, :dinner), guests: 3 }, slot(1, :dinner).date)
   expect Outlook.of(home, on(1, 9)).menus[..4].map(menu => menu.short()) == [0, 0, 1, 2]
+}
+
+fn sources_at(home: Home, hours: Int) -> List<List<(Int, Size)>> {
+  Outlook.of(home, on(1, hours)).menus[..3].map(menu => menu.sources())
+}
+
+test "what's ready comes first, even if frozen soup then misses its last meal" {
+  var home = couple([(:egusi, 4, :fridge)])
+  _ = home.kitchen.cook(:stew, 2, at(1, 20) - 30 * day, :freezer)
+  expect sources_at(home, 13) == [[(1, 2)], [(2, 2)], [(1, 2)]]
+  expect sources_at(home, 14) == [[(1, 2)], [(1, 2)], []]
+}
+
+test "soup on the stove is cover only while the limits allow it" {
+  var home = couple([(:okra, 4, :stove), (:stew, 4, :freezer)])
+  home.limits.stove_hours = 11
+  expect sources_at(home, 14)[..2] == [[(1, 2)], [(1, 2)]]
+  home.limits.stove_hours = 10
+  expect sources_at(home, 14)[..2] == [[(1, 2)], [(2, 2)]]
+}
+
+test "a near dinner has what comes out for lunch before another container is fetched" {
+  home = couple([(:egusi, 1, :fridge), (:egusi, 4, :freezer), (:stew, 2, :freezer)])
+  expect sources_at(home, 14)[..2] == [[(1, 1), (2, 1)], [(2, 2)]]
+}
+
+test "a near meal keeps to one soup if what's ready of it is enough" {
+  home = couple([(:egusi, 1, :fridge), (:egusi, 4, :freezer), (:okra, 2, :fridge)])
+  expect sources_at(home, 19)[1] == [(3, 2)]
+}
+
+// Tuesday's meals are needed for the frozen stew, so tonight is the older egusi's last chance.
+test "a near meal chooses among what's ready with the freezer's deadlines in mind" {
+  var home = couple([(:okra, 2, :fridge)])
+  _ = home.kitchen.cook(:egusi, 2, at(2, 20) - 4 * day, :fridge)
+  _ = home.kitchen.cook(:stew, 4, at(2, 20) - 30 * day, :freezer)
+  home.take_out(home.kitchen.cook(:egusi, 2, at(1, 8), :fridge), 2, :eaten, none, at(1, 13))
+  expect sources_at(home, 19)[1] == [(2, 2)]
 }

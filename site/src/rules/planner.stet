@@ -1,11 +1,14 @@
 // Shares the containers out among the coming meals. offers.stet says what may be served, and
 // taste.stet picks from that.
-import ./limits { Minute }
+import ./limits { Minute, hour }
 import ./offers { Helping, Meal, Offer, as_served, is_honest, offer, total_from }
 import ./power { Conditions }
 import ./soup { Soup }
 import ./taste
 import ./tub { Tub }
+
+// A meal that's due, or nearer than this, is served from what's ready.
+const notice = 6 * hour
 
 // The container is within every limit now, and will still be at the meal, after any thawing.
 pub spec fn may_serve(
@@ -122,5 +125,16 @@ fn best_offer(
     }
   }
 
-  if found.is_empty() { none } else { found[taste.pick(found, turn)] }
+  if found.is_empty() { return none }
+  choices = if turn.meals[turn.index].at - now < notice { readiest(found) } else { found }
+  choices[taste.pick(choices, found, turn)]
+}
+
+// The soup that's outside the freezer, or else what comes out for an earlier meal anyway, or else
+// all of it.
+fn readiest(found: [Offer]) -> List<Offer> {
+  outside = found.filter(it => it.thaw_at is none)
+  if not outside.is_empty() { return outside }
+  coming_out = found.filter(it => not it.is_untouched)
+  if coming_out.is_empty() { found } else { coming_out }
 }

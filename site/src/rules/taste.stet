@@ -8,12 +8,13 @@ pub data Turn { meals: [Meal], index: Size, wanted: Size, recent: [Soup], helpin
 
 // Returns a position in `offers`. The best offer wastes the least. After that, in order, it matches
 // what's on the table, differs from the last meal, can feed everyone, needs no thawing, is the soup
-// that has gone longest uneaten, and is the oldest.
-pub fn pick(offers: [Offer], turn: Turn) -> Size {
+// that has gone longest uneaten, and is the oldest. Waste is reckoned over all the `stock`, which
+// may have more than this meal is offered.
+pub fn pick(offers: [Offer], stock: [Offer], turn: Turn) -> Size {
   require offers.size > 0
   claim result < offers.size
 
-  deadlines = slacks(offers, turn)
+  deadlines = slacks(stock, turn)
   served = turn.recent + turn.helpings.map(it => it.soup)
   on_table = turn.soups_at(turn.index)
   previous = turn.previous_soups()

@@ -1,5 +1,8 @@
-import test_tabs { css, open_tab }
-import ./helpers { card_lines, leave, log_cut, meal_lines, numbers_in }
+import test_tabs { BrowserTab, css, open_tab }
+import ./helpers {
+  card, card_lines, leave, log_cut, log_cut_between, meal, meal_lines, numbers_in, open_on_saturday,
+  past_limits, put_away,
+}
 
 with test_tabs
 
@@ -64,4 +67,39 @@ test "what's left of a container that was served from the freezer is thawing" {
   tab.click("Mark eaten")
   expect numbers_in(tab, "thawing") == [10, 8]
   expect card_lines(tab, 8) == ["Stew", "3 portions", "Limit in 2 days"]
+}
+
+// It's 1 pm, and five people have just had #1. Egusi #2 is in the fridge, and egusi #3 and stew #4
+// to #6 are in the freezer.
+fn after_saturdays_lunch() -> BrowserTab {
+  tab = open_on_saturday(people: 5)
+  put_away(tab, "Egusi", 15, 5, 2)
+  put_away(tab, "Stew", 15, 5, 0)
+  leave(tab, 2h)
+  for step in [card(1), "Eat, share or discard", css("dialog .primary")] { tab.click(step) }
+  expect meal_lines(tab, 6, "lunch") == ["Egusi", "5 eaten"]
+  tab
+}
+
+test "a dinner that's less than six hours off comes from the fridge, as far as that goes" {
+  tab = after_saturdays_lunch()
+  expect meal_lines(tab, 6, "dinner") == ["Stew", "5 from #4"]
+  expect tab.has_text(css("#to-thaw"), "for today's dinner")
+  for time in [1m, 359m] {
+    leave(tab, time)
+    expect meal_lines(tab, 6, "dinner") == ["Egusi", "5 from #2"]
+    expect not tab.has_text(css("#to-thaw"), "for today's dinner")
+  }
+
+  tab.click(meal(6, "dinner"))
+  tab.type("Guests", "2")
+  tab.click("Save")
+  expect meal_lines(tab, 6, "dinner") == ["Egusi", "5 from #2", "2 from #3"]
+}
+
+test "a dinner that's due comes from the freezer if the fridge is past the limits" {
+  tab = after_saturdays_lunch()
+  leave(tab, 6h)
+  log_cut_between(tab, "06T13:30", "06T18:30")
+  expect past_limits(tab) == [2] and meal_lines(tab, 6, "dinner") == ["Stew", "5 from #4"]
 }
