@@ -127,6 +127,22 @@ fn expect_limits_kept(home: Home, notebook: Map<Int, Entry>, outlook: Outlook, n
   }
 }
 
+// By the notebook, a meal that's less than six hours off is only sent to the freezer once all the
+// soup outside it that's within the limits has been taken.
+fn expect_ready_first(home: Home, notebook: Map<Int, Entry>, outlook: Outlook, now: Minute) {
+  dark = dark_hours(home.cuts, home.limits, now / hour)
+  var taken = Map<Int, Int>()
+  for menu in outlook.menus.filter(it => it.at - now < 6 * hour) {
+    for helping in menu.helpings { taken.get_or_insert(helping.tub, 0) += helping.portions }
+    if menu.helpings.all(it => notebook[it.tub].place() != :freezer) { continue }
+    for number, tub in home.kitchen.tubs {
+      expect notebook[number].place() == :freezer
+        or notebook[number].is_past(home.limits, dark, menu.at / hour)
+        or taken.get(number) == tub.portions.size
+    }
+  }
+}
+
 test "whatever happens, portions add up, no clock goes back, and the plan keeps the limits" (
   events: List<Event>,
   own_limits: Limits?,
@@ -156,6 +172,7 @@ test "whatever happens, portions add up, no clock goes back, and the plan keeps 
     }
 
     expect_limits_kept(home, notebook, outlook, now)
+    expect_ready_first(home, notebook, outlook, now)
     if forecast(home, calendar, outlook) is some(next) {
       expect calendar.today() <= next.cook_on <= next.runs_out.date and next.portions > 0
     }

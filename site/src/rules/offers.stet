@@ -44,6 +44,12 @@ pub data Offer {
   rest_use_by: Int,
 }
 
+// A frozen container comes out for the first meal that has any of it.
+pub spec fn thaw_time(number: Int, tub: Tub, meal: Meal, helpings: [Helping]) -> Minute? {
+  earlier = helpings.first_where(it => it.tub == number)?.thaw_at
+  if tub.place == :freezer and earlier is none { some(meal.thaw_at) } else { earlier }
+}
+
 pub spec fn is_honest(
   found: Offer,
   tub: Tub,
@@ -52,13 +58,25 @@ pub spec fn is_honest(
   conditions: Conditions,
   now: Minute,
 ) -> Bool {
-  earlier = helpings.first_where(it => it.tub == found.tub)?.thaw_at
   found.soup == tub.soup
     and found.portions == tub.portions.size - total_from(helpings, found.tub)
-    and found.thaw_at
-      == (if tub.place == :freezer and earlier is none { some(meal.thaw_at) } else { earlier })
+    and found.thaw_at == thaw_time(found.tub, tub, meal, helpings)
     and not tub.is_past(conditions, now)
     and not as_served(tub, found.thaw_at).is_past(conditions, meal.at)
+}
+
+// The `helpings` have left some of the container, and the limits allow it at this meal.
+pub spec fn is_available(
+  number: Int,
+  tub: Tub,
+  meal: Meal,
+  helpings: [Helping],
+  conditions: Conditions,
+  now: Minute,
+) -> Bool {
+  total_from(helpings, number) < tub.portions.size
+    and not tub.is_past(conditions, now)
+    and not as_served(tub, thaw_time(number, tub, meal, helpings)).is_past(conditions, meal.at)
 }
 
 // What can be had from one container, after the `helpings` that are planned already.
@@ -73,6 +91,8 @@ pub fn offer(
   claim if result is some(found) {
     found.tub == number and is_honest(found, tub, meal, helpings, conditions, now)
   }
+
+  claim (result is not none) == is_available(number, tub, meal, helpings, conditions, now)
 
   portions = tub.portions.size - planned_from(helpings, number)
   if portions <= 0 or tub.is_past(conditions, now) { return none }

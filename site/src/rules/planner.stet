@@ -1,7 +1,9 @@
 // Shares the containers out among the coming meals. offers.stet says what may be served, and
 // taste.stet picks from that.
 import ./limits { Minute, hour }
-import ./offers { Helping, Meal, Offer, as_served, is_honest, offer, total_from }
+import ./offers {
+  Helping, Meal, Offer, as_served, is_available, is_honest, offer, thaw_time, total_from,
+}
 import ./power { Conditions }
 import ./soup { Soup }
 import ./taste
@@ -55,6 +57,39 @@ spec fn is_sound(
   is_within_limits and is_thawed_once and is_in_stock
 }
 
+// If the meal is less than six hours off and draws on the freezer, then it and the meals before it
+// have had all the soup outside the freezer that the limits allow at that hour.
+pub spec fn has_ready_first(
+  helpings: [Helping],
+  index: Int,
+  at: Minute,
+  tubs: Map<Int, Tub>,
+  conditions: Conditions,
+  now: Minute,
+) -> Bool {
+  if at - now < 6 * 60 and any it in helpings { it.meal == index and it.thaw_at is not none } {
+    every number, tub in tubs {
+      if tub.place != :freezer and may_serve(tub, none, conditions, now, at) {
+        total_from(helpings.filter(it => it.meal <= index), number) >= tub.portions.size
+      }
+    }
+  }
+}
+
+// The meal has all that it asks for, or else no container has any more for it, frozen or not.
+spec fn is_filled(
+  helpings: [Helping],
+  index: Int,
+  meal: Meal,
+  tubs: Map<Int, Tub>,
+  conditions: Conditions,
+  now: Minute,
+) -> Bool {
+  total_for(helpings, index) == meal.portions or every number, tub in tubs {
+    not is_available(number, tub, meal, helpings.filter(it => it.meal <= index), conditions, now)
+  }
+}
+
 // `meals` are in order, and `recent` is the soups that were eaten last, oldest first.
 pub fn plan(
   tubs: Map<Int, Tub>,
@@ -70,6 +105,11 @@ pub fn plan(
 
   claim is_sound(result, tubs, conditions, now, meals)
   claim every index, meal in meals { total_for(result, index) <= meal.portions }
+  claim every index, meal in meals {
+    has_ready_first(result, index, meal.at, tubs, conditions, now)
+  }
+
+  claim every index, meal in meals { is_filled(result, index, meal, tubs, conditions, now) }
 
   var helpings = List<Helping>()
   for index, meal in meals {
@@ -77,6 +117,11 @@ pub fn plan(
     invariant every it in helpings { it.meal < index }
     invariant every at in 0..meals.size {
       total_for(helpings, at) <= if at < index { meals[at].portions } else { 0 }
+    }
+
+    invariant every at in 0..index {
+      has_ready_first(helpings, at, meals[at].at, tubs, conditions, now)
+        and is_filled(helpings, at, meals[at], tubs, conditions, now)
     }
 
     var wanted = meal.portions
@@ -87,11 +132,17 @@ pub fn plan(
         total_for(helpings, at) <= if at <= index { meals[at].portions } else { 0 }
       }
 
-      invariant total_for(helpings, index) + wanted <= meal.portions
+      invariant total_for(helpings, index) + wanted == meal.portions
+      invariant every at in 0..=index {
+        has_ready_first(helpings, at, meals[at].at, tubs, conditions, now)
+      }
+
+      invariant every at in 0..index { is_filled(helpings, at, meals[at], tubs, conditions, now) }
 
       turn = taste.Turn { meals, index, wanted, recent, helpings }
       best = best_offer(tubs, conditions, now, turn) else break
       portions = min(wanted, best.portions)
+      spec before = helpings
       helpings.push(Helping {
         meal: index,
         tub: best.tub,
@@ -100,6 +151,17 @@ pub fn plan(
         thaw_at: best.thaw_at,
       })
 
+      prove every at in 0..index {
+        helpings.filter(it => it.meal <= at) == before.filter(it => it.meal <= at)
+      }
+
+      prove every at in 0..index {
+        has_ready_first(helpings, at, meals[at].at, tubs, conditions, now)
+      }
+
+      prove helpings.filter(it => it.meal <= index) == helpings
+        and before.filter(it => it.meal <= index) == before
+      prove has_ready_first(helpings, index, meal.at, tubs, conditions, now)
       wanted -= portions
     }
   }
@@ -118,23 +180,62 @@ fn best_offer(
       and is_honest(best, tubs[best.tub], turn.meals[turn.index], turn.helpings, conditions, now)
   }
 
-  var found = List<Offer>()
-  for number, tub in tubs {
-    if offer(number, tub, turn.meals[turn.index], turn.helpings, conditions, now) is some(it) {
-      found.push(it)
+  spec meal = turn.meals[turn.index]
+  claim result is not none or every number, tub in tubs {
+    not is_available(number, tub, meal, turn.helpings, conditions, now)
+  }
+
+  claim if meal.at - now < 6 * 60 and result is some(best) and best.thaw_at is not none {
+    every number, tub in tubs {
+      if is_available(number, tub, meal, turn.helpings, conditions, now) {
+        thaw_time(number, tub, meal, turn.helpings) is not none
+      }
     }
   }
 
+  found = all_offers(tubs, turn.meals[turn.index], turn.helpings, conditions, now)
   if found.is_empty() { return none }
-  choices = if turn.meals[turn.index].at - now < notice { readiest(found) } else { found }
-  choices[taste.pick(choices, found, turn)]
+  if turn.meals[turn.index].at - now >= notice { return found[taste.pick(found, found, turn)] }
+  ready = readiest(found)
+  ready[taste.pick(ready, found, turn)]
 }
 
 // The soup that's outside the freezer, or else what comes out for an earlier meal anyway, or else
 // all of it.
 fn readiest(found: [Offer]) -> List<Offer> {
+  claim every it in result { found.has(it) }
+  claim result.is_empty() == found.is_empty()
+  claim if any it in found { it.thaw_at is none } {
+    every it in result { it.thaw_at is none }
+  }
+
   outside = found.filter(it => it.thaw_at is none)
   if not outside.is_empty() { return outside }
   coming_out = found.filter(it => not it.is_untouched)
   if coming_out.is_empty() { found } else { coming_out }
+}
+
+fn all_offers(
+  tubs: Map<Int, Tub>,
+  meal: Meal,
+  helpings: [Helping],
+  conditions: Conditions,
+  now: Minute,
+) -> List<Offer> {
+  claim every it in result {
+    tubs.has(it.tub) and is_honest(it, tubs[it.tub], meal, helpings, conditions, now)
+  }
+
+  claim every number, tub in tubs {
+    if is_available(number, tub, meal, helpings, conditions, now) {
+      any it in result { it.tub == number }
+    }
+  }
+
+  var found = List<Offer>()
+  for number, tub in tubs {
+    if offer(number, tub, meal, helpings, conditions, now) is some(it) { found.push(it) }
+  }
+
+  found
 }
