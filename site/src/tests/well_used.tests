@@ -5,7 +5,7 @@ import ../rules/history { Place }
 import ../rules/home { Home }
 import ../rules/limits { day, hour }
 import ../rules/soup { Soup }
-import ./helpers { meal }
+import ./helpers { meal, named_in, open_home, past_limits }
 
 with test_tabs
 
@@ -43,4 +43,29 @@ test "a board that's been used for two years still adds up and plans" {
   tab.click("Mark eaten")
   tab.click("Pots")
   expect tab.texts(css(".totals dd")) == ["6300", "175", "6125", "0", "0"]
+}
+
+test "two years of cuts outlast a copy, and one of them can be removed" {
+  set_time_limit(120s)
+  var home = two_years_on()
+  tab = open_home(home)
+  home.cuts.truncate(1000)
+  home.log_cut(clock.now() - 25 * hour, clock.now())
+  tab.click("Household")
+  tab.add_file("board.json", "application/json", concat([
+    `{"soup_pot_board":`,
+    json.encode(home),
+    "}",
+  ]))
+  tab.type(css("input[type=file]"), "board.json")
+  tab.click("Replace")
+  expect past_limits(tab).size == 45
+
+  for step in ["Power cut", "Logged cuts (1461)", "Remove the cut of Sun 28 Feb, 8 am"] {
+    tab.click(step)
+  }
+
+  expect named_in(tab.texts(css(".coming-back"))) == past_limits(tab)
+  tab.click("Remove it")
+  expect tab.is_visible("Logged cuts (1460)") and past_limits(tab) == []
 }
