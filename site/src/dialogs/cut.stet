@@ -146,9 +146,8 @@ view RemoveCut(cut: Cut, on.close) {
   live trial = Home { ..state.home, cuts: state.home.cuts.filter(it => it != cut) }
   live how_long = cut.until.map(it => "lasted {words.length(it - cut.from)}") else "is still on"
 
-  fn remove() {
-    removed = cut
-    state.replan((home, _) => home.cuts.retain(it => it != removed))
+  fn remove(unwanted: Cut) {
+    state.replan((home, _) => home.cuts.retain(it => it != unwanted))
     on.close()
   }
 
@@ -158,7 +157,7 @@ view RemoveCut(cut: Cut, on.close) {
     <ComingBack trial={@trial}/>
     <footer>
       <button autofocus on.click={on.close()}>"Cancel"</button>
-      <button class="danger" on.click={remove()}>"Remove it"</button>
+      <button class="danger" on.click={remove(cut)}>"Remove it"</button>
     </footer>
   </dialog.AlertDialog>
 }

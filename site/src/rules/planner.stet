@@ -59,7 +59,7 @@ spec fn is_sound(
 
 // If the meal is less than six hours off and draws on the freezer, then it and the meals before it
 // have had all the soup outside the freezer that the limits allow at that hour.
-pub spec fn has_ready_first(
+spec fn has_ready_first(
   helpings: [Helping],
   index: Int,
   at: Minute,
@@ -151,6 +151,7 @@ pub fn plan(
         thaw_at: best.thaw_at,
       })
 
+      // The new helping changes nothing for the meals before this one.
       prove every at in 0..index {
         helpings.filter(it => it.meal <= at) == before.filter(it => it.meal <= at)
       }
