@@ -1,3 +1,5 @@
+#{} was frozen then, and has been split since. Move what came out to thawing, and change the time of that move first.
+#{} was frozen then, and has moved since. If it came out earlier, change the time of that move first.
 %SCRIPTS%
 %STYLES%
 -cooked_at
@@ -78,6 +80,7 @@ In the freezer without power
 In the fridge
 In the fridge without power
 It began on {}, and {}.
+It can't go into the freezer before it was last eaten from, on {}.
 It says {}, but the board has already reached {}.
 It's kept in this browser, and sent nowhere. Save a copy to keep it or to move it to another phone.
 Its clocks, against your limits
@@ -190,6 +193,8 @@ That container isn't there any more.
 That container no longer has those portions.
 That isn't a saved board, or its portions or times don't add up.
 That leaves {} of {}.
+That's before its previous move, on {}.
+That's before the soup in #{} was cooked, on {}.
 Thaw {} at {}
 Thawing
 Thawing in the freezer: {}.
@@ -250,6 +255,7 @@ Your limits are saved.
 Your storage limits
 \n
 \n*{}*
+a container has a history
 actions
 am
 amala

@@ -125,13 +125,22 @@ pub fn replan(make: pure fn(edit Home, Minute) fails Refusal) {
   if change(make) { @replanned = compare(before, @home, @calendar).meals }
 }
 
-table explain(refusal: Refusal) -> Str {
-  :gone            => "That container isn't there any more."
-  :too_few         => "That container no longer has those portions."
-  :different_soups => "Only containers of the same soup can be combined."
-  :same_tub        => "A container can't be poured into itself."
-  :pot_in_use      => "Some of that pot has been used or mixed, so it has to stay on the record."
-  :clock_behind    => "This device's clock is behind. Put it right before you change the soup."
+pub fn explain(refusal: Refusal) -> Text {
+  match refusal {
+    :gone => "That container isn't there any more."
+    :too_few => "That container no longer has those portions."
+    :different_soups => "Only containers of the same soup can be combined."
+    :same_tub => "A container can't be poured into itself."
+    :pot_in_use => "Some of that pot has been used or mixed, so it has to stay on the record."
+    :clock_behind => "This device's clock is behind. Put it right before you change the soup."
+    :before_cooking(tub, at) =>
+      "That's before the soup in #{tub} was cooked, on {words.instant(at)}."
+    :before_move(at) => "That's before its previous move, on {words.instant(at)}."
+    :before_eating(at) =>
+      "It can't go into the freezer before it was last eaten from, on {words.instant(at)}."
+    :moved_since_frozen(tub) => "#{tub} was frozen then, and has moved since. If it came out earlier, change the time of that move first."
+    :split_since_frozen(tub) => "#{tub} was frozen then, and has been split since. Move what came out to thawing, and change the time of that move first."
+  }
 }
 
 pub fn undo() {

@@ -94,6 +94,16 @@ pub fn History.moved(self, place: Place, at: Minute) -> History {
   }
 }
 
+// Soup that was moved in this very minute counts as where it was moved to.
+pub fn History.was_frozen(self, at: Minute) -> Bool {
+  claim result == (@place_at(at) == :freezer)
+  claim if @since <= at { result == (@place == :freezer) }
+
+  proof stays_are_in_order(self, @earlier.size)
+  @cooked_at <= at
+    and (@earlier.first_where(stay => at < stay.until)?.place else @place) == :freezer
+}
+
 // Some minutes that a clock jumped over, and that never really passed.
 data Jump { from: Minute, length: Size }
 

@@ -9,13 +9,22 @@ import ./offers { Helping }
 import ./power { Conditions, Cut, is_among, is_kept }
 import ./soup { Soup }
 import ./spoilage
-import ./tub { Tub, a_moved_tub_is_as_old }
+import ./tub { Eating, Tub, a_moved_tub_is_as_old }
 
 // The pots keep the totals for good, so the diary only has to go back far enough to vary the menu.
 const diary_length = 14 * day
 
 // Some portions that left the kitchen. If they were eaten at a meal, they count towards it.
-pub data Serving { at: Minute, tub: Int, soup: Soup, portions: Portions, fate: Fate, meal: Slot? }
+pub data Serving {
+  // This is 0 in a board that was saved before servings had ids.
+  id: Int = 0,
+  at: Minute,
+  tub: Int,
+  soup: Soup,
+  portions: Portions,
+  fate: Fate,
+  meal: Slot?,
+}
 
 pub Serving is Json
 
@@ -24,7 +33,9 @@ pub data Home {
   household: Household = Household {},
   limits: Limits = Limits {},
   cuts: List<Cut> = [],
+  // In the order that they were entered.
   diary: List<Serving> = [],
+  next_serving: Int = 1,
   // The containers' numbers as the cook has arranged them. Newer ones come after these.
   order: List<Int> = [],
   is_sample: Bool = false,
@@ -74,24 +85,33 @@ pub fn fillings(portions: Size, size: Portions) -> List<Size> {
 
 // Shares one container out into several of this size, and sends each to its place. The first keeps
 // the old label. It's refused if the container has changed, so that the places no longer match.
-pub fn Home.dish_out(edit self, number: Int, size: Portions, places: [Place], now: Minute) {
+pub fn Home.dish_out(edit self, number: Int, size: Portions, places: [Place], at: Minute) {
   // Each new container is as old as the one that it was ladled from.
   spec before = old @kitchen.tubs
   claim every label, after in @kitchen.tubs {
-    (before.get(label) else before.get(number)) is some(source) and after.is_as_old_as(source, now)
+    (before.get(label) else before.get(number)) is some(source) and after.is_as_old_as(source, at)
   }
 
   claim if succeeds {
-    every at, place in places {
-      @kitchen.tubs.get(if at == 0 { number } else { old @kitchen.next_tub + at - 1 })?.place
+    every index, place in places {
+      @kitchen.tubs.get(if index == 0 { number } else { old @kitchen.next_tub + index - 1 })?.place
         == place
     }
+  }
+
+  claim if succeeds {
+    every past in before[number].histories { past.since <= at }
+  }
+
+  claim if succeeds and places.has(:freezer) {
+    every it in before[number].eatings { it.at <= at }
   }
 
   claim @limits == old @limits and @cuts == old @cuts
 
   tub = @kitchen.tubs.get(number) else fail Refusal.gone
   if fillings(tub.portions.size, size).size != places.size { fail Refusal.too_few }
+  @check_move(number, tub.moved_by(), places.has(:freezer), at)
 
   var rest = number
   spec first_new = @kitchen.next_tub
@@ -101,31 +121,47 @@ pub fn Home.dish_out(edit self, number: Int, size: Portions, places: [Place], no
     invariant @kitchen.next_tub == first_new + done and @kitchen.tubs.has(rest)
     invariant rest == if done == 0 { number } else { first_new + done - 1 }
     invariant every label, after in @kitchen.tubs {
-      after.is_as_old_as(before.get(label) else before[number], now)
+      after.is_as_old_as(before.get(label) else before[number], at)
     }
 
-    invariant every at in 0..done {
-      @kitchen.tubs.get(if at == 0 { number } else { first_new + at - 1 })?.place == places[at]
+    invariant every index in 0..done {
+      @kitchen.tubs.get(if index == 0 { number } else { first_new + index - 1 })?.place
+        == places[index]
     }
 
     filled = rest
     spec whole = @kitchen.tubs[filled]
-    rest = @kitchen.split(filled, size)
-    prove whole.is_as_old_as(before[number], now)
-    prove @kitchen.tubs[rest].is_as_old_as(whole, now)
-      and @kitchen.tubs[filled].is_as_old_as(whole, now)
+    rest = @kitchen.split(filled, size, at)
+    prove whole.is_as_old_as(before[number], at)
+    prove @kitchen.tubs[rest].is_as_old_as(whole, at)
+      and @kitchen.tubs[filled].is_as_old_as(whole, at)
     prove every label, after in @kitchen.tubs {
-      after.is_as_old_as(before.get(label) else before[number], now)
+      after.is_as_old_as(before.get(label) else before[number], at)
     }
 
-    prove every at in 0..done {
-      @kitchen.tubs.get(if at == 0 { number } else { first_new + at - 1 })?.place == places[at]
+    prove every index in 0..done {
+      @kitchen.tubs.get(if index == 0 { number } else { first_new + index - 1 })?.place
+        == places[index]
     }
 
-    @put(filled, place, now)
+    @put(filled, place, at)
   }
 
-  @put(rest, places[places.size - 1], now)
+  @put(rest, places[places.size - 1], at)
+}
+
+// Refuses a time that's too early for a move, if the move before it was at `previous`.
+fn Home.check_move(self, number: Int, previous: Minute, is_to_freezer: Bool, at: Minute) {
+  require @kitchen.tubs.has(number)
+
+  tub = @kitchen.tubs[number]
+  if at < tub.cooked_by() { fail Refusal.before_cooking(number, tub.cooked_by()) }
+  if at < previous { fail Refusal.before_move(previous) }
+
+  // A board from before containers kept their eatings has them only in its diary.
+  eaten = tub.eatings.map(it => it.at)
+    + @diary.filter(it => it.tub == number and it.fate == :eaten).map(it => it.at)
+  if is_to_freezer and eaten.max() is some(last) and at < last { fail Refusal.before_eating(last) }
 }
 
 // Frozen soup has to be thawed to be eaten, and so whatever is left of it has been thawed too.
@@ -135,39 +171,67 @@ pub fn Home.take_out(
   portions: Portions,
   fate: Fate,
   meal: Slot?,
-  now: Minute,
+  at: Minute,
 ) {
+  spec tubs = old @kitchen.tubs
+  spec is_eaten_frozen = fate == :eaten
+    and tubs.get(number) is some(it)
+    and any past in it.histories { past.place_at(at) == :freezer }
   claim every other, tub in @kitchen.tubs {
-    (old @kitchen.tubs).get(other) is some(before)
-      and if succeeds and other == number and fate == :eaten and before.place == :freezer {
-        tub.place == :thawing and tub.histories == before.moved(:thawing, now).histories
+    tubs.get(other) is some(before)
+      and if succeeds and other == number and is_eaten_frozen {
+        tub.place == :thawing and tub.histories == before.moved(:thawing, at).histories
       } else {
         tub.place == before.place and tub.histories == before.histories
       }
   }
 
-  claim if succeeds and fate == :eaten { @kitchen.tubs.get(number)?.place != :freezer }
-  claim keeps_ages(old @kitchen.tubs, @kitchen.tubs, now)
+  claim if succeeds {
+    every past in tubs[number].histories {
+      past.cooked_at <= at and if is_eaten_frozen { past.since <= at }
+    }
+  }
+
+  claim if succeeds and fate == :eaten and tubs[number].moved_by() <= at {
+    @kitchen.tubs.get(number)?.place != :freezer
+  }
+
+  claim keeps_ages(tubs, @kitchen.tubs, at)
   claim @limits == old @limits and @cuts == old @cuts
 
-  soup = @kitchen.tubs.get(number)?.soup else fail Refusal.gone
-  @kitchen.take_out(number, portions, fate)
-  if fate == :eaten and @kitchen.tubs.get(number)?.place == :freezer { @put(number, :thawing, now) }
-  @diary.retain(it => now - it.at < diary_length)
-  @diary.push(Serving {
-    at: now,
+  tub = @kitchen.tubs.get(number) else fail Refusal.gone
+  if portions > tub.portions.size { fail Refusal.too_few }
+  if at < tub.cooked_by() { fail Refusal.before_cooking(number, tub.cooked_by()) }
+  serving = Serving {
+    id: @next_serving,
+    at,
     tub: number,
-    soup,
+    soup: tub.soup,
     portions,
     fate,
     meal: if fate == :eaten { meal } else { none },
-  })
+  }
+
+  if fate == :eaten and tub.was_frozen(at) {
+    if at < tub.moved_by() { fail Refusal.moved_since_frozen(number) }
+    if at < (tub.split_frozen_at else at) { fail Refusal.split_since_frozen(number) }
+    if portions < tub.portions.size { @put(number, :thawing, at) }
+  }
+
+  if fate == :eaten {
+    @kitchen.note_eating(number, Eating { serving: serving.id, at })
+  }
+
+  @kitchen.take_out(number, portions, fate)
+  @diary.retain(it => at - it.at < diary_length)
+  @diary.push(serving)
+  @next_serving += 1
 }
 
 // Records a meal as it was planned.
 pub fn Home.serve(edit self, helpings: [Helping], meal: Slot, now: Minute) {
   claim keeps_ages(old @kitchen.tubs, @kitchen.tubs, now)
-  claim if succeeds {
+  claim if succeeds and every _, tub in old @kitchen.tubs { tub.moved_by() <= now } {
     every it in helpings { @kitchen.tubs.get(it.tub)?.place != :freezer }
   }
 
@@ -184,6 +248,9 @@ pub fn Home.discard(edit self, numbers: [Int], now: Minute) {
     @take_out(number, portions, :discarded, none, now)
   }
 }
+
+// The diary in the order that things happened.
+pub fn Home.servings(self) -> List<Serving> { @diary.sorted_by(it => it.at) }
 
 pub fn Home.eaten_at(self, slot: Slot) -> List<Serving> { @diary.filter(it => it.meal == slot) }
 

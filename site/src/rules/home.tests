@@ -136,3 +136,47 @@ test "a cut that's still on isn't ended by a shorter one that both logs have fro
   home.open_copy(with_cuts([(1, some(2))]))
   expect home.times() == [(1, some(3)), (1, none)]
 }
+
+test "dishing out can't precede the cooking or the previous move of any part" {
+  var home = with_pot()
+  home.put(1, :fridge, hour)
+  home.kitchen.combine(home.kitchen.cook(:egusi, 2, 2 * hour, :stove), 1, 3 * hour)
+  expect home.dish_out(1, 12, [:freezer], 2 * hour - 1) fails Refusal.before_cooking(1, 2 * hour)
+  expect home.dish_out(1, 12, [:freezer], 3 * hour - 1) fails Refusal.before_move(3 * hour)
+  home.dish_out(1, 12, [:freezer], 3 * hour)
+}
+
+test "soup can't be frozen before it was eaten from, wherever it has been ladled or poured since" {
+  var home = with_pot()
+  home.put(1, :fridge, 0)
+  home.take_out(1, 2, :eaten, none, 2 * hour)
+  home.take_out(1, 2, :shared, none, 3 * hour)
+  home.dish_out(1, 3, [:fridge, :fridge], hour)
+  home.kitchen.combine(2, home.kitchen.cook(:egusi, 1, 0, :fridge), 4 * hour)
+  expect home.dish_out(3, 2, [:fridge, :freezer], 2 * hour - 1) fails Refusal.before_eating(
+    2 * hour
+  )
+  home.dish_out(3, 2, [:fridge, :freezer], 2 * hour)
+}
+
+test "soup that was eaten while frozen has thawed since then, unless it has moved or been split" {
+  var home = with_pot()
+  home.dish_out(1, 4, [:freezer, :freezer, :freezer], hour)
+  home.dish_out(2, 2, [:freezer, :freezer], 5 * hour)
+  home.put(3, :fridge, 5 * hour)
+  expect home.take_out(4, 1, :eaten, none, 4 * hour) fails Refusal.split_since_frozen(4)
+  expect home.take_out(3, each(1, 2), :eaten, none, hour) fails Refusal.moved_since_frozen(3)
+  home.take_out(3, 1, :shared, none, hour)
+  home.take_out(2, 1, :eaten, none, hour - 1)
+  home.take_out(1, 1, :eaten, none, 4 * hour)
+  expect home.cards() == ["#2 1 freezer", "#4 2 freezer", "#3 1 fridge", "#1 3 thawing"]
+  expect home.kitchen.tubs[1].histories[0].thawed_at == 4 * hour
+}
+
+test "a mixture can't have been eaten from while one part was frozen and another had yet to move" {
+  var home = with_pot()
+  home.put(1, :freezer, 0)
+  home.kitchen.combine(home.kitchen.cook(:egusi, 2, hour, :fridge), 1, 3 * hour)
+  expect home.take_out(1, 1, :shared, none, hour - 1) fails Refusal.before_cooking(1, hour)
+  expect home.take_out(1, 1, :eaten, none, 2 * hour) fails Refusal.moved_since_frozen(1)
+}

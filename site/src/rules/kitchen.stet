@@ -4,7 +4,7 @@ import ./history { History, Place }
 import ./limits { Minute, redated }
 import ./power { Conditions }
 import ./soup { Soup }
-import ./tub { Tub, a_moved_tub_is_as_old }
+import ./tub { Eating, Tub, a_moved_tub_is_as_old }
 
 // More than any household's pot holds, so it catches a slip of the finger.
 pub const most_portions = 200
@@ -34,7 +34,18 @@ pub data Pot {
 
 pub Pot is Json
 
-pub type Refusal = gone | too_few | different_soups | same_tub | pot_in_use | clock_behind
+pub type Refusal =
+  | gone
+  | too_few
+  | different_soups
+  | same_tub
+  | pot_in_use
+  | clock_behind
+  | before_cooking(tub: Int, cooked_at: Minute)
+  | before_move(moved_at: Minute)
+  | before_eating(eaten_at: Minute)
+  | moved_since_frozen(tub: Int)
+  | split_since_frozen(tub: Int)
 
 pub type Kitchen {
   pub readonly pots: Map<Int, Pot> = Map(),
@@ -109,7 +120,7 @@ pub fn Kitchen.move(edit self, number: Int, place: Place, at: Minute) {
 
 // Leaves `count` portions in a container, ladles the rest into a new one beside it, and returns the
 // new one's number.
-pub fn Kitchen.split(edit self, number: Int, count: Portions) -> Int {
+pub fn Kitchen.split(edit self, number: Int, count: Portions, at: Minute) -> Int {
   claim succeeds == ((old @tubs).get(number) is some(tub) and count < tub.portions.size)
   claim @pots == old @pots
   claim every other, tub in old @tubs {
@@ -129,7 +140,7 @@ pub fn Kitchen.split(edit self, number: Int, count: Portions) -> Int {
     }
   }
 
-  tub = @tubs.get(number) else fail Refusal.gone
+  tub = @tubs.get(number)?.being_split(at) else fail Refusal.gone
   if count >= tub.portions.size { fail Refusal.too_few }
   new_number = @next_tub
   ladled = tub.part(count, tub.portions.size)
@@ -217,6 +228,21 @@ pub fn Kitchen.take_out(edit self, number: Int, count: Portions, fate: Fate) {
   } else {
     @tubs[number] = tub.part(count, tub.portions.size)
   }
+}
+
+pub fn Kitchen.note_eating(edit self, number: Int, eating: Eating) {
+  require @tubs.has(number)
+  claim @pots == old @pots
+  claim every other: Int {
+    @tubs.get(other)
+      == if other == number {
+        some((old @tubs)[number].eaten_from(eating))
+      } else {
+        (old @tubs).get(other)
+      }
+  }
+
+  @tubs[number] = @tubs[number].eaten_from(eating)
 }
 
 // A pot can be struck out while none of its portions has gone or shares a container with another's.

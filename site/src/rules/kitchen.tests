@@ -29,7 +29,7 @@ test "a mixture stays as old as its oldest soup, even once those portions are co
   var kitchen = two_pots()
   kitchen.combine(2, 1, 2 * day)
   kitchen.take_out(1, 6, :eaten)
-  ladled = kitchen.split(1, 1)
+  ladled = kitchen.split(1, 1, 2 * day)
   expect kitchen.tubs[ladled].clock(:age, calm, 3 * day) == 3 * day
   expect not kitchen.tubs[ladled].is_past(calm, 4 * day)
   expect kitchen.tubs[ladled].is_past(calm, 4 * day + 1)
@@ -44,7 +44,7 @@ test "frozen soup begins to thaw when it's poured into a container in the fridge
 
 test "splitting and pouring back doesn't make the record grow" {
   var kitchen = two_pots()
-  for _ in 0..30 { kitchen.combine(kitchen.split(1, 2), 1, day) }
+  for _ in 0..30 { kitchen.combine(kitchen.split(1, 2, day), 1, day) }
   expect kitchen.tubs[1].histories.size == 1
 }
 
@@ -54,14 +54,14 @@ test "what can't be done is refused" {
   expect kitchen.combine(stew, 1, 0) fails Refusal.different_soups
   expect kitchen.combine(1, 1, 0) fails Refusal.same_tub
   expect kitchen.take_out(stew, 4, :eaten) fails Refusal.too_few
-  expect kitchen.split(stew, 3) fails Refusal.too_few
+  expect kitchen.split(stew, 3, 0) fails Refusal.too_few
   kitchen.take_out(stew, 3, :eaten)
   expect kitchen.move(stew, :fridge, 0) fails Refusal.gone
 }
 
 test "a pot can be struck out only while it's whole and unmixed" {
   var kitchen = two_pots()
-  _ = kitchen.split(1, 2)
+  _ = kitchen.split(1, 2, 0)
   kitchen.strike_out(1)
   expect kitchen.pots.keys() == [2] and kitchen.tubs.keys() == [2]
   kitchen.take_out(2, 1, :eaten)

@@ -89,7 +89,7 @@ pub fn Outlook.of(home: Home, calendar: Calendar) -> Outlook {
     }
   }
 
-  recent = home.diary.filter(it => it.fate == :eaten).map(it => it.soup)
+  recent = home.servings().filter(it => it.fate == :eaten).map(it => it.soup)
   helpings = planner.plan(home.kitchen.tubs, conditions, calendar.now, meals, recent)
   prove every it in helpings {
     if as_served(home.kitchen.tubs[it.tub], it.thaw_at) returns served {

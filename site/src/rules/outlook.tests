@@ -86,3 +86,10 @@ test "a near meal chooses among what's ready with the freezer's deadlines in min
   home.take_out(home.kitchen.cook(:egusi, 2, at(1, 8), :fridge), 2, :eaten, none, at(1, 13))
   expect sources_at(home, 19)[1] == [(2, 2)]
 }
+
+test "variety goes by when soup was eaten, and not by when that was entered" {
+  var home = couple([(:egusi, 6, :fridge), (:okra, 6, :fridge)])
+  home.take_out(1, 2, :eaten, slot(1, :dinner), at(1, 19))
+  home.take_out(2, 2, :eaten, slot(1, :lunch), at(1, 13))
+  expect Outlook.of(home, on(2, 9)).first_soups(2) == ["okra", "egusi"]
+}

@@ -21,7 +21,7 @@ pub fn board_time(device: Minute, seen: Minute, home: Home) -> Minute {
 
   var latest = max(device, seen)
   for _, tub in home.kitchen.tubs {
-    for past in tub.histories { latest = max(latest, past.since) }
+    latest = max(latest, max(tub.moved_by(), tub.split_frozen_at else 0))
   }
 
   for cut in home.cuts { latest = max(latest, cut.end(device)) }

@@ -7,6 +7,11 @@ import ./soup { Soup }
 
 part proofs/tub
 
+// A time when some was eaten, and the id of the diary's entry for that.
+pub data Eating { serving: Int, at: Minute }
+
+pub Eating is Json
+
 pub type Tub {
   pub readonly soup: Soup,
   pub readonly place: Place,
@@ -15,6 +20,10 @@ pub type Tub {
   // The history of everything that has been poured in. Soup can't be unmixed, so these all stay,
   // whichever portions are taken out.
   pub readonly histories: List<History>,
+  // These two move no soup, but a late entry has to agree with them. They go wherever the soup
+  // does.
+  pub readonly eatings: List<Eating> = [],
+  pub readonly split_frozen_at: Minute? = none,
 }
   claim @portions.size > 0 and @histories.size > 0
   claim every past in @histories { past.place == @place }
@@ -36,6 +45,43 @@ pub fn Tub.part(self, from: Size, until: Size) -> Tub {
   Tub { ..self, portions: @portions[from..until] }
 }
 
+pub fn Tub.eaten_from(self, eating: Eating) -> Tub { Tub { ..self, eatings: @eatings + [eating] } }
+
+pub fn Tub.being_split(self, at: Minute) -> Tub {
+  if @place == :freezer {
+    Tub { ..self, split_frozen_at: later(@split_frozen_at, at) }
+  } else {
+    self
+  }
+}
+
+fn later(a: Minute?, b: Minute?) -> Minute? {
+  if a is some(first) and b is some(second) { max(first, second) } else { a else b }
+}
+
+// When the last of its parts was cooked, and when the last of them came to where it is.
+pub fn Tub.cooked_by(self) -> Minute {
+  claim every past in @histories { past.cooked_at <= result }
+  claim any past in @histories { past.cooked_at == result }
+
+  @histories.map(past => past.cooked_at).max() else panic("a container has a history")
+}
+
+pub fn Tub.moved_by(self) -> Minute {
+  claim every past in @histories { past.since <= result }
+  claim any past in @histories { past.since == result }
+
+  @histories.map(past => past.since).max() else panic("a container has a history")
+}
+
+// Whether any part of it was in the freezer then.
+pub fn Tub.was_frozen(self, at: Minute) -> Bool {
+  claim result == any past in @histories { past.place_at(at) == :freezer }
+  claim if @moved_by() <= at { result == (@place == :freezer) }
+
+  @histories.any(past => past.was_frozen(at))
+}
+
 pub fn Tub.moved(self, place: Place, at: Minute) -> Tub {
   claim result.place == place and result.soup == @soup and result.portions == @portions
   claim result.histories == @histories.map(past => past.moved(place, at))
@@ -50,7 +96,12 @@ pub fn Tub.pulled_back(take self, now: Minute, fast: Size) -> Tub {
     any it in result.histories { it.cooked_at == redated(past.cooked_at, now, fast) }
   }
 
-  Tub { ..self, histories: @histories.flat_map(past => past.pulled_back(now, fast)) }
+  Tub {
+    ..self,
+    histories: @histories.flat_map(past => past.pulled_back(now, fast)),
+    eatings: @eatings.map(it => Eating { ..it, at: redated(it.at, now, fast) }),
+    split_frozen_at: @split_frozen_at.map(it => redated(it, now, fast)),
+  }
 }
 
 // This tub with another poured into it.
@@ -63,7 +114,13 @@ pub fn Tub.mixed(self, other: Tub) -> Tub {
   claim every past in other.histories { result.histories.has(past) }
 
   added = other.histories.filter(past => not @histories.has(past))
-  Tub { ..self, portions: @portions + other.portions, histories: @histories + added }
+  Tub {
+    ..self,
+    portions: @portions + other.portions,
+    histories: @histories + added,
+    eatings: @eatings + other.eatings.filter(it => not @eatings.has(it)),
+    split_frozen_at: later(@split_frozen_at, other.split_frozen_at),
+  }
 }
 
 // A mixture is as old as the oldest thing in it, by each clock separately.

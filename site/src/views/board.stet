@@ -86,7 +86,7 @@ view Shelf(board: sortable.board<Item, Int>, index: Size, label: Str, hint: Str)
 }
 
 view Diary() {
-  live latest = state.home.diary.reversed()
+  live latest = state.home.servings().reversed()
 
   <ul class="diary" aria-label="Taken out lately">
     for at, serving in @latest[..min(2, @latest.size)] key at {
