@@ -57,6 +57,7 @@ Egusi
 Empty it
 Empty the board
 Empty the board?
+Enter a date and a time.
 Enter a time between then and now.
 Enter a time that has already passed.
 Enter from 1 to 240 hours.
@@ -193,6 +194,7 @@ That container isn't there any more.
 That container no longer has those portions.
 That isn't a saved board, or its portions or times don't add up.
 That leaves {} of {}.
+That time is in the future.
 That's before its previous move, on {}.
 That's before the soup in #{} was cooked, on {}.
 Thaw {} at {}
@@ -221,6 +223,7 @@ This device's clock is behind. Put it right before you change the soup.
 This is a sample kitchen.
 This is for a pot that was entered by mistake. Its containers go too, as if it had never been cooked.
 This is past your limit, so it isn't in the plan.
+This was already past your limit at that time.
 This week's meals
 This week's meals stay as they are.
 Thursday
@@ -243,6 +246,7 @@ Weekend dinner
 Weekend lunch
 Went off
 What happened to it
+When
 When it was cooked
 Where it has been
 Where it is
@@ -250,6 +254,7 @@ Where it went
 Who eats here
 Who will be home?
 Would come back from past your limits: {}.
+Would go past your limits: {}.
 Your board
 Your limits are saved.
 Your storage limits

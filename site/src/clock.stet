@@ -22,10 +22,13 @@ pub fn date_of(at: Minute) -> time.Date { time.date(local(at)) }
 
 pub fn time_of(at: Minute) -> time.TimeOfDay { time.time_of_day(local(at)) }
 
-// Reads a field that asks when something happened. It's none for a blank, for a time that's still
-// to come, and for one before 1970, which is what a half-typed year gives.
+// Reads a field that asks when something happened. It's none for a blank, and for a time before
+// 1970, which is what a half-typed year gives.
+pub fn minute_of(entered: Moment?) -> Minute? { Minute.of((try entered).ms() / ms_per_minute) }
+
+// This is also none for a time that's still to come.
 pub fn past_minute(entered: Moment?, latest: Minute) -> Minute? {
-  at = try Minute.of((try entered).ms() / ms_per_minute)
+  at = try minute_of(entered)
   if at <= latest { at } else { none }
 }
 

@@ -3,7 +3,8 @@ import storage
 import extra/undo
 import widgets/toasts
 import ./clock
-import ./rules/changes { Replanned, compare, revived }
+import ./rules/changes { Crossings, Replanned, compare, crossings }
+import ./rules/entry { Entry, When, entered }
 import ./rules/forecast { forecast }
 import ./rules/home { Home }
 import ./rules/kitchen { Refusal }
@@ -48,13 +49,21 @@ pub live can_undo = @steps.can_undo()
 pub live can_redo = @steps.can_redo()
 
 // Names some containers, as in "Egusi #4, Stew #7".
-pub fn labels(numbers: [Int]) -> Text {
-  numbers.map(number => words.label(@home.kitchen.tubs[number].soup, number)).join(", ")
+pub fn labels(numbers: [Int]) -> Text { labels_in(@home, numbers) }
+
+pub fn labels_in(trial: Home, numbers: [Int]) -> Text {
+  numbers.map(number => words.label(trial.kitchen.tubs[number].soup, number)).join(", ")
 }
 
-// The containers that would come back from past the limits, if the home were changed to this.
-pub fn revived_by(trial: Home) -> List<Int> {
-  revived(@home, @now, trial, board_time(@device_now, @seen.value, trial))
+// The containers that would cross the limits, either way, if the home were changed to this.
+pub fn crossings_by(trial: Home, source: Int?) -> Crossings {
+  crossings(@home, @now, trial, board_time(@device_now, @seen.value, trial), source)
+}
+
+pub type Rehearsal = made(Home) | refused(Refusal)
+
+pub fn rehearse(entry: Entry, when: When) -> Rehearsal {
+  :made(entered(@home, entry, when, @now) catch refusal { return :refused(refusal) })
 }
 
 fn forget_steps() {
@@ -125,6 +134,11 @@ pub fn replan(make: pure fn(edit Home, Minute) fails Refusal) {
   if change(make) { @replanned = compare(before, @home, @calendar).meals }
 }
 
+// Saves an entry. If its form is already saying why it's refused, there's no need for a toast too.
+pub fn enter(entry: Entry, when: When) -> ignorable Bool {
+  rehearse(entry, when) is :made(_) and change((it, at) => it = entered(it, entry, when, at))
+}
+
 pub fn explain(refusal: Refusal) -> Text {
   match refusal {
     :gone => "That container isn't there any more."
@@ -133,6 +147,8 @@ pub fn explain(refusal: Refusal) -> Text {
     :same_tub => "A container can't be poured into itself."
     :pot_in_use => "Some of that pot has been used or mixed, so it has to stay on the record."
     :clock_behind => "This device's clock is behind. Put it right before you change the soup."
+    :no_time => "Enter a date and a time."
+    :in_future => "That time is in the future."
     :before_cooking(tub, at) =>
       "That's before the soup in #{tub} was cooked, on {words.instant(at)}."
     :before_move(at) => "That's before its previous move, on {words.instant(at)}."

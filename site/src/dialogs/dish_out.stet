@@ -1,5 +1,6 @@
 // Shares a pot, or any container, out into smaller ones.
 import ../panel
+import ../rules/entry { Entry, When }
 import ../rules/history { Place }
 import ../rules/home { fillings }
 import ../rules/kitchen { Portions }
@@ -9,10 +10,12 @@ import ../state
 import ../views/art { Vessel }
 import ../words
 import ./parts { Frame, Stepper }
+import ./when { Outcome, WhenField }
 
 pub view DishOut(number: Int, tub: Tub) {
   var size: Int? = min(tub.portions.size, usual_size())
   var in_fridge: Int? = if tub.place == :freezer { 0 } else { 1 }
+  var when = When.now
 
   live valid_size = Portions.of(@size else 0)
   live filled = @valid_size.map(it => fillings(tub.portions.size, it)) else []
@@ -21,6 +24,7 @@ pub view DishOut(number: Int, tub: Tub) {
   } else {
     Place.freezer
   })
+  live entry = @valid_size.map(it => Entry.dish_out(number, it, @places))
 
   // Larger containers can leave fewer of them than were meant for the fridge.
   task keep_fridge_count {
@@ -30,7 +34,7 @@ pub view DishOut(number: Int, tub: Tub) {
   }
 
   <Frame title="Dish out the {tub.soup.label}">
-    <form on.submit={save(number, @valid_size else return, @places)}>
+    <form on.submit={if state.enter(@entry else return, @when) { panel.close() }}>
       <Stepper label="Portions in each" count={edit @size} low={1} high={tub.portions.size}/>
       <Stepper
         label="Containers for the fridge"
@@ -47,8 +51,10 @@ pub view DishOut(number: Int, tub: Tub) {
           </li>
         }
       </ul>
-      if @valid_size is some(each_has) {
-        <p class="muted" role="status">{verdict(number, each_has, @places)}</p>
+      <WhenField when={edit @when}/>
+      if @entry is some(entry) {
+        <Outcome entry={entry} when={@when}/>
+        <p class="muted" role="status">{verdict(number, entry, @when)}</p>
       }
       <footer>
         <button type="button" on.click={panel.close()}>"Not now"</button>
@@ -62,9 +68,8 @@ pub view DishOut(number: Int, tub: Tub) {
 fn usual_size() -> Int { max(2, state.home.household.people.size) }
 
 // Tries the split on a copy of the home, to see what the plan would make of it.
-fn verdict(number: Int, size: Portions, places: [Place]) -> Text {
-  var trial = copy state.home
-  trial.dish_out(number, size, places, state.now) catch _ { return "" }
+fn verdict(number: Int, entry: Entry, when: When) -> Text {
+  :made(trial) = state.rehearse(entry, when) else return ""
   outlook = Outlook.of(trial, state.calendar)
   var spare = 0
   for other, tub in trial.kitchen.tubs {
@@ -75,8 +80,4 @@ fn verdict(number: Int, size: Portions, places: [Place]) -> Text {
 
   if spare == 0 { return "Every portion has a meal in the plan." }
   "{words.portions(spare)} would have no meal within your limits."
-}
-
-fn save(number: Int, size: Portions, places: [Place]) {
-  if state.change((home, now) => home.dish_out(number, size, places, now)) { panel.close() }
 }

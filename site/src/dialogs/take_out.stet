@@ -1,30 +1,55 @@
 // Records portions as eaten, shared or discarded.
 import widgets/toasts
+import ../clock
 import ../panel
+import ../rules/entry { Entry, When }
 import ../rules/household { Sitting, Slot }
 import ../rules/kitchen { Fate, Portions }
 import ../rules/tub { Tub }
 import ../state
 import ../words
 import ./parts { Buttons, Choice, Frame, Stepper }
+import ./when { Outcome, WhenField }
 
 pub view TakeOut(number: Int, tub: Tub, first_fate: Fate) {
   var fate = first_fate
   var count: Int? = likely_portions(number, tub, first_fate)
   var sitting: Sitting? = state.outlook.current_meal().sitting
+  var is_sitting_chosen = false
+  var when = When.now
 
   // The meal that was meant doesn't change if midnight comes before it's saved.
   var date = state.today
 
+  live at = min(@when.minute(state.now) else state.now, state.now)
+  live portions = if @count is some(it) and it <= tub.portions.size { Portions.of(it) } else { none }
+  live meal = @sitting.map(it => Slot { date: @date, sitting: it })
+  live entry = @portions.map(it => Entry.take_out(number, it, @fate, @meal))
+
+  fn follow_when() {
+    :at(minute) = @when else return
+    @date = clock.date_of(minute)
+    if not @is_sitting_chosen { @sitting = Sitting.open_at(clock.time_of(minute).hour) }
+  }
+
   fn save() {
-    portions = Portions.of(@count else return) else return
-    record(number, tub, portions, @fate, @sitting.map(it => Slot { date: @date, sitting: it }))
+    done = "{words.portions(@portions else return)} of {words.label(tub.soup, number)} {@fate.name}."
+    if state.enter(@entry else return, @when) {
+      toasts.show(done)
+      panel.close()
+    }
   }
 
   <Frame title="Take from {words.label(tub.soup, number)}">
     <form on.submit={save()}>
-      if tub.is_past(state.conditions, state.now) {
-        <p class="alert danger">"This is past your limit, so it isn't in the plan."</p>
+      if state.home.was_past(tub, @at) {
+        <p class="alert danger">
+          if @at < state.now {
+            "This was already past your limit at that time."
+          } else {
+            "This is past your limit, so it isn't in the plan."
+          }
+        </p>
       }
       <Choice
         label="What happened to it"
@@ -34,36 +59,31 @@ pub view TakeOut(number: Int, tub: Tub, first_fate: Fate) {
         on.choose={@fate = value}
       />
       <Stepper label="Portions" count={edit @count} low={1} high={tub.portions.size}/>
+      <WhenField when={edit @when} on.change={follow_when()}/>
       if @fate == :eaten {
         <label>
           "Meal"
-          <select value={edit @sitting}>
+          <select value={edit @sitting} on.change={@is_sitting_chosen = true}>
             for option in Sitting.all {
-              meal = words.meal(Slot { date: @date, sitting: option }, state.today)
-              <option value={option.name}>{words.capitalized(meal)}</option>
+              name = words.meal(Slot { date: @date, sitting: option }, state.today)
+              <option value={option.name}>{words.capitalized(name)}</option>
             }
             <option value="">"Some other time"</option>
           </select>
         </label>
       }
-      if @count is some(taken) and 1 <= taken <= tub.portions.size {
+      if @portions is some(taken) {
         <p class="muted" role="status">
           "That leaves {tub.portions.size - taken} of {tub.portions.size}."
-          if @fate == :eaten and tub.place == :freezer and taken < tub.portions.size {
+          if @fate == :eaten and tub.was_frozen(@at) and taken < tub.portions.size {
             " They will count as thawing. To keep them frozen, split the container first."
           }
         </p>
       }
+      if @entry is some(entry) { <Outcome entry={entry} when={@when}/> }
       <Buttons><button class="primary">"Mark {@fate.name}"</button></Buttons>
     </form>
   </Frame>
-}
-
-fn record(number: Int, tub: Tub, portions: Portions, fate: Fate, meal: Slot?) {
-  if state.change((home, now) => home.take_out(number, portions, fate, meal, now)) {
-    toasts.show("{words.portions(portions)} of {words.label(tub.soup, number)} {fate.name}.")
-    panel.close()
-  }
 }
 
 // What the plan has from this container for the present meal, or else all of it.

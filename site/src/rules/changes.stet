@@ -51,22 +51,29 @@ pub fn compare(before: Home, after: Home, calendar: Calendar) -> Changes {
   }
 }
 
-// The containers that are past the limits, and wouldn't be after a change to the cuts or the
-// limits. The board's time would be `then`. That's earlier than `now` if the change removes a cut
-// that came from a phone whose clock was later.
-pub fn revived(before: Home, now: Minute, after: Home, then: Minute) -> List<Int> {
-  require after.kitchen == before.kitchen
-  claim every number in result { before.kitchen.tubs.has(number) }
-  claim every number, tub in before.kitchen.tubs {
-    result.has(number)
-      == (tub.is_past(before.conditions(now), now)
-        and not tub.is_past(after.conditions(then), then))
+// The containers that a change would bring back from past the limits, and those that it would put
+// past them.
+pub data Crossings { revived: List<Int>, lost: List<Int> }
+
+// The board's time after the change would be `then`. That's earlier than `now` if the change removes
+// a date that came from a phone whose clock was later. A new container is compared with the `source`
+// that it was filled from.
+pub fn crossings(before: Home, now: Minute, after: Home, then: Minute, source: Int?) -> Crossings {
+  claim every number in result.revived { after.kitchen.tubs.has(number) }
+  claim every number in result.lost { after.kitchen.tubs.has(number) }
+  claim every number, tub in after.kitchen.tubs {
+    if before.former(number, source) is some(was) {
+      result.revived.has(number)
+        == (was.is_past(before.conditions(now), now) and not tub.is_past(after.conditions(then), then))
+        and result.lost.has(number)
+        == (not was.is_past(before.conditions(now), now) and tub.is_past(after.conditions(then), then))
+    }
   }
 
   // Soup that has broken a limit is named, or else it stays out of the plan.
-  claim every number, tub in before.kitchen.tubs {
-    if is_spoiled(tub, before.limits, before.cuts, now, now) {
-      result.has(number) or tub.is_past(after.conditions(then), then)
+  claim every number, tub in after.kitchen.tubs {
+    if before.former(number, source) is some(was) and is_spoiled(was, before.limits, before.cuts, now, now) {
+      result.revived.has(number) or tub.is_past(after.conditions(then), then)
     }
   }
 
@@ -77,8 +84,13 @@ pub fn revived(before: Home, now: Minute, after: Home, then: Minute) -> List<Int
     spoiled_soup_is_past(tub, earlier, before.cuts, now, now)
   }
 
-  before.arranged().filter(number => {
-    tub = before.kitchen.tubs[number]
-    tub.is_past(earlier, now) and not tub.is_past(later, then)
-  })
+  crossed = after.arranged().filter(
+    number => before.former(number, source) is some(was)
+      and was.is_past(earlier, now) != after.kitchen.tubs[number].is_past(later, then)
+  )
+
+  Crossings {
+    revived: crossed.filter(number => not after.kitchen.tubs[number].is_past(later, then)),
+    lost: crossed.filter(number => after.kitchen.tubs[number].is_past(later, then)),
+  }
 }

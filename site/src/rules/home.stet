@@ -50,6 +50,14 @@ pub fn Home.arranged(self) -> List<Int> {
   @kitchen.tubs.keys().sorted_by(number => (@order.find(number) else @order.size, number))
 }
 
+// What a container was before a change, given that any new ones were filled from `source`.
+pub fn Home.former(self, number: Int, source: Int?) -> Tub? {
+  claim if @kitchen.tubs.has(number) { result == @kitchen.tubs[number] }
+  claim if not @kitchen.tubs.has(number) and source is some(it) { result == @kitchen.tubs.get(it) }
+
+  @kitchen.tubs.get(if @kitchen.tubs.has(number) { number } else { try source })
+}
+
 // Every container was there before, and none of its clocks has gone back.
 spec fn keeps_ages(before: Map<Int, Tub>, after: Map<Int, Tub>, now: Minute) -> Bool {
   every number, tub in after { before.has(number) and tub.is_as_old_as(before[number], now) }
@@ -260,6 +268,12 @@ pub fn Home.conditions(self, now: Minute) -> Conditions {
   claim every _, tub in @kitchen.tubs { spoilage.is_enough_for(tub, result, @cuts, now) }
 
   @kitchen.narrowed(power.conditions(@limits, @cuts, now))
+}
+
+// Whether the board would have shown this soup as past the limits at the time. A later cut is left
+// out, since it could join up with an earlier one and count against the gap between them.
+pub fn Home.was_past(self, tub: Tub, at: Minute) -> Bool {
+  tub.is_past(power.conditions(@limits, @cuts.filter(it => it.from <= at), at), at)
 }
 
 // The cut that's still going on.

@@ -180,3 +180,12 @@ test "a mixture can't have been eaten from while one part was frozen and another
   expect home.take_out(1, 1, :shared, none, hour - 1) fails Refusal.before_cooking(1, hour)
   expect home.take_out(1, 1, :eaten, none, 2 * hour) fails Refusal.moved_since_frozen(1)
 }
+
+test "a cut that came afterwards doesn't make soup past the limits when it was eaten" {
+  var home = with_pot()
+  home.put(1, :fridge, 0)
+  home.log_cut(hour, 5 * hour)
+  home.log_cut(6 * hour, 7 * hour)
+  tub = home.kitchen.tubs[1]
+  expect not home.was_past(tub, 6 * hour - 1) and home.was_past(tub, 6 * hour)
+}

@@ -10,6 +10,11 @@ pub table Sitting | label: Str | served: Int | closes: Int {
 
 pub Sitting is Json
 
+// The meal that soup eaten in this hour of the day most likely belongs to.
+pub fn Sitting.open_at(hour: Int) -> Sitting {
+  if hour < Sitting.lunch.closes { :lunch } else { :dinner }
+}
+
 // One meal on the calendar.
 pub data Slot { date: time.Date, sitting: Sitting }
 

@@ -41,6 +41,8 @@ pub type Refusal =
   | same_tub
   | pot_in_use
   | clock_behind
+  | no_time
+  | in_future
   | before_cooking(tub: Int, cooked_at: Minute)
   | before_move(moved_at: Minute)
   | before_eating(eaten_at: Minute)

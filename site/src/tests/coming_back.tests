@@ -7,7 +7,7 @@ import ../rules/home { Home }
 import ../rules/limits { hour }
 import ./helpers {
   leave, log_cut_between, log_light_going, logged_cuts, meal_lines, named_in, open_home,
-  open_on_saturday, past_limits, put_away,
+  open_on_saturday, past_limits, put_away, with_two_containers,
 }
 
 with test_tabs
@@ -26,13 +26,6 @@ fn after_sundays_cut(until: Str) -> BrowserTab {
   put_away(tab, "Egusi", 12, 4, 0)
   leave(tab, 46h)
   log_cut_between(tab, "07T07:00", until)
-  tab
-}
-
-// #1 is in the fridge, and #2 in the freezer.
-fn with_two_containers() -> BrowserTab {
-  tab = open_on_saturday()
-  put_away(tab, "Egusi", 8, 4, 1)
   tab
 }
 

@@ -83,6 +83,13 @@ pub fn put_away(tab: BrowserTab, soup: Str, portions: Int, size: Int, in_fridge:
   tab.click("Put away")
 }
 
+// #1 is in the fridge, and #2 in the freezer.
+pub fn with_two_containers() -> BrowserTab {
+  tab = open_on_saturday()
+  put_away(tab, "Egusi", 8, 4, 1)
+  tab
+}
+
 // The times are in March, as in "07T15:30".
 pub fn log_cut_between(tab: BrowserTab, from: Str, until: Str) {
   tab.click("Power cut")
@@ -116,3 +123,34 @@ pub fn named_in(lines: [Text]) -> List<Int> {
 }
 
 pub fn past_limits(tab: BrowserTab) -> List<Int> { named_in(tab.texts(css("#past-limits p"))) }
+
+// Sets a form's "When" to a time in March, such as "07T15:30".
+pub fn say_when(tab: BrowserTab, time: Str) { tab.type("When", "2027-03-{time}") }
+
+pub fn refusal(tab: BrowserTab) -> Text { tab.texts(css("dialog .refusal")).join(" ") }
+
+// The containers that a form names as coming back, and as going past the limits.
+pub fn named(tab: BrowserTab) -> (List<Int>, List<Int>) {
+  (named_in(tab.texts(css(".coming-back"))), named_in(tab.texts(css(".going-past"))))
+}
+
+// What one of a container's clocks reads, or none if it has never started.
+pub fn reading(tab: BrowserTab, number: Int, clock: Str) -> Text? {
+  tab.click(card(number))
+  lines = tab.texts(css(".clocks li"))
+  tab.click("Close")
+  line = try lines.filter_map(it => it.strip_prefix("{clock} ")).first()
+  Text(line.cut_text(" of ").0)
+}
+
+// Opens the form for taking portions out, and chooses a fate such as "Eaten".
+pub fn begin_taking(tab: BrowserTab, number: Int, portions: Int, fate: Str) {
+  for step in [card(number), "Eat, share or discard", css("dialog [aria-pressed]", text: fate)] { tab.click(step) }
+  tab.type("Portions", "{portions}")
+}
+
+// The wait lets a toast go, which could cover the next button.
+pub fn save(tab: BrowserTab) {
+  tab.click(css("dialog .primary"))
+  wait(6s)
+}

@@ -28,13 +28,13 @@ pub view Effects(trial: Home) {
   </ul>
 }
 
-// Names the soup that a change to the cuts or the limits would bring back, if there is any.
-pub view ComingBack(trial: Home) {
-  live numbers = state.revived_by(trial)
+// Names the soup that a change would bring back, if there is any.
+pub view ComingBack(trial: Home, source: Int? = none) {
+  live numbers = state.crossings_by(trial, source).revived
 
   if not @numbers.is_empty() {
     <div class="alert danger coming-back" role="alert">
-      "Would come back from past your limits: {state.labels(@numbers)}."
+      "Would come back from past your limits: {state.labels_in(trial, @numbers)}."
     </div>
   }
 }
