@@ -15,6 +15,7 @@
 59 min
 A change to soup, cuts or limits can only be undone or redone for {} minutes.
 A container can't be poured into itself.
+A move can only be put earlier, and this one was on {}.
 Add person
 Add the pot
 Add your family under Household.
@@ -38,6 +39,7 @@ Cooked {}
 Cooking day
 Copy for the family chat
 Daddy
+Did it go to {}{} earlier?
 Dinner
 Discard {}
 Discarded
@@ -85,6 +87,7 @@ It can't go into the freezer before it was last eaten from, on {}.
 It says {}, but the board has already reached {}.
 It's kept in this browser, and sent nowhere. Save a copy to keep it or to move it to another phone.
 Its clocks, against your limits
+Its parts came here at different times, so there's no move to change.
 Its pots, people and power cuts all go. Your storage limits stay.
 Just cooked
 Just now
@@ -161,6 +164,7 @@ Saturday
 Save
 Save a copy
 Save limits
+Save the time
 Screens
 Shared
 Since cooking
@@ -190,6 +194,7 @@ Take out
 Take out {}
 Take the board back to {}?
 Taken out lately
+That container has no move to change.
 That container isn't there any more.
 That container no longer has those portions.
 That isn't a saved board, or its portions or times don't add up.
@@ -217,6 +222,7 @@ They will count as thawing. To keep them frozen, split the container first.
 This board only counts time against your family's own limits. It can't tell you whether food is fit to eat.
 This board's power cuts are kept, along with the copy's. Other changes since it was saved are lost, such as moves, meals and limits, so soup that's past your limits may come back into the plan.
 This browser wouldn't copy it.
+This changes only #{}.
 This device's clock has gone back, so the soup may be older than this plan supposes.
 This device's clock has gone back.
 This device's clock is behind. Put it right before you change the soup.
@@ -328,6 +334,7 @@ still off
 stored
 stove
 table
+the
 the plan goes a week further
 the sample only uses what it has cooked
 to {}

@@ -151,6 +151,8 @@ pub fn explain(refusal: Refusal) -> Text {
     :in_future => "That time is in the future."
     :before_cooking(tub, at) =>
       "That's before the soup in #{tub} was cooked, on {words.instant(at)}."
+    :no_move => "That container has no move to change."
+    :after_move(at) => "A move can only be put earlier, and this one was on {words.instant(at)}."
     :before_move(at) => "That's before its previous move, on {words.instant(at)}."
     :before_eating(at) =>
       "It can't go into the freezer before it was last eaten from, on {words.instant(at)}."

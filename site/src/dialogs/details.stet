@@ -3,13 +3,15 @@ import locale
 import widgets/toasts
 import ../panel
 import ../rules/deadline
+import ../rules/entry { Entry, When }
 import ../rules/history { History, Place }
-import ../rules/limits { Limit }
+import ../rules/limits { Limit, Minute }
 import ../rules/tub { Tub }
 import ../state
 import ../views/art { Vessel }
 import ../words
 import ./parts { Choice, Frame }
+import ./when { Outcome, WhenField }
 
 pub view Details(number: Int, tub: Tub) {
   <Frame title={words.label(tub.soup, number)}>
@@ -34,6 +36,11 @@ pub view Details(number: Int, tub: Tub) {
           "Split it up"
         </button>
       </div>
+      if tub.latest_move() is some(latest) {
+        <LatestMove key={(tub.place, latest.at)} number={number} place={tub.place} moved_at={latest.at}/>
+      } else if tub.histories.any(past => past.since != tub.moved_by()) {
+        <p class="muted">"Its parts came here at different times, so there's no move to change."</p>
+      }
       <Clocks tub={tub}/>
       <Combine number={number} tub={tub}/>
       <details>
@@ -47,6 +54,24 @@ pub view Details(number: Int, tub: Tub) {
 fn move(number: Int, place: Place) {
   if state.home.kitchen.tubs.get(number)?.place == place { return }
   state.change((home, now) => home.put(number, place, now))
+}
+
+view LatestMove(number: Int, place: Place, moved_at: Minute) {
+  var when = When.at(moved_at)
+
+  live is_changed = @when != :at(moved_at)
+
+  <section>
+    <h3>"Did it go to {if place == :thawing { "" } else { "the " }}{place.name} earlier?"</h3>
+    <form on.submit={state.enter(:backdate(number), @when)}>
+      <WhenField when={edit @when}/>
+      if @is_changed {
+        <Outcome entry={:backdate(number)} when={@when}/>
+        <p class="muted">"This changes only #{number}."</p>
+        <footer><button class="primary">"Save the time"</button></footer>
+      }
+    </form>
+  </section>
 }
 
 view Standing(number: Int, tub: Tub) {

@@ -19,6 +19,7 @@ pub fn When.minute(self, now: Minute) -> Minute? {
 pub type Entry =
   | dish_out(tub: Int, size: Portions, places: List<Place>)
   | take_out(tub: Int, portions: Portions, fate: Fate, meal: Slot?)
+  | backdate(tub: Int)
 
 // The container that any new ones are filled from.
 pub fn Entry.source(self) -> Int? {
@@ -33,6 +34,7 @@ pub fn entered(home: Home, entry: Entry, when: When, now: Minute) -> Home {
   match entry {
     :dish_out(tub, size, places) => after.dish_out(tub, size, places, at)
     :take_out(tub, portions, fate, meal) => after.take_out(tub, portions, fate, meal, at)
+    :backdate(tub) => after.backdate(tub, at)
   }
 
   after

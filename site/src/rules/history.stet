@@ -94,6 +94,24 @@ pub fn History.moved(self, place: Place, at: Minute) -> History {
   }
 }
 
+// When it came to the place that it was in before this one, or none if it has never moved.
+pub fn History.previous_move(self) -> Minute? { @earlier.last()?.from }
+
+// The same record, with its latest move made at an earlier time.
+pub fn History.backdated(self, at: Minute) -> History {
+  require @previous_move() is some(previous) and previous <= at <= @since
+  claim result.place == @place and result.cooked_at == @cooked_at and result.since == at
+
+  kept = @earlier[..@earlier.size - 1]
+  earlier = kept + [Stay { ..@earlier[kept.size], until: at }]
+  History {
+    ..self,
+    earlier,
+    since: at,
+    thawed_at: earlier.first_where(stay => stay.place == :freezer)?.until,
+  }
+}
+
 // Soup that was moved in this very minute counts as where it was moved to.
 pub fn History.was_frozen(self, at: Minute) -> Bool {
   claim result == (@place_at(at) == :freezer)

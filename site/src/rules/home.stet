@@ -158,6 +158,33 @@ pub fn Home.dish_out(edit self, number: Int, size: Portions, places: [Place], at
   @put(rest, places[places.size - 1], at)
 }
 
+// Puts a container's latest move earlier, and never later.
+pub fn Home.backdate(edit self, number: Int, at: Minute) {
+  spec tubs = old @kitchen.tubs
+  claim if fails { identical(self, old self) }
+  claim if succeeds {
+    tubs[number].latest_move() is some(move)
+      and move.earliest <= at <= move.at
+      and @kitchen.tubs.get(number) == tubs[number].backdated(at)
+  }
+
+  claim if succeeds and tubs[number].place == :freezer {
+    every it in tubs[number].eatings { it.at <= at }
+  }
+
+  claim every other: Int {
+    if other != number { @kitchen.tubs.get(other) == tubs.get(other) }
+  }
+
+  claim @limits == old @limits and @cuts == old @cuts
+
+  tub = @kitchen.tubs.get(number) else fail Refusal.gone
+  move = tub.latest_move() else fail Refusal.no_move
+  if at > move.at { fail Refusal.after_move(move.at) }
+  @check_move(number, move.earliest, tub.place == :freezer, at)
+  @kitchen.backdate(number, at)
+}
+
 // Refuses a time that's too early for a move, if the move before it was at `previous`.
 fn Home.check_move(self, number: Int, previous: Minute, is_to_freezer: Bool, at: Minute) {
   require @kitchen.tubs.has(number)

@@ -189,3 +189,16 @@ test "a cut that came afterwards doesn't make soup past the limits when it was e
   tub = home.kitchen.tubs[1]
   expect not home.was_past(tub, 6 * hour - 1) and home.was_past(tub, 6 * hour)
 }
+
+test "a mixture's move goes back for every part, but not past any part's previous move" {
+  var home = with_pot()
+  expect home.backdate(1, 0) fails Refusal.no_move
+  home.dish_out(1, 5, [:freezer, :fridge], hour)
+  home.put(2, :freezer, 3 * hour)
+  home.kitchen.combine(2, 1, 4 * hour)
+  expect home.backdate(1, 3 * hour) fails Refusal.no_move
+  home.put(1, :thawing, 9 * hour)
+  expect home.backdate(1, 3 * hour - 1) fails Refusal.before_move(3 * hour)
+  home.backdate(1, 3 * hour)
+  expect home.kitchen.tubs[1].histories.map(it => it.thawed_at) == [some(3 * hour), some(3 * hour)]
+}

@@ -44,6 +44,8 @@ pub type Refusal =
   | no_time
   | in_future
   | before_cooking(tub: Int, cooked_at: Minute)
+  | no_move
+  | after_move(moved_at: Minute)
   | before_move(moved_at: Minute)
   | before_eating(eaten_at: Minute)
   | moved_since_frozen(tub: Int)
@@ -70,7 +72,8 @@ pub type Kitchen {
   claim every number, _ in @tubs { number < @next_tub }
   // No change, even one that's added later, drops a container's history or rewrites a stay that has
   // ended. The present stay could still be cut short, by a move that's given too early a time.
-  claim every method except [pull_back] {
+  // Only two methods change dates, and each says how.
+  claim every method except [pull_back, backdate] {
     every number, tub in @tubs {
       if (old @tubs).get(number) is some(before) { carries_on(tub, before) }
     }
@@ -118,6 +121,18 @@ pub fn Kitchen.move(edit self, number: Int, place: Place, at: Minute) {
 
   tub = @tubs.get(number) else fail Refusal.gone
   @tubs[number] = tub.moved(place, at)
+}
+
+// Puts a container's latest move at an earlier time.
+pub fn Kitchen.backdate(edit self, number: Int, at: Minute) {
+  require @tubs.get(number)?.latest_move() is some(move) and move.earliest <= at <= move.at
+  claim @pots == old @pots
+  claim every other: Int {
+    @tubs.get(other)
+      == if other == number { some((old @tubs)[number].backdated(at)) } else { (old @tubs).get(other) }
+  }
+
+  @tubs[number] = @tubs[number].backdated(at)
 }
 
 // Leaves `count` portions in a container, ladles the rest into a new one beside it, and returns the

@@ -12,6 +12,9 @@ pub data Eating { serving: Int, at: Minute }
 
 pub Eating is Json
 
+// When a container came to where it is, and the earliest that it can have done so.
+pub data Move { at: Minute, earliest: Minute }
+
 pub type Tub {
   pub readonly soup: Soup,
   pub readonly place: Place,
@@ -87,6 +90,35 @@ pub fn Tub.moved(self, place: Place, at: Minute) -> Tub {
   claim result.histories == @histories.map(past => past.moved(place, at))
 
   Tub { ..self, place, histories: @histories.map(past => past.moved(place, at)) }
+}
+
+// There's none if any part has never moved, or if the parts came here at different times.
+pub fn Tub.latest_move(self) -> Move? {
+  claim (result is not none) == every past in @histories {
+    past.previous_move() is not none and past.since == @histories[0].since
+  }
+
+  claim if result is some(move) {
+    (every past in @histories {
+      past.since == move.at and past.previous_move() is some(previous) and previous <= move.earliest
+    }) and any past in @histories { past.previous_move() == move.earliest }
+  }
+
+  var move = Move { at: @histories[0].since, earliest: 0 }
+  for past in @histories {
+    if past.since != move.at { return none }
+    move.earliest = max(move.earliest, try past.previous_move())
+  }
+
+  move
+}
+
+pub fn Tub.backdated(self, at: Minute) -> Tub {
+  require @latest_move() is some(move) and move.earliest <= at <= move.at
+  claim result.place == @place and result.soup == @soup and result.portions == @portions
+  claim result.histories == @histories.map(past => past.backdated(at))
+
+  Tub { ..self, histories: @histories.map(past => past.backdated(at)) }
 }
 
 pub fn Tub.pulled_back(take self, now: Minute, fast: Size) -> Tub {

@@ -1,8 +1,9 @@
 // Entries that are given an earlier time. Each test begins at 11 am on Saturday 6 March.
 import test_tabs { BrowserTab, css, wait }
 import ./helpers {
-  begin_taking, card, card_lines, cook, leave, log_cut_between, meal_lines, named, numbers_in,
-  open_on_saturday, past_limits, reading, refusal, save, say_when, with_two_containers,
+  begin_taking, card, card_lines, cook, lane, leave, move, put_away, log_cut_between, meal_lines,
+  named, numbers_in, open_on_saturday, past_limits, reading, refusal, save, say_when,
+  with_two_containers,
 }
 
 with test_tabs
@@ -93,4 +94,93 @@ test "frozen soup that was eaten from before a cut is named as going past the li
   expect named(tab) == ([], [2])
   save(tab)
   expect past_limits(tab) == [1, 2] and reading(tab, 2, "Since thawing began") == "13 h"
+}
+
+// Opens a container's dialog, and gives its latest move another time.
+fn propose_move(tab: BrowserTab, number: Int, time: Str) {
+  if tab.count(css("dialog")) == 0 { tab.click(card(number)) }
+  say_when(tab, time)
+}
+
+fn save_move(tab: BrowserTab) {
+  tab.click("Save the time")
+  tab.click("Close")
+}
+
+test "soup that came out at night, and was recorded next morning, went through the cut" {
+  set_time_limit(120s)
+  tab = open_on_saturday()
+  put_away(tab, "Egusi", 8, 4, 0)
+  leave(tab, 21h)
+  log_cut_between(tab, "07T01:00", "07T06:00")
+  tab.drag(card(1), lane("thawing"))
+  propose_move(tab, 1, "07T02:00")
+  expect named(tab) == ([], []) and refusal(tab) == ""
+  propose_move(tab, 1, "06T21:00")
+  expect named(tab) == ([], [1])
+  save_move(tab)
+  expect reading(tab, 1, "Since thawing began") == "11 h"
+  expect reading(tab, 1, "In the fridge without power") == "5 h"
+  expect meal_lines(tab, 7, "lunch") == ["Egusi", "2 from #2"]
+}
+
+test "a pot can't have been frozen before lunch came out of it, and a move is never put later" {
+  set_time_limit(120s)
+  tab = with_pot(8)
+  leave(tab, 150m)
+  begin_taking(tab, 1, 2, "Eaten")
+  save(tab)
+  leave(tab, 150m)
+  tab.drag(card(1), lane("freezer"))
+  expect past_limits(tab) == [1]
+  propose_move(tab, 1, "06T13:00")
+  expect refusal(tab)
+    == "It can't go into the freezer before it was last eaten from, on Sat 6 Mar, 1:30 pm."
+  save_move(tab)
+  expect past_limits(tab) == [1]
+
+  propose_move(tab, 1, "06T13:30")
+  expect named(tab) == ([1], [])
+  save_move(tab)
+  propose_move(tab, 1, "06T14:00")
+  expect refusal(tab) == "A move can only be put earlier, and this one was on Sat 6 Mar, 1:30 pm."
+  save_move(tab)
+  expect reading(tab, 1, "Out on the stove") == "2 h 30 min"
+}
+
+test "portions can be taken before the latest move, unless they were eaten frozen" {
+  set_time_limit(120s)
+  tab = with_two_containers()
+  leave(tab, 46h)
+  move(tab, 1, "Freezer")
+  move(tab, 2, "Thawing")
+  begin_taking(tab, 1, 2, "Eaten")
+  say_when(tab, "07T13:00")
+  expect tab.is_visible("That leaves 2 of 4.")
+  save(tab)
+  expect numbers_in(tab, "freezer") == [1] and reading(tab, 1, "Since thawing began") is none
+
+  begin_taking(tab, 2, 2, "Eaten")
+  say_when(tab, "07T19:00")
+  save(tab)
+  expect refusal(tab).starts_with("#2 was frozen then, and has moved since.")
+  tab.click("Shared")
+  tab.type("Portions", "1")
+  save(tab)
+  propose_move(tab, 2, "07T19:00")
+  save_move(tab)
+  begin_taking(tab, 2, 2, "Eaten")
+  say_when(tab, "07T19:00")
+  save(tab)
+  expect card_lines(tab, 2)[1] == "1 portion" and reading(tab, 2, "Since thawing began") == "14 h"
+}
+
+test "a mixture whose parts came at different times has no move to change" {
+  tab = with_two_containers()
+  leave(tab, 1h)
+  tab.click(card(1))
+  expect tab.is_visible("Did it go to the fridge earlier?")
+  tab.click("Pour in #2")
+  expect tab.count(css("dialog input")) == 0
+  expect tab.is_visible("Its parts came here at different times, so there's no move to change.")
 }
