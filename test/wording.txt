@@ -19,6 +19,7 @@ A move can only be put earlier, and this one was on {}.
 Add person
 Add the pot
 Add your family under Household.
+Any soup that was eaten at these still counts as stock.
 Banga
 Board
 Both times have to be in the past, and in that order.
@@ -114,6 +115,9 @@ Next meal
 No light for {}.
 No meal is short before then.
 No pots yet. Cook one to start the record.
+No soup
+No soup at any of them
+No soup at {}
 No soup to serve
 No soup yet
 Nobody home
@@ -310,7 +314,9 @@ icons.zap_off
 if no light
 is still on
 lasted {}
+meal
 meal changes
+meals
 meals change
 mod+shift+z
 mod+z
@@ -349,11 +355,13 @@ with no light
 {} discarded.
 {} eaten
 {} eaten at {}.
+{} expected
 {} for this meal
 {} for {}
 {} from #{}
 {} h
 {} min
+{} missed in the last seven days
 {} of {}
 {} of {} {}.
 {} on {}

@@ -16,6 +16,7 @@ import ./views/briefing { Briefing }
 import ./views/family { Family }
 import ./views/ledger { Ledger }
 import ./views/limits_form { LimitsForm }
+import ./views/missed { Missed }
 import ./views/notices { Notices }
 import ./views/week { Week }
 import ./words
@@ -57,7 +58,7 @@ view Page() {
       <tabs.Panel id="screens" class="screen">
         <Notices/>
         match screen.shown {
-          :board => { <Briefing/><Board/><Week/> }
+          :board => { <Briefing/><Missed/><Board/><Week/> }
           :pots => <Ledger/>
           :household => <Household/>
         }

@@ -9,6 +9,7 @@ import ./rules/forecast { forecast }
 import ./rules/home { Home }
 import ./rules/kitchen { Refusal }
 import ./rules/limits { Minute }
+import ./rules/missed { missed_meals }
 import ./rules/outlook { Outlook }
 import ./rules/sample { sample }
 import ./rules/timekeeping { board_time, is_behind }
@@ -45,6 +46,7 @@ pub live conditions = @outlook.conditions
 // The conditions if a cut that's going on were never to end, which is what a countdown has to show.
 pub live unrelieved = @home.conditions(@now + @home.limits.minutes(:age))
 pub live next_cooking = forecast(@home, @calendar, @outlook)
+pub live missed = missed_meals(@home, @calendar)
 pub live can_undo = @steps.can_undo()
 pub live can_redo = @steps.can_redo()
 

@@ -1,15 +1,14 @@
-// The coming days, as instants. The page works these out in the device's time zone, so that the
-// rules don't have to know about zones.
+// The last week and the coming days, as instants. The page works these out in the device's time zone, so that the rules don't have to know about zones.
 import time
-import ./household { Sitting }
+import ./household { Sitting, days_back }
 import ./limits { Minute, day, hour }
 
 // Clocks never change between noon and midnight, so every time of day that matters is counted from
 // a noon.
 pub data Day { date: time.Date, noon: Minute, noon_before: Minute }
 
-// `days` begins with today.
-pub data Calendar { now: Minute, days: List<Day> } where days.size > 0
+// `past` ends with yesterday, and `days` begins with today.
+pub data Calendar { now: Minute, past: List<Day>, days: List<Day> } where days.size > 0
 
 pub const days_ahead = 35
 
@@ -17,7 +16,12 @@ const thawing_hour = 21
 
 pub fn Calendar.today(self) -> time.Date { @days[0].date }
 
-pub fn Calendar.midnight(self) -> Minute { @days[0].noon_before + 12 * hour }
+pub fn Calendar.midnight(self) -> Minute { @days[0].midnight() }
+
+// The last seven days, counting today.
+pub fn Calendar.last_week(self) -> List<Day> { @past + [@days[0]] }
+
+pub fn Day.midnight(self) -> Minute { @noon_before + 12 * hour }
 
 fn Day.at(self, hour_of_day: Int) -> Minute { @noon + (hour_of_day - 12) * hour }
 
@@ -33,16 +37,16 @@ pub fn Calendar.starting(
   today: time.Date,
   noon_of: fn(time.Date) -> Minute,
 ) -> Calendar {
-  dates =
-    List.filled_by(days_ahead + 1, at => time.Date.from_day_number(today.day_number() + at - 1))
+  first = today.day_number() - days_back - 1
+  dates = List.filled_by(days_back + days_ahead + 1, at => time.Date.from_day_number(first + at))
   noons = dates.map(date => noon_of(date))
-  days = List.filled_by(days_ahead, at => Day {
+  days = List.filled_by(days_back + days_ahead, at => Day {
     date: dates[at + 1],
     noon: noons[at + 1],
     noon_before: noons[at],
   })
 
-  Calendar { now, days }
+  Calendar { now, past: days[..days_back], days: days[days_back..] }
 }
 
 pub fn Calendar.in_utc(now: Minute) -> Calendar {

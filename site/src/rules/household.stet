@@ -42,6 +42,9 @@ pub data Person { key id: Int, name: Text, misses: List<Routine> = [] }
 
 pub Person is Json
 
+// A missed meal can be filled in for this many days after its own.
+pub const days_back = 6
+
 pub const most_guests = 200
 
 pub type Guests = Int where 0 <= it <= most_guests
@@ -52,6 +55,8 @@ pub data Note {
   is_home: Map<Int, Bool> = Map(),
   guests: Guests = 0,
   has_soup: Bool = true,
+  // How many of the family were expected, if the family has changed since the meal closed.
+  settled: Size? = none,
 }
 
 pub Note is Json
@@ -73,6 +78,7 @@ pub fn Note.expects(self, person: Person) -> Bool {
 }
 
 pub fn Note.set_home(edit self, person: Person, is_home: Bool) {
+  @settled = none
   _ = @is_home.swap_remove(person.id)
   if @expects(person) != is_home { @is_home[person.id] = is_home }
 }
@@ -84,12 +90,25 @@ pub fn Household.note(self, slot: Slot) -> Note {
 // Everyone at the table gets one portion.
 pub fn Household.portions(self, slot: Slot) -> Size {
   note = @note(slot)
-  if note.has_soup { @people.count(person => note.expects(person)) + note.guests } else { 0 }
+  if note.has_soup { @at_home(note) + note.guests } else { 0 }
 }
 
-// Notes about days that have gone are dropped at the same time.
+fn Household.at_home(self, note: Note) -> Size { @people.count(person => note.expects(person)) }
+
+// How many were expected for soup at a meal that has closed.
+pub fn Household.were_expected(self, slot: Slot) -> Size {
+  note = @note(slot)
+  if note.has_soup { (note.settled else @at_home(note)) + note.guests } else { 0 }
+}
+
+pub fn Household.settle(edit self, slot: Slot, today: time.Date) {
+  note = @note(slot)
+  if note.settled is none { @set_note(Note { ..note, settled: @at_home(note) }, today) }
+}
+
+// Notes about meals that are too old to be missed are dropped at the same time.
 pub fn Household.set_note(edit self, take note: Note, today: time.Date) {
-  @notes.retain(it => it.slot != note.slot and it.slot.date >= today)
+  @notes.retain(it => it.slot != note.slot and time.days_between(it.slot.date, today) <= days_back)
   if note != (Note { slot: note.slot }) { @notes.push(note) }
 }
 

@@ -32,6 +32,8 @@ test "only notes that still matter are kept" {
   household.set_note(Note { slot: march(1, :lunch), guests: 1 }, march(1, :lunch).date)
   note.set_home(household.people[0], false)
   note.set_home(household.people[0], true)
-  household.set_note(note, march(2, :lunch).date)
+  household.set_note(note, march(7, :lunch).date)
+  expect household.notes.map(it => it.slot) == [march(1, :lunch)]
+  household.set_note(note, march(8, :lunch).date)
   expect household.notes == []
 }

@@ -129,7 +129,11 @@ pub fn Kitchen.backdate(edit self, number: Int, at: Minute) {
   claim @pots == old @pots
   claim every other: Int {
     @tubs.get(other)
-      == if other == number { some((old @tubs)[number].backdated(at)) } else { (old @tubs).get(other) }
+      == if other == number {
+        some((old @tubs)[number].backdated(at))
+      } else {
+        (old @tubs).get(other)
+      }
   }
 
   @tubs[number] = @tubs[number].backdated(at)

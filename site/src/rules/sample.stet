@@ -4,6 +4,7 @@ import ./history { Place }
 import ./home { Home }
 import ./kitchen { PotSize }
 import ./limits { Minute, day, hour }
+import ./missed { clear, missed_meals }
 import ./soup { Soup }
 
 pub fn sample(calendar: Calendar) -> Home {
@@ -14,6 +15,7 @@ pub fn sample(calendar: Calendar) -> Home {
   home.household.add_person("Tolu", misses: [:weekday_lunch])
   home.household.add_person("Kemi", misses: [:weekday_lunch])
   stock(edit home, calendar) catch _ { panic("the sample only uses what it has cooked") }
+  clear(edit home.household, missed_meals(home, calendar), calendar)
   home
 }
 

@@ -2,7 +2,8 @@
 import avatar { Avatar }
 import icons { Icon }
 import unicode
-import ../rules/household { Person, Routine, Weekday }
+import ../rules/household { Household, Person, Routine, Weekday }
+import ../rules/missed { settle_attendance }
 import ../state
 import ../words
 
@@ -52,11 +53,19 @@ view Member(person: Person) {
   </li>
 }
 
-fn set_routine(id: Int, routine: Routine, is_home: Bool) {
-  state.replan((home, _) => home.household.set_routine(id, routine, is_home))
+fn change_family(make: pure fn(edit Household)) {
+  calendar = state.calendar
+  state.replan((home, _) => {
+    settle_attendance(edit home, calendar)
+    make(edit home.household)
+  })
 }
 
-fn remove(id: Int) { state.replan((home, _) => home.household.remove_person(id)) }
+fn set_routine(id: Int, routine: Routine, is_home: Bool) {
+  change_family(it => it.set_routine(id, routine, is_home))
+}
+
+fn remove(id: Int) { change_family(it => it.remove_person(id)) }
 
 view NewMember() {
   var typed = ""
@@ -86,4 +95,4 @@ view NewMember() {
   </form>
 }
 
-fn add(name: Str) { state.replan((home, _) => home.household.add_person(name)) }
+fn add(name: Str) { change_family(it => it.add_person(name)) }

@@ -1,0 +1,72 @@
+// The meals of the last seven days that may have used soup which still counts as stock.
+import ./calendar { Calendar, Day }
+import ./home { Home }
+import ./household { Household, Note, Sitting, Slot }
+import ./limits { Minute }
+
+// `at` is the meal's usual hour.
+pub data PastMeal { slot: Slot, at: Minute, closes_at: Minute }
+
+// The ticket's four conditions, with the hours written out.
+spec fn is_missed(home: Home, now: Minute, day: Day, sitting: Sitting) -> Bool {
+  slot = Slot { date: day.date, sitting }
+  (served, closes) = if sitting == :lunch { (60, 4 * 60) } else { (7 * 60, 12 * 60) }
+  now >= day.noon + closes
+    and home.household.were_expected(slot) > 0
+    and (every serving in home.diary { serving.meal != slot })
+    and any _, tub in home.kitchen.tubs {
+      any pot in tub.portions { home.kitchen.pots[pot].cooked_at <= day.noon + served }
+    }
+}
+
+fn closed_meals(calendar: Calendar) -> List<PastMeal> {
+  calendar.last_week()
+    .flat_map(day => Sitting.all.map(sitting => PastMeal {
+      slot: Slot { date: day.date, sitting },
+      at: day.served_at(sitting),
+      closes_at: day.closes_at(sitting),
+    }))
+    .filter(meal => meal.closes_at <= calendar.now)
+}
+
+// Oldest first.
+pub fn missed_meals(home: Home, calendar: Calendar) -> List<PastMeal> {
+  claim every meal in result {
+    any day in calendar.last_week() {
+      day.date == meal.slot.date and is_missed(home, calendar.now, day, meal.slot.sitting)
+    }
+  }
+
+  claim every day in calendar.last_week() {
+    every sitting: Sitting {
+      if is_missed(home, calendar.now, day, sitting) {
+        any meal in result { meal.slot == (Slot { date: day.date, sitting }) }
+      }
+    }
+  }
+
+  kitchen = home.kitchen
+  closed_meals(calendar).filter(
+    meal => home.household.were_expected(meal.slot) > 0
+      and home.eaten_at(meal.slot).is_empty()
+      and kitchen.tubs.any(
+        (_, tub) => tub.portions.any(pot => kitchen.pots[pot].cooked_at <= meal.at)
+      )
+  )
+}
+
+// Says that these meals were something else.
+pub fn clear(edit household: Household, meals: [PastMeal], calendar: Calendar) {
+  for meal in meals {
+    household.set_note(Note { ..household.note(meal.slot), has_soup: false }, calendar.today())
+  }
+}
+
+// Call this before the family or its routines change, since that doesn't change who was home. The
+// meals from before the first pot are left alone, so that a new board can still be set up.
+pub fn settle_attendance(edit home: Home, calendar: Calendar) {
+  for meal in closed_meals(calendar) {
+    if not home.kitchen.pots.any((_, pot) => pot.cooked_at <= meal.at) { continue }
+    home.household.settle(meal.slot, calendar.today())
+  }
+}
