@@ -19,6 +19,7 @@ A move can only be put earlier, and this one was on {}.
 Add person
 Add the pot
 Add your family under Household.
+Already past your limits at that time: {}.
 Any soup that was eaten at these still counts as stock.
 Banga
 Board
@@ -69,6 +70,8 @@ Entered by mistake
 Every portion accounted for
 Every portion has a meal in the plan.
 Ewedu
+Fill in
+Fill in {}
 Freezer
 Friday
 Fridge
@@ -168,6 +171,7 @@ Saturday
 Save
 Save a copy
 Save limits
+Save the meal
 Save the time
 Screens
 Shared
@@ -203,6 +207,7 @@ That container isn't there any more.
 That container no longer has those portions.
 That isn't a saved board, or its portions or times don't add up.
 That leaves {} of {}.
+That meal isn't among the missed ones any more.
 That time is in the future.
 That's before its previous move, on {}.
 That's before the soup in #{} was cooked, on {}.
@@ -356,6 +361,7 @@ with no light
 {} eaten
 {} eaten at {}.
 {} expected
+{} for the {} expected
 {} for this meal
 {} for {}
 {} from #{}

@@ -7,6 +7,7 @@ pub type Panel =
   | cook
   | power_cut
   | meal(Slot)
+  | fill_in(Slot)
   | details(tub: Int)
   | dish_out(tub: Int)
   | take_out(tub: Int, fate: Fate)

@@ -6,6 +6,7 @@ import ./cook { Cook }
 import ./cut { PowerCut }
 import ./details { Details }
 import ./dish_out { DishOut }
+import ./fill_in { FillIn }
 import ./meal { Meal }
 import ./parts { Frame }
 import ./take_out { TakeOut }
@@ -16,6 +17,7 @@ pub view Dialogs() {
     some(:cook) => <Cook/>
     some(:power_cut) => <PowerCut/>
     some(:meal(slot)) => <Meal slot={slot}/>
+    some(:fill_in(slot)) => <FillIn slot={slot}/>
     some(:details(number)) => {
       <WithTub number={number}>
         view found(tub) { <Details number={number} tub={tub}/> }

@@ -17,13 +17,16 @@ pub view Frame(title: Str, children: view()) {
 
 // A number to type or to tap up and down. It's none while the field is blank, and may be out of
 // range while it's being typed.
-pub view Stepper(label: Str, edit count: Int?, low: Int, high: Int) {
+pub view Stepper(label: Str, edit count: Int?, low: Int, high: Int, detail: Str = "") {
   fn step(by: Int) {
     @count = ((@count else low).clamp(low - 1, high + 1) + by).clamp(low, high)
   }
 
   <div class="stepper">
-    <span aria-hidden="true">{label}</span>
+    <span>
+      <span aria-hidden="true">{label}</span>
+      if not detail.is_empty() { <small>{detail}</small> }
+    </span>
     <button
       type="button"
       class="icon"

@@ -20,6 +20,7 @@ pub type Entry =
   | dish_out(tub: Int, size: Portions, places: List<Place>)
   | take_out(tub: Int, portions: Portions, fate: Fate, meal: Slot?)
   | backdate(tub: Int)
+  | fill_in(meal: Slot, helpings: List<(Int, Portions)>)
 
 // The container that any new ones are filled from.
 pub fn Entry.source(self) -> Int? {
@@ -35,6 +36,9 @@ pub fn entered(home: Home, entry: Entry, when: When, now: Minute) -> Home {
     :dish_out(tub, size, places) => after.dish_out(tub, size, places, at)
     :take_out(tub, portions, fate, meal) => after.take_out(tub, portions, fate, meal, at)
     :backdate(tub) => after.backdate(tub, at)
+    :fill_in(meal, helpings) => {
+      for (tub, portions) in helpings { after.take_out(tub, portions, :eaten, meal, at) }
+    }
   }
 
   after

@@ -1,5 +1,8 @@
 import test_tabs { BrowserTab, css, open_tab }
-import ./helpers { leave, meal, open_on_saturday, put_away, with_two_containers }
+import ./helpers {
+  card_lines, leave, log_cut_between, meal, move, named, numbers_in, open_on_saturday, put_away,
+  reading, refusal, save, say_when, with_two_containers,
+}
 
 with test_tabs
 
@@ -58,4 +61,66 @@ test "the sample opens with no missed meal, and has one once lunch has closed" {
   leave(tab, 7h)
   expect tab.is_visible("1 meal missed in the last seven days")
   expect missed(tab) == ["Today's lunch 2 expected"]
+}
+
+test "a forgotten weekend is filled in, meal by meal" {
+  set_time_limit(120s)
+  tab = after_a_forgotten_weekend()
+  for (name, time, number, portions) in [
+    ("lunch on Sat 6 Mar", "06T13:00", 1, 2),
+    ("dinner on Sat 6 Mar", "06T19:00", 1, 2),
+    ("lunch on Sun 7 Mar", "07T13:00", 2, 3),
+  ] {
+    tab.click("Fill in {name}")
+    expect tab.value("When") == "2027-03-{time}" and tab.is_disabled("Save the meal")
+    tab.type("Egusi #{number}", "{portions}")
+    save(tab)
+  }
+
+  expect numbers_in(tab, "fridge") == [] and numbers_in(tab, "thawing") == [2]
+  expect card_lines(tab, 2)[1] == "1 portion" and reading(tab, 2, "Since thawing began") == "20 h"
+  leave(tab, 6h + 59m)
+  expect missed(tab) == []
+  leave(tab, 1m)
+  expect missed(tab) == ["Today's lunch 2 expected"]
+  tab.click("No soup at today's lunch")
+  expect missed(tab) == []
+  tab.click("Pots")
+  expect tab.texts(css(".totals dd")) == ["12", "5", "7", "0", "0"]
+}
+
+test "a meal from several containers is saved whole or not at all, and is one step of Undo" {
+  set_time_limit(120s)
+  tab = after_a_forgotten_weekend()
+  move(tab, 3, "Thawing")
+  log_cut_between(tab, "07T14:00", "07T19:00")
+  tab.click("Fill in lunch on Sun 7 Mar")
+  for number in 1..=3 { tab.click("Egusi #{number}: one more") }
+  expect tab.is_visible("3 portions for the 3 expected")
+  save(tab)
+  expect refusal(tab).starts_with("#3 was frozen then")
+  expect [1, 2, 3].all(it => card_lines(tab, it)[1] == "4 portions")
+
+  tab.type("Egusi #3", "0")
+  expect named(tab) == ([], [2]) and not tab.has_text(css("dialog"), "Already past")
+  say_when(tab, "07T19:00")
+  expect named(tab) == ([], [])
+  expect tab.is_visible("Already past your limits at that time: Egusi #1.")
+  save(tab)
+  expect [1, 2].all(it => card_lines(tab, it)[1] == "3 portions") and missed(tab) == weekend[..2]
+  tab.click("Undo")
+  expect [1, 2].all(it => card_lines(tab, it)[1] == "4 portions") and missed(tab) == weekend
+}
+
+test "two tabs can't both fill in one meal" {
+  set_time_limit(120s)
+  first = after_a_forgotten_weekend()
+  second = open_tab("/")
+  for tab in [first, second] {
+    tab.click("Fill in lunch on Sat 6 Mar")
+    tab.type("Egusi #1", "2")
+  }
+
+  save(second)
+  expect first.is_visible("That meal isn't among the missed ones any more.")
 }

@@ -1,4 +1,5 @@
 // The meals that nobody recorded.
+import ../panel
 import ../rules/missed { PastMeal, clear }
 import ../state
 import ../words
@@ -16,6 +17,9 @@ pub view Missed() {
               " "
               <small>"{state.home.household.were_expected(meal.slot)} expected"</small>
             </p>
+            <button class="small" aria-label="Fill in {name}" on.click={panel.open(:fill_in(meal.slot))}>
+              "Fill in"
+            </button>
             <button class="small ghost" aria-label="No soup at {name}" on.click={no_soup([meal])}>
               "No soup"
             </button>
