@@ -1,3 +1,4 @@
+#{} has since been poured into another container, so this can't be put back.
 #{} was frozen then, and has been split since. Move what came out to thawing, and change the time of that move first.
 #{} was frozen then, and has moved since. If it came out earlier, change the time of that move first.
 %SCRIPTS%
@@ -224,6 +225,7 @@ The mixture takes the older reading of every clock.
 The next cooking day moves from {} to {}.
 The numbers that the board starts with are only examples. Put in your family's own.
 The plan has no meal for {}.
+The pots' accounts don't have that entry.
 The soup may be older than it shows, and can't be changed until the clock is put right.
 The week is copied, ready to paste.
 These limits aren't saved yet.
@@ -235,6 +237,7 @@ This changes only #{}.
 This device's clock has gone back, so the soup may be older than this plan supposes.
 This device's clock has gone back.
 This device's clock is behind. Put it right before you change the soup.
+This entry is from before the board could put portions back.
 This is a sample kitchen.
 This is for a pot that was entered by mistake. Its containers go too, as if it had never been cooked.
 This is past your limit, so it isn't in the plan.

@@ -11,7 +11,8 @@ import ./soup { Soup }
 import ./spoilage
 import ./tub { Eating, Tub, a_moved_tub_is_as_old }
 
-// The pots keep the totals for good, so the diary only has to go back far enough to vary the menu.
+// The pots keep the totals for good, so the diary only has to go back far enough to vary the menu,
+// and to cover the week that can be corrected.
 const diary_length = 14 * day
 
 // Some portions that left the kitchen. If they were eaten at a meal, they count towards it.
@@ -24,6 +25,8 @@ pub data Serving {
   portions: Portions,
   fate: Fate,
   meal: Slot?,
+  // Each portion's pot. An older board didn't keep these, so its servings can't be put back.
+  pots: List<Int> = [],
 }
 
 pub Serving is Json
@@ -245,12 +248,16 @@ pub fn Home.take_out(
     portions,
     fate,
     meal: if fate == :eaten { meal } else { none },
+    pots: tub.portions[..portions],
   }
 
   if fate == :eaten and tub.was_frozen(at) {
     if at < tub.moved_by() { fail Refusal.moved_since_frozen(number) }
     if at < (tub.split_frozen_at else at) { fail Refusal.split_since_frozen(number) }
-    if portions < tub.portions.size { @put(number, :thawing, at) }
+
+    // Portions that went later were left over at the time, and they may yet be put back.
+    had_more = portions < tub.portions.size or @diary.any(it => it.tub == number and it.at > at)
+    if had_more { @put(number, :thawing, at) }
   }
 
   if fate == :eaten {
@@ -261,6 +268,36 @@ pub fn Home.take_out(
   @diary.retain(it => at - it.at < diary_length)
   @diary.push(serving)
   @next_serving += 1
+  @kitchen.forget_emptied(Set.of(@diary.map(it => it.tub)))
+}
+
+// Takes back a wrong entry. Its portions are as old as the container that they rejoin.
+pub fn Home.put_back(edit self, serving: Serving) {
+  spec before = old @kitchen
+  claim if fails { identical(self, old self) }
+  claim if succeeds {
+    (old @diary).has(serving) and @diary == (old @diary).filter(it => it != serving)
+  }
+
+  claim if succeeds {
+    before.last_known(serving.tub) is some(was)
+      and @kitchen.tubs.get(serving.tub) is some(tub)
+      and tub.histories == was.histories
+      and tub.place == was.place
+      and tub.portions == serving.pots + (before.tubs.get(serving.tub)?.portions else [])
+  }
+
+  claim every number, tub in before.tubs {
+    @kitchen.tubs.get(number) is some(after) and after.histories == tub.histories
+  }
+
+  claim @limits == old @limits and @cuts == old @cuts
+
+  if not @diary.has(serving) { fail Refusal.not_on_record }
+  if serving.pots.is_empty() { fail Refusal.entry_too_old }
+  @kitchen.put_back(serving.tub, serving.pots, serving.fate)
+  @kitchen.forget_eating(serving.id)
+  @diary.retain(it => it != serving)
 }
 
 // Records a meal as it was planned.

@@ -50,11 +50,17 @@ pub type Refusal =
   | before_eating(eaten_at: Minute)
   | moved_since_frozen(tub: Int)
   | split_since_frozen(tub: Int)
+  | poured_away(tub: Int)
+  | entry_too_old
+  | not_on_record
 
 pub type Kitchen {
   pub readonly pots: Map<Int, Pot> = Map(),
   // The containers, by the numbers on their labels.
   pub readonly tubs: Map<Int, Tub> = Map(),
+  // Each as it was just before its last portions went, in case some are put back. Those portions
+  // aren't stock. One that was poured into another isn't here.
+  pub readonly emptied: Map<Int, Tub> = Map(),
   next_pot: Int = 1,
   pub readonly next_tub: Int = 1,
 }
@@ -70,6 +76,7 @@ pub type Kitchen {
   }
   claim every id, _ in @pots { id < @next_pot }
   claim every number, _ in @tubs { number < @next_tub }
+  claim every number, _ in @emptied { number < @next_tub }
   // No change, even one that's added later, drops a container's history or rewrites a stay that has
   // ended. The present stay could still be cut short, by a move that's given too early a time.
   // Only two methods change dates, and each says how.
@@ -225,7 +232,17 @@ fn Pot.after(self, fate: Fate, count: Size) -> Pot {
   }
 }
 
-// Takes portions out for good, and puts each down to its own pot. An emptied container goes.
+fn Pot.before(self, fate: Fate, count: Size) -> Pot {
+  require count <= @gone(fate)
+
+  match fate {
+    :eaten => Pot { ..self, eaten: @eaten - count }
+    :shared => Pot { ..self, shared: @shared - count }
+    :discarded => Pot { ..self, discarded: @discarded - count }
+  }
+}
+
+// Takes portions out, and puts each down to its own pot. An emptied container goes.
 pub fn Kitchen.take_out(edit self, number: Int, count: Portions, fate: Fate) {
   spec before = old @tubs
   claim succeeds == (before.has(number) and count <= before[number].portions.size)
@@ -240,15 +257,78 @@ pub fn Kitchen.take_out(edit self, number: Int, count: Portions, fate: Fate) {
     before.has(other) and tub.histories == before[other].histories
   }
 
+  claim if succeeds { @last_known(number)?.histories == before[number].histories }
+
   tub = @tubs.get(number) else fail Refusal.gone
   if count > tub.portions.size { fail Refusal.too_few }
   for id, edit pot in @pots { pot = pot.after(fate, tub.part(0, count).portions_of(id)) }
 
   if count == tub.portions.size {
+    @emptied[number] = tub
     _ = @tubs.swap_remove(number)
   } else {
     @tubs[number] = tub.part(count, tub.portions.size)
   }
+}
+
+// A container as it is, or as it was when it was emptied.
+pub fn Kitchen.last_known(self, number: Int) -> Tub? { @tubs.get(number) else @emptied.get(number) }
+
+// Returns portions to their container, and to their pots' accounts. `portions` has each one's pot.
+pub fn Kitchen.put_back(edit self, number: Int, portions: [Int], fate: Fate) {
+  require portions.size > 0
+  spec before = old self
+  claim if fails { identical(self, before) }
+  claim if succeeds {
+    before.last_known(number) is some(was)
+      and @tubs.get(number) is some(tub)
+      and tub.histories == was.histories
+      and tub.place == was.place
+      and tub.portions == portions + (before.tubs.get(number)?.portions else [])
+  }
+
+  claim if succeeds {
+    every id, pot in before.pots {
+      @pots.get(id) is some(now) and now.after(fate, portions.count(it => it == id)) == pot
+    }
+  }
+
+  claim every other: Int {
+    if other != number { @tubs.get(other) == before.tubs.get(other) }
+  }
+
+  was = @last_known(number) else fail Refusal.poured_away(number)
+
+  // Only a copy that has been edited could have an entry that its pots don't bear out.
+  is_on_record = portions.all(
+    id => @pots.get(id) is some(pot)
+      and remembers(was, pot)
+      and portions.count(it => it == id) <= pot.gone(fate)
+  )
+
+  if not is_on_record { fail Refusal.not_on_record }
+  tub = was.holding(if @tubs.has(number) { portions + was.portions } else { portions })
+  for id, edit pot in @pots { pot = pot.before(fate, portions.count(it => it == id)) }
+  @tubs[number] = tub
+  _ = @emptied.swap_remove(number)
+}
+
+pub fn Kitchen.forget_emptied(edit self, except: Set<Int>) {
+  claim @tubs == old @tubs and @pots == old @pots
+  claim every number in except { @emptied.get(number) == (old @emptied).get(number) }
+
+  @emptied.retain((number, _) => except.has(number))
+}
+
+// The soup may have been ladled into any number of containers since.
+pub fn Kitchen.forget_eating(edit self, serving: Int) {
+  claim @pots == old @pots
+  claim every number: Int {
+    @tubs.get(number) == (old @tubs).get(number)?.without_eating(serving)
+  }
+
+  for _, edit tub in @tubs { tub = tub.without_eating(serving) }
+  for _, edit tub in @emptied { tub = tub.without_eating(serving) }
 }
 
 pub fn Kitchen.note_eating(edit self, number: Int, eating: Eating) {
@@ -281,6 +361,12 @@ pub fn Kitchen.strike_out(edit self, id: Int) {
   }
 
   if not @can_strike_out(id) { fail Refusal.pot_in_use }
+
+  // Another pot's portions may have been taken from one of these, and can still be put back.
+  for number, tub in @tubs {
+    if tub.portions.has(id) { @emptied[number] = tub }
+  }
+
   @tubs.retain((_, tub) => not tub.portions.has(id))
   _ = @pots.swap_remove(id)
 }
@@ -291,6 +377,7 @@ pub fn Kitchen.pull_back(edit self, now: Minute, fast: Size) {
     if tub.pulled_back(now, fast) returns pulled { @tubs.get(number) == pulled }
   }
 
+  for _, edit tub in @emptied { tub = tub.pulled_back(now, fast) }
   for _, edit pot in @pots { pot.cooked_at = redated(pot.cooked_at, now, fast) }
   for _, edit tub in @tubs {
     invariant every number, it in @tubs {

@@ -24,6 +24,7 @@ pub fn board_time(device: Minute, seen: Minute, home: Home) -> Minute {
     latest = max(latest, max(tub.moved_by(), tub.split_frozen_at else 0))
   }
 
+  for _, tub in home.kitchen.emptied { latest = max(latest, tub.moved_by()) }
   for cut in home.cuts { latest = max(latest, cut.end(device)) }
   for serving in home.diary { latest = max(latest, serving.at) }
   latest

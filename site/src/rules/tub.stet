@@ -48,7 +48,18 @@ pub fn Tub.part(self, from: Size, until: Size) -> Tub {
   Tub { ..self, portions: @portions[from..until] }
 }
 
+// The same container, and just as old, with these portions in place of its own.
+pub fn Tub.holding(self, take portions: List<Int>) -> Tub {
+  require portions.size > 0
+
+  Tub { ..self, portions }
+}
+
 pub fn Tub.eaten_from(self, eating: Eating) -> Tub { Tub { ..self, eatings: @eatings + [eating] } }
+
+pub fn Tub.without_eating(self, serving: Int) -> Tub {
+  Tub { ..self, eatings: @eatings.filter(it => it.serving != serving) }
+}
 
 pub fn Tub.being_split(self, at: Minute) -> Tub {
   if @place == :freezer {

@@ -74,6 +74,6 @@ pub action start_again() {
     accept: "Empty it",
     is_destructive: true,
   ) {
-    if state.change((home, _) => home = Home { limits: home.limits, next_serving: 1 }) { screen.show(:household) }
+    if state.change((home, _) => home = Home { limits: home.limits }) { screen.show(:household) }
   }
 }
