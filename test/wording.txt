@@ -1,6 +1,7 @@
 #{} has since been poured into another container, so this can't be put back.
 #{} was frozen then, and has been split since. Move what came out to thawing, and change the time of that move first.
 #{} was frozen then, and has moved since. If it came out earlier, change the time of that move first.
+#{} will have {}, {}.
 %SCRIPTS%
 %STYLES%
 -cooked_at
@@ -90,6 +91,8 @@ In the fridge without power
 It began on {}, and {}.
 It can't go into the freezer before it was last eaten from, on {}.
 It says {}, but the board has already reached {}.
+It will be past your limits.
+It won't be past your limits yet.
 It's kept in this browser, and sent nowhere. Save a copy to keep it or to move it to another phone.
 Its clocks, against your limits
 Its parts came here at different times, so there's no move to change.
@@ -131,6 +134,7 @@ Nobody yet. Add the first person below.
 Not for four weeks
 Not now
 Not recorded
+Nothing has been eaten, shared or discarded.
 Nothing on the fire.
 Nothing tonight
 Now
@@ -160,6 +164,11 @@ Pour in #{}
 Poured #{} into #{}.
 Power cut
 Put away
+Put back
+Put back {} on {}
+Put it back
+Put some back
+Put this back?
 Redo
 Remove
 Remove it
@@ -202,6 +211,7 @@ Take it back
 Take out
 Take out {}
 Take the board back to {}?
+Taken out in the last seven days
 Taken out lately
 That container has no move to change.
 That container isn't there any more.
@@ -320,6 +330,8 @@ icons.utensils
 icons.x
 icons.zap_off
 if no light
+in the freezer
+in the fridge
 is still on
 lasted {}
 meal
@@ -329,6 +341,7 @@ meals change
 mod+shift+z
 mod+z
 off
+on the stove
 over four weeks away
 past limit
 pm
@@ -348,6 +361,7 @@ still off
 stored
 stove
 table
+thawing
 the
 the plan goes a week further
 the sample only uses what it has cooked
@@ -372,8 +386,11 @@ with no light
 {} min
 {} missed in the last seven days
 {} of {}
+{} of {} {}
 {} of {} {}.
 {} on {}
+{} on {}.
+{} put back in #{}.
 {} short
 {} since {}
 {} this week.

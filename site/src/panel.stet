@@ -6,6 +6,7 @@ import ./state
 pub type Panel =
   | cook
   | power_cut
+  | put_back
   | meal(Slot)
   | fill_in(Slot)
   | details(tub: Int)

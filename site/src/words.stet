@@ -1,6 +1,7 @@
 // How the page puts dates, times and amounts.
 import time
 import ./clock
+import ./rules/history { Place }
 import ./rules/household { Slot, Weekday }
 import ./rules/limits { Minute, day, hour }
 import ./rules/soup { Soup }
@@ -72,6 +73,13 @@ pub fn soups(served: [Soup]) -> Text {
   }
 
   names.join(" & ")
+}
+
+pub table whereabouts(place: Place) -> Str {
+  :stove => "on the stove"
+  :fridge => "in the fridge"
+  :freezer => "in the freezer"
+  :thawing => "thawing"
 }
 
 pub fn label(soup: Soup, number: Int) -> Text { "{soup.label} #{number}" }

@@ -9,6 +9,7 @@ import ./dish_out { DishOut }
 import ./fill_in { FillIn }
 import ./meal { Meal }
 import ./parts { Frame }
+import ./put_back { PutBack }
 import ./take_out { TakeOut }
 
 pub view Dialogs() {
@@ -16,6 +17,7 @@ pub view Dialogs() {
     none => {}
     some(:cook) => <Cook/>
     some(:power_cut) => <PowerCut/>
+    some(:put_back) => <PutBack/>
     some(:meal(slot)) => <Meal slot={slot}/>
     some(:fill_in(slot)) => <FillIn slot={slot}/>
     some(:details(number)) => {

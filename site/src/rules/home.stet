@@ -324,6 +324,11 @@ pub fn Home.discard(edit self, numbers: [Int], now: Minute) {
 // The diary in the order that things happened.
 pub fn Home.servings(self) -> List<Serving> { @diary.sorted_by(it => it.at) }
 
+// Newest first.
+pub fn Home.servings_since(self, from: Minute) -> List<Serving> {
+  @servings().filter(it => it.at >= from).reversed()
+}
+
 pub fn Home.eaten_at(self, slot: Slot) -> List<Serving> { @diary.filter(it => it.meal == slot) }
 
 // What the containers are judged by. A cut that's still going on counts up to `now`.

@@ -3,8 +3,8 @@ import test_tabs { BrowserTab, css, open_blank_tab, open_tab }
 import ../clock
 import ../rules/home { Home }
 import ./helpers {
-  card_lines, cook, leave, log_cut_between, log_light_going, logged_cuts, meal_lines, numbers_in,
-  open_on_saturday, past_limits, put_away,
+  begin_taking, card_lines, cook, leave, log_cut_between, log_light_going, logged_cuts, meal_lines,
+  numbers_in, open_on_saturday, past_limits, put_away, save, with_two_containers,
 }
 
 with test_tabs
@@ -178,4 +178,19 @@ test "whichever date in a copy is at an end of the calendar, it's refused or the
   saved = json.encode(home).replace("{date + each(0..=5)}", each("0", "4223371679"))
   tab = with_copy(saved)
   expect tab.count(css(".day")) == 7
+}
+
+test "an entry can still be put back, and a missed meal stays cleared, after a saved copy is opened" {
+  set_time_limit(120s)
+  tab = with_two_containers()
+  begin_taking(tab, 1, 4, "Shared")
+  save(tab)
+  leave(tab, 14h)
+  tab.click("No soup at lunch on Sat 6 Mar")
+  save_a_copy(tab)
+  for step in ["Household", "Empty the board", "Empty it"] { tab.click(step) }
+  open_saved(tab)
+  expect tab.texts(css("#missed li p")) == ["Dinner on Sat 6 Mar 2 expected"]
+  for step in ["Put some back", css(".servings button"), "Put it back"] { tab.click(step) }
+  expect numbers_in(tab, "fridge") == [1] and card_lines(tab, 1)[1] == "4 portions"
 }

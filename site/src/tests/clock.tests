@@ -6,7 +6,7 @@ import ../clock
 import ../rules/examples { slot }
 import ../rules/home { Home }
 import ../rules/limits { day }
-import ./helpers { card_lines, cook, leave, meal_lines, move, numbers_in }
+import ./helpers { card, card_lines, cook, leave, meal_lines, move, numbers_in, say_when }
 
 with test_tabs
 
@@ -147,4 +147,25 @@ test "a meal that a fast clock dated on Wednesday doesn't cancel Wednesday's" {
   tab.click("Take it back")
   expect not meal_lines(tab, 3, "lunch").has("1 eaten")
   expect tab.texts(css(".diary li")) == ["1 Egusi eaten 1 Mar"]
+}
+
+test "no late entry is saved, and nothing is put back, while the clock is behind" {
+  set_time_limit(120s)
+  var home = with_egusi()
+  home.take_out(1, 1, :shared, none, clock.now() - 60)
+  home.put(1, :freezer, clock.now())
+  tab = open_board(home, 6)
+  before = tab.stored(:local, "soup-pot-board")
+  controls: List<List<Text>> = [
+    [card(1), "When", "Save the time"],
+    [card(1), "Split it up", "Put away"],
+    ["Fill in lunch on Sun 28 Feb", "Egusi #1: one more", "Save the meal"],
+    ["Put some back", css(".servings button"), "Put it back"],
+  ]
+
+  for step in controls[each(0..4)] {
+    if step == "When" { say_when(tab, "01T08:00") } else { tab.click(step) }
+  }
+
+  expect tab.is_visible(refusal) and tab.stored(:local, "soup-pot-board") == before
 }

@@ -66,6 +66,7 @@ h2 :global(svg) { width: 1rem; color: color-mix(in oklab, var(--tint) 75%, var(-
 .diary li { display: flex; align-items: center; gap: .35rem; margin: 0 }
 .diary li::before { content: ""; flex: none; width: .55rem; height: .55rem; border-radius: 50%; background: var(--soup) }
 .diary small { margin-left: auto; color: var(--muted-foreground); white-space: nowrap }
+.put-back { margin: 0 .5rem .5rem }
 
 @media (max-width: 72rem) {
   .kitchen { grid-template-columns: repeat(6, minmax(0, 1fr)) }

@@ -97,4 +97,5 @@ view Diary() {
       </li>
     }
   </ul>
+  <button class="small put-back" on.click={panel.open(:put_back)}>"Put some back"</button>
 }
