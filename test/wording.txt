@@ -4,6 +4,7 @@
 #{} will have {}, {}.
 %SCRIPTS%
 %STYLES%
+, with the same time
 -cooked_at
 .json
 0 min
@@ -239,7 +240,7 @@ The pots' accounts don't have that entry.
 The soup may be older than it shows, and can't be changed until the clock is put right.
 The week is copied, ready to paste.
 These limits aren't saved yet.
-They will count as thawing. To keep them frozen, split the container first.
+They will count as thawing. To keep them frozen, split the container first{}.
 This board only counts time against your family's own limits. It can't tell you whether food is fit to eat.
 This board's power cuts are kept, along with the copy's. Other changes since it was saved are lost, such as moves, meals and limits, so soup that's past your limits may come back into the plan.
 This browser wouldn't copy it.

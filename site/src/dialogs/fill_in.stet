@@ -50,7 +50,6 @@ view Helpings(meal: PastMeal) {
   }
 
   <form on.submit={save()}>
-    <WhenField when={edit @when}/>
     for index, row in @rows {
       tub = state.home.kitchen.tubs.get(row.tub) else continue
       <Stepper
@@ -64,6 +63,7 @@ view Helpings(meal: PastMeal) {
     <p role="status">
       <strong>"{words.portions(@total)} for the {state.home.household.were_expected(meal.slot)} expected"</strong>
     </p>
+    <WhenField when={edit @when}/>
     if not @past.is_empty() {
       <p class="alert danger">"Already past your limits at that time: {state.labels(@past)}."</p>
     }

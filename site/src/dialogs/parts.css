@@ -1,4 +1,5 @@
-header { display: flex; align-items: center; justify-content: space-between; gap: 1rem; margin-bottom: .75rem }
+header { display: flex; flex-wrap: nowrap; align-items: center; justify-content: space-between; gap: 1rem; margin-bottom: .75rem }
+header button { flex: none }
 h2 { margin: 0; font: bold 1.3rem var(--font-heading) }
 
 .stepper { display: flex; align-items: center; gap: .3rem }

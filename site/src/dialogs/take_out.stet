@@ -76,7 +76,7 @@ pub view TakeOut(number: Int, tub: Tub, first_fate: Fate) {
         <p class="muted" role="status">
           "That leaves {tub.portions.size - taken} of {tub.portions.size}."
           if @fate == :eaten and tub.was_frozen(@at) and taken < tub.portions.size {
-            " They will count as thawing. To keep them frozen, split the container first."
+            " They will count as thawing. To keep them frozen, split the container first{if @at < state.now { ", with the same time" } else { "" }}."
           }
         </p>
       }

@@ -5,14 +5,24 @@ import ../state
 import ../views/effects { ComingBack }
 
 pub view WhenField(edit when: When, on.change) {
-  live shown = @when.minute(state.now).map(clock.moment)
+  // The field has a var of its own, so that a half-typed time stays as it was typed.
+  var shown = @when.minute(state.now).map(clock.moment)
 
-  fn set(typed: Moment?) {
-    @when = if clock.minute_of(typed) is some(minute) { :at(minute) } else { :unreadable }
+  task follow_clock {
+    run while @when == :now
+    restart on state.now
+
+    @shown = clock.moment(state.now)
+  }
+
+  fn read_field() {
+    @when = if clock.minute_of(@shown) is some(minute) { :at(minute) } else { :unreadable }
     on.change()
   }
 
-  <label>"When" <input type="datetime-local" required value={@shown} on.input={set(value)}/></label>
+  <label>
+    "When" <input type="datetime-local" required value={edit @shown} on.input={read_field()}/>
+  </label>
 }
 
 pub view Outcome(entry: Entry, when: When) {

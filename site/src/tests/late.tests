@@ -184,3 +184,12 @@ test "a mixture whose parts came at different times has no move to change" {
   expect tab.count(css("dialog input")) == 0
   expect tab.is_visible("Its parts came here at different times, so there's no move to change.")
 }
+
+test "a half-typed year doesn't wipe the rest of When" {
+  set_time_limit(120s)
+  tab = open_on_saturday()
+  cook(tab, "Egusi", 2)
+  tab.focus("When")
+  for key in ["right", "right", "2", "0", "2", "6"] { tab.press(key) }
+  expect tab.value("When") == "2026-03-06T11:00"
+}

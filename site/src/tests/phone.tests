@@ -1,5 +1,5 @@
 import test_tabs { css, open_blank_tab, open_tab, wait }
-import ./helpers { card, lane, meal, numbers_in }
+import ./helpers { card, lane, leave, meal, numbers_in, say_when }
 
 with test_tabs
 
@@ -33,4 +33,26 @@ test "a finger drags a container, and a call that interrupts it moves nothing" {
     if is_interrupted { tab.cancel_touch() } else { tab.finger_up() }
     expect numbers_in(tab, "freezer").has(4) == not is_interrupted
   }
+}
+
+test "catching up fits a phone" {
+  set_time_limit(120s)
+  tab = open_tab("/")
+  tab.resize(340, 800)
+  leave(tab, 47h)
+  expect tab.count(css("#missed li")) == 4 and not tab.overflows_horizontally(css("html"))
+  for steps in [
+    ["Fill in lunch on Mon 1 Mar", "Okra #11: one more"],
+    [card(8), "Eat, share or discard"],
+  ] {
+    for step in steps { tab.click(step) }
+    say_when(tab, "01T12:00")
+    expect not tab.overflows_horizontally(css("dialog"))
+    tab.click("Close")
+  }
+
+  tab.click("Put some back")
+  expect not tab.overflows_horizontally(css("dialog"))
+  tab.click(css(".servings li:nth-of-type(1) button"))
+  expect not tab.overflows_horizontally(css("[role=alertdialog]"))
 }

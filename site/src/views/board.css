@@ -81,4 +81,5 @@ h2 :global(svg) { width: 1rem; color: color-mix(in oklab, var(--tint) 75%, var(-
   .lane { grid-column: span 6 }
   [data-place=thawing], [data-place=table] { grid-column: span 3 }
   .cards { grid-template-columns: repeat(auto-fill, minmax(5.7rem, 1fr)); min-height: 4rem }
+  [data-place=table] .cards { min-height: 5.5rem }
 }
