@@ -15,6 +15,7 @@ pub fn Entry.new(place: Place, at: Int) -> Entry { Entry { lots: [[Move { at, to
 pub fn Entry.place(self) -> Place { @lots[0][@lots[0].size - 1].to }
 
 pub fn Entry.moved(self, to: Place, at: Int) -> Entry {
+  if to == @place() { return self }
   Entry { lots: @lots.map(moves => moves + [Move { at, to }]) }
 }
 
@@ -24,6 +25,20 @@ pub fn Entry.eaten_from(self, at: Int) -> Entry {
 
 pub fn Entry.joined(self, poured: Entry, at: Int) -> Entry {
   Entry { lots: @lots + poured.moved(@place(), at).lots }
+}
+
+// For each lot, when it was cooked and then each time that it went somewhere else.
+pub fn Entry.times(self) -> List<List<Int>> {
+  @lots.map(moves => moves.map(move => move.at))
+}
+
+pub fn Entry.was_frozen(self, at: Int) -> Bool {
+  @lots.any(moves => moves.last_where(move => move.at <= at)?.to == :freezer)
+}
+
+// Rubs out each lot's last move, and writes it in again at this time.
+pub fn Entry.backdated(self, at: Int) -> Entry {
+  Entry { lots: @lots.map(moves => moves[..moves.size - 1] + [Move { at, to: @place() }]) }
 }
 
 // For each hour without power, the hour at which the power went. A short gap is such an hour too.
