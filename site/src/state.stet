@@ -149,7 +149,8 @@ pub fn explain(refusal: Refusal) -> Text {
     :same_tub => "A container can't be poured into itself."
     :pot_in_use => "Some of that pot has been used or mixed, so it has to stay on the record."
     :clock_behind => "This device's clock is behind. Put it right before you change the soup."
-    :poured_away(tub) => "#{tub} has since been poured into another container, so this can't be put back."
+    :poured_away(tub) =>
+      "#{tub} has since been poured into another container, so this can't be put back."
     :entry_too_old => "This entry is from before the board could put portions back."
     :not_on_record => "The pots' accounts don't have that entry."
     :no_time => "Enter a date and a time."

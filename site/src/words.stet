@@ -76,8 +76,8 @@ pub fn soups(served: [Soup]) -> Text {
 }
 
 pub table whereabouts(place: Place) -> Str {
-  :stove => "on the stove"
-  :fridge => "in the fridge"
+  :stove   => "on the stove"
+  :fridge  => "in the fridge"
   :freezer => "in the freezer"
   :thawing => "thawing"
 }

@@ -37,7 +37,12 @@ pub view Details(number: Int, tub: Tub) {
         </button>
       </div>
       if tub.latest_move() is some(latest) {
-        <LatestMove key={(tub.place, latest.at)} number={number} place={tub.place} moved_at={latest.at}/>
+        <LatestMove
+          key={(tub.place, latest.at)}
+          number={number}
+          place={tub.place}
+          moved_at={latest.at}
+        />
       } else if tub.histories.any(past => past.since != tub.moved_by()) {
         <p class="muted">"Its parts came here at different times, so there's no move to change."</p>
       }

@@ -24,6 +24,7 @@ pub view DishOut(number: Int, tub: Tub) {
   } else {
     Place.freezer
   })
+
   live entry = @valid_size.map(it => Entry.dish_out(number, it, @places))
 
   // Larger containers can leave fewer of them than were meant for the fridge.

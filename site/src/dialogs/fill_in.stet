@@ -31,8 +31,11 @@ view Helpings(meal: PastMeal) {
   live total = @taken.sum(it => it.1)
   live entry = Entry.fill_in(meal.slot, @taken)
   live at = min(@when.minute(state.now) else state.now, state.now)
-  live past = @taken.map(it => it.0)
-    .filter(number => state.home.kitchen.tubs.get(number) is some(tub) and state.home.was_past(tub, @at))
+  live past = @taken
+    .map(it => it.0)
+    .filter(
+      number => state.home.kitchen.tubs.get(number) is some(tub) and state.home.was_past(tub, @at)
+    )
 
   // A container that another tab has emptied has no row left to correct.
   task drop_emptied {
@@ -61,7 +64,9 @@ view Helpings(meal: PastMeal) {
       />
     }
     <p role="status">
-      <strong>"{words.portions(@total)} for the {state.home.household.were_expected(meal.slot)} expected"</strong>
+      <strong>
+        "{words.portions(@total)} for the {state.home.household.were_expected(meal.slot)} expected"
+      </strong>
     </p>
     <WhenField when={edit @when}/>
     if not @past.is_empty() {

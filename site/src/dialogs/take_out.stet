@@ -22,7 +22,12 @@ pub view TakeOut(number: Int, tub: Tub, first_fate: Fate) {
   var date = state.today
 
   live at = min(@when.minute(state.now) else state.now, state.now)
-  live portions = if @count is some(it) and it <= tub.portions.size { Portions.of(it) } else { none }
+  live portions = if @count is some(it) and it <= tub.portions.size {
+    Portions.of(it)
+  } else {
+    none
+  }
+
   live meal = @sitting.map(it => Slot { date: @date, sitting: it })
   live entry = @portions.map(it => Entry.take_out(number, it, @fate, @meal))
 
@@ -33,7 +38,8 @@ pub view TakeOut(number: Int, tub: Tub, first_fate: Fate) {
   }
 
   fn save() {
-    done = "{words.portions(@portions else return)} of {words.label(tub.soup, number)} {@fate.name}."
+    done =
+      "{words.portions(@portions else return)} of {words.label(tub.soup, number)} {@fate.name}."
     if state.enter(@entry else return, @when) {
       toasts.show(done)
       panel.close()

@@ -1,4 +1,5 @@
-// The last week and the coming days, as instants. The page works these out in the device's time zone, so that the rules don't have to know about zones.
+// The last week and the coming days, as instants. The page works these out in the device's time
+// zone, so that the rules don't have to know about zones.
 import time
 import ./household { Sitting, days_back }
 import ./limits { Minute, day, hour }

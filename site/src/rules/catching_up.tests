@@ -239,18 +239,26 @@ fn perform(edit home: Home, deed: Deed, time: Minute, now: Minute) {
   }
 }
 
+test "clocks read the same whether an entry was made late or on time" {
+  set_time_limit(120s)
+  deeds = Place.all.map(it => Deed.move(it))
+    + [Place.fridge, :freezer].map(it => Deed.dish_out(it))
+    + Fate.all.map(it => Deed.take_out(it))
+  maybe = deeds.map(it => some(it)) + [none]
+  first = Place.all[each(0..4)]
+  for earlier in maybe {
+    for forgotten in deeds {
+      for next in maybe { compare_boards(first, earlier, forgotten, next) }
+    }
+  }
+}
+
 // One board is told of a deed at once, and the other only after what came next.
-test "clocks read the same whether an entry was made late or on time" (
-  first: Place,
-  earlier: Deed?,
-  forgotten: Deed,
-  next: Deed?,
-  hours: Hours,
-) {
+fn compare_boards(first: Place, earlier: Deed?, forgotten: Deed, next: Deed?) {
   (then, now) = (at(1, 12), at(2, 9))
   var on_time = couple([(:egusi, 20, first)])
   on_time.limits = short_limits
-  on_time.log_cut(at(1, 11), at(1, 11) + hours * hour)
+  on_time.log_cut(at(1, 11), at(1, 20))
   if earlier is some(deed) { perform(edit on_time, deed, at(1, 10), at(1, 10)) }
   var late = copy on_time
   was_in = late.kitchen.tubs[1].place

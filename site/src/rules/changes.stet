@@ -55,24 +55,27 @@ pub fn compare(before: Home, after: Home, calendar: Calendar) -> Changes {
 // past them.
 pub data Crossings { revived: List<Int>, lost: List<Int> }
 
-// The board's time after the change would be `then`. That's earlier than `now` if the change removes
-// a date that came from a phone whose clock was later. A new container is compared with the `source`
-// that it was filled from.
+// The board's time after the change would be `then`. That's earlier than `now` if the change
+// removes a date that came from a phone whose clock was later. A new container is compared with the
+// `source` that it was filled from.
 pub fn crossings(before: Home, now: Minute, after: Home, then: Minute, source: Int?) -> Crossings {
   claim every number in result.revived { after.kitchen.tubs.has(number) }
   claim every number in result.lost { after.kitchen.tubs.has(number) }
   claim every number, tub in after.kitchen.tubs {
     if before.former(number, source) is some(was) {
       result.revived.has(number)
-        == (was.is_past(before.conditions(now), now) and not tub.is_past(after.conditions(then), then))
+          == (was.is_past(before.conditions(now), now)
+            and not tub.is_past(after.conditions(then), then))
         and result.lost.has(number)
-        == (not was.is_past(before.conditions(now), now) and tub.is_past(after.conditions(then), then))
+          == (not was.is_past(before.conditions(now), now)
+            and tub.is_past(after.conditions(then), then))
     }
   }
 
   // Soup that has broken a limit is named, or else it stays out of the plan.
   claim every number, tub in after.kitchen.tubs {
-    if before.former(number, source) is some(was) and is_spoiled(was, before.limits, before.cuts, now, now) {
+    if before.former(number, source) is some(was)
+        and is_spoiled(was, before.limits, before.cuts, now, now) {
       result.revived.has(number) or tub.is_past(after.conditions(then), then)
     }
   }

@@ -29,6 +29,24 @@ pub fn Entry.source(self) -> Int? {
 
 // The home as the entry would leave it. That's a new one, so a refusal changes nothing.
 pub fn entered(home: Home, entry: Entry, when: When, now: Minute) -> Home {
+  claim if succeeds { when.minute(now) is some(at) and at <= now }
+  claim if succeeds { result.limits == home.limits and result.cuts == home.cuts }
+
+  // No entry lowers the time since cooking, and one that's dated now lowers no clock at all.
+  claim if succeeds {
+    every number, tub in result.kitchen.tubs {
+      home.former(number, entry.source()) is some(was) and tub.is_cooked_as_early_as(was)
+    }
+  }
+
+  claim if succeeds
+      and when.minute(now) == now
+      and every _, tub in home.kitchen.tubs { tub.moved_by() <= now } {
+    every number, tub in result.kitchen.tubs {
+      home.former(number, entry.source()) is some(was) and tub.is_as_old_as(was, now)
+    }
+  }
+
   at = when.minute(now) else fail Refusal.no_time
   if at > now { fail Refusal.in_future }
   var after = copy home
@@ -37,7 +55,14 @@ pub fn entered(home: Home, entry: Entry, when: When, now: Minute) -> Home {
     :take_out(tub, portions, fate, meal) => after.take_out(tub, portions, fate, meal, at)
     :backdate(tub) => after.backdate(tub, at)
     :fill_in(meal, helpings) => {
-      for (tub, portions) in helpings { after.take_out(tub, portions, :eaten, meal, at) }
+      for (tub, portions) in helpings {
+        invariant after.limits == home.limits and after.cuts == home.cuts
+        invariant every number, it in after.kitchen.tubs {
+          home.kitchen.tubs.get(number) is some(was) and it.is_as_old_as(was, at)
+        }
+
+        after.take_out(tub, portions, :eaten, meal, at)
+      }
     }
   }
 

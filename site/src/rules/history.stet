@@ -101,6 +101,7 @@ pub fn History.previous_move(self) -> Minute? { @earlier.last()?.from }
 pub fn History.backdated(self, at: Minute) -> History {
   require @previous_move() is some(previous) and previous <= at <= @since
   claim result.place == @place and result.cooked_at == @cooked_at and result.since == at
+  claim if at == @since { result == self }
 
   kept = @earlier[..@earlier.size - 1]
   earlier = kept + [Stay { ..@earlier[kept.size], until: at }]

@@ -235,6 +235,10 @@ pub fn Home.take_out(
   }
 
   claim keeps_ages(tubs, @kitchen.tubs, at)
+  claim every other, tub in @kitchen.tubs {
+    if tubs[other].moved_by() <= at { tub.moved_by() <= at }
+  }
+
   claim @limits == old @limits and @cuts == old @cuts
 
   tub = @kitchen.tubs.get(number) else fail Refusal.gone
@@ -251,7 +255,53 @@ pub fn Home.take_out(
     pots: tub.portions[..portions],
   }
 
-  if fate == :eaten and tub.was_frozen(at) {
+  if fate == :eaten {
+    @eat_from(number, portions, Eating { serving: serving.id, at })
+  }
+
+  spec eaten_from = @kitchen.tubs
+  prove keeps_ages(tubs, eaten_from, at)
+  prove is_eaten_frozen == (fate == :eaten and tubs[number].was_frozen(at))
+  @kitchen.take_out(number, portions, fate)
+  prove every other, it in @kitchen.tubs {
+    eaten_from.has(other)
+      and it.place == eaten_from[other].place
+      and it.histories == eaten_from[other].histories
+  }
+
+  prove keeps_ages(eaten_from, @kitchen.tubs, at)
+  prove keeps_ages(tubs, @kitchen.tubs, at)
+  @diary.retain(it => at - it.at < diary_length)
+  @diary.push(serving)
+  @next_serving += 1
+  @kitchen.forget_emptied(Set.of(@diary.map(it => it.tub)))
+}
+
+// What eating does to a container, apart from taking its portions.
+fn Home.eat_from(edit self, number: Int, portions: Portions, eating: Eating) {
+  require @kitchen.tubs.has(number)
+  spec tubs = old @kitchen.tubs
+  spec was = tubs[number]
+  claim if fails { identical(self, old self) }
+  claim every other: Int {
+    if other != number { @kitchen.tubs.get(other) == tubs.get(other) }
+  }
+
+  claim @kitchen.tubs.get(number) is some(tub)
+    and tub.portions == was.portions
+    and tub.is_as_old_as(was, eating.at)
+  claim if was.moved_by() <= eating.at { @kitchen.tubs[number].moved_by() <= eating.at }
+  claim if succeeds and was.was_frozen(eating.at) { was.moved_by() <= eating.at }
+  claim if succeeds and was.was_frozen(eating.at) and portions < was.portions.size {
+    @kitchen.tubs[number].place == :thawing
+      and @kitchen.tubs[number].histories == was.moved(:thawing, eating.at).histories
+  }
+
+  claim if not was.was_frozen(eating.at) { @kitchen.tubs[number] == was.eaten_from(eating) }
+  claim @limits == old @limits and @cuts == old @cuts
+
+  (tub, at) = (@kitchen.tubs[number], eating.at)
+  if tub.was_frozen(at) {
     if at < tub.moved_by() { fail Refusal.moved_since_frozen(number) }
     if at < (tub.split_frozen_at else at) { fail Refusal.split_since_frozen(number) }
 
@@ -260,15 +310,10 @@ pub fn Home.take_out(
     if had_more { @put(number, :thawing, at) }
   }
 
-  if fate == :eaten {
-    @kitchen.note_eating(number, Eating { serving: serving.id, at })
-  }
-
-  @kitchen.take_out(number, portions, fate)
-  @diary.retain(it => at - it.at < diary_length)
-  @diary.push(serving)
-  @next_serving += 1
-  @kitchen.forget_emptied(Set.of(@diary.map(it => it.tub)))
+  spec unmarked = @kitchen.tubs[number]
+  prove unmarked.is_as_old_as(was, at)
+  @kitchen.note_eating(number, eating)
+  prove @kitchen.tubs[number].is_as_old_as(unmarked, at)
 }
 
 // Takes back a wrong entry. Its portions are as old as the container that they rejoin.
@@ -309,7 +354,18 @@ pub fn Home.serve(edit self, helpings: [Helping], meal: Slot, now: Minute) {
 
   claim @limits == old @limits and @cuts == old @cuts
 
-  for helping in helpings { @take_out(helping.tub, helping.portions, :eaten, meal, now) }
+  spec is_up_to_date = every _, tub in @kitchen.tubs { tub.moved_by() <= now }
+  for done, helping in helpings {
+    invariant if is_up_to_date {
+      every _, tub in @kitchen.tubs { tub.moved_by() <= now }
+    }
+
+    invariant if is_up_to_date {
+      every it in helpings[..done] { @kitchen.tubs.get(it.tub)?.place != :freezer }
+    }
+
+    @take_out(helping.tub, helping.portions, :eaten, meal, now)
+  }
 }
 
 pub fn Home.discard(edit self, numbers: [Int], now: Minute) {

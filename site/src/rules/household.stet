@@ -96,9 +96,9 @@ pub fn Household.portions(self, slot: Slot) -> Size {
 fn Household.at_home(self, note: Note) -> Size { @people.count(person => note.expects(person)) }
 
 // How many were expected for soup at a meal that has closed.
-pub fn Household.were_expected(self, slot: Slot) -> Size {
+pub fn Household.were_expected(self, slot: Slot) -> Int {
   note = @note(slot)
-  if note.has_soup { (note.settled else @at_home(note)) + note.guests } else { 0 }
+  if note.has_soup { Int(note.settled else @at_home(note)) + note.guests } else { 0 }
 }
 
 pub fn Household.settle(edit self, slot: Slot, today: time.Date) {

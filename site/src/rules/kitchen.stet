@@ -254,9 +254,12 @@ pub fn Kitchen.take_out(edit self, number: Int, count: Portions, fate: Fate) {
   }
 
   claim every other, tub in @tubs {
-    before.has(other) and tub.histories == before[other].histories
+    before.has(other)
+      and tub.histories == before[other].histories
+      and tub.place == before[other].place
   }
 
+  claim if succeeds and count == before[number].portions.size { not @tubs.has(number) }
   claim if succeeds { @last_known(number)?.histories == before[number].histories }
 
   tub = @tubs.get(number) else fail Refusal.gone

@@ -7,8 +7,10 @@ import ./limits { Minute }
 // `at` is the meal's usual hour.
 pub data PastMeal { slot: Slot, at: Minute, closes_at: Minute }
 
-// The ticket's four conditions, with the hours written out.
+// The hours are written out, so that a slip in the calendar can't hide.
 spec fn is_missed(home: Home, now: Minute, day: Day, sitting: Sitting) -> Bool {
+  opaque
+
   slot = Slot { date: day.date, sitting }
   (served, closes) = if sitting == :lunch { (60, 4 * 60) } else { (7 * 60, 12 * 60) }
   now >= day.noon + closes
@@ -19,14 +21,33 @@ spec fn is_missed(home: Home, now: Minute, day: Day, sitting: Sitting) -> Bool {
     }
 }
 
+fn meal_on(day: Day, sitting: Sitting) -> PastMeal {
+  PastMeal {
+    slot: Slot { date: day.date, sitting },
+    at: day.served_at(sitting),
+    closes_at: day.closes_at(sitting),
+  }
+}
+
 fn closed_meals(calendar: Calendar) -> List<PastMeal> {
-  calendar.last_week()
-    .flat_map(day => Sitting.all.map(sitting => PastMeal {
-      slot: Slot { date: day.date, sitting },
-      at: day.served_at(sitting),
-      closes_at: day.closes_at(sitting),
-    }))
-    .filter(meal => meal.closes_at <= calendar.now)
+  claim every meal in result {
+    meal.closes_at <= calendar.now
+      and any day in calendar.last_week() { meal == meal_on(day, meal.slot.sitting) }
+  }
+
+  claim every day in calendar.last_week() {
+    every sitting: Sitting {
+      if day.closes_at(sitting) <= calendar.now { result.has(meal_on(day, sitting)) }
+    }
+  }
+
+  var meals = List<PastMeal>()
+  for day in calendar.last_week() {
+    meals.push(meal_on(day, :lunch))
+    meals.push(meal_on(day, :dinner))
+  }
+
+  meals.filter(meal => meal.closes_at <= calendar.now)
 }
 
 // Oldest first.
@@ -45,14 +66,32 @@ pub fn missed_meals(home: Home, calendar: Calendar) -> List<PastMeal> {
     }
   }
 
+  closed = closed_meals(calendar)
+  prove every day in calendar.last_week() {
+    every sitting: Sitting {
+      is_missed(home, calendar.now, day, sitting)
+        == (day.closes_at(sitting) <= calendar.now and is_unaccounted(home, meal_on(day, sitting)))
+    }
+  } by {
+    missed_is_unaccounted(home, calendar.now, day, sitting)
+  }
+
+  closed.filter(meal => is_unaccounted(home, meal))
+}
+
+fn is_unaccounted(home: Home, meal: PastMeal) -> Bool {
   kitchen = home.kitchen
-  closed_meals(calendar).filter(
-    meal => home.household.were_expected(meal.slot) > 0
-      and home.eaten_at(meal.slot).is_empty()
-      and kitchen.tubs.any(
-        (_, tub) => tub.portions.any(pot => kitchen.pots[pot].cooked_at <= meal.at)
-      )
-  )
+  home.household.were_expected(meal.slot) > 0
+    and not home.diary.any(serving => serving.meal == meal.slot)
+    and kitchen.tubs.any(
+      (_, tub) => tub.portions.any(pot => kitchen.pots[pot].cooked_at <= meal.at)
+    )
+}
+
+proof fn missed_is_unaccounted(home: Home, now: Minute, day: Day, sitting: Sitting) {
+  require meal_on(day, sitting) returns _
+  claim is_missed(home, now, day, sitting)
+    == (day.closes_at(sitting) <= now and is_unaccounted(home, meal_on(day, sitting)))
 }
 
 // Says that these meals were something else.

@@ -28,9 +28,7 @@ pub fn Entry.joined(self, poured: Entry, at: Int) -> Entry {
 }
 
 // For each lot, when it was cooked and then each time that it went somewhere else.
-pub fn Entry.times(self) -> List<List<Int>> {
-  @lots.map(moves => moves.map(move => move.at))
-}
+pub fn Entry.times(self) -> List<List<Int>> { @lots.map(moves => moves.map(move => move.at)) }
 
 pub fn Entry.was_frozen(self, at: Int) -> Bool {
   @lots.any(moves => moves.last_where(move => move.at <= at)?.to == :freezer)

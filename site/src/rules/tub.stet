@@ -57,7 +57,7 @@ pub fn Tub.holding(self, take portions: List<Int>) -> Tub {
 
 pub fn Tub.eaten_from(self, eating: Eating) -> Tub { Tub { ..self, eatings: @eatings + [eating] } }
 
-pub fn Tub.without_eating(self, serving: Int) -> Tub {
+pub fn Tub.without_eating(take self, serving: Int) -> Tub {
   Tub { ..self, eatings: @eatings.filter(it => it.serving != serving) }
 }
 
@@ -116,7 +116,18 @@ pub fn Tub.latest_move(self) -> Move? {
   }
 
   var move = Move { at: @histories[0].since, earliest: 0 }
-  for past in @histories {
+  for done, past in @histories {
+    invariant move.at == @histories[0].since
+    invariant every it in @histories[..done] {
+      it.since == move.at and it.previous_move() is some(previous) and previous <= move.earliest
+    }
+
+    invariant if done == 0 {
+      move.earliest == 0
+    } else {
+      any it in @histories[..done] { it.previous_move() == move.earliest }
+    }
+
     if past.since != move.at { return none }
     move.earliest = max(move.earliest, try past.previous_move())
   }
@@ -176,14 +187,22 @@ pub fn Tub.clock(self, limit: Limit, conditions: Conditions, at: Minute) -> Int 
   worst
 }
 
-// No clock reads less than the other's, whatever the limits are and whatever cuts are logged.
+// No clock reads less than the other's, whatever the limits are and whatever cuts are logged. It
+// also remembers each of the other's cookings.
 pub spec fn Tub.is_as_old_as(self, other: Tub, at: Minute) -> Bool {
   opaque
 
-  every limit: Limit {
+  @is_cooked_as_early_as(other) and every limit: Limit {
     every conditions: Conditions {
       @clock(limit, conditions, at) >= other.clock(limit, conditions, at)
     }
+  }
+}
+
+// It remembers every cooking that the other does.
+pub spec fn Tub.is_cooked_as_early_as(self, other: Tub) -> Bool {
+  every past in other.histories {
+    any it in @histories { it.cooked_at == past.cooked_at }
   }
 }
 

@@ -145,7 +145,10 @@ pub fn reading(tab: BrowserTab, number: Int, clock: Str) -> Text? {
 
 // Opens the form for taking portions out, and chooses a fate such as "Eaten".
 pub fn begin_taking(tab: BrowserTab, number: Int, portions: Int, fate: Str) {
-  for step in [card(number), "Eat, share or discard", css("dialog [aria-pressed]", text: fate)] { tab.click(step) }
+  for step in [card(number), "Eat, share or discard", css("dialog [aria-pressed]", text: fate)] {
+    tab.click(step)
+  }
+
   tab.type("Portions", "{portions}")
 }
 

@@ -7,7 +7,9 @@ import ../words
 pub view Missed() {
   if not state.missed.is_empty() {
     <details id="missed" open>
-      <summary>"{state.missed.size.with_noun("meal", "meals")} missed in the last seven days"</summary>
+      <summary>
+        "{state.missed.size.with_noun("meal", "meals")} missed in the last seven days"
+      </summary>
       <ol>
         for meal in state.missed key meal.slot {
           name = words.meal(meal.slot, state.today)
@@ -17,7 +19,11 @@ pub view Missed() {
               " "
               <small>"{state.home.household.were_expected(meal.slot)} expected"</small>
             </p>
-            <button class="small" aria-label="Fill in {name}" on.click={panel.open(:fill_in(meal.slot))}>
+            <button
+              class="small"
+              aria-label="Fill in {name}"
+              on.click={panel.open(:fill_in(meal.slot))}
+            >
               "Fill in"
             </button>
             <button class="small ghost" aria-label="No soup at {name}" on.click={no_soup([meal])}>
@@ -28,7 +34,9 @@ pub view Missed() {
       </ol>
       <footer>
         <p>"Any soup that was eaten at these still counts as stock."</p>
-        <button class="small ghost" on.click={no_soup(state.missed)}>"No soup at any of them"</button>
+        <button class="small ghost" on.click={no_soup(state.missed)}>
+          "No soup at any of them"
+        </button>
       </footer>
     </details>
   }

@@ -126,3 +126,15 @@ proof fn shortened_stays_add_up(history: History, jump: Jump, count: Size) {
 
   if count > 0 { shortened_stays_add_up(history, jump, count - 1) }
 }
+
+// A move that's entered late, and then put at its true time, leaves the very same record.
+pub proof fn a_late_move_is_the_same_move(
+  past: History,
+  place: Place,
+  at: Minute,
+  entered: Minute,
+) {
+  require place != past.place and past.since <= at <= entered
+  claim past.moved(place, entered).previous_move() == past.since
+  claim past.moved(place, entered).backdated(at) == past.moved(place, at)
+}

@@ -55,6 +55,10 @@ pub proof fn waiting_never_resets_age(
 pub proof fn a_moved_tub_is_as_old(tub: Tub, place: Place, at: Minute) {
   claim tub.moved(place, at).is_as_old_as(tub, at)
 
+  prove every i, past in tub.histories {
+    tub.moved(place, at).histories[i].cooked_at == past.cooked_at
+  }
+
   prove every limit: Limit {
     every conditions: Conditions {
       tub.moved(place, at).clock(limit, conditions, at) >= tub.clock(limit, conditions, at)
@@ -97,4 +101,30 @@ pub proof fn a_long_cut_spoils_the_fridge(
   claim tub.is_past(conditions, at)
 
   prove tub.is_over(:fridge_cut, conditions, at)
+}
+
+// Putting a move at its true time gives every part the history that it would have had, and so the
+// same clocks ever after.
+pub proof fn late_is_as_on_time(tub: Tub, place: Place, at: Minute, entered: Minute) {
+  require place != tub.place and tub.moved_by() <= at <= entered
+  claim tub.moved(place, entered).latest_move() is some(move) and move.earliest <= at <= move.at
+  claim tub.moved(place, entered).backdated(at).histories == tub.moved(place, at).histories
+
+  prove every past in tub.histories {
+    past.moved(place, entered).previous_move() == past.since
+      and past.moved(place, entered).backdated(at) == past.moved(place, at)
+  } by {
+    history.a_late_move_is_the_same_move(past, place, at, entered)
+  }
+}
+
+pub proof fn as_old_is_cooked_as_early(tub: Tub, other: Tub, at: Minute) {
+  about tub.is_as_old_as(other, at)
+  claim if tub.is_as_old_as(other, at) { tub.is_cooked_as_early_as(other) }
+}
+
+// The time since cooking goes by nothing but when each part was cooked.
+pub proof fn age_goes_by_cooking(tub: Tub, other: Tub, conditions: Conditions, now: Minute) {
+  require tub.is_cooked_as_early_as(other)
+  claim tub.clock(:age, conditions, now) >= other.clock(:age, conditions, now)
 }
