@@ -118,7 +118,6 @@ pub fn History.was_frozen(self, at: Minute) -> Bool {
   claim result == (@place_at(at) == :freezer)
   claim if @since <= at { result == (@place == :freezer) }
 
-  proof stays_are_in_order(self, @earlier.size)
   @cooked_at <= at
     and (@earlier.first_where(stay => at < stay.until)?.place else @place) == :freezer
 }

@@ -117,7 +117,6 @@ pub fn Tub.latest_move(self) -> Move? {
 
   var move = Move { at: @histories[0].since, earliest: 0 }
   for done, past in @histories {
-    invariant move.at == @histories[0].since
     invariant every it in @histories[..done] {
       it.since == move.at and it.previous_move() is some(previous) and previous <= move.earliest
     }

@@ -55,10 +55,6 @@ pub proof fn waiting_never_resets_age(
 pub proof fn a_moved_tub_is_as_old(tub: Tub, place: Place, at: Minute) {
   claim tub.moved(place, at).is_as_old_as(tub, at)
 
-  prove every i, past in tub.histories {
-    tub.moved(place, at).histories[i].cooked_at == past.cooked_at
-  }
-
   prove every limit: Limit {
     every conditions: Conditions {
       tub.moved(place, at).clock(limit, conditions, at) >= tub.clock(limit, conditions, at)
@@ -110,6 +106,7 @@ pub proof fn late_is_as_on_time(tub: Tub, place: Place, at: Minute, entered: Min
   claim tub.moved(place, entered).latest_move() is some(move) and move.earliest <= at <= move.at
   claim tub.moved(place, entered).backdated(at).histories == tub.moved(place, at).histories
 
+  // Each part's record is mended by itself.
   prove every past in tub.histories {
     past.moved(place, entered).previous_move() == past.since
       and past.moved(place, entered).backdated(at) == past.moved(place, at)
