@@ -5,7 +5,7 @@ import ../rules/history { Place }
 import ../rules/home { Home }
 import ../rules/limits { day, hour }
 import ../rules/soup { Soup }
-import ./helpers { meal, named_in, open_home, past_limits }
+import ./helpers { card, meal, named, named_in, open_home, past_limits, save }
 
 with test_tabs
 
@@ -68,4 +68,28 @@ test "two years of cuts outlast a copy, and one of them can be removed" {
   expect named_in(tab.texts(css(".coming-back"))) == past_limits(tab)
   tab.click("Remove it")
   expect tab.is_visible("Logged cuts (1460)") and past_limits(tab) == []
+}
+
+test "the largest pot is dished out late, and a meal from it is filled in and put back" {
+  set_time_limit(180s)
+  var home = two_years_on()
+  number = home.kitchen.cook(:banga, 200, clock.now() - 30 * hour, :stove)
+  tab = open_home(home)
+  for step in [card(number), "Split it up"] { tab.click(step) }
+  tab.type("When", "2027-02-28T04:00")
+  tab.type("Containers for the fridge", "0")
+  tab.type("Portions in each", "1")
+  expect named(tab).0.size == 200
+  tab.click("Put away")
+  expect past_limits(tab) == [] and tab.is_visible("12 meals missed in the last seven days")
+
+  tab.click("Fill in dinner on Sun 28 Feb")
+  for label in [number, number + 199] { tab.type("Banga #{label}", "1") }
+  save(tab)
+  expect tab.texts(css("[data-place=freezer] .total")) == ["378 portions"]
+  for step in ["Put some back", css(".servings li:nth-of-type(1) button"), "Put it back"] {
+    tab.click(step)
+  }
+
+  expect tab.texts(css("[data-place=freezer] .total")) == ["379 portions"]
 }
