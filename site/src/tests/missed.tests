@@ -1,7 +1,7 @@
 import test_tabs { BrowserTab, css, open_tab }
 import ./helpers {
-  card_lines, leave, log_cut_between, meal, move, named, numbers_in, open_on_saturday, put_away,
-  reading, refusal, save, say_when, with_two_containers,
+  card_lines, leave, log_cut_between, meal, meal_lines, move, named, numbers_in, open_on_saturday,
+  put_away, reading, refusal, save, say_when, with_two_containers,
 }
 
 with test_tabs
@@ -61,6 +61,7 @@ test "the sample opens with no missed meal, and has one once lunch has closed" {
   leave(tab, 7h)
   expect tab.is_visible("1 meal missed in the last seven days")
   expect missed(tab) == ["Today's lunch 2 expected"]
+  expect meal_lines(tab, 1, "lunch") == ["Not recorded"]
 }
 
 test "a forgotten weekend is filled in, meal by meal" {

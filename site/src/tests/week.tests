@@ -46,7 +46,9 @@ test "days and meals go by the device's own clock" {
   tab.set_time_zone("Pacific/Honolulu")
   tab.visit("/")
   expect tab.is_visible("Sun 28 Feb, 11 pm")
-  expect meal_lines(tab, 28, "lunch") == ["Not recorded"]
+
+  // Lunch has closed there, and the sample opens with no meal missed.
+  expect meal_lines(tab, 28, "lunch") == ["Other food"]
   expect meal_lines(tab, 28, "dinner") == ["Okra", "5 from #11"]
 }
 
