@@ -332,6 +332,13 @@ pub fn Home.put_back(edit self, serving: Serving) {
       and tub.portions == serving.pots + (before.tubs.get(serving.tub)?.portions else [])
   }
 
+  claim if succeeds {
+    every id, pot in before.pots {
+      @kitchen.pots.get(id) is some(now)
+        and now.after(serving.fate, serving.pots.count(it => it == id)) == pot
+    }
+  }
+
   claim every number, tub in before.tubs {
     @kitchen.tubs.get(number) is some(after) and after.histories == tub.histories
   }

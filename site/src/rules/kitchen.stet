@@ -224,7 +224,7 @@ pub fn Pot.gone(self, fate: Fate) -> Int {
   }
 }
 
-fn Pot.after(self, fate: Fate, count: Size) -> Pot {
+pub fn Pot.after(self, fate: Fate, count: Size) -> Pot {
   match fate {
     :eaten => Pot { ..self, eaten: @eaten + count }
     :shared => Pot { ..self, shared: @shared + count }
