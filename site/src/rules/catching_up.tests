@@ -27,8 +27,16 @@ type Event =
   | put_back(entry: Few)
 
 // Times are in hours. An emptied container stays in the model, and a poured one doesn't. `sources`
-// has the positions in `taken` of all that came out of this soup.
-data Container { moves: Entry, pots: List<Int>, sources: List<Int> = [], split_frozen: Int = 0 }
+// has the positions in `taken` of all that came out of this soup, and `emptied_frozen` the position
+// of the meal that ate the last of it from frozen.
+data Container {
+  moves: Entry,
+  pots: List<Int>,
+  sources: List<Int> = [],
+  split_frozen: Int = 0,
+  emptied_frozen: Int? = none,
+}
+
 data Taken { tub: Int, pots: List<Int>, fate: Fate, at: Int, is_put_back: Bool = false }
 data Model { tubs: Map<Int, Container> = Map(), taken: List<Taken> = [], now: Int }
 
@@ -64,6 +72,7 @@ fn Model.take_out(edit self, number: Int, count: Few, fate: Fate, time: Int) -> 
     if max(tub.moved(), tub.split_frozen) > time { return false }
     went_later = @taken.any(it => it.tub == number and it.at > time and not it.is_put_back)
     if count < tub.pots.size or went_later { tub.moves = tub.moves.moved(:thawing, time) }
+    if count == tub.pots.size { tub.emptied_frozen = @taken.size }
   }
 
   @tubs[number] = Container { ..tub, pots: tub.pots[count..], sources: tub.sources + [@taken.size] }
@@ -183,7 +192,11 @@ fn apply(edit home: Home, edit model: Model, event: Event) {
 
       home.put_back(serving)
       taken.is_put_back = true
-      model.tubs[taken.tub].pots = taken.pots + model.tubs[taken.tub].pots
+      edit tub = model.tubs[taken.tub]
+      tub.pots = taken.pots + tub.pots
+      if tub.emptied_frozen.take() is some(meal) and not model.taken[meal].is_put_back {
+        tub.moves = tub.moves.moved(:thawing, model.taken[meal].at)
+      }
     }
   }
 }
@@ -221,6 +234,39 @@ test "late entries and put-backs are refused, named and counted just as the mode
   }
 
   expect json.try_decode<Home>(json.encode(home)) == home
+}
+
+// Puts back the first entry, and says where container 1 is then.
+fn place_after_put_back(take home: Home) -> Place {
+  home.put_back(copy home.diary[0])
+  home.kitchen.tubs[1].place
+}
+
+test "put-back portions thaw only if the container's last ones were eaten" {
+  fate = Fate.all[each(0..3)]
+  var home = couple([(:egusi, 4, :freezer)])
+  home.take_out(1, 1, :discarded, none, at(1, 12))
+  home.take_out(1, 3, fate, none, at(1, 13))
+  expect place_after_put_back(home) == if fate == :eaten { Place.thawing } else { :freezer }
+}
+
+test "a meal that emptied a container before it was frozen doesn't thaw what's put back" {
+  var home = couple([(:egusi, 4, :fridge)])
+  home.take_out(1, 1, :discarded, none, at(1, 12))
+  home.put(1, :freezer, at(1, 14))
+  home.take_out(1, 3, :eaten, none, at(1, 13))
+  expect place_after_put_back(home) == :freezer
+}
+
+test "a meal whose leftovers were frozen in the same minute didn't empty the container" {
+  is_struck_out = each(false, true)
+  var home = couple([(:egusi, 2, :fridge), (:egusi, 2, :fridge)])
+  home.kitchen.combine(2, 1, at(1, 9))
+  home.take_out(1, 1, :discarded, none, at(1, 12))
+  home.take_out(1, 1, :eaten, none, at(1, 13))
+  home.put(1, :freezer, at(1, 13))
+  if is_struck_out { home.kitchen.strike_out(2) } else { home.discard([1], at(1, 14)) }
+  expect place_after_put_back(home) == :freezer
 }
 
 // What's done to container 1.

@@ -1,8 +1,8 @@
 // Most of these begin at 11 am on Saturday 6 March, with #1 in the fridge and #2 in the freezer.
 import test_tabs { BrowserTab, css, open_blank_tab, open_tab, wait }
 import ./helpers {
-  begin_taking, card, card_lines, leave, log_cut_between, meal_lines, move, numbers_in, past_limits,
-  reading, refusal, save, say_when, with_two_containers,
+  open_on_saturday, put_away, begin_taking, card, card_lines, leave, log_cut_between, meal_lines,
+  move, numbers_in, past_limits, reading, refusal, save, say_when, with_two_containers,
 }
 
 with test_tabs
@@ -100,6 +100,34 @@ test "a frozen container that was eaten whole comes back frozen, and one eaten i
   expect numbers_in(tab, place) == [2] and card_lines(tab, 2)[1] == "4 portions"
   expect reading(tab, 2, "Since thawing began") == thawed
   expect tab.texts(css("#missed li p")) == ["Today's lunch 2 expected"]
+}
+
+// It's 5 pm. One frozen portion was discarded at noon, and the other three were eaten at lunch.
+fn with_emptied_container() -> BrowserTab {
+  tab = open_on_saturday()
+  put_away(tab, "Egusi", 4, 4, 0)
+  leave(tab, 1h)
+  take_now(tab, 1, 1, "Discarded")
+  leave(tab, 1h)
+  take_now(tab, 1, 3, "Eaten")
+  leave(tab, 4h)
+  tab
+}
+
+test "a portion has been thawing since the meal that emptied its frozen container" {
+  set_time_limit(120s)
+  tab = with_emptied_container()
+  expect put_back(tab, 2) == "#1 will have 1 portion, thawing. It won't be past your limits yet."
+  expect numbers_in(tab, "thawing") == [1] and card_lines(tab, 1)[1] == "1 portion"
+  expect reading(tab, 1, "Since thawing began") == "4 h"
+}
+
+test "if that meal is put back first, it all stays frozen" {
+  set_time_limit(120s)
+  tab = with_emptied_container()
+  for _ in 0..2 { _ = put_back(tab, 1) }
+  expect numbers_in(tab, "freezer") == [1] and card_lines(tab, 1)[1] == "4 portions"
+  expect reading(tab, 1, "Since thawing began") == none
 }
 
 test "the list has the last seven days, newest first by the time given" {
