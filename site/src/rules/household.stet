@@ -1,6 +1,7 @@
 // Who lives here, and who will be home for each meal.
 import json { Json }
 import time
+import ./soup { Soup }
 
 // A meal stays in the plan until `closes`, since nobody eats on the dot. Both are hours of the day.
 pub table Sitting | label: Str | served: Int | closes: Int {
@@ -55,6 +56,8 @@ pub data Note {
   is_home: Map<Int, Bool> = Map(),
   guests: Guests = 0,
   has_soup: Bool = true,
+  // The soup that the cook wants, or none for any.
+  choice: Soup? = none,
   // How many of the family were expected, if the family has changed since the meal closed.
   settled: Size? = none,
 }

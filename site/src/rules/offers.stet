@@ -5,8 +5,9 @@ import ./power { Conditions }
 import ./soup { Soup }
 import ./tub { Tub }
 
-// Anything frozen that a meal needs has to come out at `thaw_at`.
-pub data Meal { at: Minute, thaw_at: Minute, portions: Size } where thaw_at <= at
+// Anything frozen that a meal needs has to come out at `thaw_at`. `choice` is none if any soup
+// will do.
+pub data Meal { at: Minute, thaw_at: Minute, portions: Size, choice: Soup? = none } where thaw_at <= at
 
 // Some portions from one container, for the meal at this position. `thaw_at` is when the container
 // is to leave the freezer, if it's there now.

@@ -14,7 +14,14 @@ import ./tub { Tub }
 part proofs/outlook
 
 // One meal of the plan. `wanted` leaves out what's been eaten, and is 0 once the meal is over.
-pub data Menu { slot: Slot, at: Minute, is_over: Bool, wanted: Size, helpings: List<Helping> }
+pub data Menu {
+  slot: Slot,
+  at: Minute,
+  is_over: Bool,
+  wanted: Size,
+  choice: Soup?,
+  helpings: List<Helping>,
+}
 
 // A container to take out of the freezer, and the first meal that it's for.
 pub data Thaw { key tub: Int, soup: Soup, at: Minute, meal: Slot }
@@ -83,6 +90,7 @@ pub fn Outlook.of(home: Home, calendar: Calendar) -> Outlook {
         at: menu.at,
         thaw_at: thaw_time(home, day, menu.at, calendar.now),
         portions: menu.wanted,
+        choice: menu.choice,
       })
 
       menus.push(menu)
@@ -116,7 +124,8 @@ fn empty_menu(home: Home, day: Day, sitting: Sitting, now: Minute) -> Menu {
   is_over = now >= day.closes_at(sitting)
   hungry = home.household.portions(slot) - home.eaten_at(slot).sum(it => it.portions)
   wanted = if is_over { 0 } else { max(0, hungry) }
-  Menu { slot, at: max(now, day.served_at(sitting)), is_over, wanted, helpings: [] }
+  choice = home.household.note(slot).choice
+  Menu { slot, at: max(now, day.served_at(sitting)), is_over, wanted, choice, helpings: [] }
 }
 
 // Soup comes out the night before, unless that has gone by or is too early for the family's limit.
@@ -125,6 +134,12 @@ fn thaw_time(home: Home, day: Day, meal_at: Minute, now: Minute) -> Minute {
 }
 
 pub fn Menu.short(self) -> Int { @wanted - @helpings.sum(it => it.portions) }
+
+// How many portions of other soups stand in for the one that was chosen.
+pub fn Menu.substitutes(self) -> Int {
+  choice = @choice else return 0
+  @helpings.sum(it => if it.soup == choice { 0 } else { it.portions })
+}
 
 pub fn Menu.soups(self) -> List<Soup> { @helpings.map(it => it.soup) }
 

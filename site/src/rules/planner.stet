@@ -194,10 +194,12 @@ fn best_offer(
     }
   }
 
-  found = all_offers(tubs, turn.meals[turn.index], turn.helpings, conditions, now)
+  current = turn.meals[turn.index]
+  found = all_offers(tubs, current, turn.helpings, conditions, now)
   if found.is_empty() { return none }
-  if turn.meals[turn.index].at - now >= notice { return found[taste.pick(found, found, turn)] }
-  ready = readiest(found)
+  chosen = found.filter(it => it.soup == current.choice)
+  if chosen.is_empty() and current.at - now >= notice { return found[taste.pick(found, found, turn)] }
+  ready = if chosen.is_empty() { readiest(found) } else { readiest(chosen) }
   ready[taste.pick(ready, found, turn)]
 }
 
