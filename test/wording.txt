@@ -23,6 +23,7 @@ Add person
 Add the pot
 Add your family under Household.
 Already past your limits at that time: {}.
+Any
 Any soup that was eaten at these still counts as stock.
 Banga
 Board
@@ -30,7 +31,6 @@ Both times have to be in the past, and in that order.
 Came back
 Cancel
 Changed
-Choose a meal to say who's home, or to add guests.
 Close
 Container #{}
 Containers for the fridge
@@ -132,6 +132,7 @@ Nobody home
 Nobody is expected
 Nobody to cook for
 Nobody yet. Add the first person below.
+Not enough {}
 Not for four weeks
 Not now
 Not recorded
@@ -145,6 +146,7 @@ Okra
 On the stove
 Only containers of the same soup can be combined.
 Only do this if the later time was wrong. The soup will count as younger, and some that's past your limits may come back into the plan.
+Open a meal to say who's home, add guests or choose its soup.
 Open a saved copy
 Other food
 Out of the freezer
@@ -284,6 +286,7 @@ Who eats here
 Who will be home?
 Would come back from past your limits: {}.
 Would go past your limits: {}.
+You chose {}
 Your board
 Your limits are saved.
 Your storage limits
@@ -320,6 +323,7 @@ icons.flame
 icons.minus
 icons.moon
 icons.moon_star
+icons.pin
 icons.plus
 icons.redo_2
 icons.refrigerator
@@ -347,7 +351,9 @@ over four weeks away
 past limit
 pm
 portion
+portion isn't
 portions
+portions aren't
 pounded yam
 rice
 semo

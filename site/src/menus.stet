@@ -21,6 +21,16 @@ pub fn sources(menu: Menu) -> Text {
   parts.join(", ")
 }
 
+// What a meal has to say if it's planned with less of the chosen soup than it needs.
+pub fn unmet_choice(menu: Menu) -> Text? {
+  name = (try menu.choice).label.lower_ascii()
+  if menu.substitutes() > 0 {
+    return "{menu.substitutes().with_noun("portion isn't", "portions aren't")} {name}"
+  }
+
+  if menu.short() > 0 { "Not enough {name}" } else { none }
+}
+
 // What has to come out of the freezer on a day, as in "Thaw #8, #5 at 9 pm". The time matters,
 // since soup that comes out earlier may be past a limit by its last meal.
 pub fn thawing(date: time.Date) -> List<Text> {

@@ -17,3 +17,7 @@ fieldset:disabled { opacity: .5 }
 .people input { margin: 0 }
 .people label:not(:has(:checked)) { color: var(--muted-foreground); text-decoration: line-through }
 .people :global(.avatar) { width: 1.5rem; height: 1.5rem; font-size: .7rem }
+
+.serving { font-size: .9rem }
+.serving p { margin: 0 }
+.missing { color: var(--warm); font-weight: 600 }

@@ -1,8 +1,11 @@
-// Who will be home for one meal.
+// Who will be home for one meal, and which soup they'll have.
 import avatar { Avatar }
+import ../menus
 import ../panel
 import ../rules/home { Home }
 import ../rules/household { Guests, Note, Slot, most_guests }
+import ../rules/outlook { Outlook }
+import ../rules/soup { Soup }
 import ../state
 import ../views/effects { Effects }
 import ../words
@@ -36,6 +39,13 @@ pub view Meal(slot: Slot) {
         <Stepper label="Guests" count={edit @guests} low={0} high={most_guests}/>
       </fieldset>
       <label>
+        "Soup"
+        <select value={edit @note.choice} disabled={not @note.has_soup}>
+          <option value="">"Any"</option>
+          for soup in Soup.all { <option value={soup.name}>{soup.label}</option> }
+        </select>
+      </label>
+      <label>
         <input
           type="checkbox"
           role="switch"
@@ -45,10 +55,26 @@ pub view Meal(slot: Slot) {
         "We're having something else"
       </label>
       <p><strong>"{words.portions(@trial.household.portions(slot))} for this meal"</strong></p>
+      if @note.choice is not none { <Serving trial={@trial} slot={slot}/> }
       <Effects trial={@trial}/>
       <Buttons><button class="primary">"Save"</button></Buttons>
     </form>
   </Frame>
+}
+
+// What the meal would be served, and how much of that isn't the choice.
+view Serving(trial: Home, slot: Slot) {
+  live planned = Outlook.of(trial, state.calendar).menu(slot)
+
+  <div class="serving" role="status">
+    if @planned is some(menu) and menu.wanted > 0 {
+      <p>
+        if not menu.helpings.is_empty() { "{words.soups(menu.soups())}: " }
+        {menus.sources(menu)}
+      </p>
+      if menus.unmet_choice(menu) is some(unmet) { <p class="missing">{unmet}</p> }
+    }
+  </div>
 }
 
 fn with_note(note: Note) -> Home {

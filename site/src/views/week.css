@@ -24,7 +24,7 @@ h3 small { color: var(--muted-foreground); font-size: .8rem; font-weight: normal
   width: 100%;
   white-space: normal;
   display: grid;
-  grid-template: "bowl sitting" auto "bowl title" auto "from from" 1fr "diners diners" auto / 2.9rem minmax(0, 1fr);
+  grid-template: "bowl sitting" auto "bowl title" auto "from from" 1fr "choice choice" auto "diners diners" auto / 2.9rem minmax(0, 1fr);
   gap: 0 .5rem;
   padding: .5rem .6rem;
   border: 1px solid var(--border);
@@ -63,6 +63,9 @@ strong { grid-area: title; font-size: .92rem }
 
 .from { display: flex; flex-wrap: wrap; grid-area: from; align-self: start; column-gap: .6rem; margin: .25rem 0; font-size: .78rem }
 .missing { color: var(--warm); font-weight: 600 }
+
+.choice { display: flex; grid-area: choice; align-items: center; gap: .2rem; margin-bottom: .25rem; color: var(--indigo); font-size: .75rem; font-weight: 600 }
+.choice :global(svg) { flex: none; width: .8rem; height: .8rem }
 
 .diners { display: flex; flex-wrap: wrap; grid-area: diners; align-items: center; gap: 2px }
 .diners :global(.avatar) { width: 1.2rem; height: 1.2rem; font-size: .62rem }

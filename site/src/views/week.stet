@@ -15,7 +15,7 @@ pub view Week() {
   <section class="week" aria-labelledby="week-title">
     <header>
       <h2 id="week-title">"This week's meals"</h2>
-      <p>"Choose a meal to say who's home, or to add guests."</p>
+      <p>"Open a meal to say who's home, add guests or choose its soup."</p>
       <button class="small ghost" on.click={copy_week()}>
         <Icon name={icons.copy_icon}/>"Copy for the family chat"
       </button>
@@ -80,7 +80,11 @@ view MealCell(menu: Menu) {
         <span>"{helping.portions} from #{helping.tub}"</span>
       }
       if menu.short() > 0 { <span class="missing">"{menu.short()} short"</span> }
+      if menus.unmet_choice(menu) is some(unmet) { <span class="missing">{unmet}</span> }
     </span>
+    if menu.choice is some(choice) {
+      <span class="choice"><Icon name={icons.pin}/>"You chose {choice.label.lower_ascii()}"</span>
+    }
     <Diners menu={menu}/>
   </button>
 }
