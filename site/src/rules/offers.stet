@@ -1,6 +1,6 @@
 // What may be served at a meal. Every helping in a plan comes through here.
 import ./deadline
-import ./limits { Minute }
+import ./limits { Minute, hour }
 import ./power { Conditions }
 import ./soup { Soup }
 import ./tub { Tub }
@@ -8,6 +8,14 @@ import ./tub { Tub }
 // Anything frozen that a meal needs has to come out at `thaw_at`. `choice` is none if any soup
 // will do.
 pub data Meal { at: Minute, thaw_at: Minute, portions: Size, choice: Soup? = none } where thaw_at <= at
+
+// A meal that's due, or nearer than this, is served from what's ready.
+const notice = 6 * hour
+
+pub fn Meal.is_near(self, now: Minute) -> Bool { @at - now < notice }
+
+// A meal that needs no portions keeps none back.
+pub fn Meal.asks_for(self, soup: Soup) -> Bool { @choice == soup and @portions > 0 }
 
 // Some portions from one container, for the meal at this position. `thaw_at` is when the container
 // is to leave the freezer, if it's there now.

@@ -1,6 +1,7 @@
-// Shares the containers out among the coming meals. offers.stet says what may be served, and
-// taste.stet picks from that.
-import ./limits { Minute, hour }
+// Shares the containers out among the coming meals. offers.stet says what may be served,
+// keeping.stet what can be spared, and taste.stet picks from that.
+import ./keeping { Larder }
+import ./limits { Minute }
 import ./offers {
   Helping, Meal, Offer, as_served, is_available, is_honest, offer, thaw_time, total_from,
 }
@@ -8,9 +9,6 @@ import ./power { Conditions }
 import ./soup { Soup }
 import ./taste
 import ./tub { Tub }
-
-// A meal that's due, or nearer than this, is served from what's ready.
-const notice = 6 * hour
 
 // The container is within every limit now, and will still be at the meal, after any thawing.
 pub spec fn may_serve(
@@ -111,7 +109,7 @@ pub fn plan(
 
   claim every index, meal in meals { is_filled(result, index, meal, tubs, conditions, now) }
 
-  var helpings = List<Helping>()
+  var helpings = List<Helping>(), larder = Larder(tubs, conditions, now, meals)
   for index, meal in meals {
     invariant is_sound(helpings, tubs, conditions, now, meals)
     invariant every it in helpings { it.meal < index }
@@ -140,16 +138,19 @@ pub fn plan(
       invariant every at in 0..index { is_filled(helpings, at, meals[at], tubs, conditions, now) }
 
       turn = taste.Turn { meals, index, wanted, recent, helpings }
-      best = best_offer(tubs, conditions, now, turn) else break
+      best = best_offer(tubs, conditions, now, turn, larder) else break
       portions = min(wanted, best.portions)
       spec before = helpings
-      helpings.push(Helping {
+      helping = Helping {
         meal: index,
         tub: best.tub,
         soup: best.soup,
         portions,
         thaw_at: best.thaw_at,
-      })
+      }
+
+      larder.serve(helping)
+      add(edit helpings, helping)
 
       // The new helping changes nothing for the meals before this one.
       prove every at in 0..index {
@@ -170,11 +171,21 @@ pub fn plan(
   helpings
 }
 
+// A meal can come back to a container, if the part that could be spared wasn't enough.
+fn add(edit helpings: List<Helping>, helping: Helping) {
+  if helpings.find_where(it => it.meal == helping.meal and it.tub == helping.tub) is some(at) {
+    helpings[at].portions += helping.portions
+  } else {
+    helpings.push(helping)
+  }
+}
+
 fn best_offer(
   tubs: Map<Int, Tub>,
   conditions: Conditions,
   now: Minute,
   turn: taste.Turn,
+  larder: Larder,
 ) -> Offer? {
   claim if result is some(best) {
     tubs.has(best.tub)
@@ -197,10 +208,20 @@ fn best_offer(
   current = turn.meals[turn.index]
   found = all_offers(tubs, current, turn.helpings, conditions, now)
   if found.is_empty() { return none }
+  reserves = larder.reserves(found, turn, now)
+
+  // A near meal has what's ready of its own choice, even if a later one could have used that.
   chosen = found.filter(it => it.soup == current.choice)
-  if chosen.is_empty() and current.at - now >= notice { return found[taste.pick(found, found, turn)] }
-  ready = if chosen.is_empty() { readiest(found) } else { readiest(chosen) }
-  ready[taste.pick(ready, found, turn)]
+  spare = if chosen.is_empty() {
+    larder.spare(found, reserves, turn)
+  } else if current.is_near(now) {
+    larder.spare(readiest(chosen), reserves, turn)
+  } else {
+    larder.spare(chosen, reserves, turn)
+  }
+
+  best = if current.is_near(now) or not chosen.is_empty() { readiest(spare) } else { spare }
+  best[taste.pick(best, found, turn)]
 }
 
 // The soup that's outside the freezer, or else what comes out for an earlier meal anyway, or else

@@ -67,6 +67,10 @@ fn Slack.loss(self, offer: Offer, wanted: Size) -> Int {
   max(0, taken + still_due - was_due - @portions)
 }
 
+pub fn Turn.is_asked_later(self, soup: Soup) -> Bool {
+  @meals[@index + 1..].any(meal => meal.asks_for(soup))
+}
+
 fn Turn.soups_at(self, meal: Size) -> List<Soup> {
   @helpings.filter(it => it.meal == meal).map(it => it.soup)
 }

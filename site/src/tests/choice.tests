@@ -1,11 +1,16 @@
 // These begin at 11 am on Saturday 6 March, with two people. Egusi is in #1 to #4, okra in #5, and
 // stew in #6 and #7, two portions in each. #1 is in the fridge, and the rest are in the freezer.
 import test_tabs { BrowserTab, css }
-import ./helpers { begin_taking, leave, meal, meal_lines, open_on_saturday, put_away, save }
+import ./helpers {
+  begin_taking, leave, meal, meal_lines, named_in, open_on_saturday, put_away, save,
+}
 
 with test_tabs
 
 const saturday = 6
+const sunday = 7
+const monday = 8
+const thursday = 11
 
 fn with_three_pots() -> BrowserTab {
   tab = open_on_saturday()
@@ -29,6 +34,94 @@ fn mark(tab: BrowserTab, day: Int, sitting: Str) -> List<Text> {
 }
 
 fn thaws_on(tab: BrowserTab, day: Int) -> List<Text> { tab.texts(css("[data-day='{day}'] .thaw")) }
+
+// One line for each meal, from Saturday's lunch on.
+fn meals(tab: BrowserTab, count: Size) -> List<Text> {
+  List.filled_by(count, at => {
+    meal_lines(tab, saturday + at / 2, if at % 2 == 0 { "lunch" } else { "dinner" }).join(", ")
+  })
+}
+
+// Which of these meals have okra, counting from 0.
+fn with_okra(lines: [Text]) -> List<Int> {
+  List.filled_by(lines.size, at => at).filter(at => lines[at].contains("Okra"))
+}
+
+test "okra is kept for Monday's dinner, through a reload, until the choice is Any" {
+  set_time_limit(120s)
+  tab = with_three_pots()
+  first_plan = meals(tab, 7)
+  expect named_in(first_plan) == [1, 5, 6, 2, 7, 3, 4]
+  choose(tab, monday, "dinner", "Okra")
+  for _ in 0..2 {
+    expect meal_lines(tab, monday, "dinner") == ["Okra", "2 from #5"]
+    expect with_okra(meals(tab, 14)) == [5]
+    expect named_in(thaws_on(tab, sunday)).has(5) and thaws_on(tab, sunday)[0].ends_with("at 9 pm")
+    expect tab.has_text(css("#next-cooking"), "Soup runs short at Tuesday dinner.")
+    tab.reload()
+  }
+
+  choose(tab, monday, "dinner", "Any")
+  expect meals(tab, 7) == first_plan and tab.count(css(".choice")) == 0
+}
+
+test "two meals have stew, the message agrees, and Undo takes back one choice an hour later" {
+  set_time_limit(120s)
+  tab = with_three_pots()
+  for sitting in ["lunch", "dinner"] { choose(tab, sunday, sitting, "Stew") }
+  expect tab.texts(css("[data-day='7'] .choice")) == ["You chose stew", "You chose stew"]
+  expect meals(tab, 4)[2..] == ["Stew, 2 from #6", "Stew, 2 from #7"]
+  expect thaws_on(tab, saturday).has("Thaw #6, #7 at 9 pm")
+  tab.click("Copy for the family chat")
+  expect (tab.copied() else "").contains(
+    "Thaw #6, #7 at 9 pm\n\n*Sun 7 Mar*\nLunch: Stew (2 from #6)\nDinner: Stew (2 from #7)\n"
+  )
+
+  leave(tab, 1h)
+  tab.click("Undo")
+  expect mark(tab, sunday, "lunch") == ["You chose stew"] and mark(tab, sunday, "dinner") == []
+}
+
+test "guests have another soup, and a meal of something else lets its okra go" {
+  set_time_limit(120s)
+  tab = with_three_pots()
+  choose(tab, sunday, "lunch", "Okra")
+  tab.click(meal(sunday, "lunch"))
+  tab.type("Guests", "2")
+  expect tab.texts(css(".serving .missing")) == ["2 portions aren't okra"]
+  tab.click("Save")
+  expect meal_lines(tab, sunday, "lunch")
+    == ["Okra & Egusi", "2 from #5", "2 from #2", "2 portions aren't okra"]
+
+  for step in [meal(sunday, "lunch"), "We're having something else", "Save"] { tab.click(step) }
+  expect meals(tab, 3)[1..] == ["Okra, 2 from #5", "Other food"]
+}
+
+test "the earlier of two meals has the okra, until there's enough for both" {
+  set_time_limit(120s)
+  tab = with_three_pots()
+  choose(tab, monday, "dinner", "Okra")
+  choose(tab, sunday, "lunch", "Okra")
+  expect meal_lines(tab, sunday, "lunch") == ["Okra", "2 from #5"]
+    and with_okra(meals(tab, 14)) == [2]
+  expect meal_lines(tab, monday, "dinner")[2..] == ["2 portions aren't okra"]
+
+  put_away(tab, "Okra", 2, 2, 0)
+  expect meal_lines(tab, sunday, "lunch") == ["Okra", "2 from #5"]
+  expect meal_lines(tab, monday, "dinner") == ["Okra", "2 from #8"]
+}
+
+test "no meal goes short to keep okra for Thursday" {
+  set_time_limit(120s)
+  tab = with_three_pots()
+  expect choose(tab, thursday, "lunch", "Okra") == ["2 portions short", "Not enough okra"]
+  expect meals(tab, 7).all(it => not it.contains("short")) and with_okra(meals(tab, 14)) == [6]
+  expect meal_lines(tab, thursday, "lunch") == ["No soup yet", "2 short", "Not enough okra"]
+
+  put_away(tab, "Stew", 8, 2, 0)
+  expect meal_lines(tab, thursday, "lunch") == ["Okra", "2 from #5"]
+  expect meals(tab, 10).all(it => not it.contains("short"))
+}
 
 test "a meal can have any soup, and shows what would change before it's saved" {
   set_time_limit(120s)
