@@ -136,3 +136,18 @@ test "a meal that has closed, has nobody home or is something else keeps nothing
   home.household.set_note(Note { ..note, choice: :okra }, slot(1, :lunch).date)
   expect Outlook.of(home, on(1, 16)).menus[1].sources() == [(1, 2)]
 }
+
+// The egusi's limit is on Tuesday evening, but Tuesday's meals are spoken for.
+test "soup that chosen meals won't eat is used in time by the others" {
+  var home = couple([(:okra, 4, :freezer), (:stew, 2, :freezer)])
+  _ = home.kitchen.cook(:egusi, 4, at(2, 20) - 4 * day, :fridge)
+  for sitting in Sitting.all { choose(edit home, 2, sitting, :okra) }
+  expect week(home, 5) == ["2 of #3", "2 of #3", "2 of #1", "2 of #1", "2 of #2"]
+}
+
+test "a meal keeps to one soup, if too little of another can be spared" {
+  var home = couple([(:okra, 2, :fridge), (:okra, 2, :fridge), (:stew, 4, :fridge)])
+  home.household.set_note(Note { slot: slot(1, :lunch), guests: 2 }, slot(1, :lunch).date)
+  choose(edit home, 1, :dinner, :okra)
+  expect week(home, 2) == ["4 of #3", "2 of #1"]
+}

@@ -6,7 +6,7 @@ import ./offers { Helping, Meal, Offer, offer }
 import ./power { Conditions }
 import ./rationing { Ask, Lot, Readiness, Shelf, shares, shares_after }
 import ./soup { Soup }
-import ./taste { Turn }
+import ./taste { Kept, Turn }
 import ./tub { Tub }
 
 // What the plan has left so far of the soups that were chosen, by the containers' numbers.
@@ -66,6 +66,14 @@ fn asks_for(soup: Soup, stock: [Offer], turn: Turn, now: Minute) -> List<Ask> {
   }
 
   asks
+}
+
+pub fn Reserve.kept(self, turn: Turn) -> List<Kept> {
+  List.filled_by(@asks.size - 1, at => Kept {
+    soup: @soup,
+    at: turn.meals[@asks[at + 1].meal].at,
+    portions: @served[at + 1],
+  })
 }
 
 // How many portions each meal would lose if the present one took these. Such lists compare by the

@@ -221,7 +221,7 @@ fn best_offer(
   }
 
   best = if current.is_near(now) or not chosen.is_empty() { readiest(spare) } else { spare }
-  best[taste.pick(best, found, turn)]
+  best[taste.pick(best, found, reserves.flat_map(it => it.kept(turn)), turn)]
 }
 
 // The soup that's outside the freezer, or else what comes out for an earlier meal anyway, or else

@@ -6,24 +6,32 @@ import ./soup { Soup }
 // The meal that's being filled, which still needs `wanted` portions, and what came before it.
 pub data Turn { meals: [Meal], index: Size, wanted: Size, recent: [Soup], helpings: [Helping] }
 
+// Portions of a soup that are being kept for a later meal, which is at this time.
+pub data Kept { soup: Soup, at: Int, portions: Int }
+
 // Returns a position in `offers`. The best offer wastes the least. After that, in order, it matches
 // what's on the table, differs from the last meal, can feed everyone, needs no thawing, is the soup
 // that has gone longest uneaten, and is the oldest. Waste is reckoned over all the `stock`, which
 // may have more than this meal is offered.
-pub fn pick(offers: [Offer], stock: [Offer], turn: Turn) -> Size {
+pub fn pick(offers: [Offer], stock: [Offer], kept: [Kept], turn: Turn) -> Size {
   require offers.size > 0
   claim result < offers.size
 
-  deadlines = slacks(stock, turn)
+  deadlines = slacks(stock, kept, turn)
   served = turn.recent + turn.helpings.map(it => it.soup)
   on_table = turn.soups_at(turn.index)
   previous = turn.previous_soups()
+  plentiful = Soup.all.filter(soup => {
+    unkept = total(stock, soup) - kept.sum(it => if it.soup == soup { it.portions } else { 0 })
+    min(total(offers, soup), unkept) >= turn.wanted
+  })
+
   ranks = offers.map(
     offer => (
       deadlines.sum(slack => slack.loss(offer, turn.wanted)),
       not on_table.has(offer.soup),
       previous.has(offer.soup),
-      offers.sum(it => if it.soup == offer.soup { it.portions } else { 0 }) < turn.wanted,
+      not plentiful.has(offer.soup),
       offer.is_untouched,
       served.find_last_where(soup => soup == offer.soup) else -1,
       offer.use_by,
@@ -39,11 +47,16 @@ pub fn pick(offers: [Offer], stock: [Offer], turn: Turn) -> Size {
   best
 }
 
-// How many more portions will be eaten by a deadline than have to be. It's negative if some soup
-// will be lost.
-data Slack { until: Int, portions: Int }
+fn total(offers: [Offer], soup: Soup) -> Int {
+  offers.sum(it => if it.soup == soup { it.portions } else { 0 })
+}
 
-fn slacks(offers: [Offer], turn: Turn) -> List<Slack> {
+// How many more portions will be eaten by a deadline than have to be. It's negative if some soup
+// will be lost. A meal that has its choice only helps to use up that soup, so each soup has a
+// `surplus`, which is what has to be eaten less what such meals will eat.
+data Slack { until: Int, portions: Int, surplus: List<Int> }
+
+fn slacks(offers: [Offer], kept: [Kept], turn: Turn) -> List<Slack> {
   later = turn.meals[turn.index + 1..]
   horizon = turn.meals[turn.meals.size - 1].at
   deadlines = Set.of(offers.map(it => it.use_by) + offers.map(it => it.rest_use_by))
@@ -51,8 +64,18 @@ fn slacks(offers: [Offer], turn: Turn) -> List<Slack> {
   for until in deadlines {
     if until > horizon { continue }
     eaten = turn.wanted + later.sum(meal => if meal.at <= until { meal.portions } else { 0 })
-    due = offers.sum(it => if it.use_by <= until { it.portions } else { 0 })
-    found.push(Slack { until, portions: eaten - due })
+    var surplus = List.filled(Soup.all.size, 0), chosen = 0
+    for it in offers {
+      if it.use_by <= until { surplus[Int(it.soup)] += it.portions }
+    }
+
+    for it in kept {
+      if it.at > until { continue }
+      surplus[Int(it.soup)] -= it.portions
+      chosen += it.portions
+    }
+
+    found.push(Slack { until, portions: eaten - chosen - surplus.sum(it => max(0, it)), surplus })
   }
 
   found
@@ -64,7 +87,8 @@ fn Slack.loss(self, offer: Offer, wanted: Size) -> Int {
   taken = min(wanted, offer.portions)
   was_due = if offer.use_by <= @until { offer.portions } else { 0 }
   still_due = if offer.rest_use_by <= @until { offer.portions - taken } else { 0 }
-  max(0, taken + still_due - was_due - @portions)
+  surplus = @surplus[Int(offer.soup)]
+  max(0, taken + max(0, surplus + still_due - was_due) - max(0, surplus) - @portions)
 }
 
 pub fn Turn.is_asked_later(self, soup: Soup) -> Bool {
