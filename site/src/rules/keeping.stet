@@ -12,7 +12,12 @@ import ./tub { Tub }
 // What the plan has left so far of the soups that were chosen, by the containers' numbers.
 pub type Larder { lots: Map<Int, (Soup, Lot)> }
 
-pub fn Larder.new(tubs: Map<Int, Tub>, conditions: Conditions, now: Minute, meals: [Meal]) -> Larder {
+pub fn Larder.new(
+  tubs: Map<Int, Tub>,
+  conditions: Conditions,
+  now: Minute,
+  meals: [Meal],
+) -> Larder {
   var lots = Map<Int, (Soup, Lot)>()
   for number, tub in tubs {
     last = meals.find_last_where(it => it.asks_for(tub.soup)) else continue

@@ -25,6 +25,7 @@ type Event =
   | take_out(tub: Few, portions: Few, fate: Fate)
   | serve
   | guests(meal: Few, count: Few)
+  | choose(meal: Few, is_okra: Bool)
   | cut(hours: Wait, is_over: Bool)
   | earlier_cut(hours: Wait, ago: Wait)
   | light
@@ -82,6 +83,11 @@ fn apply(edit home: Home, edit notebook: Map<Int, Entry>, event: Event, edit now
       Note { slot: outlook.menus[meal].slot, guests: count },
       outlook.menus[0].slot.date,
     )
+    :choose(meal, is_okra) => {
+      note = home.household.note(outlook.menus[meal - 1].slot)
+      choice = if is_okra { Soup.okra } else { :stew }
+      home.household.set_note(Note { ..note, choice }, outlook.menus[0].slot.date)
+    }
     :cut(hours, is_over) => home.log_cut(now - hours * hour, if is_over { now } else { none })
     :earlier_cut(hours, ago) => home.log_cut(now - (ago + hours) * hour, now - ago * hour)
     :light => home.end_cut(now)
@@ -128,14 +134,20 @@ fn expect_limits_kept(home: Home, notebook: Map<Int, Entry>, outlook: Outlook, n
 }
 
 // By the notebook, a meal that's less than six hours off is only sent to the freezer once all the
-// soup outside it that's within the limits has been taken.
+// soup outside it that's within the limits has been taken, unless a choice comes first.
 fn expect_ready_first(home: Home, notebook: Map<Int, Entry>, outlook: Outlook, now: Minute) {
   dark = dark_hours(home.cuts, home.limits, now / hour)
   var taken = Map<Int, Int>()
-  for menu in outlook.menus.filter(it => it.at - now < 6 * hour) {
+  for index, menu in outlook.menus {
+    if menu.at - now >= 6 * hour { break }
     for helping in menu.helpings { taken.get_or_insert(helping.tub, 0) += helping.portions }
-    if menu.helpings.all(it => notebook[it.tub].place() != :freezer) { continue }
+    frozen = menu.helpings.filter(it => notebook[it.tub].place() == :freezer)
     for number, tub in home.kitchen.tubs {
+      is_kept = outlook.menus[index + 1..].any(it => it.choice == tub.soup and it.wanted > 0)
+      could_replace =
+        frozen.any(it => if it.soup == menu.choice { tub.soup == it.soup } else { not is_kept })
+
+      if not could_replace { continue }
       expect notebook[number].place() == :freezer
         or notebook[number].is_past(home.limits, dark, menu.at / hour)
         or taken.get(number) == tub.portions.size
@@ -217,7 +229,7 @@ fn lived(take start: Home, events: [Event], from: Minute, fast: Int) -> (Home, M
   for number, tub in home.kitchen.tubs { notebook[number] = Entry(tub.place, 0) }
   for event in events {
     // The plan goes by the date, so these would differ between the two boards.
-    if event is :serve | :guests(..) { continue }
+    if event is :serve | :guests(..) | :choose(..) { continue }
 
     // The page logs no other cut while one is still on.
     if event is :cut(..) and home.open_cut() is not none { continue }
