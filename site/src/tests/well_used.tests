@@ -1,11 +1,13 @@
 import json
 import test_tabs { css, open_blank_tab }
 import ../clock
+import ../rules/calendar { Calendar }
 import ../rules/history { Place }
 import ../rules/home { Home }
+import ../rules/household { Note, Sitting, Slot }
 import ../rules/limits { day, hour }
 import ../rules/soup { Soup }
-import ./helpers { card, meal, named, named_in, open_home, past_limits, save }
+import ./helpers { card, meal, meal_lines, named, named_in, open_home, past_limits, save }
 
 with test_tabs
 
@@ -92,4 +94,35 @@ test "the largest pot is dished out late, and a meal from it is filled in and pu
   }
 
   expect tab.texts(css("[data-place=freezer] .total")) == ["379 portions"]
+}
+
+// Each soup's containers differ in size and age, and there's too little for the guests.
+test "every meal of the week is chosen for, some with the most guests, beside the largest pot" {
+  set_time_limit(180s)
+  var home = two_years_on()
+  number = home.kitchen.cook(:stew, 200, clock.now(), :stove)
+  home.dish_out(number, 1, List.filled(200, Place.freezer), clock.now())
+  for size in 1..=12 {
+    _ = home.kitchen.cook(:egusi, size, clock.now() - (16 + size) * day, :freezer)
+  }
+
+  days = Calendar.in_utc(clock.now()).days
+  for at in 0..14 {
+    note = Note {
+      slot: Slot { date: days[at / 2].date, sitting: Sitting.all[at % 2] },
+      choice: Soup.all[at % 3],
+      guests: if at >= 11 { 200 } else { 0 },
+    }
+
+    home.household.set_note(note, days[0].date)
+  }
+
+  tab = open_home(home)
+  expect tab.count(css(".choice")) == 14
+  tab.click(meal(1, "lunch"))
+  tab.type("Soup", "Stew")
+  tab.type("Guests", "200")
+  tab.click("Save")
+  expect meal_lines(tab, 1, "lunch")[0] == "Stew"
+  expect tab.count(css("[data-day='1'] .missing")) == 0
 }
