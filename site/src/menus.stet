@@ -23,6 +23,11 @@ pub fn sources(menu: Menu) -> Text {
 
 // What a meal has to say if it's planned with less of the chosen soup than it needs.
 pub fn unmet_choice(menu: Menu) -> Text? {
+  claim if menu.choice is some(choice) {
+    result is not none
+      or menu.helpings.sum(it => if it.soup == choice { it.portions } else { 0 }) >= menu.wanted
+  }
+
   name = (try menu.choice).label.lower_ascii()
   if menu.substitutes() > 0 {
     return "{menu.substitutes().with_noun("portion isn't", "portions aren't")} {name}"

@@ -111,6 +111,8 @@ fn Reserve.toll(self, lot: Lot, turn: Turn) -> Toll {
 
 // One for each offer.
 fn Larder.tolls(self, offers: [Offer], reserves: [Reserve], turn: Turn) -> List<Toll> {
+  claim result.size == offers.size
+
   var known = Map<(Soup, Lot), Toll>(), tolls = List<Toll>()
   for it in offers {
     if reserves.first_where(reserve => reserve.soup == it.soup) is some(reserve) {
@@ -127,11 +129,28 @@ fn Larder.tolls(self, offers: [Offer], reserves: [Reserve], turn: Turn) -> List<
 // The offers that take nothing from a later meal's choice, or if there are none, those that take
 // least. One is cut down if only part of it can be spared.
 pub fn Larder.spare(self, offers: [Offer], reserves: [Reserve], turn: Turn) -> List<Offer> {
+  claim every it in result {
+    any whole in offers {
+      it.portions <= whole.portions and it == Offer { ..whole, portions: it.portions }
+    }
+  }
+
+  claim result.is_empty() == offers.is_empty()
+  claim every it in offers { turn.is_asked_later(it.soup) or result.has(it) }
+
   tolls = @tolls(offers, reserves, turn)
   least = tolls.map(it => it.loss).min()
   var spare = List<Offer>()
   for at, it in offers {
-    if tolls[at].loss == least { spare.push(Offer { ..it, portions: tolls[at].portions }) }
+    invariant if spare.is_empty() {
+      every toll in tolls[..at] { toll.loss != least }
+    }
+
+    if not turn.is_asked_later(it.soup) {
+      spare.push(it)
+    } else if tolls[at].loss == least {
+      spare.push(Offer { ..it, portions: min(it.portions, tolls[at].portions) })
+    }
   }
 
   spare

@@ -7,7 +7,8 @@ import ./tub { Tub }
 
 // Anything frozen that a meal needs has to come out at `thaw_at`. `choice` is none if any soup
 // will do.
-pub data Meal { at: Minute, thaw_at: Minute, portions: Size, choice: Soup? = none } where thaw_at <= at
+pub data Meal { at: Minute, thaw_at: Minute, portions: Size, choice: Soup? = none }
+  where thaw_at <= at
 
 // A meal that's due, or nearer than this, is served from what's ready.
 const notice = 6 * hour
@@ -68,7 +69,7 @@ pub spec fn is_honest(
   now: Minute,
 ) -> Bool {
   found.soup == tub.soup
-    and found.portions == tub.portions.size - total_from(helpings, found.tub)
+    and found.portions <= tub.portions.size - total_from(helpings, found.tub)
     and found.thaw_at == thaw_time(found.tub, tub, meal, helpings)
     and not tub.is_past(conditions, now)
     and not as_served(tub, found.thaw_at).is_past(conditions, meal.at)
@@ -98,7 +99,9 @@ pub fn offer(
   now: Minute,
 ) -> Offer? {
   claim if result is some(found) {
-    found.tub == number and is_honest(found, tub, meal, helpings, conditions, now)
+    found.tub == number
+      and is_honest(found, tub, meal, helpings, conditions, now)
+      and found.portions == tub.portions.size - total_from(helpings, number)
   }
 
   claim (result is not none) == is_available(number, tub, meal, helpings, conditions, now)

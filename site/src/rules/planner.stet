@@ -55,21 +55,55 @@ spec fn is_sound(
   is_within_limits and is_thawed_once and is_in_stock
 }
 
-// If the meal is less than six hours off and draws on the freezer, then it and the meals before it
-// have had all the soup outside the freezer that the limits allow at that hour.
+// Whether the meal has to use up a ready soup before it has a frozen one. With no choices, that's
+// whenever it's less than six hours off.
+spec fn goes_before(ready: Soup, frozen: Soup, meals: [Meal], index: Int, now: Minute) -> Bool {
+  is_near = meals[index].at - now < 6 * 60
+  is_kept = any later in meals[index + 1..] { later.choice == ready and later.portions > 0 }
+  if meals[index].choice == frozen {
+    ready == frozen and (is_near or not is_kept)
+  } else {
+    is_near and not is_kept
+  }
+}
+
+// If the meal draws on the freezer, then it and the meals before it have had all the soup outside
+// the freezer that goes before that, and that the limits allow at that hour.
 spec fn has_ready_first(
   helpings: [Helping],
   index: Int,
-  at: Minute,
+  meals: [Meal],
   tubs: Map<Int, Tub>,
   conditions: Conditions,
   now: Minute,
 ) -> Bool {
-  if at - now < 6 * 60 and any it in helpings { it.meal == index and it.thaw_at is not none } {
-    every number, tub in tubs {
-      if tub.place != :freezer and may_serve(tub, none, conditions, now, at) {
-        total_from(helpings.filter(it => it.meal <= index), number) >= tub.portions.size
+  every frozen in helpings.filter(it => it.meal <= index) {
+    if frozen.meal == index and frozen.thaw_at is not none {
+      every number, tub in tubs {
+        if tub.place != :freezer
+            and may_serve(tub, none, conditions, now, meals[index].at)
+            and goes_before(tub.soup, frozen.soup, meals, index, now) {
+          total_from(helpings.filter(it => it.meal <= index), number) >= tub.portions.size
+        }
       }
+    }
+  }
+}
+
+// If the meal has any soup but its choice, then no container of that has any more for it. So none
+// was kept from it for a later meal.
+spec fn has_choice_first(
+  helpings: [Helping],
+  index: Int,
+  meal: Meal,
+  tubs: Map<Int, Tub>,
+  conditions: Conditions,
+  now: Minute,
+) -> Bool {
+  so_far = helpings.filter(it => it.meal <= index)
+  if any it in so_far { it.meal == index and it.soup != meal.choice } {
+    every number, tub in tubs {
+      tub.soup != meal.choice or not is_available(number, tub, meal, so_far, conditions, now)
     }
   }
 }
@@ -103,9 +137,11 @@ pub fn plan(
 
   claim is_sound(result, tubs, conditions, now, meals)
   claim every index, meal in meals { total_for(result, index) <= meal.portions }
-  claim every index, meal in meals {
-    has_ready_first(result, index, meal.at, tubs, conditions, now)
+  claim every index in 0..meals.size {
+    has_ready_first(result, index, meals, tubs, conditions, now)
   }
+
+  claim every index, meal in meals { has_choice_first(result, index, meal, tubs, conditions, now) }
 
   claim every index, meal in meals { is_filled(result, index, meal, tubs, conditions, now) }
 
@@ -118,7 +154,8 @@ pub fn plan(
     }
 
     invariant every at in 0..index {
-      has_ready_first(helpings, at, meals[at].at, tubs, conditions, now)
+      has_ready_first(helpings, at, meals, tubs, conditions, now)
+        and has_choice_first(helpings, at, meals[at], tubs, conditions, now)
         and is_filled(helpings, at, meals[at], tubs, conditions, now)
     }
 
@@ -132,7 +169,11 @@ pub fn plan(
 
       invariant total_for(helpings, index) + wanted == meal.portions
       invariant every at in 0..=index {
-        has_ready_first(helpings, at, meals[at].at, tubs, conditions, now)
+        has_ready_first(helpings, at, meals, tubs, conditions, now)
+      }
+
+      invariant every at in 0..=index {
+        has_choice_first(helpings, at, meals[at], tubs, conditions, now)
       }
 
       invariant every at in 0..index { is_filled(helpings, at, meals[at], tubs, conditions, now) }
@@ -157,13 +198,12 @@ pub fn plan(
         helpings.filter(it => it.meal <= at) == before.filter(it => it.meal <= at)
       }
 
-      prove every at in 0..index {
-        has_ready_first(helpings, at, meals[at].at, tubs, conditions, now)
-      }
+      prove every at in 0..index { has_ready_first(helpings, at, meals, tubs, conditions, now) }
 
       prove helpings.filter(it => it.meal <= index) == helpings
         and before.filter(it => it.meal <= index) == before
-      prove has_ready_first(helpings, index, meal.at, tubs, conditions, now)
+      prove has_ready_first(helpings, index, meals, tubs, conditions, now)
+      prove has_choice_first(helpings, index, meal, tubs, conditions, now)
       wanted -= portions
     }
   }
@@ -173,6 +213,32 @@ pub fn plan(
 
 // A meal can come back to a container, if the part that could be spared wasn't enough.
 fn add(edit helpings: List<Helping>, helping: Helping) {
+  // But for the portions, it's as if the helping had been put at the end.
+  spec before = old helpings
+  claim every tub: Int {
+    total_from(helpings, tub)
+      == total_from(before, tub) + if tub == helping.tub { helping.portions } else { 0 }
+  }
+
+  claim every meal: Int {
+    total_for(helpings, meal)
+      == total_for(before, meal) + if meal == helping.meal { helping.portions } else { 0 }
+  }
+
+  claim every it in helpings {
+    it == helping or any was in before { it == Helping { ..was, portions: it.portions } }
+  }
+
+  claim every meal in 0..helping.meal {
+    helpings.filter(it => it.meal <= meal) == before.filter(it => it.meal <= meal)
+  }
+
+  claim every tub: Int {
+    if tub != helping.tub {
+      helpings.first_where(it => it.tub == tub) == before.first_where(it => it.tub == tub)
+    }
+  }
+
   if helpings.find_where(it => it.meal == helping.meal and it.tub == helping.tub) is some(at) {
     helpings[at].portions += helping.portions
   } else {
@@ -197,9 +263,16 @@ fn best_offer(
     not is_available(number, tub, meal, turn.helpings, conditions, now)
   }
 
-  claim if meal.at - now < 6 * 60 and result is some(best) and best.thaw_at is not none {
+  claim if result is some(best) and best.soup != meal.choice {
     every number, tub in tubs {
-      if is_available(number, tub, meal, turn.helpings, conditions, now) {
+      tub.soup != meal.choice or not is_available(number, tub, meal, turn.helpings, conditions, now)
+    }
+  }
+
+  claim if result is some(best) and best.thaw_at is not none {
+    every number, tub in tubs {
+      if is_available(number, tub, meal, turn.helpings, conditions, now)
+          and goes_before(tub.soup, best.soup, turn.meals, turn.index, now) {
         thaw_time(number, tub, meal, turn.helpings) is not none
       }
     }
