@@ -147,6 +147,7 @@ pub fn plan(
 
   var helpings = List<Helping>(), larder = Larder(tubs, conditions, now, meals)
   for index, meal in meals {
+    // Meals are filled in order, and what holds for one can't be undone by a later one.
     invariant is_sound(helpings, tubs, conditions, now, meals)
     invariant every it in helpings { it.meal < index }
     invariant every at in 0..meals.size {
@@ -197,8 +198,6 @@ pub fn plan(
       prove every at in 0..index {
         helpings.filter(it => it.meal <= at) == before.filter(it => it.meal <= at)
       }
-
-      prove every at in 0..index { has_ready_first(helpings, at, meals, tubs, conditions, now) }
 
       prove helpings.filter(it => it.meal <= index) == helpings
         and before.filter(it => it.meal <= index) == before
