@@ -64,3 +64,83 @@ people, on a Saturday at 11 am.
 Of the other known limits, the cap on ways of sharing a soup cost no meal its choice in those 1,500 weeks.
 Seven rounds of splitting one container and pouring it back made a board of 66 KB, which still worked.
 I didn't try setting a real device's clock back.
+
+## 9 January 2027: a second look, where the first didn't
+
+I drove the built page in Chromium, in Lagos time, with the page's clock run fast and set back. I tried
+limits other than the starting ones, the previews, double clicks and taps, copies that were cut short,
+doubled or from a later clock, Yoruba names, and 600 containers, where a change takes a second or two.
+I also chose, some 150,000 times, the soup that a meal already had, and it never lost it. And I followed
+80,000 plans, pressing **Take out** whenever the board said to. I saw no panic and no total that didn't add up.
+
+Each case below was seen on the page, and starts as those above do. "The three pots" are the ticket's.
+
+### Bugs
+
+**1. With no choices made, every dinner is short while the freezer is full.** This goes further than bug 1
+above, which needed a choice.
+
+- Input: set "Out of the freezer, in all" to 1 day. Cook 20 egusi, and at 2 pm freeze it all in twos.
+- Right answer: ten meals in a row are fed, to Wednesday dinner. Each container has 21 hours left out of
+  the freezer, and soup "needs no set hours to thaw". The second "Must hold" asks for this, though the
+  first says that plans with no choices stay as they are, so the owner may have to say which gives way.
+- What it did: **each dinner from Sunday to Friday is "2 short", while every lunch has egusi**, and the
+  next cooking day is "Tomorrow". Follow the plan, and on Sunday at 7 am the board gives #4 to Sunday
+  dinner after all, and says that soup runs short at Monday dinner.
+
+**2. The preview says that nothing changes, when guests leave a meal short.**
+
+- Input: the three pots. Open Tuesday lunch, the last meal that's fed, and type 6 guests.
+- Right answer: the dialog says that a meal changes, and the week then marks it. It was fed and now isn't,
+  and README.md says that when guests come the board "shows what changed".
+- What it did: **"8 portions for this meal. This week's meals stay as they are."** After Save, Tuesday
+  lunch is "6 short", and no meal is marked as changed.
+
+**3. Clearing missed meals under a fast clock cancels the coming meals, or loses their choices and guests.**
+
+- Input: the three pots. Set the device's date to Tuesday, and press "No soup at any of them" on the six
+  missed meals. Put the date right, and agree to "The clock is right".
+- Right answer: the week is as it was. README.md says "whatever was dated in the future goes back", and a
+  meal that a fast clock recorded as eaten doesn't cancel the real one.
+- What it did: **all six meals from today's lunch to Monday dinner are "Other food"**, there's nothing to
+  thaw tonight, and the cooking day moves from Tuesday to Friday. Undo is off.
+- Or first choose okra and add 3 guests for Monday dinner, and set the date a month ahead. After the same
+  presses, **the choice and the guests are gone**, and no question mentioned them. The ticket says "A choice
+  stays until I change it".
+
+**4. Soup that would be eaten in time is said to have "no meal within your limits".**
+
+- Input: set "Since cooking, even if frozen" to 90 days. Cook 60 egusi and 60 okra, and freeze them in
+  twos. Cook 60 stew, and do the same.
+- Right answer: no warning. Two people eat the 180 portions in 45 days.
+- What it did: the last dialog says **"14 portions would have no meal within your limits."** Twenty cards
+  then say "2 unplanned" under "Limit in 90 days". A cook could give that soup away. After eleven days of
+  following the plan, none is unplanned and none is past a limit.
+
+### For the owner to decide
+
+1. **A copy from a phone whose clock is ahead can't be undone.** With the three pots, open a copy in which
+   soup was cooked an hour from now, and press Undo at once. It's refused with "This device's clock is
+   behind", and "The clock is right" then turns Undo off. The three pots are gone, unless they were saved.
+   Should Undo be allowed here, or the question say that it won't be?
+2. **A pretend cut in the sample ruins a real board.** Save the three pots. On Sunday at 1 pm, on a new
+   phone, log a 25-hour cut in the sample, as its banner invites, and open the copy. All seven containers
+   are past the limits, with "Discard 14 portions". The question says that cuts are kept, and Remove mends
+   it. Should the sample's cuts be dropped?
+3. **Last night's cut can't be logged while the light is off again.** With a cut that's still on, Power cut
+   only offers to end or remove it. So the fridge's soup stays in the plan until you do one of those, and
+   log the earlier cut.
+4. **A short limit on thawed soup leaves no time to eat.** Set it to 12 hours. Soup for Sunday lunch is to
+   come out at 1 am. Do that, and at 1:01 pm it's past the limit and the board asks for another container,
+   though lunch "stays open until 4". Should it come out late enough to last the meal?
+5. **A choice can go unmet when it could have been met** (a known limit). Cook and freeze, each whole, 7
+   egusi, 8 stew and 2 okra, and choose okra for Tuesday dinner. Tuesday lunch has the okra, the dinner is
+   "2 short", and 3 stew are unplanned. Also choose stew for Saturday lunch, and all eight meals are fed,
+   with okra last. On boards with soup of mixed ages, a second choice met 128 of 15,428 unmet ones.
+6. **Doing as the board says can cost a meal** (the planner is greedy). Cook, each in one container, 4 stew,
+   4 okra, 8 okra and 3 stew, with #2 in the fridge and the rest frozen. All 19 portions are planned. Press
+   **Take out** for #1, "Now, for today's dinner". Lunch takes it instead, Wednesday lunch goes short, and #3
+   has "3 unplanned". Taking soup out made the plan worse 178 times in those 80,000.
+
+Of the other known limits, the thirteenth round of splitting one container and pouring it back filled the
+browser's storage. The page then said that changes couldn't be saved.
