@@ -1,8 +1,8 @@
-// These begin at 11 am on Saturday 6 March, with two people. Egusi is in #1 to #4, okra in #5, and
-// stew in #6 and #7, two portions in each. #1 is in the fridge, and the rest are in the freezer.
+// These begin at 11 am on Saturday 6 March, with two people.
 import test_tabs { BrowserTab, css }
 import ./helpers {
-  begin_taking, leave, meal, meal_lines, named_in, open_on_saturday, put_away, save,
+  begin_taking, choose, leave, meal, meal_lines, meals, named_in, put_away, save, thaws_on,
+  with_three_pots,
 }
 
 with test_tabs
@@ -12,34 +12,8 @@ const sunday = 7
 const monday = 8
 const thursday = 11
 
-fn with_three_pots() -> BrowserTab {
-  tab = open_on_saturday()
-  put_away(tab, "Egusi", 8, 2, 1)
-  put_away(tab, "Okra", 2, 2, 0)
-  put_away(tab, "Stew", 4, 2, 0)
-  tab
-}
-
-// Returns what the dialog said that the meal would have.
-fn choose(tab: BrowserTab, day: Int, sitting: Str, soup: Str) -> ignorable List<Text> {
-  tab.click(meal(day, sitting))
-  tab.type("Soup", soup)
-  said = tab.texts(css(".serving p"))
-  tab.click("Save")
-  said
-}
-
 fn mark(tab: BrowserTab, day: Int, sitting: Str) -> List<Text> {
   tab.texts(css("[data-day='{day}'] [data-meal={sitting}] .choice"))
-}
-
-fn thaws_on(tab: BrowserTab, day: Int) -> List<Text> { tab.texts(css("[data-day='{day}'] .thaw")) }
-
-// One line for each meal, from Saturday's lunch on.
-fn meals(tab: BrowserTab, count: Size) -> List<Text> {
-  List.filled_by(count, at => {
-    meal_lines(tab, saturday + at / 2, if at % 2 == 0 { "lunch" } else { "dinner" }).join(", ")
-  })
 }
 
 // Which of these meals have okra, counting from 0.

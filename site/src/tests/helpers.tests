@@ -90,6 +90,61 @@ pub fn with_two_containers() -> BrowserTab {
   tab
 }
 
+// Egusi is in #1 to #4, okra in #5, and stew in #6 and #7, two portions in each. #1 is in the
+// fridge, and the rest are in the freezer.
+pub fn with_three_pots() -> BrowserTab {
+  tab = open_on_saturday()
+  put_away(tab, "Egusi", 8, 2, 1)
+  put_away(tab, "Okra", 2, 2, 0)
+  put_away(tab, "Stew", 4, 2, 0)
+  tab
+}
+
+// Okra #1 has just been frozen, after 77 hours in the fridge. Egusi is in #2 and #3 in the fridge,
+// and #4 in the freezer. There are two portions in each.
+pub fn with_okra_frozen_late() -> BrowserTab {
+  tab = open_on_saturday()
+  for step in ["Cook a pot", css("dialog button", text: "Okra"), "Cooked earlier"] {
+    tab.click(step)
+  }
+
+  tab.type("Portions", "2")
+  tab.type("Cooked at", "2027-03-03T06:00")
+  tab.click("Add the pot")
+  tab.type("Containers for the fridge", "0")
+  tab.click("Put away")
+  put_away(tab, "Egusi", 6, 2, 2)
+  tab
+}
+
+// Returns what the dialog said that the meal would have.
+pub fn choose(tab: BrowserTab, day: Int, sitting: Str, soup: Str) -> ignorable List<Text> {
+  tab.click(meal(day, sitting))
+  tab.type("Soup", soup)
+  said = tab.texts(css(".serving p"))
+  tab.click("Save")
+  said
+}
+
+// One line for each meal, from lunch on Saturday 6 March.
+pub fn meals(tab: BrowserTab, count: Size) -> List<Text> {
+  List.filled_by(count, at => {
+    meal_lines(tab, 6 + at / 2, if at % 2 == 0 { "lunch" } else { "dinner" }).join(", ")
+  })
+}
+
+pub fn thaws_on(tab: BrowserTab, day: Int) -> List<Text> {
+  tab.texts(css("[data-day='{day}'] .thaw"))
+}
+
+// The wait lets the toast go.
+pub fn set_limit(tab: BrowserTab, label: Str, number: Int) {
+  tab.click("Household")
+  tab.type(label, "{number}")
+  for step in ["Save limits", "Board"] { tab.click(step) }
+  wait(6s)
+}
+
 // The times are in March, as in "07T15:30".
 pub fn log_cut_between(tab: BrowserTab, from: Str, until: Str) {
   tab.click("Power cut")
