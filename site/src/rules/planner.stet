@@ -122,6 +122,25 @@ spec fn is_filled(
   }
 }
 
+// The meal has all that it asks for, or else no container that's still frozen by then could have
+// fed it, whenever it came out.
+spec fn leaves_none_frozen(
+  helpings: [Helping],
+  index: Int,
+  meal: Meal,
+  tubs: Map<Int, Tub>,
+  conditions: Conditions,
+  now: Minute,
+) -> Bool {
+  total_for(helpings, index) == meal.portions or every number, tub in tubs {
+    if tub.place == :freezer
+        and tub.is_up_to_date(conditions, now)
+        and not (any it in helpings { it.tub == number and it.meal <= index }) {
+      every out in now..=meal.at { tub.moved(:thawing, out).is_past(conditions, meal.at) }
+    }
+  }
+}
+
 // `meals` are in order, and `recent` is the soups that were eaten last, oldest first.
 pub fn plan(
   tubs: Map<Int, Tub>,
@@ -144,6 +163,9 @@ pub fn plan(
   claim every index, meal in meals { has_choice_first(result, index, meal, tubs, conditions, now) }
 
   claim every index, meal in meals { is_filled(result, index, meal, tubs, conditions, now) }
+  claim every index, meal in meals {
+    leaves_none_frozen(result, index, meal, tubs, conditions, now)
+  }
 
   var helpings = List<Helping>(), larder = Larder(tubs, conditions, now, meals)
   for index, meal in meals {

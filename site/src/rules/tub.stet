@@ -205,6 +205,12 @@ pub spec fn Tub.is_cooked_as_early_as(self, other: Tub) -> Bool {
   }
 }
 
+// Neither a move of its own nor a cut is dated after now. The board's time sees to that.
+pub spec fn Tub.is_up_to_date(self, conditions: Conditions, now: Minute) -> Bool {
+  (every past in @histories { past.since <= now })
+    and every spell in conditions.spells { spell.until <= now }
+}
+
 pub fn Tub.is_over(self, limit: Limit, conditions: Conditions, at: Minute) -> Bool {
   @clock(limit, conditions, at) > conditions.limits.minutes(limit)
 }
