@@ -28,7 +28,8 @@ fn week(choices: [(Position, Few, Soup)]) -> List<Meal> {
     chosen = choices.first_where(it => it.0 == index)
     Meal {
       at: at(1 + index / 2, 13 + index % 2 * 6),
-      thaw_at: max(now, at(1 + index / 2, -3)),
+      closes_at: at(1 + index / 2, 16 + index % 2 * 8),
+      thaw_from: max(now, at(1 + index / 2, -3)),
       portions: chosen.map(it => Size(it.1)) else 2,
       choice: chosen.map(it => it.2),
     }
@@ -36,7 +37,7 @@ fn week(choices: [(Position, Few, Soup)]) -> List<Meal> {
 }
 
 fn lasts(tub: Tub, opener: Meal, meal: Meal) -> Bool {
-  served = if tub.place == :freezer { tub.moved(:thawing, opener.thaw_at) } else { tub }
+  served = if tub.place == :freezer { tub.moved(:thawing, opener.thaw_from) } else { tub }
   not served.is_past(calm, meal.at)
 }
 

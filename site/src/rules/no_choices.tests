@@ -1,5 +1,6 @@
 // The planner as it was before a soup could be chosen. Don't bring it up to date with the real one,
-// since a board with no choices has to keep getting these plans.
+// since a board with no choices has to keep getting these plans. The two share `offer`, so they
+// agree on when a container comes out, which thawing.tests checks.
 import ./examples { at }
 import ./history { History, Place }
 import ./limits { Limits, Minute, day, hour }
@@ -91,7 +92,8 @@ test "with no choices, every plan is as it was before there were any" (
 
   meals = List.filled_by(14, index => Meal {
     at: max(now, at(1 + index / 2, 13 + index % 2 * 6)),
-    thaw_at: max(now, at(1 + index / 2, -3)),
+    closes_at: max(now, at(1 + index / 2, 16 + index % 2 * 8)),
+    thaw_from: max(now, at(1 + index / 2, -3)),
     portions: appetites.get(index) else 2,
   })
 

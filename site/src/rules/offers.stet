@@ -1,14 +1,21 @@
 // What may be served at a meal. Every helping in a plan comes through here.
 import ./deadline
-import ./limits { Minute, hour }
+import ./limits { Limit, Minute, hour }
 import ./power { Conditions }
 import ./soup { Soup }
-import ./tub { Tub }
+import ./tub { Tub, thawed_soup_is_past, waiting_never_resets_age }
 
-// Anything frozen that a meal needs has to come out at `thaw_at`. `choice` is none if any soup
-// will do.
-pub data Meal { at: Minute, thaw_at: Minute, portions: Size, choice: Soup? = none }
-  where thaw_at <= at
+part proofs/offers
+
+// Anything frozen that a meal needs comes out at `thaw_from`, unless its limits need a later time.
+// `choice` is none if any soup will do.
+pub data Meal {
+  at: Minute,
+  closes_at: Minute,
+  thaw_from: Minute,
+  portions: Size,
+  choice: Soup? = none,
+} where thaw_from <= at <= closes_at
 
 // A meal that's due, or nearer than this, is served from what's ready.
 const notice = 6 * hour
@@ -17,6 +24,18 @@ pub fn Meal.is_near(self, now: Minute) -> Bool { @at - now < notice }
 
 // A meal that needs no portions keeps none back.
 pub fn Meal.asks_for(self, soup: Soup) -> Bool { @choice == soup and @portions > 0 }
+
+// When a frozen container comes out, if this is the first meal that it feeds. That's just late
+// enough for it to last until the meal closes, or else the meal's hour.
+fn Meal.thaw_at(self, tub: Tub, conditions: Conditions) -> Minute {
+  claim @thaw_from <= result <= @at
+
+  // No time is late enough if its thawing clock is running already, and will run out by then.
+  if tub.is_over(:thawed, conditions, @closes_at) { return @at }
+  limits = conditions.limits
+  unfrozen_left = limits.minutes(:unfrozen) - tub.clock(:unfrozen, conditions, @at)
+  (@closes_at - min(unfrozen_left, limits.minutes(:thawed))).clamp(@thaw_from, @at)
+}
 
 // Some portions from one container, for the meal at this position. `thaw_at` is when the container
 // is to leave the freezer, if it's there now.
@@ -55,9 +74,19 @@ pub data Offer {
 }
 
 // A frozen container comes out for the first meal that has any of it.
-pub spec fn thaw_time(number: Int, tub: Tub, meal: Meal, helpings: [Helping]) -> Minute? {
+pub spec fn thaw_time(
+  number: Int,
+  tub: Tub,
+  meal: Meal,
+  helpings: [Helping],
+  conditions: Conditions,
+) -> Minute? {
   earlier = helpings.first_where(it => it.tub == number)?.thaw_at
-  if tub.place == :freezer and earlier is none { some(meal.thaw_at) } else { earlier }
+  if tub.place == :freezer and earlier is none {
+    some(meal.thaw_at(tub, conditions))
+  } else {
+    earlier
+  }
 }
 
 pub spec fn is_honest(
@@ -70,7 +99,7 @@ pub spec fn is_honest(
 ) -> Bool {
   found.soup == tub.soup
     and found.portions <= tub.portions.size - total_from(helpings, found.tub)
-    and found.thaw_at == thaw_time(found.tub, tub, meal, helpings)
+    and found.thaw_at == thaw_time(found.tub, tub, meal, helpings, conditions)
     and not tub.is_past(conditions, now)
     and not as_served(tub, found.thaw_at).is_past(conditions, meal.at)
 }
@@ -86,7 +115,9 @@ pub spec fn is_available(
 ) -> Bool {
   total_from(helpings, number) < tub.portions.size
     and not tub.is_past(conditions, now)
-    and not as_served(tub, thaw_time(number, tub, meal, helpings)).is_past(conditions, meal.at)
+    and if as_served(tub, thaw_time(number, tub, meal, helpings, conditions)) returns served {
+      not served.is_past(conditions, meal.at)
+    }
 }
 
 // What can be had from one container, after the `helpings` that are planned already.
@@ -111,7 +142,7 @@ pub fn offer(
 
   thawed_earlier = helpings.first_where(it => it.tub == number)?.thaw_at
   is_untouched = tub.place == :freezer and thawed_earlier is none
-  thaw_at = if is_untouched { some(meal.thaw_at) } else { thawed_earlier }
+  thaw_at = if is_untouched { some(meal.thaw_at(tub, conditions)) } else { thawed_earlier }
   served = as_served(tub, thaw_at)
   if served.is_past(conditions, meal.at) { return none }
 

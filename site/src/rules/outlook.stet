@@ -88,7 +88,8 @@ pub fn Outlook.of(home: Home, calendar: Calendar) -> Outlook {
       menu = empty_menu(home, day, sitting, calendar.now)
       meals.push(Meal {
         at: menu.at,
-        thaw_at: thaw_time(home, day, menu.at, calendar.now),
+        closes_at: max(calendar.now, day.closes_at(sitting)),
+        thaw_from: max(calendar.now, day.night_before()),
         portions: menu.wanted,
         choice: menu.choice,
       })
@@ -128,11 +129,6 @@ fn empty_menu(home: Home, day: Day, sitting: Sitting, now: Minute) -> Menu {
   Menu { slot, at: max(now, day.served_at(sitting)), is_over, wanted, choice, helpings: [] }
 }
 
-// Soup comes out the night before, unless that has gone by or is too early for the family's limit.
-fn thaw_time(home: Home, day: Day, meal_at: Minute, now: Minute) -> Minute {
-  max(now, max(day.night_before(), meal_at - home.limits.minutes(:thawed)))
-}
-
 pub fn Menu.short(self) -> Int { @wanted - @helpings.sum(it => it.portions) }
 
 // How many portions of other soups stand in for the one that was chosen.
@@ -165,6 +161,7 @@ pub fn Outlook.meals_from(self, tub: Int) -> List<Slot> {
   @helpings.filter(it => it.tub == tub).map(it => @menus[it.meal].slot)
 }
 
+// Earliest first, which needn't be the order of their meals.
 pub fn Outlook.thaws(self) -> List<Thaw> {
   // The cook is told to thaw all that the plan needs, at the plan's own times.
   claim every helping in @helpings {
@@ -182,5 +179,5 @@ pub fn Outlook.thaws(self) -> List<Thaw> {
     thaws.push(Thaw { tub: helping.tub, soup: helping.soup, at, meal: @menus[helping.meal].slot })
   }
 
-  thaws
+  thaws.sorted_by(it => it.at)
 }

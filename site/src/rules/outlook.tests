@@ -1,6 +1,6 @@
 import ./examples { at, couple, on, slot }
 import ./household { Note }
-import ./limits { day }
+import ./limits { day, hour }
 
 fn Outlook.first_soups(self, count: Size) -> List<Text> {
   @menus[..count].map(menu => menu.soups().map(it => it.name).join("+"))
@@ -17,7 +17,7 @@ test "frozen soup comes out the night before, or now if that has gone by" {
 test "a short limit on thawed soup makes it come out later" {
   var home = couple([(:okra, 2, :freezer)])
   home.limits.thawed_hours = 5
-  expect Outlook.of(home, on(1, 9)).thaws()[0].at == at(1, 9)
+  expect Outlook.of(home, on(1, 9)).thaws()[0].at == at(1, 11)
   home.take_out(
     home.kitchen.cook(:stew, 2, at(1, 8), :fridge),
     2,
@@ -25,7 +25,18 @@ test "a short limit on thawed soup makes it come out later" {
     slot(1, :lunch),
     at(1, 9),
   )
-  expect Outlook.of(home, on(1, 9)).thaws()[0].at == at(1, 14)
+  expect Outlook.of(home, on(1, 9)).thaws()[0].at == at(1, 19)
+}
+
+// The okra has had 90 of its 96 hours out of the freezer.
+test "the list of what to thaw is in order of time, though a later meal's soup comes out first" {
+  var home = couple([(:stew, 2, :freezer)])
+  home.put(home.kitchen.cook(:okra, 2, at(1, 8) - 90 * hour, :fridge), :freezer, at(1, 8))
+  home.household.set_note(Note { slot: slot(2, :lunch), choice: :okra }, slot(2, :lunch).date)
+  expect Outlook.of(home, on(2, 0)).thaws() == [
+    Thaw { tub: 1, soup: :stew, at: at(2, 0), meal: slot(2, :dinner) },
+    Thaw { tub: 2, soup: :okra, at: at(2, 10), meal: slot(2, :lunch) },
+  ]
 }
 
 test "a late meal is judged by the time now, and not by when it was due" {

@@ -10,6 +10,8 @@ import ./soup { Soup }
 import ./taste
 import ./tub { Tub }
 
+part proofs/planner
+
 // The container is within every limit now, and will still be at the meal, after any thawing.
 pub spec fn may_serve(
   tub: Tub,
@@ -136,7 +138,9 @@ spec fn leaves_none_frozen(
     if tub.place == :freezer
         and tub.is_up_to_date(conditions, now)
         and not (any it in helpings { it.tub == number and it.meal <= index }) {
-      every out in now..=meal.at { tub.moved(:thawing, out).is_past(conditions, meal.at) }
+      every out in now..=meal.at {
+        if tub.moved(:thawing, out) returns served { served.is_past(conditions, meal.at) }
+      }
     }
   }
 }
@@ -149,7 +153,7 @@ pub fn plan(
   meals: [Meal],
   recent: [Soup],
 ) -> List<Helping> {
-  require every meal in meals { now <= meal.thaw_at }
+  require every meal in meals { now <= meal.thaw_from }
   require every later in 0..meals.size {
     every earlier in 0..later { meals[earlier].at <= meals[later].at }
   }
@@ -229,6 +233,12 @@ pub fn plan(
     }
   }
 
+  prove every index, meal in meals {
+    leaves_none_frozen(helpings, index, meal, tubs, conditions, now)
+  } by {
+    filled_leaves_none_frozen(helpings, index, meal, tubs, conditions, now)
+  }
+
   helpings
 }
 
@@ -294,7 +304,7 @@ fn best_offer(
     every number, tub in tubs {
       if is_available(number, tub, meal, turn.helpings, conditions, now)
           and goes_before(tub.soup, best.soup, turn.meals, turn.index, now) {
-        thaw_time(number, tub, meal, turn.helpings) is not none
+        thaw_time(number, tub, meal, turn.helpings, conditions) is not none
       }
     }
   }

@@ -20,7 +20,8 @@ fn stock(entries: [(Soup, Size, Place, Int)]) -> Map<Int, Tub> {
 fn dinners(portions: [Size]) -> List<Meal> {
   List.filled_by(portions.size, at => Meal {
     at: today + at * day + 19 * hour,
-    thaw_at: max(today, today + at * day - 3 * hour),
+    closes_at: today + (at + 1) * day,
+    thaw_from: max(today, today + at * day - 3 * hour),
     portions: portions[at],
   })
 }
@@ -111,7 +112,7 @@ test "a meal is short only if all that's left over is past a limit by then" (
     so_far = helpings.filter(it => it.meal <= index)
     for number, tub in tubs {
       if planned_from(so_far, number) == tub.portions.size { continue }
-      thaw_at = so_far.first_where(it => it.tub == number)?.thaw_at else meal.thaw_at
+      thaw_at = so_far.first_where(it => it.tub == number)?.thaw_at else meal.at
       served = if tub.place == :freezer { tub.moved(:thawing, thaw_at) } else { tub }
       expect served.is_past(calm, meal.at)
     }

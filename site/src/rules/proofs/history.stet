@@ -138,3 +138,29 @@ pub proof fn a_late_move_is_the_same_move(
   claim past.moved(place, entered).previous_move() == past.since
   claim past.moved(place, entered).backdated(at) == past.moved(place, at)
 }
+
+// Coming out of the freezer adds to two of the clocks, and leaves the rest as they would have been.
+pub proof fn thawing_adds_to_two_clocks(
+  past: History,
+  limit: Limit,
+  conditions: Conditions,
+  out: Minute,
+  at: Minute,
+) {
+  require past.place == :freezer and past.since <= out <= at
+  require every spell in conditions.spells { spell.until <= out }
+
+  spec frozen = past.clock(limit, conditions, at)
+  claim past.moved(:thawing, out).clock(limit, conditions, at) == match limit {
+    :unfrozen => frozen + at - out
+    :thawed => max(frozen, at - out)
+    else => frozen
+  }
+
+  moved = past.moved(:thawing, out)
+  stays_are_in_order(past, past.earlier.size)
+  prove every spell in conditions.spells {
+    moved.cut_clock(limit, spell, conditions.limits, at)
+      == past.cut_clock(limit, spell, conditions.limits, at)
+  }
+}

@@ -125,3 +125,31 @@ pub proof fn age_goes_by_cooking(tub: Tub, other: Tub, conditions: Conditions, n
   require tub.is_cooked_as_early_as(other)
   claim tub.clock(:age, conditions, now) >= other.clock(:age, conditions, now)
 }
+
+// Whether frozen soup is past the limits at `at`, if it comes out at `out`.
+pub proof fn thawed_soup_is_past(tub: Tub, conditions: Conditions, out: Minute, at: Minute) {
+  require tub.place == :freezer and tub.is_up_to_date(conditions, out) and out <= at
+  claim tub.moved(:thawing, out).is_past(conditions, at)
+    == (tub.is_past(conditions, at)
+      or at - out > conditions.limits.minutes(:thawed)
+      or tub.clock(:unfrozen, conditions, at) + at - out > conditions.limits.minutes(:unfrozen))
+
+  moved = tub.moved(:thawing, out)
+  prove every limit: Limit {
+    moved.clock(limit, conditions, at) == match limit {
+      :unfrozen => tub.clock(limit, conditions, at) + at - out
+      :thawed => max(tub.clock(limit, conditions, at), at - out)
+      else => tub.clock(limit, conditions, at)
+    }
+  } by {
+    prove every i in 0..tub.histories.size {
+      moved.histories[i].clock(limit, conditions, at) == match limit {
+        :unfrozen => tub.histories[i].clock(limit, conditions, at) + at - out
+        :thawed => max(tub.histories[i].clock(limit, conditions, at), at - out)
+        else => tub.histories[i].clock(limit, conditions, at)
+      }
+    } by {
+      history.thawing_adds_to_two_clocks(tub.histories[i], limit, conditions, out, at)
+    }
+  }
+}
