@@ -1,5 +1,5 @@
 import test_tabs { css, open_tab }
-import ./helpers { meal, meal_lines }
+import ./helpers { meal, meal_lines, with_three_pots }
 
 with test_tabs
 
@@ -55,4 +55,23 @@ test "a half-filled meal is forgotten when it's closed" {
   tab.press("escape")
   tab.click(meal(2, "lunch"))
   expect tab.value("Guests") == "0" and tab.is_disabled("Undo")
+}
+
+// The soup runs out after lunch on Tuesday the 9th.
+test "a meal counts as changed when it becomes more or less short" {
+  set_time_limit(120s)
+  tab = with_three_pots()
+  for (day, guests, lines) in [
+    (9, 6, "Egusi, 2 from #4, 6 short"),
+    (10, 1, "No soup yet, 3 short"),
+    (9, 0, "Egusi, 2 from #4"),
+  ] {
+    tab.click(meal(day, "lunch"))
+    tab.type("Guests", "{guests}")
+    expect tab.texts(css(".effects li")) == ["1 meal changes this week."]
+    tab.click("Save")
+    expect meal_lines(tab, day, "lunch").join(", ") == lines
+    expect tab.texts(css("[data-day='{day}'] [data-meal=lunch] .was")) == ["Changed"]
+    expect tab.count(css(".meal.changed")) == 1
+  }
 }
