@@ -22,6 +22,14 @@ pub data Changes {
 }
 
 pub fn compare(before: Home, after: Home, calendar: Calendar) -> Changes {
+  // A meal is left out only if it needs as much as it did, and gets the same from each container.
+  claim if Outlook.of(before, calendar) returns was and Outlook.of(after, calendar) returns now {
+    every at, menu in was.this_week() {
+      (any it in result.meals { it.slot == menu.slot })
+        or (menu.wanted == now.menus[at].wanted and menu.sources() == now.menus[at].sources())
+    }
+  }
+
   (earlier, later) = (Outlook.of(before, calendar), Outlook.of(after, calendar))
   var lost = List<Int>(), softened = List<Int>()
   for number in after.arranged() {
