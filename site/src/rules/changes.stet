@@ -5,11 +5,12 @@ import ./forecast { forecast }
 import ./home { Home }
 import ./household { Slot }
 import ./limits { Minute }
-import ./outlook { Outlook }
+import ./outlook { Menu, Outlook }
 import ./soup { Soup }
 import ./spoilage { is_spoiled, spoiled_soup_is_past }
 
-// A meal of the coming week that's now filled differently, and the soups that it had before.
+// A meal of the coming week that's now filled differently, or is more or less short, and the soups
+// that it had before.
 pub data Replanned { slot: Slot, was: List<Soup> }
 
 pub data Changes {
@@ -21,13 +22,15 @@ pub data Changes {
   cook_on: time.Date?,
 }
 
+// A meal is left out only if it needs as much as it did, and gets the same from each container.
+spec fn is_listed_or_same(meals: [Replanned], was: Menu, now: Menu) -> Bool {
+  (any it in meals { it.slot == was.slot })
+    or (was.wanted == now.wanted and was.sources() == now.sources())
+}
+
 pub fn compare(before: Home, after: Home, calendar: Calendar) -> Changes {
-  // A meal is left out only if it needs as much as it did, and gets the same from each container.
   claim if Outlook.of(before, calendar) returns was and Outlook.of(after, calendar) returns now {
-    every at, menu in was.this_week() {
-      (any it in result.meals { it.slot == menu.slot })
-        or (menu.wanted == now.menus[at].wanted and menu.sources() == now.menus[at].sources())
-    }
+    every at, menu in was.this_week() { is_listed_or_same(result.meals, menu, now.menus[at]) }
   }
 
   (earlier, later) = (Outlook.of(before, calendar), Outlook.of(after, calendar))
@@ -45,7 +48,11 @@ pub fn compare(before: Home, after: Home, calendar: Calendar) -> Changes {
 
   var meals = List<Replanned>()
   for at, menu in earlier.this_week() {
-    if menu.sources() != later.menus[at].sources() {
+    invariant every done in 0..at {
+      is_listed_or_same(meals, earlier.menus[done], later.menus[done])
+    }
+
+    if menu.sources() != later.menus[at].sources() or menu.short() != later.menus[at].short() {
       meals.push(Replanned { slot: menu.slot, was: menu.soups() })
     }
   }

@@ -141,6 +141,8 @@ pub fn Menu.soups(self) -> List<Soup> { @helpings.map(it => it.soup) }
 
 // Each container's number, and how many portions come from it.
 pub fn Menu.sources(self) -> List<(Int, Size)> {
+  claim result.sum(it => it.1) == @helpings.sum(it => it.portions)
+
   @helpings.map(it => (it.tub, it.portions)).sorted()
 }
 
