@@ -1,8 +1,8 @@
 // These begin at 11 am on Saturday 6 March, with two people.
 import test_tabs { BrowserTab, css }
 import ./helpers {
-  begin_taking, choose, leave, meal, meal_lines, meals, named_in, put_away, save, thaws_on,
-  with_three_pots,
+  begin_taking, choose, leave, meal, meal_lines, meals, named_in, open_on_saturday, put_away, save,
+  thaws_on, with_okra_frozen_late, with_three_pots,
 }
 
 with test_tabs
@@ -10,6 +10,7 @@ with test_tabs
 const saturday = 6
 const sunday = 7
 const monday = 8
+const wednesday = 10
 const thursday = 11
 
 fn mark(tab: BrowserTab, day: Int, sitting: Str) -> List<Text> {
@@ -151,4 +152,44 @@ test "a choice outlasts a saved copy, and a change to who's home" {
   expect tab.value("Soup") == "okra"
   tab.click("Save")
   expect meal_lines(tab, saturday, "lunch") == ["Okra", "1 from #5"]
+}
+
+test "soup that was frozen late feeds the weekend before it's kept for Monday" {
+  set_time_limit(120s)
+  tab = with_okra_frozen_late()
+  choose(tab, monday, "lunch", "Okra")
+  expect meals(tab, 4).all(it => not it.contains("short"))
+  expect meal_lines(tab, monday, "lunch") == ["No soup yet", "2 short", "Not enough okra"]
+
+  choose(tab, monday, "lunch", "Any")
+  choose(tab, sunday, "dinner", "Okra")
+  expect with_okra(meals(tab, 14)) == [3] and thaws_on(tab, sunday) == ["Thaw #1 at 5 am"]
+}
+
+test "a container isn't kept frozen for a choice, if an earlier meal would then go short" {
+  set_time_limit(120s)
+  tab = open_on_saturday()
+  put_away(tab, "Okra", 7, 7, 0)
+  put_away(tab, "Egusi", 2, 2, 0)
+  put_away(tab, "Stew", 1, 1, 1)
+  said = choose(tab, monday, "dinner", "Okra")
+  expect meals(tab, 5).all(it => not it.contains("short"))
+  expect not tab.screen().contains("unplanned")
+  expect said == ["2 portions short", "Not enough okra"]
+  expect meal_lines(tab, monday, "dinner") == ["No soup yet", "2 short", "Not enough okra"]
+}
+
+test "a later choice doesn't cost an earlier meal its own" {
+  set_time_limit(120s)
+  tab = open_on_saturday()
+  for (soup, portions) in [("Okra", 3), ("Stew", 9), ("Egusi", 10), ("Okra", 2)] {
+    put_away(tab, soup, portions, portions, 0)
+  }
+
+  choose(tab, wednesday, "lunch", "Egusi")
+  choose(tab, wednesday, "dinner", "Okra")
+  expect meals(tab, 9).all(it => not it.contains("short"))
+  expect meal_lines(tab, wednesday, "lunch") == ["Egusi", "2 from #3"]
+  dinner = meal_lines(tab, wednesday, "dinner").join(", ")
+  expect dinner.ends_with(" okra") or dinner.starts_with("Okra, ")
 }
