@@ -1,4 +1,5 @@
 // Random weeks with choices, judged by the ticket's words and by trying every way of sharing.
+import random
 import ./examples { at }
 import ./history { History, Place }
 import ./limits { Limits, day, hour }
@@ -132,4 +133,38 @@ test "nobody goes short for a choice, and the first one only gives way to a meal
   expect was_needed
     or portions_at(helpings, first, meal.choice)
       == min(meal.portions, could_have.sum(tub => tub.portions.size))
+}
+
+// A few large containers, which is where opening one early or late matters most.
+fn tight_stock(edit rng: random.Rng) -> Map<Int, Tub> {
+  var tubs = List<Tub>()
+  for _ in 0..3 + rng.below(3) {
+    (place, age) = if rng.below(5) == 0 { (Place.fridge, rng.below(3)) } else { (:freezer, 0) }
+    portions = List.filled(1 + rng.below(10), 1)
+    tubs.push(Tub(Soup.all[rng.below(3)], portions, History(place, now - age * day)))
+  }
+
+  numbered(tubs)
+}
+
+// Only about one such week in a hundred is in any danger, so each run tries many.
+test "no meal has less soup, or less of its choice, than with every later meal at Any" (seed: u64) {
+  set_time_limit(120s)
+  var rng = random.new(seed)
+  for _ in 0..20 {
+    tubs = tight_stock(edit rng)
+    var choices = List<(Position, Few, Soup)>()
+    for _ in 0..3 { choices.push((rng.below(14), 2, Soup.all[rng.below(3)])) }
+    meals = week(choices)
+    helpings = plan(tubs, calm, now, meals, [])
+    for index, meal in meals {
+      plain = plan(tubs, calm, now, week(choices.filter(it => it.0 <= index)), [])
+      expect fed_at(helpings, index) >= fed_at(plain, index)
+      expect portions_at(helpings, index, meal.choice) >= portions_at(plain, index, meal.choice)
+    }
+  }
+}
+
+fn fed_at(helpings: [Helping], index: Int) -> Int {
+  helpings.filter(it => it.meal == index).sum(it => it.portions)
 }
