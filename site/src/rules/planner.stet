@@ -30,6 +30,10 @@ spec fn total_for(helpings: [Helping], meal: Int) -> Int {
   helpings.sum(it => if it.meal == meal { it.portions } else { 0 })
 }
 
+spec fn total_of(helpings: [Helping], meal: Int, soup: Soup?) -> Int {
+  helpings.sum(it => if it.meal == meal and it.soup == soup { it.portions } else { 0 })
+}
+
 spec fn is_sound(
   helpings: [Helping],
   tubs: Map<Int, Tub>,
@@ -145,6 +149,54 @@ spec fn leaves_none_frozen(
   }
 }
 
+// The first `count` meals have been planned by those rules, and the rest have nothing yet.
+spec fn is_planned(
+  helpings: [Helping],
+  count: Int,
+  tubs: Map<Int, Tub>,
+  conditions: Conditions,
+  now: Minute,
+  meals: [Meal],
+) -> Bool {
+  opaque
+
+  count <= meals.size
+    and is_sound(helpings, tubs, conditions, now, meals)
+    and (every it in helpings { it.meal < count })
+    and every at in 0..count {
+      total_for(helpings, at) <= meals[at].portions
+        and has_ready_first(helpings, at, meals, tubs, conditions, now)
+        and has_choice_first(helpings, at, meals[at], tubs, conditions, now)
+        and is_filled(helpings, at, meals[at], tubs, conditions, now)
+    }
+}
+
+spec fn are_in_order(meals: [Meal], now: Minute) -> Bool {
+  (every meal in meals { now <= meal.thaw_from }) and every later in 0..meals.size {
+    every earlier in 0..later { meals[earlier].at <= meals[later].at }
+  }
+}
+
+// The meal has all that it asks for, and all of that is its choice if it made one.
+spec fn is_satisfied(helpings: [Helping], index: Int, meal: Meal) -> Bool {
+  total_for(helpings, index) >= meal.portions
+    and (meal.choice is none or total_of(helpings, index, meal.choice) >= meal.portions)
+}
+
+// The meal has at least as much soup, and as much of its choice, as it has in the other plan.
+spec fn is_as_well_fed(helpings: [Helping], other: [Helping], index: Int, meal: Meal) -> Bool {
+  total_for(helpings, index) >= total_for(other, index)
+    and total_of(helpings, index, meal.choice) >= total_of(other, index, meal.choice)
+}
+
+spec fn are_fed_alike(helpings: [Helping], other: [Helping], count: Int) -> Bool {
+  every index in 0..count {
+    total_for(helpings, index) == total_for(other, index) and every soup: Soup? {
+      total_of(helpings, index, soup) == total_of(other, index, soup)
+    }
+  }
+}
+
 // `meals` are in order, and `recent` is the soups that were eaten last, oldest first.
 pub fn plan(
   tubs: Map<Int, Tub>,
@@ -171,68 +223,7 @@ pub fn plan(
     leaves_none_frozen(result, index, meal, tubs, conditions, now)
   }
 
-  var helpings = List<Helping>(), larder = Larder(tubs, conditions, now, meals)
-  for index, meal in meals {
-    // Meals are filled in order, and what holds for one can't be undone by a later one.
-    invariant is_sound(helpings, tubs, conditions, now, meals)
-    invariant every it in helpings { it.meal < index }
-    invariant every at in 0..meals.size {
-      total_for(helpings, at) <= if at < index { meals[at].portions } else { 0 }
-    }
-
-    invariant every at in 0..index {
-      has_ready_first(helpings, at, meals, tubs, conditions, now)
-        and has_choice_first(helpings, at, meals[at], tubs, conditions, now)
-        and is_filled(helpings, at, meals[at], tubs, conditions, now)
-    }
-
-    var wanted = meal.portions
-    while wanted > 0 {
-      invariant is_sound(helpings, tubs, conditions, now, meals)
-      invariant every it in helpings { it.meal <= index }
-      invariant every at in 0..meals.size {
-        total_for(helpings, at) <= if at <= index { meals[at].portions } else { 0 }
-      }
-
-      invariant total_for(helpings, index) + wanted == meal.portions
-      invariant every at in 0..=index {
-        has_ready_first(helpings, at, meals, tubs, conditions, now)
-      }
-
-      invariant every at in 0..=index {
-        has_choice_first(helpings, at, meals[at], tubs, conditions, now)
-      }
-
-      invariant every at in 0..index { is_filled(helpings, at, meals[at], tubs, conditions, now) }
-
-      turn = taste.Turn { meals, index, wanted, recent, helpings }
-      best = best_offer(tubs, conditions, now, turn, larder) else break
-      portions = min(wanted, best.portions)
-      spec before = helpings
-      helping = Helping {
-        meal: index,
-        tub: best.tub,
-        soup: best.soup,
-        portions,
-        thaw_at: best.thaw_at,
-      }
-
-      larder.serve(helping)
-      add(edit helpings, helping)
-
-      // The new helping changes nothing for the meals before this one.
-      prove every at in 0..index {
-        helpings.filter(it => it.meal <= at) == before.filter(it => it.meal <= at)
-      }
-
-      prove helpings.filter(it => it.meal <= index) == helpings
-        and before.filter(it => it.meal <= index) == before
-      prove has_ready_first(helpings, index, meals, tubs, conditions, now)
-      prove has_choice_first(helpings, index, meal, tubs, conditions, now)
-      wanted -= portions
-    }
-  }
-
+  helpings = first_meals(meals.size, tubs, conditions, now, meals, recent)
   prove every index, meal in meals {
     leaves_none_frozen(helpings, index, meal, tubs, conditions, now)
   } by {
@@ -240,6 +231,171 @@ pub fn plan(
   }
 
   helpings
+}
+
+// The same meals, with those from this position on at "Any".
+fn any_from(meals: [Meal], first: Int) -> List<Meal> {
+  claim never panics
+  claim result.size == meals.size
+  claim every at, meal in meals {
+    result[at] == if at < first { meal } else { Meal { ..meal, choice: none } }
+  }
+
+  List.filled_by(meals.size, at => Meal {
+    ..meals[at],
+    choice: if at < first { meals[at].choice } else { none },
+  })
+}
+
+// Plans the first `count` meals, when the rest are at "Any". The meals before a choice keep soup
+// for it only if each is then as well fed as it would be without that choice.
+fn first_meals(
+  count: Size,
+  tubs: Map<Int, Tub>,
+  conditions: Conditions,
+  now: Minute,
+  meals: [Meal],
+  recent: [Soup],
+) -> List<Helping> {
+  proved require count <= meals.size and are_in_order(meals, now)
+  claim is_planned(result, count, tubs, conditions, now, meals)
+
+  if count == 0 { return [] }
+  last = count - 1
+  var kept: List<Helping>? = none
+  if meals[last].choice is some(soup) and meals[last].asks_for(soup) {
+    kept = keeping_soup(last, tubs, conditions, now, meals, recent)
+  }
+
+  // If they lack nothing, as is usual, there's no need to plan them again to compare.
+  var helpings = if kept is some(it) and lacks_nothing(it, meals, last) {
+    it
+  } else {
+    plain = first_meals(last, tubs, conditions, now, any_from(meals, last), recent)
+    if kept is some(it) and is_no_worse(it, plain, meals, last) { it } else { plain }
+  }
+
+  // No later meal has a choice, so this one keeps nothing back.
+  var larder = Larder(tubs, conditions, now, [])
+  fill(last, edit helpings, edit larder, tubs, conditions, now, meals, recent)
+  helpings
+}
+
+// How many portions a meal has, and how many of those are its choice.
+fn share(helpings: [Helping], index: Int, meal: Meal) -> (Int, Int) {
+  claim result.0 == total_for(helpings, index)
+    and result.1 == total_of(helpings, index, meal.choice)
+
+  (
+    helpings.sum(it => if it.meal == index { it.portions } else { 0 }),
+    helpings.sum(it => if it.meal == index and it.soup == meal.choice { it.portions } else { 0 }),
+  )
+}
+
+fn lacks_nothing(helpings: [Helping], meals: [Meal], count: Size) -> Bool {
+  claim result == every at in 0..count { is_satisfied(helpings, at, meals[at]) }
+
+  for index, meal in meals[..count] {
+    (portions, chosen) = share(helpings, index, meal)
+    if portions < meal.portions or (meal.choice is not none and chosen < meal.portions) {
+      return false
+    }
+  }
+
+  true
+}
+
+fn is_no_worse(helpings: [Helping], other: [Helping], meals: [Meal], count: Size) -> Bool {
+  claim result == every at in 0..count { is_as_well_fed(helpings, other, at, meals[at]) }
+
+  for index, meal in meals[..count] {
+    (ours, theirs) = (share(helpings, index, meal), share(other, index, meal))
+    if ours.0 < theirs.0 or ours.1 < theirs.1 { return false }
+  }
+
+  true
+}
+
+// Plans the first `count` meals in turn, each leaving what it can for the later choices.
+fn keeping_soup(
+  count: Size,
+  tubs: Map<Int, Tub>,
+  conditions: Conditions,
+  now: Minute,
+  meals: [Meal],
+  recent: [Soup],
+) -> List<Helping> {
+  proved require count <= meals.size and are_in_order(meals, now)
+  claim is_planned(result, count, tubs, conditions, now, meals)
+
+  var helpings = List<Helping>(), larder = Larder(tubs, conditions, now, meals)
+  for index in 0..count {
+    invariant is_planned(helpings, index, tubs, conditions, now, meals)
+
+    fill(index, edit helpings, edit larder, tubs, conditions, now, meals, recent)
+  }
+
+  helpings
+}
+
+// Plans one meal, from what the earlier ones have left.
+fn fill(
+  index: Size,
+  edit helpings: List<Helping>,
+  edit larder: Larder,
+  tubs: Map<Int, Tub>,
+  conditions: Conditions,
+  now: Minute,
+  meals: [Meal],
+  recent: [Soup],
+) {
+  proved require index < meals.size and are_in_order(meals, now)
+  proved require is_planned(helpings, index, tubs, conditions, now, meals)
+  claim is_planned(helpings, index + 1, tubs, conditions, now, meals)
+  claim are_fed_alike(helpings, old helpings, index)
+
+  meal = meals[index]
+  var wanted = meal.portions
+  while wanted > 0 {
+    // What holds for the earlier meals can't be undone by this one.
+    invariant is_sound(helpings, tubs, conditions, now, meals)
+    invariant every it in helpings { it.meal <= index }
+    invariant are_fed_alike(helpings, old helpings, index)
+    invariant total_for(helpings, index) + wanted == meal.portions
+    invariant every at in 0..=index { has_ready_first(helpings, at, meals, tubs, conditions, now) }
+
+    invariant every at in 0..=index {
+      has_choice_first(helpings, at, meals[at], tubs, conditions, now)
+    }
+
+    invariant every at in 0..index { is_filled(helpings, at, meals[at], tubs, conditions, now) }
+
+    turn = taste.Turn { meals, index, wanted, recent, helpings }
+    best = best_offer(tubs, conditions, now, turn, larder) else break
+    portions = min(wanted, best.portions)
+    spec before = helpings
+    helping = Helping {
+      meal: index,
+      tub: best.tub,
+      soup: best.soup,
+      portions,
+      thaw_at: best.thaw_at,
+    }
+
+    larder.serve(helping)
+    add(edit helpings, helping)
+
+    // The new helping changes nothing for the meals before this one.
+    prove every at in 0..index {
+      helpings.filter(it => it.meal <= at) == before.filter(it => it.meal <= at)
+    }
+
+    prove helpings.filter(it => it.meal <= index) == helpings
+      and before.filter(it => it.meal <= index) == before
+    prove has_ready_first(helpings, index, meals, tubs, conditions, now)
+    prove has_choice_first(helpings, index, meal, tubs, conditions, now)
+    wanted -= portions
+  }
 }
 
 // A meal can come back to a container, if the part that could be spared wasn't enough.
@@ -256,6 +412,7 @@ fn add(edit helpings: List<Helping>, helping: Helping) {
       == total_for(before, meal) + if meal == helping.meal { helping.portions } else { 0 }
   }
 
+  claim are_fed_alike(helpings, before, helping.meal)
   claim every it in helpings {
     it == helping or any was in before { it == Helping { ..was, portions: it.portions } }
   }
