@@ -355,8 +355,12 @@ fn fill(
   claim are_fed_alike(helpings, old helpings, index)
 
   meal = meals[index]
-  var wanted = meal.portions
-  while wanted > 0 {
+  if meal.portions == 0 { return }
+
+  var wanted = meal.portions, found = all_offers(tubs, meal, helpings, conditions, now)
+  while wanted > 0 and not found.is_empty() {
+    invariant are_on_offer(found, tubs, meal, helpings, conditions, now)
+
     // What holds for the earlier meals can't be undone by this one.
     invariant is_sound(helpings, tubs, conditions, now, meals)
     invariant every it in helpings { it.meal <= index }
@@ -371,7 +375,7 @@ fn fill(
     invariant every at in 0..index { is_filled(helpings, at, meals[at], tubs, conditions, now) }
 
     turn = taste.Turn { meals, index, wanted, recent, helpings }
-    best = best_offer(tubs, conditions, now, turn, larder) else break
+    best = best_offer(found, now, turn, larder)
     portions = min(wanted, best.portions)
     spec before = helpings
     helping = Helping {
@@ -395,6 +399,12 @@ fn fill(
     prove has_ready_first(helpings, index, meals, tubs, conditions, now)
     prove has_choice_first(helpings, index, meal, tubs, conditions, now)
     wanted -= portions
+
+    // Reading the clocks is slow, and only this container's offer has changed.
+    found.retain(it => it.tub != best.tub)
+    if offer(best.tub, tubs[best.tub], meal, helpings, conditions, now) is some(rest) {
+      found.push(rest)
+    }
   }
 }
 
@@ -434,41 +444,19 @@ fn add(edit helpings: List<Helping>, helping: Helping) {
   }
 }
 
-fn best_offer(
-  tubs: Map<Int, Tub>,
-  conditions: Conditions,
-  now: Minute,
-  turn: taste.Turn,
-  larder: Larder,
-) -> Offer? {
-  claim if result is some(best) {
-    tubs.has(best.tub)
-      and is_honest(best, tubs[best.tub], turn.meals[turn.index], turn.helpings, conditions, now)
+fn best_offer(found: [Offer], now: Minute, turn: taste.Turn, larder: Larder) -> Offer {
+  require not found.is_empty()
+  claim any whole in found {
+    result.portions <= whole.portions and result == Offer { ..whole, portions: result.portions }
   }
 
-  spec meal = turn.meals[turn.index]
-  claim result is not none or every number, tub in tubs {
-    not is_available(number, tub, meal, turn.helpings, conditions, now)
-  }
-
-  claim if result is some(best) and best.soup != meal.choice {
-    every number, tub in tubs {
-      tub.soup != meal.choice or not is_available(number, tub, meal, turn.helpings, conditions, now)
-    }
-  }
-
-  claim if result is some(best) and best.thaw_at is not none {
-    every number, tub in tubs {
-      if is_available(number, tub, meal, turn.helpings, conditions, now)
-          and goes_before(tub.soup, best.soup, turn.meals, turn.index, now) {
-        thaw_time(number, tub, meal, turn.helpings, conditions) is not none
-      }
-    }
+  spec choice = turn.meals[turn.index].choice
+  claim result.soup == choice or every it in found { it.soup != choice }
+  claim result.thaw_at is none or every it in found {
+    if goes_before(it.soup, result.soup, turn.meals, turn.index, now) { it.thaw_at is not none }
   }
 
   current = turn.meals[turn.index]
-  found = all_offers(tubs, current, turn.helpings, conditions, now)
-  if found.is_empty() { return none }
   reserves = larder.reserves(found, turn, now)
 
   // A near meal has what's ready of its own choice, even if a later one could have used that.
@@ -500,6 +488,25 @@ fn readiest(found: [Offer]) -> List<Offer> {
   if coming_out.is_empty() { found } else { coming_out }
 }
 
+// Each offer is honest, and every container that has some for this meal makes one.
+spec fn are_on_offer(
+  found: [Offer],
+  tubs: Map<Int, Tub>,
+  meal: Meal,
+  helpings: [Helping],
+  conditions: Conditions,
+  now: Minute,
+) -> Bool {
+  (every it in found {
+    tubs.has(it.tub) and is_honest(it, tubs[it.tub], meal, helpings, conditions, now)
+  })
+    and every number, tub in tubs {
+      if is_available(number, tub, meal, helpings, conditions, now) {
+        any it in found { it.tub == number }
+      }
+    }
+}
+
 fn all_offers(
   tubs: Map<Int, Tub>,
   meal: Meal,
@@ -507,15 +514,7 @@ fn all_offers(
   conditions: Conditions,
   now: Minute,
 ) -> List<Offer> {
-  claim every it in result {
-    tubs.has(it.tub) and is_honest(it, tubs[it.tub], meal, helpings, conditions, now)
-  }
-
-  claim every number, tub in tubs {
-    if is_available(number, tub, meal, helpings, conditions, now) {
-      any it in result { it.tub == number }
-    }
-  }
+  claim are_on_offer(result, tubs, meal, helpings, conditions, now)
 
   var found = List<Offer>()
   for number, tub in tubs {
