@@ -81,7 +81,7 @@ view LatestMove(number: Int, place: Place, moved_at: Minute) {
 
 view Standing(number: Int, tub: Tub) {
   live meals = state.outlook.meals_from(number).map(slot => words.meal(slot, state.today))
-  live spare = tub.portions.size - state.outlook.planned(number)
+  live spare = state.outlook.unplanned(number, tub)
 
   if deadline.broken(tub, state.conditions, state.now) is some(limit) {
     <p class="danger">

@@ -75,7 +75,7 @@ fn verdict(number: Int, entry: Entry, when: When) -> Text {
   var spare = 0
   for other, tub in trial.kitchen.tubs {
     if other == number or not state.home.kitchen.tubs.has(other) {
-      spare += tub.portions.size - outlook.planned(other)
+      spare += outlook.unplanned(other, tub)
     }
   }
 

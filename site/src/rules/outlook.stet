@@ -157,7 +157,10 @@ pub fn Outlook.current_meal(self) -> Slot {
   @menus.first_where(menu => not menu.is_over)?.slot else panic("tomorrow isn't over")
 }
 
-pub fn Outlook.planned(self, tub: Int) -> Int { planned_from(@helpings, tub) }
+// How many of a container's portions have no meal within the limits.
+pub fn Outlook.unplanned(self, number: Int, tub: Tub) -> Int {
+  tub.portions.size - planned_from(@helpings, number)
+}
 
 pub fn Outlook.meals_from(self, tub: Int) -> List<Slot> {
   @helpings.filter(it => it.tub == tub).map(it => @menus[it.meal].slot)

@@ -1,0 +1,48 @@
+// Random stock that may or may not last the five weeks, judged by following the plan in the
+// notebook.
+import ./examples { at, couple, on }
+import ./history { Place }
+import ./limits { Limits, day, hour }
+import ./notebook { Entry, dark_hours }
+import ./outlook { Outlook }
+
+type Portions = Int where 1 <= it <= 9
+type Copies = Int where 1 <= it <= 12
+type Age = Int where 0 <= it <= 3
+type AgeLimit = Int where 33 <= it <= 39
+
+data Batch { portions: Portions, copies: Copies, age: Age, is_frozen: Bool }
+
+test "portions with no meal are warned of just if they'd be past the limits at the last meal" (
+  stock: [Batch; 4],
+  age_days: AgeLimit,
+  thawed_hours: limits.Hours,
+  has_softened: Bool,
+) {
+  set_time_limit(120s)
+  var home = couple([]), notebook = Map<Int, Entry>()
+  home.limits = Limits { age_days, thawed_hours, unfrozen_days: 36 }
+  for batch in stock {
+    (place, cooked_at) =
+      (if batch.is_frozen { Place.freezer } else { :fridge }, at(1, 9) - batch.age * day)
+    for _ in 0..batch.copies {
+      number = home.kitchen.cook(:stew, batch.portions, cooked_at, place)
+      notebook[number] = Entry(place, cooked_at / hour)
+    }
+  }
+
+  if has_softened { home.log_cut(at(1, 9) - 13 * hour, at(1, 9)) }
+  dark = dark_hours(home.cuts, home.limits, at(1, 9) / hour)
+  last_meal = (at(1, 19) + 34 * day) / hour
+  outlook = Outlook.of(home, on(1, 9))
+  for thaw in outlook.thaws() {
+    notebook[thaw.tub] = notebook[thaw.tub].moved(:thawing, thaw.at / hour)
+  }
+
+  for number, tub in home.kitchen.tubs {
+    served = outlook.menus.flat_map(it => it.helpings).filter(it => it.tub == number)
+    left = tub.portions.size - served.sum(it => it.portions)
+    is_lost = notebook[number].is_past(home.limits, dark, last_meal)
+    expect outlook.unplanned(number, tub) == if is_lost { left } else { 0 }
+  }
+}
