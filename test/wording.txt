@@ -351,8 +351,10 @@ over four weeks away
 past limit
 pm
 portion
+portion is
 portion isn't
 portions
+portions are
 portions aren't
 pounded yam
 rice
@@ -390,6 +392,7 @@ with no light
 {} for {}
 {} from #{}
 {} h
+{} left for after the five weeks that are planned.
 {} min
 {} missed in the last seven days
 {} of {}

@@ -65,6 +65,10 @@ pub fn capitalized(text: Str) -> Text { text.first_bytes(1).upper_ascii() + text
 
 pub fn portions(count: Int) -> Text { count.with_noun("portion", "portions") }
 
+pub fn left_for_later(count: Int) -> Text {
+  "{count.with_noun("portion is", "portions are")} left for after the five weeks that are planned."
+}
+
 // Names each soup once, as in "Egusi & Okra".
 pub fn soups(served: [Soup]) -> Text {
   var names = List<Text>()

@@ -81,7 +81,7 @@ view LatestMove(number: Int, place: Place, moved_at: Minute) {
 
 view Standing(number: Int, tub: Tub) {
   live meals = state.outlook.meals_from(number).map(slot => words.meal(slot, state.today))
-  live spare = state.outlook.unplanned(number, tub)
+  live left = state.outlook.leftovers(number, tub)
 
   if deadline.broken(tub, state.conditions, state.now) is some(limit) {
     <p class="danger">
@@ -92,9 +92,10 @@ view Standing(number: Int, tub: Tub) {
       "Left here{if state.home.open_cut() is none { "" } else { " with no light" }}, it reaches your limit on {words.instant(deadline.last_minute(tub, state.unrelieved, state.now))}."
     </p>
     if not @meals.is_empty() { <p>"Planned for {locale.list(@meals)}."</p> }
-    if @spare > 0 {
-      <p class="spare">"The plan has no meal for {words.portions(@spare)}."</p>
+    if @left.unplanned > 0 {
+      <p class="spare">"The plan has no meal for {words.portions(@left.unplanned)}."</p>
     }
+    if @left.for_later > 0 { <p>{words.left_for_later(@left.for_later)}</p> }
   }
 }
 

@@ -72,13 +72,17 @@ fn usual_size() -> Int { max(2, state.home.household.people.size) }
 fn verdict(number: Int, entry: Entry, when: When) -> Text {
   :made(trial) = state.rehearse(entry, when) else return ""
   outlook = Outlook.of(trial, state.calendar)
-  var spare = 0
+  var unplanned = 0, for_later = 0
   for other, tub in trial.kitchen.tubs {
     if other == number or not state.home.kitchen.tubs.has(other) {
-      spare += outlook.unplanned(other, tub)
+      left = outlook.leftovers(other, tub)
+      unplanned += left.unplanned
+      for_later += left.for_later
     }
   }
 
-  if spare == 0 { return "Every portion has a meal in the plan." }
-  "{words.portions(spare)} would have no meal within your limits."
+  var sentences = List<Text>()
+  if unplanned > 0 { sentences.push("{words.portions(unplanned)} would have no meal within your limits.") }
+  if for_later > 0 { sentences.push(words.left_for_later(for_later)) }
+  if sentences.is_empty() { "Every portion has a meal in the plan." } else { sentences.join(" ") }
 }

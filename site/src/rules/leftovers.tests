@@ -1,10 +1,11 @@
 // Random stock that may or may not last the five weeks, judged by following the plan in the
 // notebook.
-import ./examples { at, couple, on }
+import ./examples { at, couple, on, slot }
 import ./history { Place }
+import ./household { Household, Note }
 import ./limits { Limits, day, hour }
 import ./notebook { Entry, dark_hours }
-import ./outlook { Outlook }
+import ./outlook { Leftovers, Outlook }
 
 type Portions = Int where 1 <= it <= 9
 type Copies = Int where 1 <= it <= 12
@@ -43,6 +44,17 @@ test "portions with no meal are warned of just if they'd be past the limits at t
     served = outlook.menus.flat_map(it => it.helpings).filter(it => it.tub == number)
     left = tub.portions.size - served.sum(it => it.portions)
     is_lost = notebook[number].is_past(home.limits, dark, last_meal)
-    expect outlook.unplanned(number, tub) == if is_lost { left } else { 0 }
+    expect outlook.leftovers(number, tub)
+      == if is_lost { Leftovers { unplanned: left } } else { Leftovers { for_later: left } }
   }
+}
+
+// Nobody eats but one guest, at dinner on the 1st, so the other portion is thawed and then left.
+test "what's left of a container that the plan thaws is judged as thawed" {
+  var home = couple([(:stew, 2, :freezer), (:stew, 2, :freezer)])
+  home.limits.age_days = 90
+  home.household = Household { notes: [Note { slot: slot(1, :dinner), guests: 1 }] }
+  outlook = Outlook.of(home, on(1, 9))
+  expect home.kitchen.tubs.map((number, tub) => outlook.leftovers(number, tub))
+    == [Leftovers { unplanned: 1 }, Leftovers { for_later: 2 }]
 }

@@ -157,9 +157,20 @@ pub fn Outlook.current_meal(self) -> Slot {
   @menus.first_where(menu => not menu.is_over)?.slot else panic("tomorrow isn't over")
 }
 
-// How many of a container's portions have no meal within the limits.
-pub fn Outlook.unplanned(self, number: Int, tub: Tub) -> Int {
-  tub.portions.size - planned_from(@helpings, number)
+// A container's portions that have no meal. They're `for_later` if they'd still be within the limits
+// at the plan's last meal, and otherwise they're `unplanned`.
+pub data Leftovers { unplanned: Int = 0, for_later: Int = 0 }
+
+pub fn Outlook.leftovers(self, number: Int, tub: Tub) -> Leftovers {
+  claim result.unplanned + result.for_later == tub.portions.size - total_from(@helpings, number)
+
+  left = tub.portions.size - planned_from(@helpings, number)
+  kept = as_served(tub, @helpings.first_where(it => it.tub == number)?.thaw_at)
+  if kept.is_past(@conditions, @menus[@menus.size - 1].at) {
+    Leftovers { unplanned: left }
+  } else {
+    Leftovers { for_later: left }
+  }
 }
 
 pub fn Outlook.meals_from(self, tub: Int) -> List<Slot> {

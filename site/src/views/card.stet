@@ -12,7 +12,7 @@ pub view Card(number: Int, tub: Tub) {
   live left = deadline.last_minute(tub, state.unrelieved, state.now) - state.now
   live left_with_light = deadline.next(tub, state.conditions, state.now).at - state.now
   live has_softened = tub.has_softened(state.conditions, state.now)
-  live spare = state.outlook.unplanned(number, tub)
+  live spare = state.outlook.leftovers(number, tub).unplanned
 
   <div class="container">
     <button
