@@ -3,10 +3,15 @@
 import json
 import test_tabs { BrowserTab, css, open_blank_tab, open_tab, wait }
 import ../clock
+import ../rules/calendar { Calendar }
 import ../rules/examples { slot }
 import ../rules/home { Home }
 import ../rules/limits { day }
-import ./helpers { card, card_lines, cook, leave, meal_lines, move, numbers_in, say_when }
+import ../rules/missed { clear, missed_meals }
+import ./helpers {
+  card, card_lines, choose, cook, leave, meal, meal_lines, move, numbers_in, say_when,
+  with_three_pots,
+}
 
 with test_tabs
 
@@ -168,4 +173,33 @@ test "no late entry is saved, and nothing is put back, while the clock is behind
   }
 
   expect tab.is_visible(refusal) and tab.stored(:local, "soup-pot-board") == before
+}
+
+// Has the page find what "No soup at any of them" would have saved, some days from now.
+fn clear_missed_meals(tab: BrowserTab, days_ahead: Int) {
+  var home = json.decode_saved<Home>(tab.stored(:local, "soup-pot-board") else "")
+  calendar = Calendar.in_utc(clock.now() + days_ahead * day)
+  clear(edit home.household, missed_meals(home, calendar), calendar)
+  tab.store(:local, "soup-pot-board", json.encode(home))
+  tab.store(:local, seen_key, "{calendar.now}")
+  tab.reload()
+}
+
+test "the coming meals are as they were, after missed meals were cleared under a fast clock" {
+  set_time_limit(120s)
+  tab = with_three_pots()
+  for step in [meal(7, "lunch"), "We're having something else", "Save"] { tab.click(step) }
+  choose(tab, 8, "dinner", "Okra")
+  tab.click(meal(8, "dinner"))
+  tab.type("Guests", "3")
+  tab.click("Save")
+  tab.reload()
+  week = tab.texts(css(".week .day"))
+
+  clear_missed_meals(tab, each(3, 31, 400))
+  for step in ["The clock is right", "Take it back"] { tab.click(step) }
+  expect tab.texts(css(".meal strong")).count(it => it == "Other food") == 1
+  expect meal_lines(tab, 7, "lunch") == ["Other food"]
+  expect tab.texts(css("[data-day='8'] :is(.choice, .guests)")) == ["You chose okra", "+3 guests"]
+  expect tab.texts(css(".week .day")) == week
 }
