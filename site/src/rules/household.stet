@@ -111,6 +111,11 @@ pub fn Household.settle(edit self, slot: Slot, today: time.Date) {
 
 // Notes about meals that are too old to be missed are dropped at the same time.
 pub fn Household.set_note(edit self, take note: Note, today: time.Date) {
+  claim @note(note.slot) == note
+  claim every other: Slot {
+    if other != note.slot { @note(other) == (old self).note(other) }
+  }
+
   @notes.retain(it => it.slot != note.slot and time.days_between(it.slot.date, today) <= days_back)
   if note != (Note { slot: note.slot }) { @notes.push(note) }
 }

@@ -1,7 +1,8 @@
 import ./calendar { Calendar }
 import ./examples { at, couple, on, slot }
-import ./limits { day }
+import ./limits { day, hour }
 import ./sample { sample }
+import ./soup { Soup }
 
 fn slots(home: Home, calendar: Calendar) -> List<Slot> {
   missed_meals(home, calendar).map(it => it.slot)
@@ -29,4 +30,66 @@ test "a meal is only missed if soup that's still stored was cooked by its hour" 
 test "the sample has no missed meal, whenever it's opened" (minute: u16) {
   calendar = Calendar.in_utc(at(1, 0) + Int(minute) % (7 * day))
   expect missed_meals(sample(calendar), calendar) == []
+}
+
+type Position = Int where 0 <= it <= 7
+type Hours = Int where 0 <= it <= 23
+type DaysFast = Int where 0 <= it <= 9
+
+// What the cook can do to the meals. A position counts from today's lunch, or along the missed
+// list.
+type Step =
+  | give(meal: Position, guests: Position, choice: Soup?, has_soup: Bool, is_ada_home: Bool)
+  | no_soup(meal: Position)
+  | no_soup_at_any
+  | add_person
+
+// `given` has the last note that the cook gave each meal in its dialog.
+fn take_step(edit home: Home, edit given: Map<Slot, Note>, step: Step, calendar: Calendar) {
+  missed = missed_meals(home, calendar)
+  match step {
+    :give(meal, guests, choice, has_soup, is_ada_home) => {
+      place = Slot { date: calendar.days[meal / 2].date, sitting: Sitting.all[meal % 2] }
+      var note = Note { slot: place, guests, choice, has_soup }
+      note.set_home(home.household.people[0], is_ada_home)
+      home.household.set_note(note, calendar.today())
+      given[place] = note
+    }
+    :no_soup(meal) => if missed.get(meal) is some(it) { clear(edit home.household, [it], calendar) }
+    :no_soup_at_any => clear(edit home.household, missed, calendar)
+    :add_person => {
+      settle_attendance(edit home, calendar)
+      home.household.add_person("Bisi")
+    }
+  }
+}
+
+test "after a fast clock, a meal that hasn't closed has just what the cook gave it" (
+  earlier: List<Step>,
+  later: List<Step>,
+  hours: Hours,
+  days_fast: DaysFast,
+  is_far_ahead: Bool,
+) {
+  set_time_limit(120s)
+  right = on(2, hours)
+  fast = days_fast * day + if is_far_ahead { 400 * day } else { 7 * hour }
+  wrong = Calendar.in_utc(right.now + fast)
+  var home = couple([(:egusi, 4, :freezer)]), given = Map<Slot, Note>()
+  for step in earlier { take_step(edit home, edit given, step, right) }
+  for step in later { take_step(edit home, edit given, step, wrong) }
+
+  before = copy home.household
+  home.pull_back(right.now, right.today(), fast)
+  for it in right.past + right.days + wrong.past + wrong.days {
+    for sitting in Sitting.all {
+      place = Slot { date: it.date, sitting }
+      expect home.household.note(place)
+        == if it.closes_at(sitting) > right.now {
+          given.get(place) else Note { slot: place }
+        } else {
+          before.note(place)
+        }
+    }
+  }
 }
