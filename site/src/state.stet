@@ -7,6 +7,7 @@ import ./rules/changes { Crossings, Replanned, compare, crossings }
 import ./rules/entry { Entry, When, entered }
 import ./rules/forecast { forecast }
 import ./rules/home { Home }
+import ./rules/household { Sitting, Slot }
 import ./rules/kitchen { Refusal }
 import ./rules/limits { Minute }
 import ./rules/missed { missed_meals }
@@ -82,9 +83,10 @@ fn read_clock() {
 // The way out for a board that has seen a time that was wrong, and would otherwise wait for it.
 pub fn trust_clock() {
   at = clock.now()
-  (date, latest) = (clock.date_of(at), @seen.value)
+  latest = @seen.value
+  next_meal = Slot { date: clock.date_of(at), sitting: Sitting.open_at(clock.time_of(at).hour) }
   @device_now = at
-  @saved.change(it => it.pull_back(at, date, board_time(at, latest, it) - at))
+  @saved.change(it => it.pull_back(at, next_meal, board_time(at, latest, it) - at))
   @seen.set(at)
   forget_steps()
 }

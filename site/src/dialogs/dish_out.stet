@@ -82,7 +82,10 @@ fn verdict(number: Int, entry: Entry, when: When) -> Text {
   }
 
   var sentences = List<Text>()
-  if unplanned > 0 { sentences.push("{words.portions(unplanned)} would have no meal within your limits.") }
+  if unplanned > 0 {
+    sentences.push("{words.portions(unplanned)} would have no meal within your limits.")
+  }
+
   if for_later > 0 { sentences.push(words.left_for_later(for_later)) }
   if sentences.is_empty() { "Every portion has a meal in the plan." } else { sentences.join(" ") }
 }

@@ -50,7 +50,7 @@ pub view Meal(slot: Slot) {
           type="checkbox"
           role="switch"
           checked={not @note.has_soup}
-          on.change={@note.has_soup = not checked}
+          on.change={@note.set_soup(not checked)}
         />
         "We're having something else"
       </label>
@@ -79,12 +79,11 @@ view Serving(trial: Home, slot: Slot) {
 
 fn with_note(note: Note) -> Home {
   var trial = copy state.home
-  trial.household.set_note(note, state.today)
+  trial.household.set_note(note)
   trial
 }
 
 fn save(note: Note) {
-  today = state.today
-  state.replan((home, _) => home.household.set_note(note, today))
+  state.replan((home, _) => home.household.set_note(note))
   panel.close()
 }

@@ -7,7 +7,7 @@ import ./outlook { Menu, Outlook }
 import ./soup { Soup }
 
 fn choose(edit home: Home, date: Int, sitting: Sitting, choice: Soup, guests: Int = 0) {
-  home.household.set_note(Note { slot: slot(date, sitting), choice, guests }, slot(1, :lunch).date)
+  home.household.set_note(Note { slot: slot(date, sitting), choice, guests })
 }
 
 fn menu(home: Home, date: Int, sitting: Sitting) -> Menu {
@@ -133,7 +133,7 @@ test "a meal that has closed, has nobody home or is something else keeps nothing
     else => note.has_soup = false
   }
 
-  home.household.set_note(Note { ..note, choice: :okra }, slot(1, :lunch).date)
+  home.household.set_note(Note { ..note, choice: :okra })
   expect Outlook.of(home, on(1, 16)).menus[1].sources() == [(1, 2)]
 }
 
@@ -147,7 +147,7 @@ test "soup that chosen meals won't eat is used in time by the others" {
 
 test "a meal keeps to one soup, if too little of another can be spared" {
   var home = couple([(:okra, 2, :fridge), (:okra, 2, :fridge), (:stew, 4, :fridge)])
-  home.household.set_note(Note { slot: slot(1, :lunch), guests: 2 }, slot(1, :lunch).date)
+  home.household.set_note(Note { slot: slot(1, :lunch), guests: 2 })
   choose(edit home, 1, :dinner, :okra)
   expect week(home, 2) == ["4 of #3", "2 of #1"]
 }

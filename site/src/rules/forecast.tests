@@ -69,7 +69,7 @@ test "the pot that's advised is within the limit on age at every meal that it's 
   for date, is_out in is_away {
     for sitting in household.Sitting.all {
       note = household.Note { slot: slot(date + 2, sitting), has_soup: not is_out }
-      home.household.set_note(note, march(1))
+      home.household.set_note(note)
     }
   }
 

@@ -1,6 +1,5 @@
 // All that the page saves, and the changes that touch several parts of it.
 import json { Json }
-import time
 import ./history { Place }
 import ./household { Household, Slot }
 import ./kitchen { Fate, Kitchen, Portions, Refusal }
@@ -453,9 +452,10 @@ pub fn Home.open_copy(edit self, saved: Home) {
 }
 
 // Mends what a clock that was `fast` minutes fast has dated in the future. A cut keeps its length,
-// so one that began before now is made to end now.
-pub fn Home.pull_back(edit self, now: Minute, today: time.Date, fast: Size) {
+// so one that began before now is made to end now. `next_meal` is the first that hasn't closed.
+pub fn Home.pull_back(edit self, now: Minute, next_meal: Slot, fast: Size) {
   @kitchen.pull_back(now, fast)
+  @household.reopen(next_meal)
   for edit cut in @cuts {
     back = if cut.from > now { fast } else { max(0, cut.end(now) - now) }
     cut = Cut {
@@ -467,7 +467,7 @@ pub fn Home.pull_back(edit self, now: Minute, today: time.Date, fast: Size) {
 
   for edit serving in @diary {
     serving.at = redated(serving.at, now, fast)
-    if serving.meal is some(meal) and meal.date > today { serving.meal = none }
+    if serving.meal is some(meal) and meal.date > next_meal.date { serving.meal = none }
   }
 }
 

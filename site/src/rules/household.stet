@@ -21,6 +21,10 @@ pub data Slot { date: time.Date, sitting: Sitting }
 
 pub Slot is Json
 
+fn Slot.is_before(self, other: Slot) -> Bool {
+  (@date, @sitting.served) < (other.date, other.sitting.served)
+}
+
 // The kinds of meal that someone may usually miss.
 pub table Routine | label: Str {
   weekday_lunch   | "Weekday lunch"
@@ -56,11 +60,13 @@ pub data Note {
   is_home: Map<Int, Bool> = Map(),
   guests: Guests = 0,
   has_soup: Bool = true,
+  // It has no soup because of "No soup" in the missed list, and not by what its dialog was told.
+  is_cleared: Bool = false,
   // The soup that the cook wants, or none for any.
   choice: Soup? = none,
   // How many of the family were expected, if the family has changed since the meal closed.
   settled: Size? = none,
-}
+} where not (has_soup and is_cleared)
 
 pub Note is Json
 
@@ -86,6 +92,17 @@ pub fn Note.set_home(edit self, person: Person, is_home: Bool) {
   if @expects(person) != is_home { @is_home[person.id] = is_home }
 }
 
+pub fn Note.set_soup(edit self, has_soup: Bool) {
+  @is_cleared = false
+  @has_soup = has_soup
+}
+
+// Forgets what was only recorded because the meal had closed.
+fn Note.reopen(edit self) {
+  if @is_cleared { @set_soup(true) }
+  @settled = none
+}
+
 pub fn Household.note(self, slot: Slot) -> Note {
   @notes.first_where(note => note.slot == slot) else Note { slot }
 }
@@ -104,20 +121,29 @@ pub fn Household.were_expected(self, slot: Slot) -> Int {
   if note.has_soup { Int(note.settled else @at_home(note)) + note.guests } else { 0 }
 }
 
-pub fn Household.settle(edit self, slot: Slot, today: time.Date) {
+pub fn Household.settle(edit self, slot: Slot) {
   note = @note(slot)
-  if note.settled is none { @set_note(Note { ..note, settled: @at_home(note) }, today) }
+  if note.settled is none { @set_note(Note { ..note, settled: @at_home(note) }) }
 }
 
-// Notes about meals that are too old to be missed are dropped at the same time.
-pub fn Household.set_note(edit self, take note: Note, today: time.Date) {
+// Old notes are never dropped, since a fast clock can make any meal seem old.
+pub fn Household.set_note(edit self, take note: Note) {
   claim @note(note.slot) == note
   claim every other: Slot {
     if other != note.slot { @note(other) == (old self).note(other) }
   }
 
-  @notes.retain(it => it.slot != note.slot and time.days_between(it.slot.date, today) <= days_back)
+  @notes.retain(it => it.slot != note.slot)
   if note != (Note { slot: note.slot }) { @notes.push(note) }
+}
+
+// The meals from this one on haven't closed after all.
+pub fn Household.reopen(edit self, first: Slot) {
+  for edit note in @notes {
+    if not note.slot.is_before(first) { note.reopen() }
+  }
+
+  @notes.retain(note => note != (Note { slot: note.slot }))
 }
 
 pub fn Household.add_person(edit self, name: Str, take misses: List<Routine> = []) {

@@ -18,22 +18,21 @@ test "people keep to their routines" {
 test "a note changes one meal and no other" {
   var household = family(), note = Note { slot: march(2, :lunch), guests: 3 }
   note.set_home(household.people[1], true)
-  household.set_note(note, note.slot.date)
+  household.set_note(note)
   expect [2, 3, 9].map(day => household.portions(march(day, :lunch))) == [5, 1, 1]
 
   household.remove_person(2)
   expect household.portions(note.slot) == 4
-  household.set_note(Note { ..note, has_soup: false }, note.slot.date)
+  household.set_note(Note { ..note, has_soup: false })
   expect household.portions(note.slot) == 0
 }
 
-test "only notes that still matter are kept" {
-  var household = family(), note = Note { slot: march(4, :lunch) }
-  household.set_note(Note { slot: march(1, :lunch), guests: 1 }, march(1, :lunch).date)
+test "a note is kept however old it is, but not if it says nothing" {
+  var household = family(), note = Note { slot: march(31, :lunch) }
+  household.set_note(Note { slot: march(1, :lunch), guests: 1 })
   note.set_home(household.people[0], false)
+  household.set_note(note)
   note.set_home(household.people[0], true)
-  household.set_note(note, march(7, :lunch).date)
+  household.set_note(note)
   expect household.notes.map(it => it.slot) == [march(1, :lunch)]
-  household.set_note(note, march(8, :lunch).date)
-  expect household.notes == []
 }

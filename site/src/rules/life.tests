@@ -79,14 +79,12 @@ fn apply(edit home: Home, edit notebook: Map<Int, Entry>, event: Event, edit now
         notebook[helping.tub] = notebook[helping.tub].eaten_from(now / hour)
       }
     }
-    :guests(meal, count) => home.household.set_note(
-      Note { slot: outlook.menus[meal].slot, guests: count },
-      outlook.menus[0].slot.date,
-    )
+    :guests(meal, count) =>
+      home.household.set_note(Note { slot: outlook.menus[meal].slot, guests: count })
     :choose(meal, is_okra) => {
       note = home.household.note(outlook.menus[meal - 1].slot)
       choice = if is_okra { Soup.okra } else { :stew }
-      home.household.set_note(Note { ..note, choice }, outlook.menus[0].slot.date)
+      home.household.set_note(Note { ..note, choice })
     }
     :cut(hours, is_over) => home.log_cut(now - hours * hour, if is_over { now } else { none })
     :earlier_cut(hours, ago) => home.log_cut(now - (ago + hours) * hour, now - ago * hour)
@@ -206,8 +204,9 @@ test "taking the board back from a fast clock leaves no soup younger than it rea
   set_time_limit(120s)
   (right, now) = lived(Home {}, earlier, at(1, 9), 0)
   (truth, end) = lived(right, later, now, 0)
+  next_meal = Outlook.of(truth, Calendar.in_utc(end)).current_meal()
   var mended = lived(right, later, now, 365 * day).0
-  mended.pull_back(end, Calendar.in_utc(end).today(), 365 * day)
+  mended.pull_back(end, next_meal, 365 * day)
 
   for number, tub in truth.kitchen.tubs {
     for limit in Limit.all {
@@ -218,7 +217,7 @@ test "taking the board back from a fast clock leaves no soup younger than it rea
 
   // If the clock was fast from the start, nothing is in doubt.
   var always_fast = lived(Home {}, earlier + later, at(1, 9), 365 * day).0
-  always_fast.pull_back(end, Calendar.in_utc(end).today(), 365 * day)
+  always_fast.pull_back(end, next_meal, 365 * day)
   expect always_fast == truth
 }
 

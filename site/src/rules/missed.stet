@@ -95,9 +95,9 @@ proof fn missed_is_unaccounted(home: Home, now: Minute, day: Day, sitting: Sitti
 }
 
 // Says that these meals were something else.
-pub fn clear(edit household: Household, meals: [PastMeal], calendar: Calendar) {
+pub fn clear(edit household: Household, meals: [PastMeal]) {
   for meal in meals {
-    household.set_note(Note { ..household.note(meal.slot), has_soup: false }, calendar.today())
+    household.set_note(Note { ..household.note(meal.slot), has_soup: false, is_cleared: true })
   }
 }
 
@@ -106,6 +106,6 @@ pub fn clear(edit household: Household, meals: [PastMeal], calendar: Calendar) {
 pub fn settle_attendance(edit home: Home, calendar: Calendar) {
   for meal in closed_meals(calendar) {
     if not home.kitchen.pots.any((_, pot) => pot.cooked_at <= meal.at) { continue }
-    home.household.settle(meal.slot, calendar.today())
+    home.household.settle(meal.slot)
   }
 }

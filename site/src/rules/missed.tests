@@ -1,6 +1,7 @@
 import ./calendar { Calendar }
 import ./examples { at, couple, on, slot }
 import ./limits { day, hour }
+import ./outlook { Outlook }
 import ./sample { sample }
 import ./soup { Soup }
 
@@ -52,11 +53,11 @@ fn take_step(edit home: Home, edit given: Map<Slot, Note>, step: Step, calendar:
       place = Slot { date: calendar.days[meal / 2].date, sitting: Sitting.all[meal % 2] }
       var note = Note { slot: place, guests, choice, has_soup }
       note.set_home(home.household.people[0], is_ada_home)
-      home.household.set_note(note, calendar.today())
+      home.household.set_note(note)
       given[place] = note
     }
-    :no_soup(meal) => if missed.get(meal) is some(it) { clear(edit home.household, [it], calendar) }
-    :no_soup_at_any => clear(edit home.household, missed, calendar)
+    :no_soup(meal) => if missed.get(meal) is some(it) { clear(edit home.household, [it]) }
+    :no_soup_at_any => clear(edit home.household, missed)
     :add_person => {
       settle_attendance(edit home, calendar)
       home.household.add_person("Bisi")
@@ -80,7 +81,7 @@ test "after a fast clock, a meal that hasn't closed has just what the cook gave 
   for step in later { take_step(edit home, edit given, step, wrong) }
 
   before = copy home.household
-  home.pull_back(right.now, right.today(), fast)
+  home.pull_back(right.now, Outlook.of(home, right).current_meal(), fast)
   for it in right.past + right.days + wrong.past + wrong.days {
     for sitting in Sitting.all {
       place = Slot { date: it.date, sitting }

@@ -157,8 +157,8 @@ pub fn Outlook.current_meal(self) -> Slot {
   @menus.first_where(menu => not menu.is_over)?.slot else panic("tomorrow isn't over")
 }
 
-// A container's portions that have no meal. They're `for_later` if they'd still be within the limits
-// at the plan's last meal, and otherwise they're `unplanned`.
+// A container's portions that have no meal. They're `for_later` if they'd still be within the
+// limits at the plan's last meal, and otherwise they're `unplanned`.
 pub data Leftovers { unplanned: Int = 0, for_later: Int = 0 }
 
 pub fn Outlook.leftovers(self, number: Int, tub: Tub) -> Leftovers {

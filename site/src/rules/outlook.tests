@@ -32,7 +32,7 @@ test "a short limit on thawed soup makes it come out later" {
 test "the list of what to thaw is in order of time, though a later meal's soup comes out first" {
   var home = couple([(:stew, 2, :freezer)])
   home.put(home.kitchen.cook(:okra, 2, at(1, 8) - 90 * hour, :fridge), :freezer, at(1, 8))
-  home.household.set_note(Note { slot: slot(2, :lunch), choice: :okra }, slot(2, :lunch).date)
+  home.household.set_note(Note { slot: slot(2, :lunch), choice: :okra })
   expect Outlook.of(home, on(2, 0)).thaws() == [
     Thaw { tub: 1, soup: :stew, at: at(2, 0), meal: slot(2, :dinner) },
     Thaw { tub: 2, soup: :okra, at: at(2, 10), meal: slot(2, :lunch) },
@@ -56,7 +56,7 @@ test "what's been eaten counts towards its meal, and towards variety" {
 
 test "guests leave less for the meals after them" {
   var home = couple([(:egusi, 8, :fridge)])
-  home.household.set_note(Note { slot: slot(1, :dinner), guests: 3 }, slot(1, :dinner).date)
+  home.household.set_note(Note { slot: slot(1, :dinner), guests: 3 })
   expect Outlook.of(home, on(1, 9)).menus[..4].map(menu => menu.short()) == [0, 0, 1, 2]
 }
 

@@ -15,7 +15,7 @@ pub fn sample(calendar: Calendar) -> Home {
   home.household.add_person("Tolu", misses: [:weekday_lunch])
   home.household.add_person("Kemi", misses: [:weekday_lunch])
   stock(edit home, calendar) catch _ { panic("the sample only uses what it has cooked") }
-  clear(edit home.household, missed_meals(home, calendar), calendar)
+  clear(edit home.household, missed_meals(home, calendar))
   home
 }
 

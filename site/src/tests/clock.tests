@@ -9,7 +9,7 @@ import ../rules/home { Home }
 import ../rules/limits { day }
 import ../rules/missed { clear, missed_meals }
 import ./helpers {
-  card, card_lines, choose, cook, leave, meal, meal_lines, move, numbers_in, say_when,
+  card, card_lines, choose, cook, leave, meal, meal_lines, meals, move, numbers_in, say_when,
   with_three_pots,
 }
 
@@ -179,7 +179,7 @@ test "no late entry is saved, and nothing is put back, while the clock is behind
 fn clear_missed_meals(tab: BrowserTab, days_ahead: Int) {
   var home = json.decode_saved<Home>(tab.stored(:local, "soup-pot-board") else "")
   calendar = Calendar.in_utc(clock.now() + days_ahead * day)
-  clear(edit home.household, missed_meals(home, calendar), calendar)
+  clear(edit home.household, missed_meals(home, calendar))
   tab.store(:local, "soup-pot-board", json.encode(home))
   tab.store(:local, seen_key, "{calendar.now}")
   tab.reload()
@@ -202,4 +202,27 @@ test "the coming meals are as they were, after missed meals were cleared under a
   expect meal_lines(tab, 7, "lunch") == ["Other food"]
   expect tab.texts(css("[data-day='8'] :is(.choice, .guests)")) == ["You chose okra", "+3 guests"]
   expect tab.texts(css(".week .day")) == week
+}
+
+// It's 5 pm, so lunch really has closed.
+test "taking the board back undoes No soup for today's dinner, but not for its lunch" {
+  set_time_limit(120s)
+  tab = with_three_pots()
+  leave(tab, 6h)
+  clear_missed_meals(tab, 1)
+  for step in ["The clock is right", "Take it back"] { tab.click(step) }
+  expect meals(tab, 3) == ["Other food", "Egusi, 2 from #1", "Okra, 2 from #5"]
+}
+
+test "a cleared meal that's then said to be something else stays so when the board goes back" {
+  set_time_limit(120s)
+  tab = with_three_pots()
+  leave(tab, 6h)
+  clear_missed_meals(tab, 1)
+  switch = "We're having something else"
+  for step in [meal(7, "lunch"), switch, switch, "Save", "The clock is right", "Take it back"] {
+    tab.click(step)
+  }
+
+  expect meals(tab, 3)[1..] == ["Egusi, 2 from #1", "Other food"]
 }

@@ -1,5 +1,6 @@
 import json
 import test_tabs { css, open_blank_tab }
+import time
 import ../clock
 import ../rules/calendar { Calendar }
 import ../rules/history { Place }
@@ -11,7 +12,8 @@ import ./helpers { card, meal, meal_lines, named, named_in, open_home, past_limi
 
 with test_tabs
 
-// Two years of three pots a week and two cuts a day, with the last three weeks' pots still frozen.
+// Two years of three pots a week, two cuts a day and a guest at nearly every meal, with the last
+// three weeks' pots still frozen.
 fn two_years_on() -> Home {
   var home = Home {}
   for name in ["Ada", "Bisi", "Chidi", "Dayo", "Efe"] { home.household.add_person(name) }
@@ -19,6 +21,11 @@ fn two_years_on() -> Home {
     morning = clock.now() - days_ago * day
     home.log_cut(morning, morning + 3 * hour)
     home.log_cut(morning + 9 * hour, morning + 11 * hour)
+    for sitting in Sitting.all {
+      slot = Slot { date: time.Date.from_day_number(morning / day), sitting }
+      if days_ago > 7 { home.household.set_note(Note { slot, guests: 1 }) }
+    }
+
     if days_ago % 7 != 2 { continue }
     for soup in [Soup.egusi, :okra, :stew] {
       number = home.kitchen.cook(soup, 20, morning, :stove)
@@ -114,7 +121,7 @@ test "every meal of the week is chosen for, some with the most guests, beside th
       guests: if at >= 11 { 200 } else { 0 },
     }
 
-    home.household.set_note(note, days[0].date)
+    home.household.set_note(note)
   }
 
   tab = open_home(home)

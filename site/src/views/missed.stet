@@ -42,7 +42,4 @@ pub view Missed() {
   }
 }
 
-fn no_soup(meals: [PastMeal]) {
-  calendar = state.calendar
-  state.change((home, _) => clear(edit home.household, meals, calendar))
-}
+fn no_soup(meals: [PastMeal]) { state.change((home, _) => clear(edit home.household, meals)) }
