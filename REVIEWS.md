@@ -1,5 +1,8 @@
 # Reviews
 
+The bugs in the two reviews of 9 January 2027 have been fixed, and with them the two points for the owner
+about when soup comes out. The owner has kept the rest, which README.md gives as known limits.
+
 ## 9 January 2027: after "Let me choose the soup for a meal"
 
 I read the rules, the state and the views, and drove the page in the simulated browser and in Chromium,
