@@ -330,6 +330,7 @@ fn keeping_soup(
 
   var helpings = List<Helping>(), larder = Larder(tubs, conditions, now, meals)
   for index in 0..count {
+    // Meals are filled in order, and what holds for one can't be undone by a later one.
     invariant is_planned(helpings, index, tubs, conditions, now, meals)
 
     fill(index, edit helpings, edit larder, tubs, conditions, now, meals, recent)

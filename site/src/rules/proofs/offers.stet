@@ -24,9 +24,7 @@ pub proof fn no_time_is_better(
 
   // If its own time won't do, then it's past the limits even if it stays frozen until the meal.
   own = meal.thaw_at(tub, conditions)
-  prove thaw_time(number, tub, meal, helpings, conditions) == own
   prove total_from(helpings, number) == 0
-  prove tub.is_past(conditions, now) or tub.moved(:thawing, own).is_past(conditions, meal.at)
   thawed_soup_is_past(tub, conditions, own, meal.at)
   prove if own < meal.at {
     meal.at - own <= conditions.limits.minutes(:thawed)
@@ -34,12 +32,6 @@ pub proof fn no_time_is_better(
         <= conditions.limits.minutes(:unfrozen)
   }
 
-  prove if tub.is_past(conditions, now) { tub.is_past(conditions, meal.at) }
-  prove if tub.clock(:unfrozen, conditions, meal.at) > conditions.limits.minutes(:unfrozen) {
-    tub.is_over(:unfrozen, conditions, meal.at)
-  }
-
-  prove tub.is_past(conditions, meal.at)
   prove every out in now..=meal.at {
     if tub.moved(:thawing, out) returns served { served.is_past(conditions, meal.at) }
   } by {

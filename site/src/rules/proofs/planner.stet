@@ -22,7 +22,6 @@ proof fn filled_leaves_none_frozen(
       }
     }
   } by {
-    prove every it in so_far { it.tub != number }
     offers.no_time_is_better(number, tub, meal, so_far, conditions, now)
   }
 }
@@ -75,7 +74,6 @@ proof fn one_meal_more(
       and if meals[last].choice is none { are_fed_alike(more, plain, last) })
 
   unfold first_meals
-  prove are_in_order(any_from(meals, last), now)
   if first_meals(last, tubs, conditions, now, any_from(meals, last), recent) returns earlier {
     prove is_planned(earlier, last, tubs, conditions, now, any_from(meals, last))
     prove is_planned(earlier, last, tubs, conditions, now, meals)
@@ -115,7 +113,6 @@ proof fn later_meals_take_nothing(
   if count == index + 1 { return }
   relaxed = any_from(meals, count - 1)
   one_meal_more(count - 1, tubs, conditions, now, meals, recent)
-  prove are_in_order(relaxed, now) and any_from(relaxed, count - 1) == relaxed
   prove any_from(relaxed, index + 1) == any_from(meals, index + 1)
   if first_meals(count - 1, tubs, conditions, now, relaxed, recent) returns _ {
     later_meals_take_nothing(index, count - 1, tubs, conditions, now, relaxed, recent)
@@ -144,8 +141,8 @@ proof fn plain_meals_change_nothing(
       fewer,
     )
 
+  // The last meal changes nothing, and by induction nor do the others.
   if count == fewer { return }
   one_meal_more(count - 1, tubs, conditions, now, meals, recent)
-  prove any_from(meals, count - 1) == meals
   plain_meals_change_nothing(fewer, count - 1, tubs, conditions, now, meals, recent)
 }
