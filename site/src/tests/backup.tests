@@ -1,10 +1,11 @@
 import json
-import test_tabs { BrowserTab, css, open_blank_tab, open_tab }
+import test_tabs { BrowserTab, css, open_tab }
 import ../clock
 import ../rules/home { Home }
 import ./helpers {
-  begin_taking, card_lines, cook, leave, log_cut_between, log_light_going, logged_cuts, meal_lines,
-  numbers_in, open_on_saturday, past_limits, put_away, save, with_two_containers,
+  begin_taking, board_key, card_lines, cook, copy_of, leave, log_cut_between, log_light_going,
+  logged_cuts, meal_lines, numbers_in, open_copy, open_on_saturday, open_stored, past_limits,
+  pick_copy, put_away, save, save_a_copy, saved_text, with_two_containers,
 }
 
 with test_tabs
@@ -42,53 +43,30 @@ test "the sample can be kept" {
 test "a saved copy opens on another phone, unless it's been tampered with" {
   tab = open_tab("/")
   tab.click("Mark eaten")
-  tab.click("Household")
-  tab.click("Save a copy")
-  saved = tab.downloads()[0].body
+  saved = save_a_copy(tab)
 
   phone = open_tab("/", browser: "phone")
-  phone.click("Household")
-  for at, wrong in [saved.replace(`"eaten":2`, `"eaten":1`), concat(["\{}"]), concat(["egusi"])] {
-    phone.add_file("wrong{at}.json", "application/json", wrong)
-    phone.type(css("input[type=file]"), "wrong{at}.json")
+  for at, wrong in [saved.replace(`"eaten":2`, `"eaten":1`), "\{}", "egusi"] {
+    pick_copy(phone, wrong, name: "wrong{at}.json")
     expect phone.is_visible("That isn't a saved board, or its portions or times don't add up.")
     expect phone.count(css("dialog")) == 0
   }
 
-  phone.add_file("board.json", "application/json", saved)
-  phone.type(css("input[type=file]"), "board.json")
-  expect phone.has_text(css("dialog"), "past your limits may come back into the plan.")
-  phone.click("Replace")
-  phone.click("Board")
+  asked = open_copy(phone, saved)
+  expect asked[0].ends_with("past your limits may come back into the plan.")
   expect card_lines(phone, 10)[1] == "1 portion"
-}
-
-// Leaves the copy where `open_saved` will find it.
-fn save_a_copy(tab: BrowserTab) {
-  for step in ["Household", "Save a copy", "Board"] { tab.click(step) }
-  tab.add_file("board.json", "application/json", tab.downloads()[0].body)
-}
-
-// Returns the question that was asked.
-fn open_saved(tab: BrowserTab) -> ignorable List<Text> {
-  tab.click("Household")
-  tab.type(css("input[type=file]"), "board.json")
-  asked = tab.texts(css("dialog p"))
-  tab.click("Replace")
-  tab.click("Board")
-  asked
 }
 
 test "opening Saturday's copy keeps Sunday's cut, however often it's opened" {
   set_time_limit(120s)
   tab = open_on_saturday()
   put_away(tab, "Egusi", 12, 4, 0)
-  save_a_copy(tab)
+  saved = save_a_copy(tab)
   leave(tab, 46h)
   log_cut_between(tab, "07T07:00", "08T08:00")
   leave(tab, 1h)
   for _ in 0..2 {
-    asked = open_saved(tab)
+    asked = open_copy(tab, saved)
     expect logged_cuts(tab) == ["Sun 7 Mar, 7 am: 25 h"] and past_limits(tab) == [1, 2, 3]
     expect meal_lines(tab, 8, "lunch") == ["No soup yet", "2 short"]
     expect asked == [
@@ -104,32 +82,30 @@ test "a copy that was saved during a cut doesn't put the light off again" {
   leave(tab, 3h)
   log_light_going(tab)
   leave(tab, 1h)
-  save_a_copy(tab)
+  saved = save_a_copy(tab)
   leave(tab, 1h)
   tab.click("The light is back")
   tab.click("Up NEPA!")
   leave(tab, 3h)
-  open_saved(tab)
+  open_copy(tab, saved)
   expect logged_cuts(tab) == ["Sat 6 Mar, 2 pm: 2 h"] and tab.count(css("#power-off")) == 0
   expect meal_lines(tab, 6, "dinner") == ["Egusi", "2 from #1"]
 }
 
 test "damaged storage is owned up to" {
-  tab = open_blank_tab()
-  tab.store(:local, "soup-pot-board", "\{\"kitchen\":")
-  tab.visit("/")
+  tab = open_stored("\{\"kitchen\":")
   expect tab.has_text(css(".alert"), "is damaged")
 }
 
 test "a board that has lost the time when soup began to thaw isn't opened" {
   tab = open_tab("/")
   tab.click("Keep it")
-  saved = tab.stored(:local, "soup-pot-board") else panic("it has just been saved")
+  saved = saved_text(tab)
 
   // Stew #10 came out of the freezer at 9 last night.
   thawed_at = `,"thawed_at":` + "{clock.now() - 12 * 60}"
   expect saved.contains(thawed_at) and tab.count(css(".alert")) == 0
-  tab.store(:local, "soup-pot-board", saved.replace(thawed_at, ""))
+  tab.store(:local, board_key, saved.replace(thawed_at, ""))
   tab.reload()
   expect tab.has_text(css(".alert"), "is damaged")
 }
@@ -147,9 +123,7 @@ test "emptying the board keeps the family's limits" {
 // Opens a copy in a new browser, and agrees to replace the board if it's asked.
 fn with_copy(saved: Str) -> BrowserTab {
   tab = open_tab("/")
-  tab.click("Household")
-  tab.add_file("board.json", "application/json", concat([`{"soup_pot_board":`, saved, "}"]))
-  tab.type(css("input[type=file]"), "board.json")
+  pick_copy(tab, copy_of(saved))
   if tab.count(css("dialog")) > 0 { tab.click("Replace") }
   tab.reload()
   tab
@@ -187,9 +161,9 @@ test "an entry can still be put back, and a missed meal stays cleared, after a s
   save(tab)
   leave(tab, 14h)
   tab.click("No soup at lunch on Sat 6 Mar")
-  save_a_copy(tab)
+  saved = save_a_copy(tab)
   for step in ["Household", "Empty the board", "Empty it"] { tab.click(step) }
-  open_saved(tab)
+  open_copy(tab, saved)
   expect tab.texts(css("#missed li p")) == ["Dinner on Sat 6 Mar 2 expected"]
   for step in ["Put some back", css(".servings button"), "Put it back"] { tab.click(step) }
   expect numbers_in(tab, "fridge") == [1] and card_lines(tab, 1)[1] == "4 portions"

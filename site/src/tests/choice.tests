@@ -1,15 +1,13 @@
 // These begin at 11 am on Saturday 6 March, with two people.
 import test_tabs { BrowserTab, css }
 import ./helpers {
-  begin_taking, choose, leave, meal, meal_lines, meals, named_in, open_on_saturday, put_away, save,
-  thaws_on, with_okra_frozen_late, with_three_pots,
+  begin_taking, choose, leave, meal, meal_lines, meals, monday, named_in, open_copy,
+  open_on_saturday, put_away, saturday, save, save_a_copy, sunday, thaws_on, with_okra_frozen_late,
+  with_three_pots,
 }
 
 with test_tabs
 
-const saturday = 6
-const sunday = 7
-const monday = 8
 const wednesday = 10
 const thursday = 11
 
@@ -145,10 +143,10 @@ test "a choice outlasts a saved copy, and a change to who's home" {
   set_time_limit(120s)
   tab = with_three_pots()
   choose(tab, saturday, "lunch", "Okra")
-  for step in ["Household", "Save a copy", "Empty the board", "Empty it"] { tab.click(step) }
-  tab.add_file("board.json", "application/json", tab.downloads()[0].body)
-  tab.type(css("input[type=file]"), "board.json")
-  for step in ["Replace", "Board", meal(saturday, "lunch"), "Person 1"] { tab.click(step) }
+  saved = save_a_copy(tab)
+  for step in ["Household", "Empty the board", "Empty it"] { tab.click(step) }
+  open_copy(tab, saved)
+  for step in [meal(saturday, "lunch"), "Person 1"] { tab.click(step) }
   expect tab.value("Soup") == "okra"
   tab.click("Save")
   expect meal_lines(tab, saturday, "lunch") == ["Okra", "1 from #5"]

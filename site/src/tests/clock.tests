@@ -1,7 +1,7 @@
 // A page test's clock can't be set back. So these tests check what the page saves as time passes,
 // and then open it on what it would have saved four days from now.
 import json
-import test_tabs { BrowserTab, css, open_blank_tab, open_tab, wait }
+import test_tabs { BrowserTab, css, open_tab, wait }
 import ../clock
 import ../rules/calendar { Calendar }
 import ../rules/examples { slot }
@@ -9,13 +9,12 @@ import ../rules/home { Home }
 import ../rules/limits { day }
 import ../rules/missed { clear, missed_meals }
 import ./helpers {
-  card, card_lines, choose, cook, leave, meal, meal_lines, meals, move, numbers_in, say_when,
-  with_three_pots,
+  board_key, card, card_lines, choose, cook, leave, meal, meal_lines, meals, move, numbers_in,
+  open_home, saved_home, saved_text, say_when, seen_key, with_three_pots,
 }
 
 with test_tabs
 
-const seen_key = "soup-pot-board-seen"
 const refusal = "This device's clock is behind. Put it right before you change the soup."
 
 // Egusi #1 went into the fridge a day ago, by the device's clock.
@@ -24,14 +23,6 @@ fn with_egusi() -> Home {
   home.household.add_person("Ada")
   _ = home.kitchen.cook(:egusi, 4, clock.now() - day, :fridge)
   home
-}
-
-fn open_board(home: Home, minutes_behind: Int) -> BrowserTab {
-  tab = open_blank_tab()
-  tab.store(:local, "soup-pot-board", json.encode(home))
-  tab.store(:local, seen_key, "{clock.now() + minutes_behind}")
-  tab.visit("/")
-  tab
 }
 
 test "the page notes the time on opening, each minute, and on being looked at again" {
@@ -45,7 +36,7 @@ test "the page notes the time on opening, each minute, and on being looked at ag
 }
 
 test "setting the clock back doesn't let old soup be frozen in the past" {
-  tab = open_board(with_egusi(), 4 * day)
+  tab = open_home(with_egusi(), seen: clock.now() + 4 * day)
   expect tab.has_text(
     css("#clock-behind"),
     "It says Mon 1 Mar 2027, 9 am, but the board has already reached Fri 5 Mar 2027, 9 am.",
@@ -62,7 +53,7 @@ test "setting the clock back doesn't let old soup be frozen in the past" {
 }
 
 test "no pot is cooked while the clock is behind, but the family can still be changed" {
-  tab = open_board(with_egusi(), 6)
+  tab = open_home(with_egusi(), seen: clock.now() + 6)
   cook(tab, "Okra", 4)
   expect tab.is_visible(refusal) and tab.texts(css("dialog h2")) == ["Cook a pot"]
   tab.click("Cancel")
@@ -74,18 +65,17 @@ test "no pot is cooked while the clock is behind, but the family can still be ch
 }
 
 test "a week that's copied while the clock is behind says that it may not hold" {
-  tab = open_board(with_egusi(), day)
+  tab = open_home(with_egusi(), seen: clock.now() + day)
   tab.click("Copy for the family chat")
   expect (tab.copied() else "").lines()[1]
     == "This device's clock has gone back, so the soup may be older than this plan supposes."
 }
 
 test "a step back of a few minutes stops nothing, and a move is dated by the later time" {
-  tab = open_board(with_egusi(), 5)
+  tab = open_home(with_egusi(), seen: clock.now() + 5)
   expect tab.count(css("#clock-behind")) == 0
   move(tab, 1, "Freezer")
-  saved = json.decode_saved<Home>(tab.stored(:local, "soup-pot-board") else "")
-  expect saved.kitchen.tubs[1].histories[0].since == clock.now() + 5
+  expect saved_home(tab).kitchen.tubs[1].histories[0].since == clock.now() + 5
 }
 
 test "a board from a phone whose clock was later brings that time with it" {
@@ -94,7 +84,7 @@ test "a board from a phone whose clock was later brings that time with it" {
   cut.log_cut(clock.now() + 3 * day, clock.now() + 4 * day)
   eaten.take_out(1, 1, :eaten, none, clock.now() + 4 * day)
   for home in [moved, cut, eaten] {
-    tab = open_board(home, 0)
+    tab = open_home(home, seen: clock.now())
     expect tab.has_text(css("#clock-behind"), "reached Fri 5 Mar 2027, 9 am.")
     expect card_lines(tab, 1)[2] == "Past your limit"
     tab.close()
@@ -102,7 +92,7 @@ test "a board from a phone whose clock was later brings that time with it" {
 }
 
 test "a move can't be undone once the clock is behind" {
-  tab = open_board(with_egusi(), 0)
+  tab = open_home(with_egusi(), seen: clock.now())
   move(tab, 1, "Stove")
   tab.store(:local, seen_key, "{clock.now() + 6}")
   tab.click("Undo")
@@ -114,7 +104,7 @@ test "a clock that ran a year fast doesn't hold the board there for a year" {
   next_year = clock.now() + 365 * day
   home.put(home.kitchen.cook(:okra, 4, clock.now() - day, :freezer), :thawing, next_year)
   _ = home.kitchen.cook(:stew, 4, next_year, :stove)
-  tab = open_board(home, 365 * day)
+  tab = open_home(home, seen: clock.now() + 365 * day)
   tab.click("The clock is right")
   tab.click("Cancel")
   expect card_lines(tab, 1)[2] == "Past your limit"
@@ -137,7 +127,7 @@ test "soup that was cooked and thawed by a fast clock keeps its age when the boa
   _ = home.kitchen.cook(:egusi, 4, board - 5 * day, :fridge)
   home.put(home.kitchen.cook(:okra, 4, clock.now() - 9 * day, :freezer), :thawing, board - 3 * day)
   _ = home.kitchen.cook(:stew, 4, board - day, :fridge)
-  tab = open_board(home, 365 * day)
+  tab = open_home(home, seen: clock.now() + 365 * day)
   tab.click("The clock is right")
   tab.click("Take it back")
   expect [1, 2, 3].map(number => card_lines(tab, number)[2])
@@ -147,7 +137,7 @@ test "soup that was cooked and thawed by a fast clock keeps its age when the boa
 test "a meal that a fast clock dated on Wednesday doesn't cancel Wednesday's" {
   var home = with_egusi()
   home.take_out(1, 1, :eaten, slot(3, :lunch), clock.now() + 2 * day)
-  tab = open_board(home, 2 * day)
+  tab = open_home(home, seen: clock.now() + 2 * day)
   tab.click("The clock is right")
   tab.click("Take it back")
   expect not meal_lines(tab, 3, "lunch").has("1 eaten")
@@ -159,8 +149,8 @@ test "no late entry is saved, and nothing is put back, while the clock is behind
   var home = with_egusi()
   home.take_out(1, 1, :shared, none, clock.now() - 60)
   home.put(1, :freezer, clock.now())
-  tab = open_board(home, 6)
-  before = tab.stored(:local, "soup-pot-board")
+  tab = open_home(home, seen: clock.now() + 6)
+  before = saved_text(tab)
   controls: List<List<Text>> = [
     [card(1), "When", "Save the time"],
     [card(1), "Split it up", "Put away"],
@@ -172,15 +162,15 @@ test "no late entry is saved, and nothing is put back, while the clock is behind
     if step == "When" { say_when(tab, "01T08:00") } else { tab.click(step) }
   }
 
-  expect tab.is_visible(refusal) and tab.stored(:local, "soup-pot-board") == before
+  expect tab.is_visible(refusal) and saved_text(tab) == before
 }
 
 // Has the page find what "No soup at any of them" would have saved, some days from now.
 fn clear_missed_meals(tab: BrowserTab, days_ahead: Int) {
-  var home = json.decode_saved<Home>(tab.stored(:local, "soup-pot-board") else "")
+  var home = saved_home(tab)
   calendar = Calendar.in_utc(clock.now() + days_ahead * day)
   clear(edit home.household, missed_meals(home, calendar))
-  tab.store(:local, "soup-pot-board", json.encode(home))
+  tab.store(:local, board_key, json.encode(home))
   tab.store(:local, seen_key, "{calendar.now}")
   tab.reload()
 }

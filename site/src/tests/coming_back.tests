@@ -7,12 +7,10 @@ import ../rules/home { Home }
 import ../rules/limits { hour }
 import ./helpers {
   leave, log_cut_between, log_light_going, logged_cuts, meal_lines, named_in, open_home,
-  open_on_saturday, past_limits, put_away, with_two_containers,
+  open_on_saturday, past_limits, put_away, question, with_two_containers,
 }
 
 with test_tabs
-
-const question = "[role=alertdialog]"
 
 fn press_remove(tab: BrowserTab, began: Str) {
   tab.click("Power cut")

@@ -1,10 +1,8 @@
 // The proofs say that a move keeps age as of the time that it's given. A control that gave an
 // earlier time would pass them, and still wipe out the hours before the move.
-import json
 import test_tabs { BrowserTab, css, open_tab }
 import ../clock
-import ../rules/home { Home }
-import ./helpers { card, lane, leave, log_cut }
+import ./helpers { card, lane, leave, log_cut, saved_home }
 
 with test_tabs
 
@@ -37,6 +35,5 @@ test "so does a drag" {
 }
 
 fn last_move(tab: BrowserTab, number: Int) -> Int? {
-  saved = json.decode_saved<Home>(tab.stored(:local, "soup-pot-board") else "")
-  saved.kitchen.tubs[number].histories.last()?.since
+  saved_home(tab).kitchen.tubs[number].histories.last()?.since
 }

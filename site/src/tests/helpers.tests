@@ -2,6 +2,19 @@
 import json
 import test_tabs { BrowserTab, css, open_blank_tab, wait }
 import ../rules/home { Home }
+import ../rules/limits { Minute }
+
+// Where the page stores the board, and the latest time that it has seen.
+pub const board_key = "soup-pot-board"
+pub const seen_key = "soup-pot-board-seen"
+
+// Days of March, for the tests that begin on Saturday.
+pub const saturday = 6
+pub const sunday = 7
+pub const monday = 8
+
+// The question that a dialog asks before it removes or puts back something.
+pub const question = "[role=alertdialog]"
 
 pub fn card(number: Int) -> Text { css("[data-tub='{number}']") }
 
@@ -59,11 +72,47 @@ pub fn move(tab: BrowserTab, number: Int, place: Str) {
   tab.click("Close")
 }
 
-pub fn open_home(home: Home) -> BrowserTab {
+// Opens the page on this text, as if it had saved that and had last seen the time `seen`.
+pub fn open_stored(text: Str, seen: Minute? = none) -> BrowserTab {
   tab = open_blank_tab()
-  tab.store(:local, "soup-pot-board", json.encode(home))
+  tab.store(:local, board_key, text)
+  if seen is some(minute) { tab.store(:local, seen_key, "{minute}") }
   tab.visit("/")
   tab
+}
+
+pub fn open_home(home: Home, seen: Minute? = none) -> BrowserTab {
+  open_stored(json.encode(home), seen: seen)
+}
+
+pub fn saved_text(tab: BrowserTab) -> Text {
+  tab.stored(:local, board_key) else panic("nothing has been saved")
+}
+
+pub fn saved_home(tab: BrowserTab) -> Home { json.decode_saved<Home>(saved_text(tab)) }
+
+// Returns what's in the file.
+pub fn save_a_copy(tab: BrowserTab) -> Text {
+  for step in ["Household", "Save a copy", "Board"] { tab.click(step) }
+  tab.downloads().last()?.text() else panic("a copy has just been saved")
+}
+
+// What's in a saved copy of the board that has this text in storage.
+pub fn copy_of(board: Str) -> Text { `{"soup_pot_board":` + board + "}" }
+
+// Picks a file with this in it, and leaves any question unanswered.
+pub fn pick_copy(tab: BrowserTab, saved: Str, name: Str = "board.json") {
+  tab.click("Household")
+  tab.add_file(name, "application/json", saved.bytes)
+  tab.type(css("input[type=file]"), name)
+}
+
+// Replaces the board with a saved copy, and returns the question that was asked.
+pub fn open_copy(tab: BrowserTab, saved: Str) -> ignorable List<Text> {
+  pick_copy(tab, saved)
+  asked = tab.texts(css("dialog p"))
+  for step in ["Replace", "Board"] { tab.click(step) }
+  asked
 }
 
 // A board with no soup, at 11 am on Saturday 6 March, for a family who eat every meal at home.
@@ -115,6 +164,10 @@ pub fn with_okra_frozen_late() -> BrowserTab {
   tab.click("Put away")
   put_away(tab, "Egusi", 6, 2, 2)
   tab
+}
+
+pub fn add_guest(tab: BrowserTab, day: Int, sitting: Str) {
+  for step in [meal(day, sitting), "Guests: one more", "Save"] { tab.click(step) }
 }
 
 // Returns what the dialog said that the meal would have.

@@ -1,5 +1,5 @@
 import test_tabs { css, open_tab }
-import ./helpers { card_lines, leave, meal_lines }
+import ./helpers { card_lines, leave, meal_lines, saved_text }
 
 with test_tabs
 
@@ -78,7 +78,7 @@ test "each field sets its own limit" {
   ]
   for at, (label, _) in fields { tab.type(label, "{101 + at}") }
   tab.click("Save limits")
-  saved = tab.stored(:local, "soup-pot-board") else ""
+  saved = saved_text(tab)
   for at, (_, name) in fields { expect saved.contains("\"{name}\":{101 + at}") }
 }
 

@@ -1,16 +1,12 @@
 import test_tabs { BrowserTab, css, open_tab }
 import ./helpers {
-  card_lines, leave, log_cut_between, meal, meal_lines, move, named, numbers_in, open_on_saturday,
-  put_away, reading, refusal, save, say_when, with_two_containers,
+  add_guest, card_lines, leave, log_cut_between, meal, meal_lines, move, named, numbers_in,
+  open_on_saturday, put_away, reading, refusal, save, say_when, with_two_containers,
 }
 
 with test_tabs
 
 fn missed(tab: BrowserTab) -> List<Text> { tab.texts(css("#missed li p")) }
-
-fn add_guest(tab: BrowserTab, day: Int, sitting: Str) {
-  for step in [meal(day, sitting), "Guests: one more", "Save"] { tab.click(step) }
-}
 
 // Twelve portions were cooked on Saturday, with #1 in the fridge, and it's 9 am on Monday.
 fn after_a_forgotten_weekend() -> BrowserTab {

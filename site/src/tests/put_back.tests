@@ -1,13 +1,12 @@
 // Most of these begin at 11 am on Saturday 6 March, with #1 in the fridge and #2 in the freezer.
-import test_tabs { BrowserTab, css, open_blank_tab, open_tab, wait }
+import test_tabs { BrowserTab, css, open_tab, wait }
 import ./helpers {
-  open_on_saturday, put_away, begin_taking, card, card_lines, leave, log_cut_between, meal_lines,
-  move, numbers_in, past_limits, reading, refusal, save, say_when, with_two_containers,
+  begin_taking, card, card_lines, leave, log_cut_between, meal_lines, move, numbers_in,
+  open_on_saturday, open_stored, past_limits, put_away, question, reading, refusal, save, say_when,
+  with_two_containers,
 }
 
 with test_tabs
-
-const question = "[role=alertdialog]"
 
 fn take_now(tab: BrowserTab, number: Int, portions: Int, fate: Str) {
   begin_taking(tab, number, portions, fate)
@@ -165,14 +164,12 @@ test "the question keeps up with the time, and goes if another tab answers it fi
   expect card_lines(tab, 1)[1] == "2 portions" and past_limits(tab) == [1]
 }
 
-// The release before this feature wrote this. A pot was cooked at 5 this morning, eaten from at 6
-// and frozen at 7.
+// A release that couldn't put portions back wrote this, so its serving has no id and no pots. A pot
+// was cooked at 5 this morning, eaten from at 6 and frozen at 7.
 const old_board = `{"kitchen":{"pots":[[1,{"soup":"egusi","cooked_at":30064620,"cooked":4,"eaten":1,"shared":0,"discarded":0}]],"tubs":[[1,{"soup":"egusi","place":"freezer","portions":[1,1,1],"histories":[{"cooked_at":30064620,"earlier":[{"place":"stove","from":30064620,"until":30064740}],"place":"freezer","since":30064740}]}]],"next_pot":2,"next_tub":2},"household":{"people":[{"id":1,"name":"Ada","misses":[]}],"next_person":2,"notes":[],"cooking_day":6},"limits":{"stove_hours":4,"unfrozen_days":4,"thawed_hours":48,"age_days":30,"fridge_cut_hours":4,"freezer_cut_hours":24,"freezer_holds_hours":12,"recovery_hours":2},"cuts":[],"diary":[{"at":30064680,"tub":1,"soup":"egusi","portions":1,"fate":"eaten"}],"order":[1],"is_sample":false}`
 
 test "an older board's entry can't be put back, but still says when its soup was eaten from" {
-  tab = open_blank_tab()
-  tab.store(:local, "soup-pot-board", old_board)
-  tab.visit("/")
+  tab = open_stored(old_board)
   tab.click(card(1))
   say_when(tab, "01T05:59")
   expect refusal(tab)

@@ -1,9 +1,7 @@
-import json
 import test_tabs { css, open_tab }
 import ../rules/examples { slot }
-import ../rules/home { Home }
 import ../rules/household { Sitting }
-import ./helpers { card, card_lines, lane, leave, log_cut, meal_lines, numbers_in }
+import ./helpers { card, card_lines, lane, leave, log_cut, meal_lines, numbers_in, saved_home }
 
 with test_tabs
 
@@ -112,6 +110,5 @@ test "what's eaten counts towards the meal that it was entered for, however late
   tab.click("Eat, share or discard")
   leave(tab, each(1m, 8h, 16h, 50h))
   tab.click(css("dialog .primary"))
-  saved = json.decode_saved<Home>(tab.stored(:local, "soup-pot-board") else "")
-  expect saved.diary.last()?.meal == slot(1, sitting)
+  expect saved_home(tab).diary.last()?.meal == slot(1, sitting)
 }

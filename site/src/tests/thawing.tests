@@ -1,14 +1,11 @@
 // When frozen soup comes out. These begin at 11 am on Saturday 6 March, with two people.
 import test_tabs { css }
 import ./helpers {
-  card, choose, cook, leave, meals, named_in, open_on_saturday, set_limit, thaws_on,
+  choose, cook, leave, meals, named_in, open_on_saturday, saturday, set_limit, sunday, thaws_on,
   with_okra_frozen_late, with_three_pots,
 }
 
 with test_tabs
-
-const saturday = 6
-const sunday = 7
 
 test "soup with 21 hours left out of the freezer feeds dinners as well as lunches" {
   set_time_limit(120s)

@@ -1,15 +1,9 @@
-import test_tabs { BrowserTab, css, open_tab }
-import ./helpers { card_lines, leave, log_cut, meal, move, numbers_in }
+import test_tabs { css, open_tab }
+import ./helpers { add_guest, card_lines, leave, log_cut, move, numbers_in }
 
 with test_tabs
 
 const too_late = "A change to soup, cuts or limits can only be undone or redone for 10 minutes."
-
-fn add_guest(tab: BrowserTab) {
-  tab.click(meal(6, "dinner"))
-  tab.click("Guests: one more")
-  tab.click("Save")
-}
 
 test "Undo doesn't put soup that has been thawing for days back in the freezer" {
   tab = open_tab("/")
@@ -72,7 +66,7 @@ test "each move has its own ten minutes, which a later change doesn't renew" {
 
 test "a change that leaves the soup alone can be undone and redone days later" {
   tab = open_tab("/")
-  add_guest(tab)
+  add_guest(tab, 6, "dinner")
   leave(tab, 72h)
   tab.click("Undo")
   expect tab.count(css(".guests")) == 0

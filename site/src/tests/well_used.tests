@@ -1,5 +1,5 @@
 import json
-import test_tabs { css, open_blank_tab }
+import test_tabs { css }
 import time
 import ../clock
 import ../rules/calendar { Calendar }
@@ -8,7 +8,10 @@ import ../rules/home { Home }
 import ../rules/household { Note, Sitting, Slot }
 import ../rules/limits { day, hour }
 import ../rules/soup { Soup }
-import ./helpers { card, meal, meal_lines, named, named_in, open_home, past_limits, save }
+import ./helpers {
+  add_guest, card, copy_of, meal, meal_lines, named, named_in, open_copy, open_home, past_limits,
+  save,
+}
 
 with test_tabs
 
@@ -42,13 +45,9 @@ fn two_years_on() -> Home {
 
 test "a board that's been used for two years still adds up and plans" {
   set_time_limit(120s)
-  tab = open_blank_tab()
-  tab.store(:local, "soup-pot-board", json.encode(two_years_on()))
-  tab.visit("/")
+  tab = open_home(two_years_on())
   expect tab.texts(css("[data-place=freezer] .total")) == ["180 portions"]
-  tab.click(meal(1, "dinner"))
-  tab.click("Guests: one more")
-  tab.click("Save")
+  add_guest(tab, 1, "dinner")
   tab.click("Mark eaten")
   tab.click("Pots")
   expect tab.texts(css(".totals dd")) == ["6300", "175", "6125", "0", "0"]
@@ -60,14 +59,7 @@ test "two years of cuts outlast a copy, and one of them can be removed" {
   tab = open_home(home)
   home.cuts.truncate(1000)
   home.log_cut(clock.now() - 25 * hour, clock.now())
-  tab.click("Household")
-  tab.add_file("board.json", "application/json", concat([
-    `{"soup_pot_board":`,
-    json.encode(home),
-    "}",
-  ]))
-  tab.type(css("input[type=file]"), "board.json")
-  tab.click("Replace")
+  open_copy(tab, copy_of(json.encode(home)))
   expect past_limits(tab).size == 45
 
   for step in ["Power cut", "Logged cuts (1461)", "Remove the cut of Sun 28 Feb, 8 am"] {
