@@ -2,7 +2,7 @@
 // zone, so that the rules don't have to know about zones.
 import time
 import ./household { Sitting, days_back }
-import ./limits { Minute, day, hour }
+import ./limits { Minute, hour }
 
 // Clocks never change between noon and midnight, so every time of day that matters is counted from
 // a noon.
@@ -48,12 +48,4 @@ pub fn Calendar.starting(
   })
 
   Calendar { now, past: days[..days_back], days: days[days_back..] }
-}
-
-pub fn Calendar.in_utc(now: Minute) -> Calendar {
-  Calendar.starting(
-    now,
-    time.Date.from_day_number(now / day),
-    date => date.day_number() * day + 12 * hour,
-  )
 }

@@ -1,4 +1,5 @@
-// Random late entries and put-backs, judged by a model that's written from the ticket's words.
+// Random late entries and put-backs, judged by a model that's written from "Catching up" in
+// README.md.
 import json
 import ./changes { crossings }
 import ./entry { entered }
@@ -48,7 +49,7 @@ fn Model.may_freeze(self, tub: Container, time: Int) -> Bool {
   tub.sources.map(it => @taken[it]).all(it => it.fate != :eaten or it.is_put_back or it.at <= time)
 }
 
-// Each of these returns false if the ticket refuses it.
+// Each of these returns false if those rules refuse it.
 fn Model.dish_out(edit self, labels: [Int], size: Few, places: [Place], time: Int) -> Bool {
   var tub = copy @tubs[labels[0]]
   if not (tub.moved() <= time <= @now) { return false }

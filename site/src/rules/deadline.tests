@@ -1,8 +1,7 @@
+import ./examples { calm }
 import ./history { History, Place }
 import ./limits { Limits, day, hour }
 import ./power { Spell }
-
-const calm = Conditions { limits: Limits {}, spells: [] }
 
 fn okra(place: Place) -> Tub { Tub(:okra, [1], History(place, 0)) }
 

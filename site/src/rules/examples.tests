@@ -1,11 +1,13 @@
-// What the tests of the outlook and the forecast share.
+// The dates, boards and meals that tests of any of the rules can start from. Times are in UTC.
 import time
 import ./calendar { Calendar }
 import ./history { Place }
 import ./home { Home }
 import ./household { Sitting, Slot }
 import ./kitchen { PotSize }
-import ./limits { Minute, day, hour }
+import ./limits { Limits, Minute, day, hour }
+import ./offers { Meal }
+import ./power { Conditions }
 import ./soup { Soup }
 
 // The first of March 2027 is a Monday.
@@ -15,7 +17,28 @@ pub fn slot(date: Int, sitting: Sitting) -> Slot { Slot { date: march(date), sit
 
 pub fn at(date: Int, hours: Int) -> Minute { march(date).day_number() * day + hours * hour }
 
-pub fn on(date: Int, hours: Int) -> Calendar { Calendar.in_utc(at(date, hours)) }
+pub fn calendar_in_utc(now: Minute) -> Calendar {
+  Calendar.starting(
+    now,
+    time.Date.from_day_number(now / day),
+    date => date.day_number() * day + 12 * hour,
+  )
+}
+
+pub fn on(date: Int, hours: Int) -> Calendar { calendar_in_utc(at(date, hours)) }
+
+// The starting limits, and no power cut.
+pub const calm = Conditions { limits: Limits {}, spells: [] }
+
+// Each lunch and dinner from 1 to 7 March, for two people who have chosen no soup.
+pub fn week_of_meals(now: Minute) -> List<Meal> {
+  List.filled_by(14, index => Meal {
+    at: max(now, at(1 + index / 2, 13 + index % 2 * 6)),
+    closes_at: max(now, at(1 + index / 2, 16 + index % 2 * 8)),
+    thaw_from: max(now, at(1 + index / 2, -3)),
+    portions: 2,
+  })
+}
 
 // Two people who eat every meal, and containers that were cooked at 8 on Monday morning.
 pub fn couple(tubs: [(Soup, PotSize, Place)]) -> Home {

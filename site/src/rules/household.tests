@@ -1,7 +1,5 @@
 // The first of March 2027 is a Monday.
-fn march(day: Int, sitting: Sitting) -> Slot {
-  Slot { date: time.Date.of(2027, 3, day) else panic("that's a date"), sitting }
-}
+import ./examples { slot }
 
 fn family() -> Household {
   var household = Household {}
@@ -11,15 +9,15 @@ fn family() -> Household {
 }
 
 test "people keep to their routines" {
-  slots = [march(5, :lunch), march(5, :dinner), march(6, :lunch), march(7, :dinner)]
-  expect slots.map(slot => family().portions(slot)) == [1, 2, 2, 1]
+  slots = [slot(5, :lunch), slot(5, :dinner), slot(6, :lunch), slot(7, :dinner)]
+  expect slots.map(it => family().portions(it)) == [1, 2, 2, 1]
 }
 
 test "a note changes one meal and no other" {
-  var household = family(), note = Note { slot: march(2, :lunch), guests: 3 }
+  var household = family(), note = Note { slot: slot(2, :lunch), guests: 3 }
   note.set_home(household.people[1], true)
   household.set_note(note)
-  expect [2, 3, 9].map(day => household.portions(march(day, :lunch))) == [5, 1, 1]
+  expect [2, 3, 9].map(day => household.portions(slot(day, :lunch))) == [5, 1, 1]
 
   household.remove_person(2)
   expect household.portions(note.slot) == 4
@@ -28,11 +26,11 @@ test "a note changes one meal and no other" {
 }
 
 test "a note is kept however old it is, but not if it says nothing" {
-  var household = family(), note = Note { slot: march(31, :lunch) }
-  household.set_note(Note { slot: march(1, :lunch), guests: 1 })
+  var household = family(), note = Note { slot: slot(31, :lunch) }
+  household.set_note(Note { slot: slot(1, :lunch), guests: 1 })
   note.set_home(household.people[0], false)
   household.set_note(note)
   note.set_home(household.people[0], true)
   household.set_note(note)
-  expect household.notes.map(it => it.slot) == [march(1, :lunch)]
+  expect household.notes.map(it => it.slot) == [slot(1, :lunch)]
 }

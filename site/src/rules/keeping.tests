@@ -1,11 +1,11 @@
-// Random weeks with choices, judged by the ticket's words and by trying every way of sharing.
+// Random weeks with choices, judged by "Choosing the soup" in README.md, and by trying every way of
+// sharing.
 import random
-import ./examples { at }
+import ./examples { at, calm, week_of_meals }
 import ./history { History, Place }
-import ./limits { Limits, day, hour }
+import ./limits { day, hour }
 import ./planner { plan }
 
-const calm = Conditions { limits: Limits {}, spells: [] }
 const now = at(1, 3)
 
 type Few = Size where 1 <= it <= 4
@@ -25,16 +25,13 @@ fn numbered(tubs: [Tub]) -> Map<Int, Tub> {
 }
 
 fn week(choices: [(Position, Few, Soup)]) -> List<Meal> {
-  List.filled_by(14, index => {
-    chosen = choices.first_where(it => it.0 == index)
-    Meal {
-      at: at(1 + index / 2, 13 + index % 2 * 6),
-      closes_at: at(1 + index / 2, 16 + index % 2 * 8),
-      thaw_from: max(now, at(1 + index / 2, -3)),
-      portions: chosen.map(it => Size(it.1)) else 2,
-      choice: chosen.map(it => it.2),
-    }
-  })
+  var meals = week_of_meals(now)
+  for index, edit meal in meals {
+    (_, portions, soup) = choices.first_where(it => it.0 == index) else continue
+    meal = Meal { ..meal, portions, choice: soup }
+  }
+
+  meals
 }
 
 fn lasts(tub: Tub, opener: Meal, meal: Meal) -> Bool {

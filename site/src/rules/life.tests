@@ -1,7 +1,7 @@
 // Lives through a random stretch of a household's life, and checks the rules after every event.
 import json
-import ./calendar { Calendar }
-import ./examples { at, couple }
+import ./calendar
+import ./examples { at, calendar_in_utc, couple }
 import ./forecast { forecast }
 import ./history { Place }
 import ./home { Home, fillings }
@@ -37,7 +37,7 @@ fn Home.number(self, position: Few) -> Int {
 
 // Makes the change in the home, and if that isn't refused, writes it in the notebook too.
 fn apply(edit home: Home, edit notebook: Map<Int, Entry>, event: Event, edit now: Minute) {
-  outlook = Outlook.of(home, Calendar.in_utc(now))
+  outlook = Outlook.of(home, calendar_in_utc(now))
   match event {
     :cook(is_okra, portions, place) => {
       number = home.kitchen.cook(if is_okra { Soup.okra } else { :stew }, portions, now, place)
@@ -175,7 +175,7 @@ test "whatever happens, portions add up, no clock goes back, and the plan keeps 
       }
     }
 
-    calendar = Calendar.in_utc(now)
+    calendar = calendar_in_utc(now)
     outlook = Outlook.of(home, calendar)
     for helping in outlook.helpings {
       expect not home.kitchen.tubs[helping.tub].is_past(outlook.conditions, now)
@@ -204,7 +204,7 @@ test "taking the board back from a fast clock leaves no soup younger than it rea
   set_time_limit(120s)
   (right, now) = lived(Home {}, earlier, at(1, 9), 0)
   (truth, end) = lived(right, later, now, 0)
-  next_meal = Outlook.of(truth, Calendar.in_utc(end)).current_meal()
+  next_meal = Outlook.of(truth, calendar_in_utc(end)).current_meal()
   var mended = lived(right, later, now, 365 * day).0
   mended.pull_back(end, next_meal, 365 * day)
 

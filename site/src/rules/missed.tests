@@ -1,5 +1,5 @@
 import ./calendar { Calendar }
-import ./examples { at, couple, on, slot }
+import ./examples { at, calendar_in_utc, couple, on, slot }
 import ./limits { day, hour }
 import ./outlook { Outlook }
 import ./sample { sample }
@@ -11,8 +11,8 @@ fn slots(home: Home, calendar: Calendar) -> List<Slot> {
 
 test "a meal is missed from when it closes, for seven days counting its own" {
   home = couple([(:egusi, 4, :freezer)])
-  expect slots(home, Calendar.in_utc(at(1, 16) - 1)) == []
-  expect slots(home, Calendar.in_utc(at(2, 0) - 1)) == [slot(1, :lunch)]
+  expect slots(home, calendar_in_utc(at(1, 16) - 1)) == []
+  expect slots(home, calendar_in_utc(at(2, 0) - 1)) == [slot(1, :lunch)]
   expect slots(home, on(2, 0)) == [slot(1, :lunch), slot(1, :dinner)]
   expect slots(home, on(7, 23)).size == 13 and slots(home, on(7, 23))[0] == slot(1, :lunch)
   expect slots(home, on(8, 0)).size == 12 and slots(home, on(8, 0))[0] == slot(2, :lunch)
@@ -29,7 +29,7 @@ test "a meal is only missed if soup that's still stored was cooked by its hour" 
 }
 
 test "the sample has no missed meal, whenever it's opened" (minute: u16) {
-  calendar = Calendar.in_utc(at(1, 0) + Int(minute) % (7 * day))
+  calendar = calendar_in_utc(at(1, 0) + Int(minute) % (7 * day))
   expect missed_meals(sample(calendar), calendar) == []
 }
 
@@ -75,7 +75,7 @@ test "after a fast clock, a meal that hasn't closed has just what the cook gave 
   set_time_limit(120s)
   right = on(2, hours)
   fast = days_fast * day + if is_far_ahead { 400 * day } else { 7 * hour }
-  wrong = Calendar.in_utc(right.now + fast)
+  wrong = calendar_in_utc(right.now + fast)
   var home = couple([(:egusi, 4, :freezer)]), given = Map<Slot, Note>()
   for step in earlier { take_step(edit home, edit given, step, right) }
   for step in later { take_step(edit home, edit given, step, wrong) }

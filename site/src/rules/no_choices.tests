@@ -1,9 +1,9 @@
-// The planner as it was before a soup could be chosen. Don't bring it up to date with the real one,
-// since a board with no choices has to keep getting these plans. The two share `offer`, so they
-// agree on when a container comes out, which thawing.tests checks.
-import ./examples { at }
+// A slow, plain planner that knows nothing of choices. Keep it apart from the real one, which has
+// to pick the same containers when no soup is chosen. The two share `offer`, so this says nothing
+// about when a container comes out. thawing.tests checks that.
+import ./examples { at, calm, week_of_meals }
 import ./history { History, Place }
-import ./limits { Limits, Minute, day, hour }
+import ./limits { Minute, day, hour }
 import ./offers { Helping, Meal, Offer, offer }
 import ./planner { plan }
 import ./power { Conditions }
@@ -75,7 +75,7 @@ fn waste(found: Offer, stock: [Offer], wanted: Int, meals: [Meal]) -> Int {
 type Few = Int where 0 <= it <= 5
 type HourOfDay = Int where 0 <= it <= 23
 
-test "with no choices, every plan is as it was before there were any" (
+test "with no choices, the planner picks the same containers as the plain one" (
   stock: List<(Few, Few, Place, Few)>,
   appetites: List<Few>,
   eaten: List<Few>,
@@ -90,13 +90,8 @@ test "with no choices, every plan is as it was before there were any" (
       Tub(Soup.all[soup % 3], List.filled(portions + 1, 1), History(place, cooked_at))
   }
 
-  meals = List.filled_by(14, index => Meal {
-    at: max(now, at(1 + index / 2, 13 + index % 2 * 6)),
-    closes_at: max(now, at(1 + index / 2, 16 + index % 2 * 8)),
-    thaw_from: max(now, at(1 + index / 2, -3)),
-    portions: appetites.get(index) else 2,
-  })
-
-  (calm, recent) = (Conditions { limits: Limits {}, spells: [] }, eaten.map(it => Soup.all[it % 3]))
+  var meals = week_of_meals(now)
+  for index, edit meal in meals { meal.portions = appetites.get(index) else meal.portions }
+  recent = eaten.map(it => Soup.all[it % 3])
   expect plan(tubs, calm, now, meals, recent) == former_plan(tubs, calm, now, meals, recent)
 }

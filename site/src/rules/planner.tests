@@ -1,9 +1,9 @@
+import ./examples { calm }
 import ./history { History, Place }
-import ./limits { Limits, day, hour }
+import ./limits { day, hour }
 import ./offers { planned_from }
 import ./power { Spell }
 
-const calm = Conditions { limits: Limits {}, spells: [] }
 const today = 100 * day
 
 // Each entry is a soup, its portions, its place and its age in days. They're numbered from 1.

@@ -3,8 +3,8 @@
 import json
 import test_tabs { BrowserTab, css, open_tab, wait }
 import ../clock
-import ../rules/calendar { Calendar }
-import ../rules/examples { slot }
+import ../rules/calendar
+import ../rules/examples { calendar_in_utc, slot }
 import ../rules/home { Home }
 import ../rules/limits { day }
 import ../rules/missed { clear, missed_meals }
@@ -168,7 +168,7 @@ test "no late entry is saved, and nothing is put back, while the clock is behind
 // Has the page find what "No soup at any of them" would have saved, some days from now.
 fn clear_missed_meals(tab: BrowserTab, days_ahead: Int) {
   var home = saved_home(tab)
-  calendar = Calendar.in_utc(clock.now() + days_ahead * day)
+  calendar = calendar_in_utc(clock.now() + days_ahead * day)
   clear(edit home.household, missed_meals(home, calendar))
   tab.store(:local, board_key, json.encode(home))
   tab.store(:local, seen_key, "{calendar.now}")

@@ -2,7 +2,7 @@ import json
 import test_tabs { css }
 import time
 import ../clock
-import ../rules/calendar { Calendar }
+import ../rules/examples { calendar_in_utc }
 import ../rules/history { Place }
 import ../rules/home { Home }
 import ../rules/household { Note, Sitting, Slot }
@@ -105,7 +105,7 @@ test "every meal of the week is chosen for, some with the most guests, beside th
     _ = home.kitchen.cook(:egusi, size, clock.now() - (16 + size) * day, :freezer)
   }
 
-  days = Calendar.in_utc(clock.now()).days
+  days = calendar_in_utc(clock.now()).days
   for at in 0..14 {
     note = Note {
       slot: Slot { date: days[at / 2].date, sitting: Sitting.all[at % 2] },
