@@ -4,8 +4,9 @@ import ../clock
 import ../rules/home { Home }
 import ./helpers {
   begin_taking, board_key, card_lines, cook, copy_of, leave, log_cut_between, log_light_going,
-  logged_cuts, meal_lines, numbers_in, open_copy, open_on_saturday, open_stored, past_limits,
-  pick_copy, put_away, save, save_a_copy, saved_text, with_two_containers,
+  logged_cuts, meal, meal_lines, meals, monday, numbers_in, open_copy, open_on_saturday,
+  open_stored, past_limits, pick_copy, put_away, save, save_a_copy, saved_home, saved_text,
+  with_three_pots, with_two_containers,
 }
 
 with test_tabs
@@ -167,4 +168,41 @@ test "an entry can still be put back, and a missed meal stays cleared, after a s
   expect tab.texts(css("#missed li p")) == ["Dinner on Sat 6 Mar 2 expected"]
   for step in ["Put some back", css(".servings button"), "Put it back"] { tab.click(step) }
   expect numbers_in(tab, "fridge") == [1] and card_lines(tab, 1)[1] == "4 portions"
+}
+
+// The board as it is at 5 pm on Saturday, with a choice, guests, a serving, a cleared meal and a
+// cut.
+fn after_a_busy_saturday() -> BrowserTab {
+  tab = with_three_pots()
+  tab.click(meal(monday, "dinner"))
+  tab.type("Soup", "Okra")
+  tab.type("Guests", "3")
+  tab.click("Save")
+  leave(tab, 1h)
+  begin_taking(tab, 1, 2, "Shared")
+  save(tab)
+  leave(tab, 5h)
+  tab.click("No soup at today's lunch")
+  log_cut_between(tab, "06T13:00", "06T16:00")
+  tab
+}
+
+// The release of 9 January 2027 saved this copy of that board. Never bring it up to date.
+const released_copy = `{"soup_pot_board":{"kitchen":{"pots":[[1,{"soup":"egusi","cooked_at":30072180,"cooked":8,"eaten":0,"shared":2,"discarded":0}],[2,{"soup":"okra","cooked_at":30072180,"cooked":2,"eaten":0,"shared":0,"discarded":0}],[3,{"soup":"stew","cooked_at":30072180,"cooked":4,"eaten":0,"shared":0,"discarded":0}]],"tubs":[[7,{"soup":"stew","place":"freezer","portions":[3,3],"histories":[{"cooked_at":30072180,"earlier":[{"place":"stove","from":30072180,"until":30072180}],"place":"freezer","since":30072180}],"eatings":[]}],[2,{"soup":"egusi","place":"freezer","portions":[1,1],"histories":[{"cooked_at":30072180,"earlier":[{"place":"stove","from":30072180,"until":30072180}],"place":"freezer","since":30072180}],"eatings":[]}],[3,{"soup":"egusi","place":"freezer","portions":[1,1],"histories":[{"cooked_at":30072180,"earlier":[{"place":"stove","from":30072180,"until":30072180}],"place":"freezer","since":30072180}],"eatings":[]}],[4,{"soup":"egusi","place":"freezer","portions":[1,1],"histories":[{"cooked_at":30072180,"earlier":[{"place":"stove","from":30072180,"until":30072180}],"place":"freezer","since":30072180}],"eatings":[]}],[5,{"soup":"okra","place":"freezer","portions":[2,2],"histories":[{"cooked_at":30072180,"earlier":[{"place":"stove","from":30072180,"until":30072180}],"place":"freezer","since":30072180}],"eatings":[]}],[6,{"soup":"stew","place":"freezer","portions":[3,3],"histories":[{"cooked_at":30072180,"earlier":[{"place":"stove","from":30072180,"until":30072180}],"place":"freezer","since":30072180}],"eatings":[]}]],"emptied":[[1,{"soup":"egusi","place":"fridge","portions":[1,1],"histories":[{"cooked_at":30072180,"earlier":[{"place":"stove","from":30072180,"until":30072180}],"place":"fridge","since":30072180}],"eatings":[]}]],"next_pot":4,"next_tub":8},"household":{"people":[{"id":1,"name":"Person 1","misses":[]},{"id":2,"name":"Person 2","misses":[]}],"next_person":3,"notes":[{"slot":{"date":"2027-03-08","sitting":"dinner"},"is_home":[],"guests":3,"has_soup":true,"is_cleared":false,"choice":"okra"},{"slot":{"date":"2027-03-06","sitting":"lunch"},"is_home":[],"guests":0,"has_soup":false,"is_cleared":true}],"cooking_day":6},"limits":{"stove_hours":4,"unfrozen_days":4,"thawed_hours":48,"age_days":30,"fridge_cut_hours":4,"freezer_cut_hours":24,"freezer_holds_hours":12,"recovery_hours":2},"cuts":[{"id":1,"from":30072300,"until":30072480}],"diary":[{"id":1,"at":30072240,"tub":1,"soup":"egusi","portions":2,"fate":"shared","pots":[1,1]}],"next_serving":2,"order":[1,2,3,4,5,6,7],"is_sample":false}}`
+
+test "a copy from an earlier release opens as the same board, with the same plan" {
+  set_time_limit(120s)
+  tab = after_a_busy_saturday()
+  phone = open_tab("/", browser: "phone")
+  open_copy(phone, released_copy)
+  expect saved_home(phone) == saved_home(tab)
+  expect meals(phone, 14) == meals(tab, 14)
+  expect meals(phone, 6) == [
+    "Other food",
+    "Egusi, 2 from #2",
+    "Stew, 2 from #6",
+    "Egusi, 2 from #3",
+    "Stew, 2 from #7",
+    "Okra & Egusi, 2 from #5, 2 from #4, 1 short, 2 portions aren't okra",
+  ]
 }

@@ -1,5 +1,7 @@
 import test_tabs { css, open_tab, wait }
-import ./helpers { card, card_lines, lane, leave, numbers_in }
+import ./helpers {
+  card, card_lines, cook_earlier, lane, leave, meals, numbers_in, open_on_saturday, past_limits,
+}
 
 with test_tabs
 
@@ -71,4 +73,17 @@ test "a container is drawn as deep as it has portions" {
   // These hold 2, 3 and 5 portions, so the second step is twice the first.
   step = depths[1] - depths[0]
   expect step > 1.0 and (depths[2] - depths[1] - 2.0 * step).abs() < 0.1
+}
+
+test "soup that's exactly at a limit is within it, and soup that's a minute older is past it" {
+  set_time_limit(120s)
+  tab = open_on_saturday()
+  for time in ["06T07:00", "06T06:59"] {
+    cook_earlier(tab, "Stew", 4, time, "On the stove")
+    tab.click("Not now")
+  }
+
+  expect [1, 2].map(it => card_lines(tab, it)[2]) == ["Limit in 0 min", "Past your limit"]
+  expect past_limits(tab) == [2] and tab.is_visible("Discard 4 portions")
+  expect meals(tab, 2) == ["No soup yet, 2 short", "No soup yet, 2 short"]
 }

@@ -103,3 +103,30 @@ test "a dinner that's due comes from the freezer if the fridge is past the limit
   log_cut_between(tab, "06T13:30", "06T18:30")
   expect past_limits(tab) == [2] and meal_lines(tab, 6, "dinner") == ["Stew", "5 from #4"]
 }
+
+// Two people eat 112 portions in exactly four weeks.
+test "one guest brings the next cooking day within the four weeks" {
+  set_time_limit(120s)
+  tab = open_on_saturday()
+  put_away(tab, "Egusi", 112, 2, 0)
+  expect tab.texts(css("#next-cooking p"))
+    == ["Not for four weeks", "No meal is short before then."]
+
+  tab.click(meal(6, "lunch"))
+  tab.type("Guests", "1")
+  expect tab.texts(css(".effects li")).last()
+    == "The next cooking day moves from over four weeks away to Sat 27 Mar."
+  tab.click("Save")
+  expect tab.texts(css("#next-cooking p")) == [
+    "Sat 27 Mar",
+    "Soup runs short at dinner on Fri 2 Apr. 1 portion would last until Sat 3 Apr.",
+  ]
+}
+
+test "with nothing to thaw tonight, the next container to come out is named" {
+  set_time_limit(120s)
+  tab = open_on_saturday()
+  put_away(tab, "Egusi", 10, 8, 1)
+  expect tab.texts(css("#to-thaw p"))
+    == ["Nothing tonight", "Next is Egusi #2, on Sun 7 Mar, 9 pm."]
+}

@@ -1,5 +1,7 @@
 import test_tabs { css, open_tab }
-import ./helpers { card, card_lines, leave, numbers_in }
+import ./helpers {
+  card, card_lines, leave, log_light_going, numbers_in, open_on_saturday, put_away,
+}
 
 with test_tabs
 
@@ -70,4 +72,16 @@ test "a frozen container is split where it is" {
   tab.click("Put away")
   expect card_lines(tab, 2) == ["Efo riro", "3 portions", "Limit in 21 days"]
   expect card_lines(tab, 12) == ["Efo riro", "2 portions", "Limit in 21 days"]
+}
+
+test "while the light is off, a container's limit supposes that it stays off" {
+  set_time_limit(120s)
+  tab = open_on_saturday()
+  put_away(tab, "Egusi", 10, 8, 1)
+  log_light_going(tab)
+  for (number, time) in [(1, "Sat 6 Mar, 3 pm"), (2, "Sun 7 Mar, 11 am")] {
+    tab.click(card(number))
+    expect tab.is_visible("Left here with no light, it reaches your limit on {time}.")
+    tab.click("Close")
+  }
 }

@@ -124,6 +124,16 @@ pub fn open_on_saturday(people: Int = 2) -> BrowserTab {
   tab
 }
 
+// Adds a pot that was cooked at a time in March, such as "03T06:00", and has been kept somewhere
+// such as "In the fridge". It leaves its "Dish out" dialog open.
+pub fn cook_earlier(tab: BrowserTab, soup: Str, portions: Int, time: Str, kept: Str) {
+  for step in ["Cook a pot", css("dialog button", text: soup), "Cooked earlier"] { tab.click(step) }
+  tab.type("Portions", "{portions}")
+  tab.type("Cooked at", "2027-03-{time}")
+  tab.type("Kept since then", kept)
+  tab.click("Add the pot")
+}
+
 // Cooks a pot, and dishes it out at once. What isn't for the fridge is frozen.
 pub fn put_away(tab: BrowserTab, soup: Str, portions: Int, size: Int, in_fridge: Int) {
   cook(tab, soup, portions)
@@ -153,13 +163,7 @@ pub fn with_three_pots() -> BrowserTab {
 // and #4 in the freezer. There are two portions in each.
 pub fn with_okra_frozen_late() -> BrowserTab {
   tab = open_on_saturday()
-  for step in ["Cook a pot", css("dialog button", text: "Okra"), "Cooked earlier"] {
-    tab.click(step)
-  }
-
-  tab.type("Portions", "2")
-  tab.type("Cooked at", "2027-03-03T06:00")
-  tab.click("Add the pot")
+  cook_earlier(tab, "Okra", 2, "03T06:00", "In the fridge")
   tab.type("Containers for the fridge", "0")
   tab.click("Put away")
   put_away(tab, "Egusi", 6, 2, 2)

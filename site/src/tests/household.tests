@@ -1,5 +1,8 @@
 import test_tabs { css, open_tab }
-import ./helpers { card_lines, leave, meal_lines, saved_text }
+import ../rules/limits { Limits }
+import ./helpers {
+  card_lines, leave, meal_lines, open_on_saturday, saved_home, saved_text, set_limit,
+}
 
 with test_tabs
 
@@ -91,4 +94,19 @@ test "a limit of nothing isn't saved" {
     tab.press("enter")
     expect tab.is_disabled("Undo")
   }
+}
+
+test "a limit can be as long as 240 hours or 365 days, and no longer" {
+  set_time_limit(120s)
+  tab = open_on_saturday()
+  for (label, most) in [("Since thawing began", 240), ("Since cooking, even if frozen", 365)] {
+    before = saved_home(tab).limits
+    tab.click("Household")
+    tab.type(label, "{most + 1}")
+    tab.press("enter")
+    expect saved_home(tab).limits == before
+    set_limit(tab, label, most)
+  }
+
+  expect saved_home(tab).limits == Limits { thawed_hours: 240, age_days: 365 }
 }

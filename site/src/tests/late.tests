@@ -175,6 +175,43 @@ test "portions can be taken before the latest move, unless they were eaten froze
   expect card_lines(tab, 2)[1] == "1 portion" and reading(tab, 2, "Since thawing began") == "14 h"
 }
 
+test "soup that has been split in the freezer can have been shared before that, but not eaten" {
+  set_time_limit(120s)
+  tab = open_on_saturday()
+  put_away(tab, "Egusi", 4, 4, 0)
+  leave(tab, 4h)
+  for step in [card(1), "Split it up", "Put away"] { tab.click(step) }
+  begin_taking(tab, 2, 1, "Eaten")
+  say_when(tab, "06T13:00")
+  save(tab)
+  expect refusal(tab)
+    == "#2 was frozen then, and has been split since. Move what came out to thawing, and change the time of that move first."
+  expect [1, 2].all(it => card_lines(tab, it)[1] == "2 portions")
+
+  tab.click("Shared")
+  save(tab)
+  expect card_lines(tab, 2)[1] == "1 portion" and numbers_in(tab, "freezer") == [1, 2]
+}
+
+test "a move can be put as early as the previous one, and no earlier" {
+  set_time_limit(120s)
+  tab = open_on_saturday()
+  put_away(tab, "Egusi", 4, 4, 1)
+  leave(tab, 4h)
+  move(tab, 1, "Freezer")
+  leave(tab, 2h)
+  move(tab, 1, "Thawing")
+  propose_move(tab, 1, "06T14:59")
+  expect refusal(tab) == "That's before its previous move, on Sat 6 Mar, 3 pm."
+  save_move(tab)
+  expect reading(tab, 1, "Since thawing began") == "0 min"
+
+  propose_move(tab, 1, "06T15:00")
+  save_move(tab)
+  expect reading(tab, 1, "Out of the freezer") == "6 h"
+  expect reading(tab, 1, "Since thawing began") == "2 h"
+}
+
 test "a mixture whose parts came at different times has no move to change" {
   tab = with_two_containers()
   leave(tab, 1h)

@@ -150,6 +150,12 @@ test "the list has the last seven days, newest first by the time given" {
   expect entries(tab) == all[..2]
 }
 
+test "the list says so if there's nothing to put back" {
+  tab = open_on_saturday()
+  tab.click("Put some back")
+  expect tab.texts(css("dialog p")) == ["Nothing has been eaten, shared or discarded."]
+}
+
 test "the question keeps up with the time, and goes if another tab answers it first" {
   set_time_limit(120s)
   tab = with_two_containers()

@@ -1,8 +1,8 @@
 // When frozen soup comes out. These begin at 11 am on Saturday 6 March, with two people.
 import test_tabs { css }
 import ./helpers {
-  choose, cook, leave, meals, named_in, open_on_saturday, saturday, set_limit, sunday, thaws_on,
-  with_okra_frozen_late, with_three_pots,
+  card_lines, choose, cook, leave, meal_lines, meals, monday, move, named_in, open_on_saturday,
+  put_away, saturday, set_limit, sunday, thaws_on, with_okra_frozen_late, with_three_pots,
 }
 
 with test_tabs
@@ -45,4 +45,16 @@ test "thawed soup lasts until its meal closes, or else comes out at the meal's h
   set_limit(tab, "Since thawing began", 2)
   expect named_in(meals(tab, 7)) == [1, 5, 6, 2, 7, 3, 4]
   expect thaws_on(tab, sunday) == ["Thaw #6 at 1 pm", "Thaw #2 at 7 pm"]
+}
+
+test "soup whose thawing clock will run out during its meal comes out at the meal's hour" {
+  set_time_limit(120s)
+  tab = open_on_saturday()
+  put_away(tab, "Egusi", 2, 2, 0)
+  leave(tab, 4h)
+  for place in ["Thawing", "Freezer"] { move(tab, 1, place) }
+  leave(tab, 42h)
+  expect card_lines(tab, 1)[2..] == ["Limit in 6 h", "Thawing"]
+  expect meal_lines(tab, monday, "lunch") == ["Egusi", "2 from #1"]
+  expect tab.texts(css("#to-thaw p")) == ["Egusi #1 Today at 1 pm, for today's lunch"]
 }
