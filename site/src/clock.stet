@@ -2,7 +2,7 @@
 import locale
 import time
 import ./rules/calendar { Calendar }
-import ./rules/limits { Minute }
+import ./rules/instant { Minute }
 
 const ms_per_minute = 60_000
 

@@ -1,7 +1,7 @@
 // How the plan is put into words, on the page and in the message for the family.
 import time
 import ./clock
-import ./rules/limits { Minute }
+import ./rules/instant { Minute }
 import ./rules/outlook { Menu }
 import ./state
 import ./words

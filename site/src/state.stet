@@ -3,19 +3,19 @@ import storage
 import extra/undo
 import widgets/toasts
 import ./clock
+import ./refusals
 import ./rules/changes { Crossings, Replanned, compare, crossings }
 import ./rules/entry { Entry, When, entered }
 import ./rules/forecast { forecast }
 import ./rules/home { Home }
 import ./rules/household { Sitting, Slot }
-import ./rules/kitchen { Refusal }
-import ./rules/limits { Minute }
+import ./rules/instant { Minute }
 import ./rules/missed { missed_meals }
 import ./rules/outlook { Outlook }
+import ./rules/refusal { Refusal }
 import ./rules/sample { sample }
 import ./rules/timekeeping { board_time, is_behind }
 import ./rules/versions { Version, has_same_soup, may_swap, undo_minutes }
-import ./words
 
 pub var device_now = clock.now()
 var is_visible = true
@@ -50,13 +50,6 @@ pub live next_cooking = forecast(@home, @calendar, @outlook)
 pub live missed = missed_meals(@home, @calendar)
 pub live can_undo = @steps.can_undo()
 pub live can_redo = @steps.can_redo()
-
-// Names some containers, as in "Egusi #4, Stew #7".
-pub fn labels(numbers: [Int]) -> Text { labels_in(@home, numbers) }
-
-pub fn labels_in(trial: Home, numbers: [Int]) -> Text {
-  numbers.map(number => words.label(trial.kitchen.tubs[number].soup, number)).join(", ")
-}
 
 // The containers that would cross the limits, either way, if the home were changed to this.
 pub fn crossings_by(trial: Home, source: Int?) -> Crossings {
@@ -119,7 +112,7 @@ pub fn change(make: pure fn(edit Home, Minute) fails Refusal) -> ignorable Bool 
     if is_undated and changed.kitchen != it.kitchen { fail Refusal.clock_behind }
     replace(edit it, changed)
   }) catch refusal {
-    toasts.show(explain(refusal), kind: :error)
+    toasts.show(refusals.explain(refusal), kind: :error)
     return false
   }
 
@@ -143,32 +136,6 @@ pub fn enter(entry: Entry, when: When) -> ignorable Bool {
   rehearse(entry, when) is :made(_) and change((it, at) => it = entered(it, entry, when, at))
 }
 
-pub fn explain(refusal: Refusal) -> Text {
-  match refusal {
-    :gone => "That container isn't there any more."
-    :too_few => "That container no longer has those portions."
-    :different_soups => "Only containers of the same soup can be combined."
-    :same_tub => "A container can't be poured into itself."
-    :pot_in_use => "Some of that pot has been used or mixed, so it has to stay on the record."
-    :clock_behind => "This device's clock is behind. Put it right before you change the soup."
-    :poured_away(tub) =>
-      "#{tub} has since been poured into another container, so this can't be put back."
-    :entry_too_old => "This entry is from before the board could put portions back."
-    :not_on_record => "The pots' accounts don't have that entry."
-    :no_time => "Enter a date and a time."
-    :in_future => "That time is in the future."
-    :before_cooking(tub, at) =>
-      "That's before the soup in #{tub} was cooked, on {words.instant(at)}."
-    :no_move => "That container has no move to change."
-    :after_move(at) => "A move can only be put earlier, and this one was on {words.instant(at)}."
-    :before_move(at) => "That's before its previous move, on {words.instant(at)}."
-    :before_eating(at) =>
-      "It can't go into the freezer before it was last eaten from, on {words.instant(at)}."
-    :moved_since_frozen(tub) => "#{tub} was frozen then, and has moved since. If it came out earlier, change the time of that move first."
-    :split_since_frozen(tub) => "#{tub} was frozen then, and has been split since. Move what came out to thawing, and change the time of that move first."
-  }
-}
-
 pub fn undo() {
   var version = Version { home: @home, made_at: @made_at }
   if @steps.undo(edit version) and not restore(version) { @steps.redo(edit version) }
@@ -183,7 +150,7 @@ pub fn redo() {
 fn restore(version: Version) -> Bool {
   read_clock()
   if @is_clock_behind and not has_same_soup(version.home, @home) {
-    toasts.show(explain(:clock_behind), kind: :error)
+    toasts.show(refusals.explain(:clock_behind), kind: :error)
     return false
   }
 

@@ -2,8 +2,9 @@
 import time
 import ./clock
 import ./rules/history { Place }
+import ./rules/home { Home }
 import ./rules/household { Slot, Weekday }
-import ./rules/limits { Minute, day, hour }
+import ./rules/instant { Minute, day, hour }
 import ./rules/soup { Soup }
 
 const weekdays = ["Monday", "Tuesday", "Wednesday", "Thursday", "Friday", "Saturday", "Sunday"]
@@ -87,6 +88,11 @@ pub table whereabouts(place: Place) -> Str {
 }
 
 pub fn label(soup: Soup, number: Int) -> Text { "{soup.label} #{number}" }
+
+// Names some containers, as in "Egusi #4, Stew #7".
+pub fn labels(home: Home, numbers: [Int]) -> Text {
+  numbers.map(number => label(home.kitchen.tubs[number].soup, number)).join(", ")
+}
 
 expect [0, 59, 60, 2879, 2880].map(rough_length) == ["0 min", "59 min", "1 h", "47 h", "2 days"]
 

@@ -3,8 +3,8 @@ import ../clock
 import ../panel
 import ../rules/forecast { soup_to_cook }
 import ../rules/history { Place }
+import ../rules/instant { Minute }
 import ../rules/kitchen { PotSize, most_portions }
-import ../rules/limits { Minute }
 import ../rules/soup { Soup }
 import ../state
 import ../views/art { Bowl }

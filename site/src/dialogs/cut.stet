@@ -3,7 +3,7 @@ import widgets/dialog
 import ../clock
 import ../panel
 import ../rules/home { Home }
-import ../rules/limits { Minute, hour }
+import ../rules/instant { Minute, hour }
 import ../rules/power { Cut }
 import ../state
 import ../views/effects { ComingBack, Effects }

@@ -3,9 +3,10 @@ import locale
 import widgets/toasts
 import ../panel
 import ../rules/deadline
-import ../rules/entry { Entry, When }
+import ../rules/entry { When }
 import ../rules/history { History, Place }
-import ../rules/limits { Limit, Minute }
+import ../rules/instant { Minute }
+import ../rules/limits { Limit }
 import ../rules/tub { Tub }
 import ../state
 import ../views/art { Vessel }

@@ -70,7 +70,9 @@ view Helpings(meal: PastMeal) {
     </p>
     <WhenField when={edit @when}/>
     if not @past.is_empty() {
-      <p class="alert danger">"Already past your limits at that time: {state.labels(@past)}."</p>
+      <p class="alert danger">
+        "Already past your limits at that time: {words.labels(state.home, @past)}."
+      </p>
     }
     if @total > 0 { <Outcome entry={@entry} when={@when}/> }
     <Buttons><button class="primary" disabled={@total == 0}>"Save the meal"</button></Buttons>

@@ -1,6 +1,7 @@
 // Lists what has left the kitchen in the last seven days, and puts back a wrong entry.
 import widgets/dialog
 import widgets/toasts
+import ../refusals
 import ../rules/home { Serving }
 import ../state { Rehearsal }
 import ../words
@@ -64,7 +65,7 @@ view Question(serving: Serving, on.close) {
     <h2>"Put this back?"</h2>
     <p>"{summary(serving)} on {words.instant(serving.at)}."</p>
     match @rehearsal {
-      :refused(refusal) => <p class="danger refusal">{state.explain(refusal)}</p>
+      :refused(refusal) => <p class="danger refusal">{refusals.explain(refusal)}</p>
       :made(trial) => {
         tub = trial.kitchen.tubs[serving.tub]
         is_past = tub.is_past(trial.conditions(state.now), state.now)

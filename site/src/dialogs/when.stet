@@ -1,8 +1,10 @@
 // Asks when something happened, and says what saving it with that time would do.
 import ../clock
+import ../refusals
 import ../rules/entry { Entry, When }
 import ../state
 import ../views/effects { ComingBack }
+import ../words
 
 pub view WhenField(edit when: When, on.change) {
   // The field has a var of its own, so that a half-typed time stays as it was typed.
@@ -27,13 +29,13 @@ pub view WhenField(edit when: When, on.change) {
 
 pub view Outcome(entry: Entry, when: When) {
   match state.rehearse(entry, when) {
-    :refused(refusal) => <p class="danger refusal" role="alert">{state.explain(refusal)}</p>
+    :refused(refusal) => <p class="danger refusal" role="alert">{refusals.explain(refusal)}</p>
     :made(trial) => {
       <ComingBack trial={trial} source={entry.source()}/>
       lost = state.crossings_by(trial, entry.source()).lost
       if not lost.is_empty() {
         <div class="alert warning going-past" role="alert">
-          "Would go past your limits: {state.labels_in(trial, lost)}."
+          "Would go past your limits: {words.labels(trial, lost)}."
         </div>
       }
     }

@@ -2,7 +2,7 @@
 // zone, so that the rules don't have to know about zones.
 import time
 import ./household { Sitting, days_back }
-import ./limits { Minute, hour }
+import ./instant { Minute, hour }
 
 // Clocks never change between noon and midnight, so every time of day that matters is counted from
 // a noon.

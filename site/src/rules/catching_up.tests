@@ -6,8 +6,9 @@ import ./entry { entered }
 import ./examples { at, couple }
 import ./history { Place }
 import ./home { Home, fillings }
+import ./instant { Minute, hour }
 import ./kitchen { Fate }
-import ./limits { Limit, Limits, Minute, hour }
+import ./limits { Limit, Limits }
 import ./notebook { Entry, dark_hours }
 
 type Few = Int where 1 <= it <= 4

@@ -4,7 +4,7 @@ import ./calendar { Calendar }
 import ./forecast { forecast }
 import ./home { Home }
 import ./household { Slot }
-import ./limits { Minute }
+import ./instant { Minute }
 import ./outlook { Menu, Outlook }
 import ./soup { Soup }
 import ./spoilage { is_spoiled, spoiled_soup_is_past }

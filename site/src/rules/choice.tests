@@ -2,7 +2,7 @@
 import ./examples { at, couple, on, slot }
 import ./home { Home }
 import ./household { Note, Sitting }
-import ./limits { day }
+import ./instant { day }
 import ./outlook { Menu, Outlook }
 import ./soup { Soup }
 

@@ -1,5 +1,6 @@
 // When a container will pass a limit, or why it already has.
-import ./limits { Limit, Minute }
+import ./instant { Minute }
+import ./limits { Limit }
 import ./power { Conditions }
 import ./tub { Tub }
 

@@ -1,6 +1,7 @@
 import ./examples { calm }
 import ./history { History, Place }
-import ./limits { Limits, day, hour }
+import ./instant { day, hour }
+import ./limits { Limits }
 import ./power { Spell }
 
 fn okra(place: Place) -> Tub { Tub(:okra, [1], History(place, 0)) }

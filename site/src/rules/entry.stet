@@ -2,8 +2,9 @@
 import ./history { Place }
 import ./home { Home }
 import ./household { Slot }
-import ./kitchen { Fate, Portions, Refusal }
-import ./limits { Minute }
+import ./instant { Minute }
+import ./kitchen { Fate, Portions }
+import ./refusal { Refusal }
 
 // What a form's "When" says. It's `now` until it's changed, however long the form stays open.
 pub type When = now | at(Minute) | unreadable

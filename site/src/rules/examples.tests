@@ -4,8 +4,9 @@ import ./calendar { Calendar }
 import ./history { Place }
 import ./home { Home }
 import ./household { Sitting, Slot }
+import ./instant { Minute, day, hour }
 import ./kitchen { PotSize }
-import ./limits { Limits, Minute, day, hour }
+import ./limits { Limits }
 import ./offers { Meal }
 import ./power { Conditions }
 import ./soup { Soup }

@@ -1,7 +1,8 @@
 // Where some soup has been since it was cooked. No age is ever stored, so there's none to reset.
 // Each clock is read from this record, which is why a cut can be logged long after it happened.
 import json { Json }
-import ./limits { Limit, Limits, Minute, hour, redated }
+import ./instant { Minute, hour, redated }
+import ./limits { Limit, Limits }
 import ./power { Conditions, Spell }
 
 part proofs/history

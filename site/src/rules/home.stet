@@ -2,10 +2,12 @@
 import json { Json }
 import ./history { Place }
 import ./household { Household, Slot }
-import ./kitchen { Fate, Kitchen, Portions, Refusal }
-import ./limits { Limits, Minute, day, redated }
+import ./instant { Minute, day, redated }
+import ./kitchen { Fate, Kitchen, Portions }
+import ./limits { Limits }
 import ./offers { Helping }
 import ./power { Conditions, Cut, is_among, is_kept }
+import ./refusal { Refusal }
 import ./soup { Soup }
 import ./spoilage
 import ./tub { Eating, Tub, a_moved_tub_is_as_old }

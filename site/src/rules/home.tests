@@ -1,5 +1,5 @@
 import time
-import ./limits { hour }
+import ./instant { hour }
 
 fn with_pot() -> Home {
   var home = Home {}

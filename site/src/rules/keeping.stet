@@ -1,7 +1,7 @@
 // Keeps soup back for the meals that chose it. No container is set aside: a meal may have any that
 // leaves the later ones as well served. That can waste other soup, so the planner checks what it
 // costs the earlier meals. A slip here can spoil a choice, but it can't get round a limit.
-import ./limits { Minute }
+import ./instant { Minute }
 import ./offers { Helping, Meal, Offer, offer }
 import ./power { Conditions }
 import ./rationing { Ask, Lot, Readiness, Shelf, shares, shares_after }

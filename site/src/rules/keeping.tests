@@ -3,7 +3,7 @@
 import random
 import ./examples { at, calm, week_of_meals }
 import ./history { History, Place }
-import ./limits { day, hour }
+import ./instant { day, hour }
 import ./planner { plan }
 
 const now = at(1, 3)

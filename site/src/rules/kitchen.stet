@@ -1,8 +1,9 @@
 // Every pot that was cooked and every container of it. Only this file can change them.
 import json { Json }
 import ./history { History, Place }
-import ./limits { Minute, redated }
+import ./instant { Minute, redated }
 import ./power { Conditions }
+import ./refusal { Refusal }
 import ./soup { Soup }
 import ./tub { Eating, Tub, a_moved_tub_is_as_old }
 
@@ -33,26 +34,6 @@ pub data Pot {
 }
 
 pub Pot is Json
-
-pub type Refusal =
-  | gone
-  | too_few
-  | different_soups
-  | same_tub
-  | pot_in_use
-  | clock_behind
-  | no_time
-  | in_future
-  | before_cooking(tub: Int, cooked_at: Minute)
-  | no_move
-  | after_move(moved_at: Minute)
-  | before_move(moved_at: Minute)
-  | before_eating(eaten_at: Minute)
-  | moved_since_frozen(tub: Int)
-  | split_since_frozen(tub: Int)
-  | poured_away(tub: Int)
-  | entry_too_old
-  | not_on_record
 
 pub type Kitchen {
   pub readonly pots: Map<Int, Pot> = Map(),

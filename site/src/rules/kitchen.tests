@@ -1,6 +1,6 @@
 import json
 import ./examples { calm }
-import ./limits { day, hour }
+import ./instant { day, hour }
 
 // Container 1 has 6 portions from day 0, and container 2 has 4 from day 2.
 fn two_pots() -> Kitchen {

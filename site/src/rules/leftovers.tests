@@ -3,7 +3,8 @@
 import ./examples { at, couple, on, slot }
 import ./history { Place }
 import ./household { Household, Note }
-import ./limits { Limits, day, hour }
+import ./instant { day, hour }
+import ./limits { Limits }
 import ./notebook { Entry, dark_hours }
 import ./outlook { Leftovers, Outlook }
 

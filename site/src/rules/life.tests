@@ -6,8 +6,9 @@ import ./forecast { forecast }
 import ./history { Place }
 import ./home { Home, fillings }
 import ./household { Note }
+import ./instant { Minute, day, hour }
 import ./kitchen { Fate }
-import ./limits { Limit, Limits, Minute, day, hour }
+import ./limits { Limit, Limits }
 import ./notebook { Entry, dark_hours }
 import ./outlook { Outlook }
 import ./power

@@ -2,7 +2,7 @@
 import ./calendar { Calendar, Day }
 import ./home { Home }
 import ./household { Household, Note, Sitting, Slot }
-import ./limits { Minute }
+import ./instant { Minute }
 
 // `at` is the meal's usual hour.
 pub data PastMeal { slot: Slot, at: Minute, closes_at: Minute }

@@ -1,6 +1,6 @@
 import ./calendar { Calendar }
 import ./examples { at, calendar_in_utc, couple, on, slot }
-import ./limits { day, hour }
+import ./instant { day, hour }
 import ./outlook { Outlook }
 import ./sample { sample }
 import ./soup { Soup }

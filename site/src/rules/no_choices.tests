@@ -3,7 +3,7 @@
 // about when a container comes out. thawing.tests checks that.
 import ./examples { at, calm, week_of_meals }
 import ./history { History, Place }
-import ./limits { Minute, day, hour }
+import ./instant { Minute, day, hour }
 import ./offers { Helping, Meal, Offer, offer }
 import ./planner { plan }
 import ./power { Conditions }

@@ -1,6 +1,7 @@
 // What may be served at a meal. Every helping in a plan comes through here.
 import ./deadline
-import ./limits { Limit, Minute, hour }
+import ./instant { Minute, hour }
+import ./limits { Limit }
 import ./power { Conditions }
 import ./soup { Soup }
 import ./tub { Tub, thawed_soup_is_past, waiting_never_resets_age }

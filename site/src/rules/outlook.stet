@@ -3,7 +3,7 @@
 import ./calendar { Calendar, Day }
 import ./home { Home }
 import ./household { Sitting, Slot }
-import ./limits { Minute }
+import ./instant { Minute }
 import ./offers { Helping, Meal, as_served, planned_from, total_from }
 import ./planner
 import ./power { Conditions }

@@ -1,6 +1,6 @@
 import ./examples { at, couple, on, slot }
 import ./household { Note }
-import ./limits { day, hour }
+import ./instant { day, hour }
 
 fn Outlook.first_soups(self, count: Size) -> List<Text> {
   @menus[..count].map(menu => menu.soups().map(it => it.name).join("+"))

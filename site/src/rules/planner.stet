@@ -1,10 +1,8 @@
 // Shares the containers out among the coming meals. offers.stet says what may be served,
 // keeping.stet what can be spared, and taste.stet picks from that.
+import ./instant { Minute }
 import ./keeping { Larder }
-import ./limits { Minute }
-import ./offers {
-  Helping, Meal, Offer, as_served, is_available, is_honest, offer, thaw_time, total_from,
-}
+import ./offers { Helping, Meal, Offer, as_served, is_available, is_honest, offer, total_from }
 import ./power { Conditions }
 import ./soup { Soup }
 import ./taste

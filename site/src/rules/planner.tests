@@ -1,6 +1,6 @@
 import ./examples { calm }
 import ./history { History, Place }
-import ./limits { day, hour }
+import ./instant { day, hour }
 import ./offers { planned_from }
 import ./power { Spell }
 

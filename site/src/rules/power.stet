@@ -1,6 +1,7 @@
 // Power cuts, and the spells without power that they add up to.
 import json { Json }
-import ./limits { Limits, Minute, hour }
+import ./instant { Minute, hour }
+import ./limits { Limits }
 
 // A cut as it was logged. It has no end while the power is still off.
 pub data Cut { key id: Int, from: Minute, until: Minute? } where from <= (until else from)

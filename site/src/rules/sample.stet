@@ -2,8 +2,8 @@
 import ./calendar { Calendar }
 import ./history { Place }
 import ./home { Home }
+import ./instant { Minute, day, hour }
 import ./kitchen { PotSize }
-import ./limits { Minute, day, hour }
 import ./missed { clear, missed_meals }
 import ./soup { Soup }
 

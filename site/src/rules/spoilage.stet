@@ -2,7 +2,8 @@
 // in each place and the cuts as they were logged. Nothing here reads a clock or a spell, so a slip
 // in those can't hide. It's only for proofs.
 import ./history { History }
-import ./limits { Limit, Limits, Minute }
+import ./instant { Minute }
+import ./limits { Limit, Limits }
 import ./power { Conditions, Cut }
 import ./tub { Tub }
 

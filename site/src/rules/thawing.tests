@@ -3,7 +3,8 @@
 import ./examples { at, couple, on }
 import ./history { Place }
 import ./home { Home }
-import ./limits { Limits, hour }
+import ./instant { hour }
+import ./limits { Limits }
 import ./notebook { Entry, dark_hours }
 import ./outlook { Menu, Outlook }
 

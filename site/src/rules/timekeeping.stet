@@ -2,7 +2,8 @@
 // rewrite days that the soup has already spent somewhere else.
 import ./history { Place }
 import ./home { Home }
-import ./limits { Limit, Minute, day }
+import ./instant { Minute, day }
+import ./limits { Limit }
 import ./power { Conditions }
 import ./tub { Tub, moving_never_resets_age, waiting_never_resets_age }
 

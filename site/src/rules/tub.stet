@@ -1,7 +1,8 @@
 // A container of soup. The big pot on the stove is one too, until it has been dished out.
 import json { Json }
 import ./history { History, Place }
-import ./limits { Limit, Minute, redated }
+import ./instant { Minute, redated }
+import ./limits { Limit }
 import ./power { Conditions }
 import ./soup { Soup }
 

@@ -1,7 +1,7 @@
 // How far Undo and Redo may go. They put back a whole earlier home, and so rewrite what its soup
 // has been through. That's right for a slip of the finger, but not for what has really happened.
 import ./home { Home }
-import ./limits { Minute }
+import ./instant { Minute }
 import ./spoilage { is_spoiled }
 
 pub const undo_minutes = 10

@@ -6,7 +6,7 @@ import ../clock
 import ../rules/calendar
 import ../rules/examples { calendar_in_utc, slot }
 import ../rules/home { Home }
-import ../rules/limits { day }
+import ../rules/instant { day }
 import ../rules/missed { clear, missed_meals }
 import ./helpers {
   board_key, card, card_lines, choose, cook, leave, meal, meal_lines, meals, move, numbers_in,

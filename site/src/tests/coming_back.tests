@@ -4,7 +4,7 @@ import test_tabs { BrowserTab, css, open_tab, wait }
 import ../clock
 import ../rules/history { Place }
 import ../rules/home { Home }
-import ../rules/limits { hour }
+import ../rules/instant { hour }
 import ./helpers {
   leave, log_cut_between, log_light_going, logged_cuts, meal_lines, named_in, open_home,
   open_on_saturday, past_limits, put_away, question, with_two_containers,

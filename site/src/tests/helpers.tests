@@ -2,7 +2,7 @@
 import json
 import test_tabs { BrowserTab, css, open_blank_tab, wait }
 import ../rules/home { Home }
-import ../rules/limits { Minute }
+import ../rules/instant { Minute }
 
 // Where the page stores the board, and the latest time that it has seen.
 pub const board_key = "soup-pot-board"

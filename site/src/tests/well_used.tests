@@ -6,7 +6,7 @@ import ../rules/examples { calendar_in_utc }
 import ../rules/history { Place }
 import ../rules/home { Home }
 import ../rules/household { Note, Sitting, Slot }
-import ../rules/limits { day, hour }
+import ../rules/instant { day, hour }
 import ../rules/soup { Soup }
 import ./helpers {
   add_guest, card, copy_of, meal, meal_lines, named, named_in, open_copy, open_home, past_limits,

@@ -1,7 +1,7 @@
 // One container, as it appears on the board.
 import ../panel
 import ../rules/deadline
-import ../rules/limits { day }
+import ../rules/instant { day }
 import ../rules/tub { Tub }
 import ../state
 import ../words

@@ -10,10 +10,10 @@ pub view Effects(trial: Home) {
 
   <ul class="effects" role="status">
     if not @changes.lost.is_empty() {
-      <li class="danger">"Past your limits: {state.labels(@changes.lost)}."</li>
+      <li class="danger">"Past your limits: {words.labels(state.home, @changes.lost)}."</li>
     }
     if not @changes.softened.is_empty() {
-      <li>"Thawing in the freezer: {state.labels(@changes.softened)}."</li>
+      <li>"Thawing in the freezer: {words.labels(state.home, @changes.softened)}."</li>
     }
     if @changes.meals.is_empty() {
       <li>"This week's meals stay as they are."</li>
@@ -34,7 +34,7 @@ pub view ComingBack(trial: Home, source: Int? = none) {
 
   if not @numbers.is_empty() {
     <div class="alert danger coming-back" role="alert">
-      "Would come back from past your limits: {state.labels_in(trial, @numbers)}."
+      "Would come back from past your limits: {words.labels(trial, @numbers)}."
     </div>
   }
 }

@@ -94,7 +94,10 @@ view PastLimits() {
   if not @numbers.is_empty() {
     <section id="past-limits" class="notice past">
       <Icon name={icons.triangle_alert}/>
-      <p><strong>"Past your limits, and out of the plan:"</strong> " {state.labels(@numbers)}."</p>
+      <p>
+        <strong>"Past your limits, and out of the plan:"</strong>
+        " {words.labels(state.home, @numbers)}."
+      </p>
       <button class="small" on.click={discard(@numbers, @portions)}>
         "Discard {words.portions(@portions)}"
       </button>
