@@ -17,8 +17,7 @@ pub view PutBack() {
       <p class="empty">"Nothing has been eaten, shared or discarded."</p>
     }
     <ul class="servings" tabindex="-1">
-      // An older board's entries have no ids.
-      for index, serving in @servings key (serving.id, if serving.id == 0 { index } else { 0 }) {
+      for index, serving in @servings key serving.list_key(index) {
         <li>
           <p>{summary(serving)} " " <small>{words.instant(serving.at)}</small></p>
           <button
