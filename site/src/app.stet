@@ -60,7 +60,7 @@ view Page() {
         match screen.shown {
           :board => { <Briefing/><Missed/><Board/><Week/> }
           :pots => <Ledger/>
-          :household => <Household/>
+          :household => <HouseholdScreen/>
         }
       </tabs.Panel>
     </main>
@@ -74,7 +74,7 @@ view Page() {
   </div>
 }
 
-view Household() {
+view HouseholdScreen() {
   <div class="household">
     <div class="stack"><Family/><Backups/></div>
     <LimitsForm key={state.home.limits} saved={state.home.limits}/>

@@ -23,7 +23,7 @@ pub fn explain(refusal: Refusal) -> Text {
     :split_since_frozen(tub) => "#{tub} was frozen then, and has been split since. Move what came out to thawing, and change the time of that move first."
     :poured_away(tub) =>
       "#{tub} has since been poured into another container, so this can't be put back."
-    :entry_too_old => "This entry is from before the board could put portions back."
+    :serving_too_old => "This entry is from before the board could put portions back."
     :not_on_record => "The pots' accounts don't have that entry."
   }
 }

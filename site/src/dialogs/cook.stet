@@ -8,7 +8,7 @@ import ../rules/kitchen { PotSize, most_portions }
 import ../rules/soup { Soup }
 import ../state
 import ../views/art { Bowl }
-import ./parts { Buttons, Choice, Frame, Stepper }
+import ./parts { ButtonRow, Buttons, Frame, Stepper }
 
 pub view Cook() {
   var soup = soup_to_cook(state.home, state.outlook)
@@ -43,7 +43,7 @@ pub view Cook() {
         }
       </div>
       <Stepper label="Portions" count={edit @count} low={1} high={most_portions}/>
-      <Choice
+      <ButtonRow
         label="When it was cooked"
         options={[false, true]}
         name={it => if it { "Cooked earlier" } else { "Just cooked" }}

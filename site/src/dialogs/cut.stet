@@ -8,7 +8,7 @@ import ../rules/power { Cut }
 import ../state
 import ../views/effects { ComingBack, Effects }
 import ../words
-import ./parts { Buttons, Choice, Frame }
+import ./parts { ButtonRow, Buttons, Frame }
 
 const usual_hours = [1, 3, 6, 13, 25]
 
@@ -44,7 +44,7 @@ view NewCut() {
   }
 
   <form on.submit={log(@cut else return)}>
-    <Choice
+    <ButtonRow
       label="The light"
       options={[true, false]}
       name={it => if it { "Light is back" } else { "Still off" }}

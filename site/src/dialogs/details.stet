@@ -11,7 +11,7 @@ import ../rules/tub { Tub }
 import ../state
 import ../views/art { Vessel }
 import ../words
-import ./parts { Choice, Frame }
+import ./parts { ButtonRow, Frame }
 import ./when { Outcome, WhenField }
 
 pub view Details(number: Int, tub: Tub) {
@@ -24,7 +24,7 @@ pub view Details(number: Int, tub: Tub) {
           <Standing number={number} tub={tub}/>
         </div>
       </div>
-      <Choice
+      <ButtonRow
         label="Where it is"
         options={Place.all}
         name={it => it.label}

@@ -7,7 +7,7 @@ import ./cut { PowerCut }
 import ./details { Details }
 import ./dish_out { DishOut }
 import ./fill_in { FillIn }
-import ./meal { Meal }
+import ./meal { MealDialog }
 import ./parts { Frame }
 import ./put_back { PutBack }
 import ./take_out { TakeOut }
@@ -18,7 +18,7 @@ pub view Dialogs() {
     some(:cook) => <Cook/>
     some(:power_cut) => <PowerCut/>
     some(:put_back) => <PutBack/>
-    some(:meal(slot)) => <Meal slot={slot}/>
+    some(:meal(slot)) => <MealDialog slot={slot}/>
     some(:fill_in(slot)) => <FillIn slot={slot}/>
     some(:details(number)) => {
       <WithTub number={number}>

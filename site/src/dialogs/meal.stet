@@ -11,7 +11,7 @@ import ../views/effects { Effects }
 import ../words
 import ./parts { Buttons, Frame, Stepper }
 
-pub view Meal(slot: Slot) {
+pub view MealDialog(slot: Slot) {
   var note = state.home.household.note(slot)
   var guests: Int? = state.home.household.note(slot).guests
 
@@ -55,7 +55,7 @@ pub view Meal(slot: Slot) {
         "We're having something else"
       </label>
       <p><strong>"{words.portions(@trial.household.portions(slot))} for this meal"</strong></p>
-      if @note.choice is not none { <Serving trial={@trial} slot={slot}/> }
+      if @note.choice is not none { <PlannedSoup trial={@trial} slot={slot}/> }
       <Effects trial={@trial}/>
       <Buttons><button class="primary">"Save"</button></Buttons>
     </form>
@@ -63,7 +63,7 @@ pub view Meal(slot: Slot) {
 }
 
 // What the meal would be served, and how much of that isn't the choice.
-view Serving(trial: Home, slot: Slot) {
+view PlannedSoup(trial: Home, slot: Slot) {
   live planned = Outlook.of(trial, state.calendar).menu(slot)
 
   <div class="serving" role="status">

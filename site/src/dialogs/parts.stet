@@ -57,8 +57,8 @@ pub view Stepper(label: Str, edit count: Int?, low: Int, high: Int, detail: Str 
   </div>
 }
 
-// A row of buttons, of which one is chosen.
-pub view Choice<T: Equal + Owned + Copy + Key>(
+// A row of buttons, of which one is pressed.
+pub view ButtonRow<T: Equal + Owned + Copy + Key>(
   label: Str,
   options: [T],
   name: fn(T) -> Text,

@@ -1,4 +1,4 @@
-// Lists what has left the kitchen in the last seven days, and puts back a wrong entry.
+// Lists what has left the kitchen in the last seven days, and puts back a wrong serving.
 import widgets/dialog
 import widgets/toasts
 import ../refusals

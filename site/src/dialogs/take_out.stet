@@ -8,7 +8,7 @@ import ../rules/kitchen { Fate, Portions }
 import ../rules/tub { Tub }
 import ../state
 import ../words
-import ./parts { Buttons, Choice, Frame, Stepper }
+import ./parts { ButtonRow, Buttons, Frame, Stepper }
 import ./when { Outcome, WhenField }
 
 pub view TakeOut(number: Int, tub: Tub, first_fate: Fate) {
@@ -57,7 +57,7 @@ pub view TakeOut(number: Int, tub: Tub, first_fate: Fate) {
           }
         </p>
       }
-      <Choice
+      <ButtonRow
         label="What happened to it"
         options={Fate.all}
         name={it => it.label}

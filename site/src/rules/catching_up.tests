@@ -2,14 +2,14 @@
 // README.md.
 import json
 import ./changes { crossings }
-import ./entry { entered }
+import ./entry { Entry, entered }
 import ./examples { at, couple }
 import ./history { Place }
 import ./home { Home, fillings }
 import ./instant { Minute, hour }
 import ./kitchen { Fate }
 import ./limits { Limit, Limits }
-import ./notebook { Entry, dark_hours }
+import ./notebook { Trail, dark_hours }
 
 type Few = Int where 1 <= it <= 4
 type Hours = Int where 0 <= it <= 9
@@ -26,13 +26,13 @@ type Event =
   | dish_out(tub: Few, size: Few, first: Place, ago: Ago)
   | take_out(tub: Few, portions: Few, fate: Fate, ago: Ago)
   | backdate(tub: Few, ago: Ago)
-  | put_back(entry: Few)
+  | put_back(serving: Few)
 
 // Times are in hours. An emptied container stays in the model, and a poured one doesn't. `sources`
 // has the positions in `taken` of all that came out of this soup, and `emptied_frozen` the position
 // of the meal that ate the last of it from frozen.
 data Container {
-  moves: Entry,
+  moves: Trail,
   pots: List<Int>,
   sources: List<Int> = [],
   split_frozen: Int = 0,
@@ -104,14 +104,7 @@ fn Model.past(self, home: Home) -> List<Int> {
 fn pick(home: Home, position: Few) -> Int { home.arranged()[position % home.kitchen.tubs.size] }
 
 // Makes an entry that the model has just made or refused, and compares what was named beforehand.
-fn enter(
-  edit home: Home,
-  made: entry.Entry,
-  ago: Ago,
-  was_past: [Int],
-  model: Model,
-  is_allowed: Bool,
-) {
+fn enter(edit home: Home, made: Entry, ago: Ago, was_past: [Int], model: Model, is_allowed: Bool) {
   now = model.now * hour
   after = entered(home, made, :at(now - ago * hour), now) catch _ {
     expect not is_allowed
@@ -144,7 +137,7 @@ fn apply(edit home: Home, edit model: Model, event: Event) {
     :cook(place) => {
       number = home.kitchen.cook(:egusi, 4, now, place)
       pots = List.filled(4, home.kitchen.pots.size)
-      model.tubs[number] = Container { moves: Entry(place, model.now), pots }
+      model.tubs[number] = Container { moves: Trail(place, model.now), pots }
     }
     :move(tub, place) => {
       number = pick(home, tub)
@@ -238,7 +231,7 @@ test "late entries and put-backs are refused, named and counted just as the mode
   expect json.try_decode<Home>(json.encode(home)) == home
 }
 
-// Puts back the first entry, and says where container 1 is then.
+// Puts back the first serving, and says where container 1 is then.
 fn place_after_put_back(take home: Home) -> Place {
   home.put_back(copy home.diary[0])
   home.kitchen.tubs[1].place

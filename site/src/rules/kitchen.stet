@@ -283,7 +283,7 @@ pub fn Kitchen.put_back(edit self, number: Int, portions: [Int], fate: Fate) {
 
   was = @last_known(number) else fail Refusal.poured_away(number)
 
-  // Only a copy that has been edited could have an entry that its pots don't bear out.
+  // Only a copy that has been edited could have a serving that its pots don't bear out.
   is_on_record = portions.all(
     id => @pots.get(id) is some(pot)
       and remembers(was, pot)

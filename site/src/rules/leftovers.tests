@@ -5,7 +5,7 @@ import ./history { Place }
 import ./household { Household, Note }
 import ./instant { day, hour }
 import ./limits { Limits }
-import ./notebook { Entry, dark_hours }
+import ./notebook { Trail, dark_hours }
 import ./outlook { Leftovers, Outlook }
 
 type Portions = Int where 1 <= it <= 9
@@ -22,14 +22,14 @@ test "portions with no meal are warned of just if they'd be past the limits at t
   has_softened: Bool,
 ) {
   set_time_limit(120s)
-  var home = couple([]), notebook = Map<Int, Entry>()
+  var home = couple([]), notebook = Map<Int, Trail>()
   home.limits = Limits { age_days, thawed_hours, unfrozen_days: 36 }
   for batch in stock {
     (place, cooked_at) =
       (if batch.is_frozen { Place.freezer } else { :fridge }, at(1, 9) - batch.age * day)
     for _ in 0..batch.copies {
       number = home.kitchen.cook(:stew, batch.portions, cooked_at, place)
-      notebook[number] = Entry(place, cooked_at / hour)
+      notebook[number] = Trail(place, cooked_at / hour)
     }
   }
 

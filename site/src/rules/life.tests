@@ -9,7 +9,7 @@ import ./household { Note }
 import ./instant { Minute, day, hour }
 import ./kitchen { Fate }
 import ./limits { Limit, Limits }
-import ./notebook { Entry, dark_hours }
+import ./notebook { Trail, dark_hours }
 import ./outlook { Outlook }
 import ./power
 import ./soup { Soup }
@@ -37,12 +37,12 @@ fn Home.number(self, position: Few) -> Int {
 }
 
 // Makes the change in the home, and if that isn't refused, writes it in the notebook too.
-fn apply(edit home: Home, edit notebook: Map<Int, Entry>, event: Event, edit now: Minute) {
+fn apply(edit home: Home, edit notebook: Map<Int, Trail>, event: Event, edit now: Minute) {
   outlook = Outlook.of(home, calendar_in_utc(now))
   match event {
     :cook(is_okra, portions, place) => {
       number = home.kitchen.cook(if is_okra { Soup.okra } else { :stew }, portions, now, place)
-      notebook[number] = Entry(place, now / hour)
+      notebook[number] = Trail(place, now / hour)
     }
     :move(tub, place) => {
       number = home.number(tub)
@@ -109,7 +109,7 @@ fn readings(home: Home, limit: Limit, now: Minute) -> Map<Int, Int> {
 
 // The notebook agrees about which soup is past a limit. And if each container is thawed when the
 // page says, each helping is within the saved limits at the time of its meal.
-fn expect_limits_kept(home: Home, notebook: Map<Int, Entry>, outlook: Outlook, now: Minute) {
+fn expect_limits_kept(home: Home, notebook: Map<Int, Trail>, outlook: Outlook, now: Minute) {
   dark = dark_hours(home.cuts, home.limits, now / hour)
   for number, tub in home.kitchen.tubs {
     expect tub.is_past(outlook.conditions, now)
@@ -121,20 +121,20 @@ fn expect_limits_kept(home: Home, notebook: Map<Int, Entry>, outlook: Outlook, n
     served = menu.slot.date.day_number() * 24 + if menu.slot.sitting == :lunch { 13 } else { 19 }
     eaten = max(served, now / hour)
     for helping in menu.helpings {
-      var entry = copy notebook[helping.tub]
+      var trail = copy notebook[helping.tub]
       if thaws.first_where(it => it.tub == helping.tub) is some(thaw) {
-        expect entry.place() == :freezer and now <= thaw.at <= eaten * hour
-        entry = entry.moved(:thawing, thaw.at / hour)
+        expect trail.place() == :freezer and now <= thaw.at <= eaten * hour
+        trail = trail.moved(:thawing, thaw.at / hour)
       }
 
-      expect entry.place() != :freezer and not entry.is_past(home.limits, dark, eaten)
+      expect trail.place() != :freezer and not trail.is_past(home.limits, dark, eaten)
     }
   }
 }
 
 // By the notebook, a meal that's less than six hours off is only sent to the freezer once all the
 // soup outside it that's within the limits has been taken, unless a choice comes first.
-fn expect_ready_first(home: Home, notebook: Map<Int, Entry>, outlook: Outlook, now: Minute) {
+fn expect_ready_first(home: Home, notebook: Map<Int, Trail>, outlook: Outlook, now: Minute) {
   dark = dark_hours(home.cuts, home.limits, now / hour)
   var taken = Map<Int, Int>()
   for index, menu in outlook.menus {
@@ -161,8 +161,8 @@ test "whatever happens, portions add up, no clock goes back, and the plan keeps 
   set_time_limit(120s)
   var home = couple([(:okra, 6, :freezer), (:stew, 5, :fridge), (:stew, 4, :freezer)])
   home.limits = own_limits else Limits {}
-  var notebook = Map<Int, Entry>()
-  for number, tub in home.kitchen.tubs { notebook[number] = Entry(tub.place, at(1, 8) / hour) }
+  var notebook = Map<Int, Trail>()
+  for number, tub in home.kitchen.tubs { notebook[number] = Trail(tub.place, at(1, 8) / hour) }
   var now: Minute = at(1, 9)
   for event in events {
     before = Limit.all.map(limit => readings(home, limit, now))
@@ -225,8 +225,8 @@ test "taking the board back from a fast clock leaves no soup younger than it rea
 // The home after these events by a clock that's this many minutes fast, and the true time by then.
 fn lived(take start: Home, events: [Event], from: Minute, fast: Int) -> (Home, Minute) {
   var home = start, now: Minute = from + fast
-  var notebook = Map<Int, Entry>()
-  for number, tub in home.kitchen.tubs { notebook[number] = Entry(tub.place, 0) }
+  var notebook = Map<Int, Trail>()
+  for number, tub in home.kitchen.tubs { notebook[number] = Trail(tub.place, 0) }
   for event in events {
     // The plan goes by the date, so these would differ between the two boards.
     if event is :serve | :guests(..) | :choose(..) { continue }

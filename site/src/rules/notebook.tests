@@ -7,36 +7,37 @@ import ./power { Cut }
 // Every time here is in whole hours.
 data Move { at: Int, to: Place }
 
-// For each lot of soup that was poured in, its moves, beginning with its cooking.
-pub type Entry { lots: List<List<Move>> }
+// Where one container has been. Each lot of soup that was poured in has its own moves, beginning
+// with its cooking.
+pub type Trail { lots: List<List<Move>> }
 
-pub fn Entry.new(place: Place, at: Int) -> Entry { Entry { lots: [[Move { at, to: place }]] } }
+pub fn Trail.new(place: Place, at: Int) -> Trail { Trail { lots: [[Move { at, to: place }]] } }
 
-pub fn Entry.place(self) -> Place { @lots[0][@lots[0].size - 1].to }
+pub fn Trail.place(self) -> Place { @lots[0][@lots[0].size - 1].to }
 
-pub fn Entry.moved(self, to: Place, at: Int) -> Entry {
+pub fn Trail.moved(self, to: Place, at: Int) -> Trail {
   if to == @place() { return self }
-  Entry { lots: @lots.map(moves => moves + [Move { at, to }]) }
+  Trail { lots: @lots.map(moves => moves + [Move { at, to }]) }
 }
 
-pub fn Entry.eaten_from(self, at: Int) -> Entry {
+pub fn Trail.eaten_from(self, at: Int) -> Trail {
   if @place() == :freezer { @moved(:thawing, at) } else { self }
 }
 
-pub fn Entry.joined(self, poured: Entry, at: Int) -> Entry {
-  Entry { lots: @lots + poured.moved(@place(), at).lots }
+pub fn Trail.joined(self, poured: Trail, at: Int) -> Trail {
+  Trail { lots: @lots + poured.moved(@place(), at).lots }
 }
 
 // For each lot, when it was cooked and then each time that it went somewhere else.
-pub fn Entry.times(self) -> List<List<Int>> { @lots.map(moves => moves.map(move => move.at)) }
+pub fn Trail.times(self) -> List<List<Int>> { @lots.map(moves => moves.map(move => move.at)) }
 
-pub fn Entry.was_frozen(self, at: Int) -> Bool {
+pub fn Trail.was_frozen(self, at: Int) -> Bool {
   @lots.any(moves => moves.last_where(move => move.at <= at)?.to == :freezer)
 }
 
 // Rubs out each lot's last move, and writes it in again at this time.
-pub fn Entry.backdated(self, at: Int) -> Entry {
-  Entry { lots: @lots.map(moves => moves[..moves.size - 1] + [Move { at, to: @place() }]) }
+pub fn Trail.backdated(self, at: Int) -> Trail {
+  Trail { lots: @lots.map(moves => moves[..moves.size - 1] + [Move { at, to: @place() }]) }
 }
 
 // For each hour without power, the hour at which the power went. A short gap is such an hour too.
@@ -56,7 +57,7 @@ pub fn dark_hours(cuts: [Cut], limits: Limits, now: Int) -> Map<Int, Int> {
   dark
 }
 
-pub fn Entry.is_past(self, limits: Limits, dark: Map<Int, Int>, at: Int) -> Bool {
+pub fn Trail.is_past(self, limits: Limits, dark: Map<Int, Int>, at: Int) -> Bool {
   @lots.any(moves => is_lot_past(moves, limits, dark, at))
 }
 

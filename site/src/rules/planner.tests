@@ -6,10 +6,10 @@ import ./power { Spell }
 
 const today = 100 * day
 
-// Each entry is a soup, its portions, its place and its age in days. They're numbered from 1.
-fn stock(entries: [(Soup, Size, Place, Int)]) -> Map<Int, Tub> {
+// Each container is a soup, its portions, its place and its age in days. They're numbered from 1.
+fn stock(containers: [(Soup, Size, Place, Int)]) -> Map<Int, Tub> {
   var tubs = Map<Int, Tub>()
-  for at, (soup, portions, place, age) in entries {
+  for at, (soup, portions, place, age) in containers {
     tubs[at + 1] = Tub(soup, List.filled(portions, 1), History(place, today - age * day))
   }
 
@@ -100,11 +100,11 @@ type Few = Size where 1 <= it <= 8
 type Age = Int where 0 <= it <= 32
 
 test "a meal is short only if all that's left over is past a limit by then" (
-  entries: List<(Soup, Few, Place, Age)>,
+  containers: List<(Soup, Few, Place, Age)>,
   wanted: List<Few>,
 ) {
   tubs =
-    stock(entries.map(((soup, portions, place, age)) => (soup, Size(portions), place, Int(age))))
+    stock(containers.map(((soup, portions, place, age)) => (soup, Size(portions), place, Int(age))))
   meals = dinners(wanted.map(it => Size(it)))
   helpings = plan(tubs, calm, today, meals, [])
   for index, meal in meals {

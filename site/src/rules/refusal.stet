@@ -22,5 +22,5 @@ pub type Refusal =
   | split_since_frozen(tub: Int)
   // Putting portions back.
   | poured_away(tub: Int)
-  | entry_too_old
+  | serving_too_old
   | not_on_record

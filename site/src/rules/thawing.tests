@@ -5,7 +5,7 @@ import ./history { Place }
 import ./home { Home }
 import ./instant { hour }
 import ./limits { Limits }
-import ./notebook { Entry, dark_hours }
+import ./notebook { Trail, dark_hours }
 import ./outlook { Menu, Outlook }
 
 type Few = Int where 1 <= it <= 4
@@ -23,19 +23,19 @@ fn hours_of(menu: Menu, now: Int) -> (Int, Int) {
   (max(now, midnight + served), midnight + closes)
 }
 
-fn freeze(edit home: Home, frozen: Frozen, now: Int) -> Entry {
+fn freeze(edit home: Home, frozen: Frozen, now: Int) -> Trail {
   frozen_at = now - 100
   number =
     home.kitchen.cook(:egusi, frozen.portions, (frozen_at - frozen.in_fridge) * hour, :fridge)
-  var entry = Entry(:fridge, frozen_at - frozen.in_fridge)
+  var trail = Trail(:fridge, frozen_at - frozen.in_fridge)
   var moves: List<(Place, Int)> = [(:freezer, frozen_at)]
   if frozen.thawed_ago is some(ago) { moves += [(:thawing, now - ago), (:freezer, now - ago)] }
   for (place, when) in moves {
     home.put(number, place, when * hour)
-    entry = entry.moved(place, when)
+    trail = trail.moved(place, when)
   }
 
-  entry
+  trail
 }
 
 test "frozen soup comes out just late enough, and no meal is short while some could feed it" (
@@ -47,7 +47,7 @@ test "frozen soup comes out just late enough, and no meal is short while some co
 ) {
   set_time_limit(120s)
   now = at(1, hours) / hour
-  var home = couple([]), notebook = Map<Int, Entry>()
+  var home = couple([]), notebook = Map<Int, Trail>()
   home.limits = Limits { unfrozen_days, thawed_hours }
   for index, frozen in stock { notebook[index + 1] = freeze(edit home, frozen, now) }
   if has_softened { home.log_cut((now - 13) * hour, now * hour) }
@@ -57,9 +57,9 @@ test "frozen soup comes out just late enough, and no meal is short while some co
     (served, closes) = hours_of(menu, now)
     usual = max(now, menu.slot.date.day_number() * 24 - 3)
     for helping in menu.helpings {
-      entry = notebook.swap_remove(helping.tub) else continue
+      trail = notebook.swap_remove(helping.tub) else continue
       var out = usual
-      while out < served and entry.moved(:thawing, out).is_past(home.limits, dark, closes) {
+      while out < served and trail.moved(:thawing, out).is_past(home.limits, dark, closes) {
         out += 1
       }
 
@@ -67,9 +67,9 @@ test "frozen soup comes out just late enough, and no meal is short while some co
     }
 
     if menu.short() == 0 { continue }
-    for _, entry in notebook {
+    for _, trail in notebook {
       for out in usual..=served {
-        expect entry.moved(:thawing, out).is_past(home.limits, dark, served)
+        expect trail.moved(:thawing, out).is_past(home.limits, dark, served)
       }
     }
   }

@@ -8,7 +8,7 @@ import ./soup { Soup }
 
 part proofs/tub
 
-// A time when some was eaten, and the id of the diary's entry for that.
+// A time when some was eaten, and the id of the diary's serving for that.
 pub data Eating { serving: Int, at: Minute }
 
 pub Eating is Json

@@ -155,7 +155,7 @@ test "whichever date in a copy is at an end of the calendar, it's refused or the
   expect tab.count(css(".day")) == 7
 }
 
-test "an entry can still be put back, and a missed meal stays cleared, after a saved copy is opened" {
+test "a serving can still be put back, and a missed meal stays cleared, after a saved copy is opened" {
   set_time_limit(120s)
   tab = with_two_containers()
   begin_taking(tab, 1, 4, "Shared")

@@ -13,7 +13,7 @@ fn take_now(tab: BrowserTab, number: Int, portions: Int, fate: Str) {
   save(tab)
 }
 
-fn entries(tab: BrowserTab) -> List<Text> {
+fn servings(tab: BrowserTab) -> List<Text> {
   tab.click("Put some back")
   lines = tab.texts(css(".servings p"))
   tab.click("Close")
@@ -50,7 +50,7 @@ test "an emptied container comes back as if it had stayed through the cut, and o
   expect card_lines(tab, 1)[1] == "4 portions" and reading(tab, 1, "Out of the freezer") == "21 h"
   expect reading(tab, 1, "In the fridge without power") == "5 h"
   expect not tab.has_text(css(".week"), "#1") and tab.has_text(css(".week"), "#2")
-  expect entries(tab) == []
+  expect servings(tab) == []
   tab.click("Pots")
   expect tab.texts(css(".totals dd")) == ["8", "8", "0", "0", "0"]
 }
@@ -145,9 +145,9 @@ test "the list has the last seven days, newest first by the time given" {
     "1 portion of Egusi #1 eaten Sat 6 Mar, 11:59 pm",
   ]
   leave(tab, 132h + 59m)
-  expect entries(tab) == all
+  expect servings(tab) == all
   leave(tab, 1m)
-  expect entries(tab) == all[..2]
+  expect servings(tab) == all[..2]
 }
 
 test "the list says so if there's nothing to put back" {
@@ -174,7 +174,7 @@ test "the question keeps up with the time, and goes if another tab answers it fi
 // was cooked at 5 this morning, eaten from at 6 and frozen at 7.
 const old_board = `{"kitchen":{"pots":[[1,{"soup":"egusi","cooked_at":30064620,"cooked":4,"eaten":1,"shared":0,"discarded":0}]],"tubs":[[1,{"soup":"egusi","place":"freezer","portions":[1,1,1],"histories":[{"cooked_at":30064620,"earlier":[{"place":"stove","from":30064620,"until":30064740}],"place":"freezer","since":30064740}]}]],"next_pot":2,"next_tub":2},"household":{"people":[{"id":1,"name":"Ada","misses":[]}],"next_person":2,"notes":[],"cooking_day":6},"limits":{"stove_hours":4,"unfrozen_days":4,"thawed_hours":48,"age_days":30,"fridge_cut_hours":4,"freezer_cut_hours":24,"freezer_holds_hours":12,"recovery_hours":2},"cuts":[],"diary":[{"at":30064680,"tub":1,"soup":"egusi","portions":1,"fate":"eaten"}],"order":[1],"is_sample":false}`
 
-test "an older board's entry can't be put back, but still says when its soup was eaten from" {
+test "an older board's serving can't be put back, but still says when its soup was eaten from" {
   tab = open_stored(old_board)
   tab.click(card(1))
   say_when(tab, "01T05:59")

@@ -60,12 +60,12 @@ pub view Board() {
             "{total}"<span class="sr-only">" portions"</span>
           </span>
         </header>
-        <Shelf board={@board} index={at} label={place.label} hint={empty_hint(place)}/>
+        <LaneCards board={@board} index={at} label={place.label} hint={empty_hint(place)}/>
       </section>
     }
     <section class="lane" data-place="table">
       <header><h2><Icon name={icons.utensils}/>"Eaten"</h2></header>
-      <Shelf
+      <LaneCards
         board={@board}
         index={table_lane}
         label="Eaten"
@@ -76,7 +76,7 @@ pub view Board() {
   </section>
 }
 
-view Shelf(board: sortable.board<Item, Int>, index: Size, label: Str, hint: Str) {
+view LaneCards(board: sortable.board<Item, Int>, index: Size, label: Str, hint: Str) {
   <div class="shelf">
     <sortable.Column board={board} index={index} label={label} class="cards">
       view row(item) { <Card number={item.number} tub={item.tub}/> }

@@ -65,7 +65,7 @@ view ToThaw() {
             " "
             <span class="detail">"{when(thaw)}, for {words.meal(thaw.meal, state.today)}"</span>
           </p>
-          <button class="small" aria-label="Take out {label}" on.click={take_out(thaw.tub)}>
+          <button class="small" aria-label="Take out {label}" on.click={start_thawing(thaw.tub)}>
             "Take out"
           </button>
         </div>
@@ -87,7 +87,7 @@ fn when(thaw: Thaw) -> Text {
   "{words.near_date(clock.date_of(thaw.at), state.today)} at {words.time_of_day(thaw.at)}"
 }
 
-fn take_out(number: Int) { state.change((home, now) => home.put(number, :thawing, now)) }
+fn start_thawing(number: Int) { state.change((home, now) => home.put(number, :thawing, now)) }
 
 view NextCooking() {
   <section id="next-cooking">

@@ -1,7 +1,7 @@
 import time
 import ../instant { hour }
 
-test "only what's eaten counts towards a meal, and the diary forgets old entries" {
+test "only what's eaten counts towards a meal, and the diary forgets old servings" {
   var home = with_pot()
   lunch = Slot { date: time.Date.from_day_number(0), sitting: :lunch }
   home.take_out(1, 2, :eaten, lunch, hour)
@@ -44,7 +44,7 @@ test "a mixture can't have been eaten from while one part was frozen and another
   expect home.take_out(1, 1, :eaten, none, 2 * hour) fails Refusal.moved_since_frozen(1)
 }
 
-test "an emptied container is forgotten along with its entries" {
+test "an emptied container is forgotten along with its servings" {
   var home = with_pot()
   home.dish_out(1, 5, [:fridge, :fridge], 0)
   home.discard([1], hour)

@@ -1,8 +1,8 @@
 // Taking a wrong serving out of the diary, and returning its portions.
 part of home
 
-// The entry that emptied a container, if its last portions were eaten while it was frozen.
-fn Home.eaten_frozen(self, number: Int) -> Serving? {
+// The serving that emptied a container, if its last portions were eaten while it was frozen.
+fn Home.frozen_meal_that_emptied(self, number: Int) -> Serving? {
   if @kitchen.tubs.has(number) { return none }
   tub = try @kitchen.emptied.get(number)
   last = try @diary.last_where(it => it.tub == number)
@@ -16,7 +16,7 @@ fn Home.eaten_frozen(self, number: Int) -> Serving? {
   }
 }
 
-// Takes back a wrong entry. Its portions are as old as the container that they rejoin. If a meal
+// Takes back a wrong serving. Its portions are as old as the container that they rejoin. If a meal
 // emptied that while it was frozen, they were its leftovers, and have been thawing since.
 pub fn Home.put_back(edit self, serving: Serving) {
   spec before = old @kitchen
@@ -29,7 +29,7 @@ pub fn Home.put_back(edit self, serving: Serving) {
     before.last_known(serving.tub) is some(was)
       and @kitchen.tubs.get(serving.tub) is some(tub)
       and tub.portions == serving.pots + (before.tubs.get(serving.tub)?.portions else [])
-      and if (old self).eaten_frozen(serving.tub) is some(meal) and meal != serving {
+      and if (old self).frozen_meal_that_emptied(serving.tub) is some(meal) and meal != serving {
         tub.place == :thawing and tub.histories == was.moved(:thawing, meal.at).histories
       } else {
         tub.place == was.place and tub.histories == was.histories
@@ -50,8 +50,8 @@ pub fn Home.put_back(edit self, serving: Serving) {
   claim @limits == old @limits and @cuts == old @cuts
 
   if not @diary.has(serving) { fail Refusal.not_on_record }
-  if serving.is_too_old_to_put_back() { fail Refusal.entry_too_old }
-  emptier = @eaten_frozen(serving.tub)
+  if serving.is_too_old_to_put_back() { fail Refusal.serving_too_old }
+  emptier = @frozen_meal_that_emptied(serving.tub)
   @kitchen.put_back(serving.tub, serving.pots, serving.fate)
   if emptier is some(meal) and meal != serving { @kitchen.move(serving.tub, :thawing, meal.at) }
   @kitchen.forget_eating(serving.id)

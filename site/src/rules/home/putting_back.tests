@@ -51,7 +51,7 @@ test "portions can be put back after another pot was struck out of their contain
   expect home.cards() == ["#1 10 stove"]
 }
 
-test "an entry that the pots don't bear out isn't put back" {
+test "a serving that the pots don't bear out isn't put back" {
   var home = with_pot()
   home.take_out(1, 1, :shared, none, hour)
   home.diary[0].pots = each([1, 1], [2])
