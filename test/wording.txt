@@ -376,7 +376,6 @@ the plan goes a week further
 the sample only uses what it has cooked
 to {}
 today's {}
-tomorrow isn't over
 visibilitychange
 wide-only
 with no light

@@ -2,6 +2,7 @@
 import locale
 import time
 import ./rules/calendar { Calendar }
+import ./rules/household { Slot }
 import ./rules/instant { Minute }
 
 const ms_per_minute = 60_000
@@ -21,6 +22,8 @@ fn local(at: Minute) -> Moment { moment(at) + (locale.utc_offset(moment(at)) els
 pub fn date_of(at: Minute) -> time.Date { time.date(local(at)) }
 
 pub fn time_of(at: Minute) -> time.TimeOfDay { time.time_of_day(local(at)) }
+
+pub fn meal_open_at(at: Minute) -> Slot { Slot.open_at(date_of(at), time_of(at).hour) }
 
 // Reads a field that asks when something happened. It's none for a blank, and for a time before
 // 1970, which is what a half-typed year gives.

@@ -60,7 +60,7 @@ pub fn message() -> Text {
     lines.push("The light is still off, so check the board before each meal.")
   }
 
-  for day in state.calendar.days[..7] {
+  for day in state.calendar.this_week() {
     lines.push("\n*{words.date(day.date)}*")
     if state.next_cooking?.cook_on == day.date { lines.push("Cooking day") }
     for menu in state.outlook.this_week() {

@@ -8,7 +8,6 @@ import ./rules/changes { Crossings, Replanned, compare, crossings }
 import ./rules/entry { Entry, When, entered }
 import ./rules/forecast { forecast }
 import ./rules/home { Home }
-import ./rules/household { Sitting, Slot }
 import ./rules/instant { Minute }
 import ./rules/missed { missed_meals }
 import ./rules/outlook { Outlook }
@@ -77,9 +76,9 @@ fn read_clock() {
 pub fn trust_clock() {
   at = clock.now()
   latest = @seen.value
-  next_meal = Slot { date: clock.date_of(at), sitting: Sitting.open_at(clock.time_of(at).hour) }
+  open_meal = clock.meal_open_at(at)
   @device_now = at
-  @saved.change(it => it.pull_back(at, next_meal, board_time(at, latest, it) - at))
+  @saved.change(it => it.pull_back(at, open_meal, board_time(at, latest, it) - at))
   @seen.set(at)
   forget_steps()
 }

@@ -1,6 +1,7 @@
 // How the page puts dates, times and amounts.
 import time
 import ./clock
+import ./rules/calendar { days_in_week }
 import ./rules/history { Place }
 import ./rules/home { Home }
 import ./rules/household { Slot, Weekday }
@@ -24,13 +25,13 @@ pub fn near_date(of: time.Date, today: time.Date) -> Text {
   days = time.days_between(today, of)
   if days == 0 { return "Today" }
   if days == 1 { return "Tomorrow" }
-  if 1 < days < 7 { weekday(of.weekday()) } else { date(of) }
+  if 1 < days < days_in_week { weekday(of.weekday()) } else { date(of) }
 }
 
 pub fn meal(slot: Slot, today: time.Date) -> Text {
   days = time.days_between(today, slot.date)
   if days == 0 { return "today's {slot.sitting.name}" }
-  if 0 < days < 7 { return "{weekday(slot.date.weekday())} {slot.sitting.name}" }
+  if 0 < days < days_in_week { return "{weekday(slot.date.weekday())} {slot.sitting.name}" }
   "{slot.sitting.name} on {date(slot.date)}"
 }
 

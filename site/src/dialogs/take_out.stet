@@ -14,7 +14,7 @@ import ./when { Outcome, WhenField }
 pub view TakeOut(number: Int, tub: Tub, first_fate: Fate) {
   var fate = first_fate
   var count: Int? = likely_portions(number, tub, first_fate)
-  var sitting: Sitting? = state.outlook.current_meal().sitting
+  var sitting: Sitting? = state.calendar.open_meal().sitting
   var is_sitting_chosen = false
   var when = When.now
 
@@ -34,7 +34,7 @@ pub view TakeOut(number: Int, tub: Tub, first_fate: Fate) {
   fn follow_when() {
     :at(minute) = @when else return
     @date = clock.date_of(minute)
-    if not @is_sitting_chosen { @sitting = Sitting.open_at(clock.time_of(minute).hour) }
+    if not @is_sitting_chosen { @sitting = clock.meal_open_at(minute).sitting }
   }
 
   fn save() {
@@ -94,7 +94,7 @@ pub view TakeOut(number: Int, tub: Tub, first_fate: Fate) {
 
 // What the plan has from this container for the present meal, or else all of it.
 fn likely_portions(number: Int, tub: Tub, fate: Fate) -> Int {
-  menu = state.outlook.menu(state.outlook.current_meal())
+  menu = state.outlook.menu(state.calendar.open_meal())
   planned = menu?.helpings.first_where(it => it.tub == number)?.portions
   if fate == :eaten and planned is some(portions) { portions } else { tub.portions.size }
 }

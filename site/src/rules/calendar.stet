@@ -1,7 +1,7 @@
 // The last week and the coming days, as instants. The page works these out in the device's time
 // zone, so that the rules don't have to know about zones.
 import time
-import ./household { Sitting, days_back }
+import ./household { Sitting, Slot, days_back }
 import ./instant { Minute, hour }
 
 // Clocks never change between noon and midnight, so every time of day that matters is counted from
@@ -11,7 +11,8 @@ pub data Day { date: time.Date, noon: Minute, noon_before: Minute }
 // `past` ends with yesterday, and `days` begins with today.
 pub data Calendar { now: Minute, past: List<Day>, days: List<Day> } where days.size > 0
 
-pub const days_ahead = 35
+pub const days_in_week = 7
+pub const days_ahead = 5 * days_in_week
 
 const thawing_hour = 21
 
@@ -21,6 +22,13 @@ pub fn Calendar.midnight(self) -> Minute { @days[0].midnight() }
 
 // The last seven days, counting today.
 pub fn Calendar.last_week(self) -> List<Day> { @past + [@days[0]] }
+
+// The coming seven days, counting today.
+pub fn Calendar.this_week(self) -> [Day] { @days[..days_in_week] }
+
+pub fn Calendar.open_meal(self) -> Slot {
+  Slot.open_at(@today(), 12 + (@now - @days[0].noon).floor_div(hour))
+}
 
 pub fn Day.midnight(self) -> Minute { @noon_before + 12 * hour }
 

@@ -1,13 +1,13 @@
 // Predicts the next cooking day.
 import time
-import ./calendar { Calendar, days_ahead }
+import ./calendar { Calendar, days_ahead, days_in_week }
 import ./home { Home }
 import ./household { Slot }
 import ./outlook { Outlook }
 import ./soup { Soup }
 
 // The plan's last week is only there so that a pot can be sized.
-pub const days_predicted = days_ahead - 7
+pub const days_predicted = days_ahead - days_in_week
 
 // `portions` would feed everyone from `cook_on` until the usual cooking day after that, or until
 // the pot would be too old, if that's sooner.

@@ -11,15 +11,19 @@ pub table Sitting | label: Str | served: Int | closes: Int {
 
 pub Sitting is Json
 
-// The meal that soup eaten in this hour of the day most likely belongs to.
-pub fn Sitting.open_at(hour: Int) -> Sitting {
-  if hour < Sitting.lunch.closes { :lunch } else { :dinner }
-}
-
 // One meal on the calendar.
 pub data Slot { date: time.Date, sitting: Sitting }
 
 pub Slot is Json
+
+// The first meal that hasn't closed by this hour of a day. Soup that's eaten then most likely
+// belongs to it.
+pub fn Slot.open_at(date: time.Date, hour: Int) -> Slot {
+  sitting = Sitting.all.first_where(it => hour < it.closes)
+    else return Slot { date: time.Date.from_day_number(date.day_number() + 1), sitting: :lunch }
+
+  Slot { date, sitting }
+}
 
 fn Slot.is_before(self, other: Slot) -> Bool {
   (@date, @sitting.served) < (other.date, other.sitting.served)

@@ -38,7 +38,8 @@ fn Home.number(self, position: Few) -> Int {
 
 // Makes the change in the home, and if that isn't refused, writes it in the notebook too.
 fn apply(edit home: Home, edit notebook: Map<Int, Trail>, event: Event, edit now: Minute) {
-  outlook = Outlook.of(home, calendar_in_utc(now))
+  calendar = calendar_in_utc(now)
+  outlook = Outlook.of(home, calendar)
   match event {
     :cook(is_okra, portions, place) => {
       number = home.kitchen.cook(if is_okra { Soup.okra } else { :stew }, portions, now, place)
@@ -74,7 +75,7 @@ fn apply(edit home: Home, edit notebook: Map<Int, Trail>, event: Event, edit now
       home.take_out(number, portions, fate, none, now)
       if fate == :eaten { notebook[number] = notebook[number].eaten_from(now / hour) }
     }
-    :serve => if outlook.menu(outlook.current_meal()) is some(menu) {
+    :serve => if outlook.menu(calendar.open_meal()) is some(menu) {
       home.serve(menu.helpings, menu.slot, now)
       for helping in menu.helpings {
         notebook[helping.tub] = notebook[helping.tub].eaten_from(now / hour)
@@ -205,9 +206,9 @@ test "taking the board back from a fast clock leaves no soup younger than it rea
   set_time_limit(120s)
   (right, now) = lived(Home {}, earlier, at(1, 9), 0)
   (truth, end) = lived(right, later, now, 0)
-  next_meal = Outlook.of(truth, calendar_in_utc(end)).current_meal()
+  open_meal = calendar_in_utc(end).open_meal()
   var mended = lived(right, later, now, 365 * day).0
-  mended.pull_back(end, next_meal, 365 * day)
+  mended.pull_back(end, open_meal, 365 * day)
 
   for number, tub in truth.kitchen.tubs {
     for limit in Limit.all {
@@ -218,7 +219,7 @@ test "taking the board back from a fast clock leaves no soup younger than it rea
 
   // If the clock was fast from the start, nothing is in doubt.
   var always_fast = lived(Home {}, earlier + later, at(1, 9), 365 * day).0
-  always_fast.pull_back(end, next_meal, 365 * day)
+  always_fast.pull_back(end, open_meal, 365 * day)
   expect always_fast == truth
 }
 

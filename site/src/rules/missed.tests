@@ -1,7 +1,6 @@
 import ./calendar { Calendar }
 import ./examples { at, calendar_in_utc, couple, on, slot }
 import ./instant { day, hour }
-import ./outlook { Outlook }
 import ./sample { sample }
 import ./soup { Soup }
 
@@ -81,7 +80,7 @@ test "after a fast clock, a meal that hasn't closed has just what the cook gave 
   for step in later { take_step(edit home, edit given, step, wrong) }
 
   before = copy home.household
-  home.pull_back(right.now, Outlook.of(home, right).current_meal(), fast)
+  home.pull_back(right.now, right.open_meal(), fast)
   for it in right.past + right.days + wrong.past + wrong.days {
     for sitting in Sitting.all {
       place = Slot { date: it.date, sitting }

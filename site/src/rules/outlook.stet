@@ -1,6 +1,6 @@
 // What the coming weeks look like. It's worked out afresh from the home after every change, and is
 // never saved, so there's no old plan to go stale.
-import ./calendar { Calendar, Day }
+import ./calendar { Calendar, Day, days_in_week }
 import ./home { Home }
 import ./household { Sitting, Slot }
 import ./instant { Minute }
@@ -146,16 +146,11 @@ pub fn Menu.sources(self) -> List<(Int, Size)> {
   @helpings.map(it => (it.tub, it.portions)).sorted()
 }
 
-pub fn Outlook.this_week(self) -> [Menu] { @menus[..7 * Sitting.all.size] }
+pub fn Outlook.this_week(self) -> [Menu] { @menus[..days_in_week * Sitting.all.size] }
 
 pub fn Outlook.menu(self, slot: Slot) -> Menu? { @menus.first_where(menu => menu.slot == slot) }
 
 pub fn Outlook.next_meal(self) -> Menu? { @menus.first_where(menu => menu.wanted > 0) }
-
-// The meal that anything eaten now would belong to.
-pub fn Outlook.current_meal(self) -> Slot {
-  @menus.first_where(menu => not menu.is_over)?.slot else panic("tomorrow isn't over")
-}
 
 // A container's portions that have no meal. They're `for_later` if they'd still be within the
 // limits at the plan's last meal, and otherwise they're `unplanned`.

@@ -46,6 +46,14 @@ test "a late meal is judged by the time now, and not by when it was due" {
   expect Outlook.of(home, on(1, 15)).first_soups(2) == ["", ""]
 }
 
+// The day has 25 hours where the clocks go back at midnight.
+test "the open meal is the plan's first that isn't over, at either end of every hour" {
+  now = at(1, each(0..=24)) + each(0, 59)
+  calendar = Calendar { ..on(1, 0), now }
+  menus = Outlook.of(couple([]), calendar).menus
+  expect menus.first_where(it => not it.is_over)?.slot == calendar.open_meal()
+}
+
 test "what's been eaten counts towards its meal, and towards variety" {
   var home = couple([(:egusi, 8, :fridge), (:okra, 4, :fridge)])
   home.take_out(1, 1, :eaten, slot(1, :lunch), at(1, 13))

@@ -25,7 +25,7 @@ view NextMeal() {
         <p class="answer">{dish(menu)}</p>
         <p class="detail">{menus.sources(menu)}</p>
       </div>
-      if menu.slot == state.outlook.current_meal() and not menu.helpings.is_empty() {
+      if menu.slot == state.calendar.open_meal() and not menu.helpings.is_empty() {
         <button class="small" on.click={serve(menu)}>"Mark eaten"</button>
       }
     } else {

@@ -21,7 +21,7 @@ pub view Week() {
       </button>
     </header>
     <ol>
-      for day in state.calendar.days[..7] key day.date { <DayColumn date={day.date}/> }
+      for day in state.calendar.this_week() key day.date { <DayColumn date={day.date}/> }
     </ol>
   </section>
 }
