@@ -5,12 +5,12 @@ import widgets/toasts
 import ./clock
 import ./refusals
 import ./rules/changes { Crossings, Replanned, compare, crossings }
-import ./rules/entry { Entry, When, entered }
 import ./rules/forecast { forecast }
 import ./rules/home { Home }
 import ./rules/instant { Minute }
 import ./rules/missed { missed_meals }
 import ./rules/outlook { Outlook }
+import ./rules/proposal { Proposal }
 import ./rules/refusal { Refusal }
 import ./rules/sample { sample }
 import ./rules/timekeeping { board_time, is_behind }
@@ -57,8 +57,11 @@ pub fn crossings_by(trial: Home, source: Int?) -> Crossings {
 
 pub type Rehearsal = made(Home) | refused(Refusal)
 
-pub fn rehearse(entry: Entry, when: When) -> Rehearsal {
-  :made(entered(@home, entry, when, @now) catch refusal { return :refused(refusal) })
+// Tries a change on a copy of the home, and saves nothing.
+pub fn rehearse(proposal: Proposal) -> Rehearsal {
+  var trial = copy @home
+  proposal.apply(edit trial, @now) catch refusal { return :refused(refusal) }
+  :made(trial)
 }
 
 fn forget_steps() {
@@ -125,14 +128,19 @@ pub fn change(make: pure fn(edit Home, Minute) fails Refusal) -> ignorable Bool 
 }
 
 // Makes a change, and has the week mark the meals that it rearranges.
-pub fn replan(make: pure fn(edit Home, Minute) fails Refusal) {
+pub fn replan(make: pure fn(edit Home, Minute) fails Refusal) -> ignorable Bool {
   before = copy @home
-  if change(make) { @replanned = compare(before, @home, @calendar).meals }
+  if not change(make) { return false }
+  @replanned = compare(before, @home, @calendar).meals
+  true
 }
 
-// Saves an entry. If its form is already saying why it's refused, there's no need for a toast too.
-pub fn enter(entry: Entry, when: When) -> ignorable Bool {
-  rehearse(entry, when) is :made(_) and change((it, at) => it = entered(it, entry, when, at))
+// Makes the change that was rehearsed, and returns false if it's refused.
+pub fn save(proposal: Proposal) -> ignorable Bool {
+  // An entry's form is already saying why it's refused, so there's no need for a toast too.
+  if proposal is :enter(..) and rehearse(proposal) is :refused(_) { return false }
+  if proposal.marks_meals() { return replan((it, at) => proposal.apply(edit it, at)) }
+  change((it, at) => proposal.apply(edit it, at))
 }
 
 pub fn undo() {

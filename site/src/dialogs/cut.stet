@@ -1,14 +1,13 @@
 // Logs a power cut, ends the one that's going on, or removes one.
 import widgets/dialog
 import ../clock
-import ../panel
-import ../rules/home { Home }
 import ../rules/instant { Minute, hour }
 import ../rules/power { Cut }
+import ../rules/proposal { Proposal }
 import ../state
 import ../views/effects { ComingBack, Effects }
 import ../words
-import ./parts { ButtonRow, Buttons, Frame }
+import ./parts { ButtonRow, Buttons, Frame, save_and_close }
 
 const usual_hours = [1, 3, 6, 13, 25]
 
@@ -39,11 +38,13 @@ view NewCut() {
     none
   }
 
+  live proposal = @cut.map(it => Proposal.log_cut(it.from, it.until))
+
   fn set_hours(hours: Int) {
     @went_off = Minute.of((@until else state.now) - hours * hour).map(clock.moment)
   }
 
-  <form on.submit={log(@cut else return)}>
+  <form on.submit={save_and_close(@proposal else return)}>
     <ButtonRow
       label="The light"
       options={[true, false]}
@@ -64,9 +65,9 @@ view NewCut() {
     if @is_back {
       <label>"Came back" <input type="datetime-local" required value={edit @came_back}/></label>
     }
-    if @cut is some(valid) {
+    if @cut is some(valid) and @proposal is some(proposal) {
       <p><strong>"{words.length(valid.end(state.now) - valid.from)} without power"</strong></p>
-      <Effects trial={with_cut(valid)}/>
+      if state.rehearse(proposal) is :made(trial) { <Effects trial={trial}/> }
     } else if @went_off is not none {
       <p class="danger" role="alert">"Both times have to be in the past, and in that order."</p>
     }
@@ -74,44 +75,26 @@ view NewCut() {
   </form>
 }
 
-fn with_cut(cut: Cut) -> Home {
-  var trial = copy state.home
-  trial.log_cut(cut.from, cut.until)
-  trial
-}
-
-fn log(cut: Cut) {
-  state.replan((home, _) => home.log_cut(cut.from, cut.until))
-  panel.close()
-}
-
 view EndCut(cut: Cut) {
   var came_back: Moment? = clock.moment(state.now)
 
   live until = clock.past_minute(@came_back, state.now)
-  live is_valid = @until is some(at) and at >= cut.from
+  live proposal = if @until is some(at) and at >= cut.from {
+    some(Proposal.end_cut(at))
+  } else {
+    none
+  }
 
-  <form on.submit={if @is_valid { end(@until else return) }}>
+  <form on.submit={save_and_close(@proposal else return)}>
     <p>"The light went off on {words.instant(cut.from)}."</p>
     <label>"Came back" <input type="datetime-local" required value={edit @came_back}/></label>
-    if @is_valid and @until is some(at) {
-      <ComingBack trial={ended(at)}/>
+    if @proposal is some(proposal) {
+      if state.rehearse(proposal) is :made(trial) { <ComingBack trial={trial}/> }
     } else {
       <p class="danger" role="alert">"Enter a time between then and now."</p>
     }
     <Buttons><button class="primary">"Up NEPA!"</button></Buttons>
   </form>
-}
-
-fn ended(at: Minute) -> Home {
-  var trial = copy state.home
-  trial.end_cut(at)
-  trial
-}
-
-fn end(at: Minute) {
-  state.replan((home, _) => home.end_cut(at))
-  panel.close()
 }
 
 view EarlierCuts(on.remove: Cut) {
@@ -143,21 +126,21 @@ view EarlierCuts(on.remove: Cut) {
 // This isn't dialog.confirm, whose words are fixed when it opens. More soup can pass a limit while
 // the question waits.
 view RemoveCut(cut: Cut, on.close) {
-  live trial = Home { ..state.home, cuts: state.home.cuts.filter(it => it != cut) }
+  live proposal = Proposal.remove_cut(cut)
   live how_long = cut.until.map(it => "lasted {words.length(it - cut.from)}") else "is still on"
 
-  fn remove(unwanted: Cut) {
-    state.replan((home, _) => home.cuts.retain(it => it != unwanted))
+  fn remove() {
+    state.save(@proposal)
     on.close()
   }
 
   <dialog.AlertDialog aria-label="Remove this power cut?" on.close={on.close()}>
     <h2>"Remove this power cut?"</h2>
     <p>"It began on {words.instant(cut.from)}, and {@how_long}."</p>
-    <ComingBack trial={@trial}/>
+    if state.rehearse(@proposal) is :made(trial) { <ComingBack trial={trial}/> }
     <footer>
       <button autofocus on.click={on.close()}>"Cancel"</button>
-      <button class="danger" on.click={remove(cut)}>"Remove it"</button>
+      <button class="danger" on.click={remove()}>"Remove it"</button>
     </footer>
   </dialog.AlertDialog>
 }

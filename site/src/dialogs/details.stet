@@ -7,6 +7,7 @@ import ../rules/entry { When }
 import ../rules/history { History, Place }
 import ../rules/instant { Minute }
 import ../rules/limits { Limit }
+import ../rules/proposal { Proposal }
 import ../rules/tub { Tub }
 import ../state
 import ../views/art { Vessel }
@@ -65,14 +66,15 @@ fn move(number: Int, place: Place) {
 view LatestMove(number: Int, place: Place, moved_at: Minute) {
   var when = When.at(moved_at)
 
+  live proposal = Proposal.enter(:backdate(number), @when)
   live is_changed = @when != :at(moved_at)
 
   <section>
     <h3>"Did it go to {if place == :thawing { "" } else { "the " }}{place.name} earlier?"</h3>
-    <form on.submit={state.enter(:backdate(number), @when)}>
+    <form on.submit={state.save(@proposal)}>
       <WhenField when={edit @when}/>
       if @is_changed {
-        <Outcome entry={:backdate(number)} when={@when}/>
+        <Outcome proposal={@proposal}/>
         <p class="muted">"This changes only #{number}."</p>
         <footer><button class="primary">"Save the time"</button></footer>
       }

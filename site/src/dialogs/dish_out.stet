@@ -1,15 +1,16 @@
 // Shares a pot, or any container, out into smaller ones.
 import ../panel
-import ../rules/entry { Entry, When }
+import ../rules/entry { When }
 import ../rules/history { Place }
 import ../rules/home { fillings }
 import ../rules/kitchen { Portions }
 import ../rules/outlook { Outlook }
+import ../rules/proposal { Proposal }
 import ../rules/tub { Tub }
 import ../state
 import ../views/art { Vessel }
 import ../words
-import ./parts { Frame, Stepper }
+import ./parts { Frame, Stepper, save_and_close }
 import ./when { Outcome, WhenField }
 
 pub view DishOut(number: Int, tub: Tub) {
@@ -25,7 +26,7 @@ pub view DishOut(number: Int, tub: Tub) {
     Place.freezer
   })
 
-  live entry = @valid_size.map(it => Entry.dish_out(number, it, @places))
+  live proposal = @valid_size.map(it => Proposal.enter(:dish_out(number, it, @places), @when))
 
   // Larger containers can leave fewer of them than were meant for the fridge.
   task keep_fridge_count {
@@ -35,7 +36,7 @@ pub view DishOut(number: Int, tub: Tub) {
   }
 
   <Frame title="Dish out the {tub.soup.label}">
-    <form on.submit={if state.enter(@entry else return, @when) { panel.close() }}>
+    <form on.submit={save_and_close(@proposal else return)}>
       <Stepper label="Portions in each" count={edit @size} low={1} high={tub.portions.size}/>
       <Stepper
         label="Containers for the fridge"
@@ -53,9 +54,9 @@ pub view DishOut(number: Int, tub: Tub) {
         }
       </ul>
       <WhenField when={edit @when}/>
-      if @entry is some(entry) {
-        <Outcome entry={entry} when={@when}/>
-        <p class="muted" role="status">{verdict(number, entry, @when)}</p>
+      if @proposal is some(proposal) {
+        <Outcome proposal={proposal}/>
+        <p class="muted" role="status">{verdict(number, proposal)}</p>
       }
       <footer>
         <button type="button" on.click={panel.close()}>"Not now"</button>
@@ -69,8 +70,8 @@ pub view DishOut(number: Int, tub: Tub) {
 fn usual_size() -> Int { max(2, state.home.household.people.size) }
 
 // Tries the split on a copy of the home, to see what the plan would make of it.
-fn verdict(number: Int, entry: Entry, when: When) -> Text {
-  :made(trial) = state.rehearse(entry, when) else return ""
+fn verdict(number: Int, proposal: Proposal) -> Text {
+  :made(trial) = state.rehearse(proposal) else return ""
   outlook = Outlook.of(trial, state.calendar)
   var unplanned = 0, for_later = 0
   for other, tub in trial.kitchen.tubs {

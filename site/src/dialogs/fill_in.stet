@@ -1,10 +1,11 @@
 // Records what was eaten at a missed meal.
 import widgets/toasts
 import ../panel
-import ../rules/entry { Entry, When }
+import ../rules/entry { When }
 import ../rules/household { Slot }
 import ../rules/kitchen { Portions }
 import ../rules/missed { PastMeal }
+import ../rules/proposal { Proposal }
 import ../state
 import ../words
 import ./parts { Buttons, Frame, Stepper }
@@ -29,7 +30,7 @@ view Helpings(meal: PastMeal) {
 
   live taken = @rows.filter_map(row => Portions.of(row.count else 0).map(it => (row.tub, it)))
   live total = @taken.sum(it => it.1)
-  live entry = Entry.fill_in(meal.slot, @taken)
+  live proposal = Proposal.enter(:fill_in(meal.slot, @taken), @when)
   live at = min(@when.minute(state.now) else state.now, state.now)
   live past = @taken
     .map(it => it.0)
@@ -46,7 +47,7 @@ view Helpings(meal: PastMeal) {
 
   fn save() {
     done = "{words.portions(@total)} eaten at {words.meal(meal.slot, state.today)}."
-    if state.enter(@entry, @when) {
+    if state.save(@proposal) {
       toasts.show(done)
       panel.close()
     }
@@ -74,7 +75,7 @@ view Helpings(meal: PastMeal) {
         "Already past your limits at that time: {words.labels(state.home, @past)}."
       </p>
     }
-    if @total > 0 { <Outcome entry={@entry} when={@when}/> }
+    if @total > 0 { <Outcome proposal={@proposal}/> }
     <Buttons><button class="primary" disabled={@total == 0}>"Save the meal"</button></Buttons>
   </form>
 }

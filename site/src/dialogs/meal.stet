@@ -1,25 +1,25 @@
 // Who will be home for one meal, and which soup they'll have.
 import avatar { Avatar }
 import ../menus
-import ../panel
 import ../rules/home { Home }
 import ../rules/household { Guests, Note, Slot, most_guests }
 import ../rules/outlook { Outlook }
+import ../rules/proposal { Proposal }
 import ../rules/soup { Soup }
 import ../state
 import ../views/effects { Effects }
 import ../words
-import ./parts { Buttons, Frame, Stepper }
+import ./parts { Buttons, Frame, Stepper, save_and_close }
 
 pub view MealDialog(slot: Slot) {
   var note = state.home.household.note(slot)
   var guests: Int? = state.home.household.note(slot).guests
 
-  live draft = Note { ..@note, guests: Guests.of(@guests else 0) else 0 }
-  live trial = with_note(@draft)
+  live proposal = Proposal.set_note(Note { ..@note, guests: Guests.of(@guests else 0) else 0 })
+  live rehearsal = state.rehearse(@proposal)
 
   <Frame title={words.capitalized(words.meal(slot, state.today))}>
-    <form on.submit={save(@draft)}>
+    <form on.submit={save_and_close(@proposal)}>
       <fieldset disabled={not @note.has_soup}>
         <legend>"Who will be home?"</legend>
         <div class="people">
@@ -54,9 +54,11 @@ pub view MealDialog(slot: Slot) {
         />
         "We're having something else"
       </label>
-      <p><strong>"{words.portions(@trial.household.portions(slot))} for this meal"</strong></p>
-      if @note.choice is not none { <PlannedSoup trial={@trial} slot={slot}/> }
-      <Effects trial={@trial}/>
+      if @rehearsal is :made(trial) {
+        <p><strong>"{words.portions(trial.household.portions(slot))} for this meal"</strong></p>
+        if @note.choice is not none { <PlannedSoup trial={trial} slot={slot}/> }
+        <Effects trial={trial}/>
+      }
       <Buttons><button class="primary">"Save"</button></Buttons>
     </form>
   </Frame>
@@ -75,15 +77,4 @@ view PlannedSoup(trial: Home, slot: Slot) {
       if menus.unmet_choice(menu) is some(unmet) { <p class="missing">{unmet}</p> }
     }
   </div>
-}
-
-fn with_note(note: Note) -> Home {
-  var trial = copy state.home
-  trial.household.set_note(note)
-  trial
-}
-
-fn save(note: Note) {
-  state.replan((home, _) => home.household.set_note(note))
-  panel.close()
 }

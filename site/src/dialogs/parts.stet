@@ -2,6 +2,8 @@
 import icons { Icon }
 import widgets/dialog
 import ../panel
+import ../rules/proposal { Proposal }
+import ../state
 
 pub view Frame(title: Str, children: view()) {
   <dialog.Dialog aria-label={title} on.close={panel.close()}>
@@ -76,4 +78,8 @@ pub view ButtonRow<T: Equal + Owned + Copy + Key>(
 
 pub view Buttons(children: view()) {
   <footer><button type="button" on.click={panel.close()}>"Cancel"</button>children()</footer>
+}
+
+pub fn save_and_close(proposal: Proposal) {
+  if state.save(proposal) { panel.close() }
 }

@@ -3,7 +3,8 @@ import widgets/dialog
 import widgets/toasts
 import ../refusals
 import ../rules/home { Serving }
-import ../state { Rehearsal }
+import ../rules/proposal { Proposal }
+import ../state
 import ../words
 import ./parts { Frame }
 
@@ -42,21 +43,14 @@ fn summary(serving: Serving) -> Text {
   "{words.portions(serving.portions)} of {words.label(serving.soup, serving.tub)} {serving.fate.name}"
 }
 
-fn rehearse(serving: Serving) -> Rehearsal {
-  var trial = copy state.home
-  trial.put_back(serving) catch refusal { return :refused(refusal) }
-  :made(trial)
-}
-
 // This isn't dialog.confirm either, since the soup can pass a limit while the question waits.
 view Question(serving: Serving, on.close) {
-  live rehearsal = rehearse(serving)
+  live proposal = Proposal.put_back(serving)
+  live rehearsal = state.rehearse(@proposal)
 
-  fn put_back(wrong: Serving) {
-    if state.change((home, _) => home.put_back(wrong)) {
-      toasts.show("{words.portions(wrong.portions)} put back in #{wrong.tub}.")
-    }
-
+  fn put_back() {
+    done = "{words.portions(serving.portions)} put back in #{serving.tub}."
+    if state.save(@proposal) { toasts.show(done) }
     on.close()
   }
 
@@ -77,7 +71,7 @@ view Question(serving: Serving, on.close) {
     <footer>
       <button autofocus on.click={on.close()}>"Cancel"</button>
       if @rehearsal is :made(_) {
-        <button class="primary" on.click={put_back(serving)}>"Put it back"</button>
+        <button class="primary" on.click={put_back()}>"Put it back"</button>
       }
     </footer>
   </dialog.AlertDialog>

@@ -2,9 +2,10 @@
 import widgets/toasts
 import ../clock
 import ../panel
-import ../rules/entry { Entry, When }
+import ../rules/entry { When }
 import ../rules/household { Sitting, Slot }
 import ../rules/kitchen { Fate, Portions }
+import ../rules/proposal { Proposal }
 import ../rules/tub { Tub }
 import ../state
 import ../words
@@ -29,7 +30,7 @@ pub view TakeOut(number: Int, tub: Tub, first_fate: Fate) {
   }
 
   live meal = @sitting.map(it => Slot { date: @date, sitting: it })
-  live entry = @portions.map(it => Entry.take_out(number, it, @fate, @meal))
+  live proposal = @portions.map(it => Proposal.enter(:take_out(number, it, @fate, @meal), @when))
 
   fn follow_when() {
     :at(minute) = @when else return
@@ -40,7 +41,7 @@ pub view TakeOut(number: Int, tub: Tub, first_fate: Fate) {
   fn save() {
     done =
       "{words.portions(@portions else return)} of {words.label(tub.soup, number)} {@fate.name}."
-    if state.enter(@entry else return, @when) {
+    if state.save(@proposal else return) {
       toasts.show(done)
       panel.close()
     }
@@ -86,7 +87,7 @@ pub view TakeOut(number: Int, tub: Tub, first_fate: Fate) {
           }
         </p>
       }
-      if @entry is some(entry) { <Outcome entry={entry} when={@when}/> }
+      if @proposal is some(proposal) { <Outcome proposal={proposal}/> }
       <Buttons><button class="primary">"Mark {@fate.name}"</button></Buttons>
     </form>
   </Frame>

@@ -1,7 +1,8 @@
 // Asks when something happened, and says what saving it with that time would do.
 import ../clock
 import ../refusals
-import ../rules/entry { Entry, When }
+import ../rules/entry { When }
+import ../rules/proposal { Proposal }
 import ../state
 import ../views/effects { ComingBack }
 import ../words
@@ -27,12 +28,12 @@ pub view WhenField(edit when: When, on.change) {
   </label>
 }
 
-pub view Outcome(entry: Entry, when: When) {
-  match state.rehearse(entry, when) {
+pub view Outcome(proposal: Proposal) {
+  match state.rehearse(proposal) {
     :refused(refusal) => <p class="danger refusal" role="alert">{refusals.explain(refusal)}</p>
     :made(trial) => {
-      <ComingBack trial={trial} source={entry.source()}/>
-      lost = state.crossings_by(trial, entry.source()).lost
+      <ComingBack trial={trial} source={proposal.source()}/>
+      lost = state.crossings_by(trial, proposal.source()).lost
       if not lost.is_empty() {
         <div class="alert warning going-past" role="alert">
           "Would go past your limits: {words.labels(trial, lost)}."

@@ -2,7 +2,7 @@
 // README.md.
 import json
 import ./changes { crossings }
-import ./entry { Entry, entered }
+import ./entry { Entry, enter }
 import ./examples { at, couple }
 import ./history { Place }
 import ./home { Home, fillings }
@@ -104,9 +104,17 @@ fn Model.past(self, home: Home) -> List<Int> {
 fn pick(home: Home, position: Few) -> Int { home.arranged()[position % home.kitchen.tubs.size] }
 
 // Makes an entry that the model has just made or refused, and compares what was named beforehand.
-fn enter(edit home: Home, made: Entry, ago: Ago, was_past: [Int], model: Model, is_allowed: Bool) {
+fn try_entry(
+  edit home: Home,
+  made: Entry,
+  ago: Ago,
+  was_past: [Int],
+  model: Model,
+  is_allowed: Bool,
+) {
   now = model.now * hour
-  after = entered(home, made, :at(now - ago * hour), now) catch _ {
+  var after = copy home
+  enter(edit after, made, :at(now - ago * hour), now) catch _ {
     expect not is_allowed
     return
   }
@@ -164,17 +172,24 @@ fn apply(edit home: Home, edit model: Model, event: Event) {
         List.filled_by(count, i => if i == 0 { number } else { home.kitchen.next_tub + i - 1 })
       places = List.filled_by(count, i => if i == 0 { first } else { Place.freezer })
       is_allowed = model.dish_out(labels, size, places, model.now - ago)
-      enter(edit home, :dish_out(number, size, places), ago, was_past, model, is_allowed)
+      try_entry(edit home, :dish_out(number, size, places), ago, was_past, model, is_allowed)
     }
     :take_out(tub, portions, fate, ago) => {
       number = pick(home, tub)
       is_allowed = model.take_out(number, portions, fate, model.now - ago)
-      enter(edit home, :take_out(number, portions, fate, none), ago, was_past, model, is_allowed)
+      try_entry(
+        edit home,
+        :take_out(number, portions, fate, none),
+        ago,
+        was_past,
+        model,
+        is_allowed,
+      )
     }
     :backdate(tub, ago) => {
       number = pick(home, tub)
       is_allowed = model.backdate(number, model.now - ago)
-      enter(edit home, :backdate(number), ago, was_past, model, is_allowed)
+      try_entry(edit home, :backdate(number), ago, was_past, model, is_allowed)
     }
     :put_back(position) => {
       if home.diary.is_empty() { return }

@@ -1,4 +1,4 @@
-// What the cook can enter with a time of her own. A form's preview and its Save both come here.
+// What the cook can enter with a time of her own.
 import ./history { Place }
 import ./home { Home }
 import ./household { Slot }
@@ -28,44 +28,42 @@ pub fn Entry.source(self) -> Int? {
   if self is :dish_out(tub, _, _) { tub } else { none }
 }
 
-// The home as the entry would leave it. That's a new one, so a refusal changes nothing.
-pub fn entered(home: Home, entry: Entry, when: When, now: Minute) -> Home {
+// A meal that's refused may have been filled in partway, so give this a copy.
+pub fn enter(edit home: Home, entry: Entry, when: When, now: Minute) {
+  spec before = old home
   claim if succeeds { when.minute(now) is some(at) and at <= now }
-  claim if succeeds { result.limits == home.limits and result.cuts == home.cuts }
+  claim if succeeds { home.limits == before.limits and home.cuts == before.cuts }
 
   // No entry lowers the time since cooking, and one that's dated now lowers no clock at all.
   claim if succeeds {
-    every number, tub in result.kitchen.tubs {
-      home.former(number, entry.source()) is some(was) and tub.is_cooked_as_early_as(was)
+    every number, tub in home.kitchen.tubs {
+      before.former(number, entry.source()) is some(was) and tub.is_cooked_as_early_as(was)
     }
   }
 
   claim if succeeds
       and when.minute(now) == now
-      and every _, tub in home.kitchen.tubs { tub.moved_by() <= now } {
-    every number, tub in result.kitchen.tubs {
-      home.former(number, entry.source()) is some(was) and tub.is_as_old_as(was, now)
+      and every _, tub in before.kitchen.tubs { tub.moved_by() <= now } {
+    every number, tub in home.kitchen.tubs {
+      before.former(number, entry.source()) is some(was) and tub.is_as_old_as(was, now)
     }
   }
 
   at = when.minute(now) else fail Refusal.no_time
   if at > now { fail Refusal.in_future }
-  var after = copy home
   match entry {
-    :dish_out(tub, size, places) => after.dish_out(tub, size, places, at)
-    :take_out(tub, portions, fate, meal) => after.take_out(tub, portions, fate, meal, at)
-    :backdate(tub) => after.backdate(tub, at)
+    :dish_out(tub, size, places) => home.dish_out(tub, size, places, at)
+    :take_out(tub, portions, fate, meal) => home.take_out(tub, portions, fate, meal, at)
+    :backdate(tub) => home.backdate(tub, at)
     :fill_in(meal, helpings) => {
       for (tub, portions) in helpings {
-        invariant after.limits == home.limits and after.cuts == home.cuts
-        invariant every number, it in after.kitchen.tubs {
-          home.kitchen.tubs.get(number) is some(was) and it.is_as_old_as(was, at)
+        invariant home.limits == before.limits and home.cuts == before.cuts
+        invariant every number, it in home.kitchen.tubs {
+          before.kitchen.tubs.get(number) is some(was) and it.is_as_old_as(was, at)
         }
 
-        after.take_out(tub, portions, :eaten, meal, at)
+        home.take_out(tub, portions, :eaten, meal, at)
       }
     }
   }
-
-  after
 }

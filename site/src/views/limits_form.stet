@@ -1,14 +1,16 @@
 // The family's storage limits. They're saved together, so that a half-typed number never counts.
 import widgets/toasts
-import ../rules/home { Home }
 import ../rules/limits { Days, Hours, Limits }
+import ../rules/proposal { Proposal }
 import ../state
 import ./effects { ComingBack, Effects }
 
 pub view LimitsForm(saved: Limits) {
   var draft = saved
 
-  <form class="paper" aria-labelledby="limits-title" on.submit={save(@draft)}>
+  live proposal = Proposal.set_limits(@draft)
+
+  <form class="paper" aria-labelledby="limits-title" on.submit={save(@proposal)}>
     <h2 id="limits-title">"Your storage limits"</h2>
     <p class="muted">
       "The numbers that the board starts with are only examples. Put in your family's own."
@@ -23,8 +25,7 @@ pub view LimitsForm(saved: Limits) {
     <h3>"In a power cut"</h3>
     <HoursField label="Frozen soup counts as thawed after" hours={edit @draft.freezer_holds_hours}/>
     <HoursField label="Two cuts count as one if closer than" hours={edit @draft.recovery_hours}/>
-    if @draft != saved {
-      trial = Home { ..state.home, limits: @draft }
+    if @draft != saved and state.rehearse(@proposal) is :made(trial) {
       <ComingBack trial={trial}/>
       <Effects trial={trial}/>
       <p class="danger">"These limits aren't saved yet."</p>
@@ -49,7 +50,6 @@ view DaysField(label: Str, edit days: Days) {
   </label>
 }
 
-fn save(limits: Limits) {
-  state.replan((home, _) => home.limits = limits)
-  toasts.show("Your limits are saved.")
+fn save(proposal: Proposal) {
+  if state.save(proposal) { toasts.show("Your limits are saved.") }
 }

@@ -31,3 +31,5 @@ pub fn Home.log_cut(edit self, from: Minute, until: Minute?) {
 pub fn Home.end_cut(edit self, at: Minute) {
   for edit cut in @cuts { cut.until = cut.end(at) }
 }
+
+pub fn Home.remove_cut(edit self, cut: Cut) { @cuts.retain(it => it != cut) }
