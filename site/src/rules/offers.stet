@@ -50,13 +50,13 @@ pub fn as_served(tub: Tub, thaw_at: Minute?) -> Tub {
   if thaw_at is some(at) { tub.moved(:thawing, at) } else { tub }
 }
 
-pub spec fn total_from(helpings: [Helping], tub: Int) -> Int {
+pub spec fn tub_total(helpings: [Helping], tub: Int) -> Int {
   helpings.sum(it => if it.tub == tub { it.portions } else { 0 })
 }
 
 // How many portions of a container the plan uses.
 pub fn planned_from(helpings: [Helping], tub: Int) -> Int {
-  claim result == total_from(helpings, tub)
+  claim result == tub_total(helpings, tub)
 
   helpings.sum(it => if it.tub == tub { it.portions } else { 0 })
 }
@@ -99,7 +99,7 @@ pub spec fn is_honest(
   now: Minute,
 ) -> Bool {
   found.soup == tub.soup
-    and found.portions <= tub.portions.size - total_from(helpings, found.tub)
+    and found.portions <= tub.portions.size - tub_total(helpings, found.tub)
     and found.thaw_at == thaw_time(found.tub, tub, meal, helpings, conditions)
     and not tub.is_past(conditions, now)
     and not as_served(tub, found.thaw_at).is_past(conditions, meal.at)
@@ -114,7 +114,7 @@ pub spec fn is_available(
   conditions: Conditions,
   now: Minute,
 ) -> Bool {
-  total_from(helpings, number) < tub.portions.size
+  tub_total(helpings, number) < tub.portions.size
     and not tub.is_past(conditions, now)
     and if as_served(tub, thaw_time(number, tub, meal, helpings, conditions)) returns served {
       not served.is_past(conditions, meal.at)
@@ -133,7 +133,7 @@ pub fn offer(
   claim if result is some(found) {
     found.tub == number
       and is_honest(found, tub, meal, helpings, conditions, now)
-      and found.portions == tub.portions.size - total_from(helpings, number)
+      and found.portions == tub.portions.size - tub_total(helpings, number)
   }
 
   claim (result is not none) == is_available(number, tub, meal, helpings, conditions, now)

@@ -4,7 +4,7 @@ import ./calendar { Calendar, Day, days_in_week }
 import ./home { Home }
 import ./household { Sitting, Slot }
 import ./instant { Minute }
-import ./offers { Helping, Meal, as_served, planned_from, total_from }
+import ./offers { Helping, Meal, as_served, planned_from, tub_total }
 import ./planner
 import ./power { Conditions }
 import ./soup { Soup }
@@ -71,7 +71,7 @@ pub fn Outlook.of(home: Home, calendar: Calendar) -> Outlook {
 
   // No portion is planned twice, and no meal gets more than it asks for.
   claim every number, tub in home.kitchen.tubs {
-    total_from(result.helpings, number) <= tub.portions.size
+    tub_total(result.helpings, number) <= tub.portions.size
   }
 
   claim every menu in result.menus { menu.helpings.sum(it => it.portions) <= menu.wanted }
@@ -157,7 +157,7 @@ pub fn Outlook.next_meal(self) -> Menu? { @menus.first_where(menu => menu.wanted
 pub data Leftovers { unplanned: Int = 0, for_later: Int = 0 }
 
 pub fn Outlook.leftovers(self, number: Int, tub: Tub) -> Leftovers {
-  claim result.unplanned + result.for_later == tub.portions.size - total_from(@helpings, number)
+  claim result.unplanned + result.for_later == tub.portions.size - tub_total(@helpings, number)
 
   left = tub.portions.size - planned_from(@helpings, number)
   kept = as_served(tub, @helpings.first_where(it => it.tub == number)?.thaw_at)

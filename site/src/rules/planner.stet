@@ -2,7 +2,7 @@
 // keeping.stet what can be spared, and taste.stet picks from that.
 import ./instant { Minute }
 import ./keeping { Larder }
-import ./offers { Helping, Meal, Offer, as_served, is_available, is_honest, offer, total_from }
+import ./offers { Helping, Meal, Offer, as_served, is_available, is_honest, offer, tub_total }
 import ./power { Conditions }
 import ./soup { Soup }
 import ./taste
@@ -24,11 +24,11 @@ pub spec fn may_serve(
     and now <= (thaw_at else at) <= at
 }
 
-spec fn total_for(helpings: [Helping], meal: Int) -> Int {
+spec fn meal_total(helpings: [Helping], meal: Int) -> Int {
   helpings.sum(it => if it.meal == meal { it.portions } else { 0 })
 }
 
-spec fn total_of(helpings: [Helping], meal: Int, soup: Soup?) -> Int {
+spec fn soup_total(helpings: [Helping], meal: Int, soup: Soup?) -> Int {
   helpings.sum(it => if it.meal == meal and it.soup == soup { it.portions } else { 0 })
 }
 
@@ -55,7 +55,7 @@ spec fn is_sound(
   }
 
   // No portion is planned twice.
-  is_in_stock = every number, tub in tubs { total_from(helpings, number) <= tub.portions.size }
+  is_in_stock = every number, tub in tubs { tub_total(helpings, number) <= tub.portions.size }
   is_within_limits and is_thawed_once and is_in_stock
 }
 
@@ -87,7 +87,7 @@ spec fn has_ready_first(
         if tub.place != :freezer
             and may_serve(tub, none, conditions, now, meals[index].at)
             and goes_before(tub.soup, frozen.soup, meals, index, now) {
-          total_from(helpings.filter(it => it.meal <= index), number) >= tub.portions.size
+          tub_total(helpings.filter(it => it.meal <= index), number) >= tub.portions.size
         }
       }
     }
@@ -121,7 +121,7 @@ spec fn is_filled(
   conditions: Conditions,
   now: Minute,
 ) -> Bool {
-  total_for(helpings, index) == meal.portions or every number, tub in tubs {
+  meal_total(helpings, index) == meal.portions or every number, tub in tubs {
     not is_available(number, tub, meal, helpings.filter(it => it.meal <= index), conditions, now)
   }
 }
@@ -136,7 +136,7 @@ spec fn leaves_none_frozen(
   conditions: Conditions,
   now: Minute,
 ) -> Bool {
-  total_for(helpings, index) == meal.portions or every number, tub in tubs {
+  meal_total(helpings, index) == meal.portions or every number, tub in tubs {
     if tub.place == :freezer
         and tub.is_up_to_date(conditions, now)
         and not (any it in helpings { it.tub == number and it.meal <= index }) {
@@ -162,35 +162,35 @@ spec fn is_planned(
     and is_sound(helpings, tubs, conditions, now, meals)
     and (every it in helpings { it.meal < count })
     and every at in 0..count {
-      total_for(helpings, at) <= meals[at].portions
+      meal_total(helpings, at) <= meals[at].portions
         and has_ready_first(helpings, at, meals, tubs, conditions, now)
         and has_choice_first(helpings, at, meals[at], tubs, conditions, now)
         and is_filled(helpings, at, meals[at], tubs, conditions, now)
     }
 }
 
-spec fn are_in_order(meals: [Meal], now: Minute) -> Bool {
-  (every meal in meals { now <= meal.thaw_from }) and every later in 0..meals.size {
+fn are_in_order(meals: [Meal], now: Minute) -> Bool {
+  meals.all(meal => now <= meal.thaw_from) and every later in 0..meals.size {
     every earlier in 0..later { meals[earlier].at <= meals[later].at }
   }
 }
 
 // The meal has all that it asks for, and all of that is its choice if it made one.
 spec fn is_satisfied(helpings: [Helping], index: Int, meal: Meal) -> Bool {
-  total_for(helpings, index) >= meal.portions
-    and (meal.choice is none or total_of(helpings, index, meal.choice) >= meal.portions)
+  meal_total(helpings, index) >= meal.portions
+    and (meal.choice is none or soup_total(helpings, index, meal.choice) >= meal.portions)
 }
 
 // The meal has at least as much soup, and as much of its choice, as it has in the other plan.
 spec fn is_as_well_fed(helpings: [Helping], other: [Helping], index: Int, meal: Meal) -> Bool {
-  total_for(helpings, index) >= total_for(other, index)
-    and total_of(helpings, index, meal.choice) >= total_of(other, index, meal.choice)
+  meal_total(helpings, index) >= meal_total(other, index)
+    and soup_total(helpings, index, meal.choice) >= soup_total(other, index, meal.choice)
 }
 
 spec fn are_fed_alike(helpings: [Helping], other: [Helping], count: Int) -> Bool {
   every index in 0..count {
-    total_for(helpings, index) == total_for(other, index) and every soup: Soup? {
-      total_of(helpings, index, soup) == total_of(other, index, soup)
+    meal_total(helpings, index) == meal_total(other, index) and every soup: Soup? {
+      soup_total(helpings, index, soup) == soup_total(other, index, soup)
     }
   }
 }
@@ -203,13 +203,10 @@ pub fn plan(
   meals: [Meal],
   recent: [Soup],
 ) -> List<Helping> {
-  require every meal in meals { now <= meal.thaw_from }
-  require every later in 0..meals.size {
-    every earlier in 0..later { meals[earlier].at <= meals[later].at }
-  }
+  require are_in_order(meals, now)
 
   claim is_sound(result, tubs, conditions, now, meals)
-  claim every index, meal in meals { total_for(result, index) <= meal.portions }
+  claim every index, meal in meals { meal_total(result, index) <= meal.portions }
   claim every index in 0..meals.size {
     has_ready_first(result, index, meals, tubs, conditions, now)
   }
@@ -221,7 +218,7 @@ pub fn plan(
     leaves_none_frozen(result, index, meal, tubs, conditions, now)
   }
 
-  helpings = first_meals(meals.size, tubs, conditions, now, meals, recent)
+  helpings = plan_giving_way(meals.size, tubs, conditions, now, meals, recent)
   prove every index, meal in meals {
     leaves_none_frozen(helpings, index, meal, tubs, conditions, now)
   } by {
@@ -247,7 +244,7 @@ fn any_from(meals: [Meal], first: Int) -> List<Meal> {
 
 // Plans the first `count` meals, when the rest are at "Any". The meals before a choice keep soup
 // for it only if each is then as well fed as it would be without that choice.
-fn first_meals(
+fn plan_giving_way(
   count: Size,
   tubs: Map<Int, Tub>,
   conditions: Conditions,
@@ -262,14 +259,14 @@ fn first_meals(
   last = count - 1
   var kept: List<Helping>? = none
   if meals[last].choice is some(soup) and meals[last].asks_for(soup) {
-    kept = keeping_soup(last, tubs, conditions, now, meals, recent)
+    kept = plan_keeping_soup(last, tubs, conditions, now, meals, recent)
   }
 
   // If they lack nothing, as is usual, there's no need to plan them again to compare.
   var helpings = if kept is some(it) and lacks_nothing(it, meals, last) {
     it
   } else {
-    plain = first_meals(last, tubs, conditions, now, any_from(meals, last), recent)
+    plain = plan_giving_way(last, tubs, conditions, now, any_from(meals, last), recent)
     if kept is some(it) and is_no_worse(it, plain, meals, last) { it } else { plain }
   }
 
@@ -280,22 +277,29 @@ fn first_meals(
 }
 
 // How many portions a meal has, and how many of those are its choice.
-fn share(helpings: [Helping], index: Int, meal: Meal) -> (Int, Int) {
-  claim result.0 == total_for(helpings, index)
-    and result.1 == total_of(helpings, index, meal.choice)
+data Tally { portions: Int, chosen: Int }
 
-  (
-    helpings.sum(it => if it.meal == index { it.portions } else { 0 }),
-    helpings.sum(it => if it.meal == index and it.soup == meal.choice { it.portions } else { 0 }),
-  )
+fn tally(helpings: [Helping], index: Int, meal: Meal) -> Tally {
+  claim result.portions == meal_total(helpings, index)
+    and result.chosen == soup_total(helpings, index, meal.choice)
+
+  Tally {
+    portions: helpings.sum(it => if it.meal == index { it.portions } else { 0 }),
+    chosen: helpings.sum(it => if it.meal == index and it.soup == meal.choice {
+      it.portions
+    } else {
+      0
+    }),
+  }
 }
 
 fn lacks_nothing(helpings: [Helping], meals: [Meal], count: Size) -> Bool {
   claim result == every at in 0..count { is_satisfied(helpings, at, meals[at]) }
 
   for index, meal in meals[..count] {
-    (portions, chosen) = share(helpings, index, meal)
-    if portions < meal.portions or (meal.choice is not none and chosen < meal.portions) {
+    served = tally(helpings, index, meal)
+    if served.portions < meal.portions
+        or (meal.choice is not none and served.chosen < meal.portions) {
       return false
     }
   }
@@ -307,15 +311,15 @@ fn is_no_worse(helpings: [Helping], other: [Helping], meals: [Meal], count: Size
   claim result == every at in 0..count { is_as_well_fed(helpings, other, at, meals[at]) }
 
   for index, meal in meals[..count] {
-    (ours, theirs) = (share(helpings, index, meal), share(other, index, meal))
-    if ours.0 < theirs.0 or ours.1 < theirs.1 { return false }
+    (ours, theirs) = (tally(helpings, index, meal), tally(other, index, meal))
+    if ours.portions < theirs.portions or ours.chosen < theirs.chosen { return false }
   }
 
   true
 }
 
 // Plans the first `count` meals in turn, each leaving what it can for the later choices.
-fn keeping_soup(
+fn plan_keeping_soup(
   count: Size,
   tubs: Map<Int, Tub>,
   conditions: Conditions,
@@ -364,7 +368,7 @@ fn fill(
     invariant is_sound(helpings, tubs, conditions, now, meals)
     invariant every it in helpings { it.meal <= index }
     invariant are_fed_alike(helpings, old helpings, index)
-    invariant total_for(helpings, index) + wanted == meal.portions
+    invariant meal_total(helpings, index) + wanted == meal.portions
     invariant every at in 0..=index { has_ready_first(helpings, at, meals, tubs, conditions, now) }
 
     invariant every at in 0..=index {
@@ -412,13 +416,13 @@ fn add(edit helpings: List<Helping>, helping: Helping) {
   // But for the portions, it's as if the helping had been put at the end.
   spec before = old helpings
   claim every tub: Int {
-    total_from(helpings, tub)
-      == total_from(before, tub) + if tub == helping.tub { helping.portions } else { 0 }
+    tub_total(helpings, tub)
+      == tub_total(before, tub) + if tub == helping.tub { helping.portions } else { 0 }
   }
 
   claim every meal: Int {
-    total_for(helpings, meal)
-      == total_for(before, meal) + if meal == helping.meal { helping.portions } else { 0 }
+    meal_total(helpings, meal)
+      == meal_total(before, meal) + if meal == helping.meal { helping.portions } else { 0 }
   }
 
   claim are_fed_alike(helpings, before, helping.meal)

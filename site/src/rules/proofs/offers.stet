@@ -24,7 +24,7 @@ pub proof fn no_time_is_better(
 
   // If its own time won't do, then it's past the limits even if it stays frozen until the meal.
   own = meal.thaw_at(tub, conditions)
-  prove total_from(helpings, number) == 0
+  prove tub_total(helpings, number) == 0
   thawed_soup_is_past(tub, conditions, own, meal.at)
   prove if own < meal.at {
     meal.at - own <= conditions.limits.minutes(:thawed)

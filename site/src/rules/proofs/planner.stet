@@ -11,7 +11,7 @@ proof fn filled_leaves_none_frozen(
   require now <= meal.thaw_from and is_filled(helpings, index, meal, tubs, conditions, now)
   claim leaves_none_frozen(helpings, index, meal, tubs, conditions, now)
 
-  if total_for(helpings, index) == meal.portions { return }
+  if meal_total(helpings, index) == meal.portions { return }
   so_far = helpings.filter(it => it.meal <= index)
   prove every number, tub in tubs {
     if tub.place == :freezer
@@ -48,8 +48,8 @@ pub proof fn later_choices_give_way(
     prove any_from(meals, meals.size) == meals and any_from(relaxed, index + 1) == relaxed
     later_meals_take_nothing(index, meals.size, tubs, conditions, now, meals, recent)
     plain_meals_change_nothing(index + 1, meals.size, tubs, conditions, now, relaxed, recent)
-    prove total_of(plain, index, meals[index].choice) <= total_for(plain, index)
-    prove total_of(plain, index, none) == 0
+    prove soup_total(plain, index, meals[index].choice) <= meal_total(plain, index)
+    prove soup_total(plain, index, none) == 0
   }
 }
 
@@ -63,18 +63,18 @@ proof fn one_meal_more(
   recent: [Soup],
 ) {
   require last < meals.size and are_in_order(meals, now)
-  require first_meals(last + 1, tubs, conditions, now, meals, recent) returns _
+  require plan_giving_way(last + 1, tubs, conditions, now, meals, recent) returns _
 
-  spec more = first_meals(last + 1, tubs, conditions, now, meals, recent)
-  spec plain = first_meals(last, tubs, conditions, now, any_from(meals, last), recent)
+  spec more = plan_giving_way(last + 1, tubs, conditions, now, meals, recent)
+  spec plain = plan_giving_way(last, tubs, conditions, now, any_from(meals, last), recent)
   claim (meals[last].choice is not none
       and every at in 0..last { is_satisfied(more, at, meals[at]) })
-    or (first_meals(last, tubs, conditions, now, any_from(meals, last), recent) returns _
+    or (plan_giving_way(last, tubs, conditions, now, any_from(meals, last), recent) returns _
       and (every at in 0..last { is_as_well_fed(more, plain, at, meals[at]) })
       and if meals[last].choice is none { are_fed_alike(more, plain, last) })
 
-  unfold first_meals
-  if first_meals(last, tubs, conditions, now, any_from(meals, last), recent) returns earlier {
+  unfold plan_giving_way
+  if plan_giving_way(last, tubs, conditions, now, any_from(meals, last), recent) returns earlier {
     prove is_planned(earlier, last, tubs, conditions, now, any_from(meals, last))
     prove is_planned(earlier, last, tubs, conditions, now, meals)
   }
@@ -94,12 +94,12 @@ proof fn later_meals_take_nothing(
   require index < count <= meals.size
     and are_in_order(meals, now)
     and any_from(meals, count) == meals
-  require first_meals(count, tubs, conditions, now, meals, recent) returns _
+  require plan_giving_way(count, tubs, conditions, now, meals, recent) returns _
   decreases count
 
-  spec all = first_meals(count, tubs, conditions, now, meals, recent)
+  spec all = plan_giving_way(count, tubs, conditions, now, meals, recent)
   claim is_satisfied(all, index, meals[index])
-    or if first_meals(
+    or if plan_giving_way(
       index + 1,
       tubs,
       conditions,
@@ -114,7 +114,7 @@ proof fn later_meals_take_nothing(
   relaxed = any_from(meals, count - 1)
   one_meal_more(count - 1, tubs, conditions, now, meals, recent)
   prove any_from(relaxed, index + 1) == any_from(meals, index + 1)
-  if first_meals(count - 1, tubs, conditions, now, relaxed, recent) returns _ {
+  if plan_giving_way(count - 1, tubs, conditions, now, relaxed, recent) returns _ {
     later_meals_take_nothing(index, count - 1, tubs, conditions, now, relaxed, recent)
   }
 }
@@ -132,12 +132,12 @@ proof fn plain_meals_change_nothing(
   require fewer <= count <= meals.size
     and are_in_order(meals, now)
     and any_from(meals, fewer) == meals
-  require first_meals(count, tubs, conditions, now, meals, recent) returns _
+  require plan_giving_way(count, tubs, conditions, now, meals, recent) returns _
   decreases count
-  claim first_meals(fewer, tubs, conditions, now, meals, recent) returns _
+  claim plan_giving_way(fewer, tubs, conditions, now, meals, recent) returns _
     and are_fed_alike(
-      first_meals(count, tubs, conditions, now, meals, recent),
-      first_meals(fewer, tubs, conditions, now, meals, recent),
+      plan_giving_way(count, tubs, conditions, now, meals, recent),
+      plan_giving_way(fewer, tubs, conditions, now, meals, recent),
       fewer,
     )
 
