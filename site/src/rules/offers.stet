@@ -50,6 +50,7 @@ pub fn as_served(tub: Tub, thaw_at: Minute?) -> Tub {
   if thaw_at is some(at) { tub.moved(:thawing, at) } else { tub }
 }
 
+// How many portions come from a container.
 pub spec fn tub_total(helpings: [Helping], tub: Int) -> Int {
   helpings.sum(it => if it.tub == tub { it.portions } else { 0 })
 }
@@ -72,6 +73,10 @@ pub data Offer {
   is_untouched: Bool,
   use_by: Int,
   rest_use_by: Int,
+}
+
+pub fn Offer.helping(self, meal: Size, portions: Size) -> Helping {
+  Helping { meal, tub: @tub, soup: @soup, portions, thaw_at: @thaw_at }
 }
 
 // A frozen container comes out for the first meal that has any of it.

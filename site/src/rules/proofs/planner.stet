@@ -1,4 +1,173 @@
+// Why the promises hold: what's true partway through a plan, and the lemmas that get from there.
 part of planner
+
+spec fn is_sound(
+  helpings: [Helping],
+  tubs: Map<Int, Tub>,
+  conditions: Conditions,
+  now: Minute,
+  meals: [Meal],
+) -> Bool {
+  is_within_limits(helpings, tubs, conditions, now, meals)
+    and is_thawed_once(helpings)
+    and is_in_stock(helpings, tubs)
+}
+
+// The first `count` meals have been planned as promised, and the rest have nothing yet.
+spec fn is_planned(
+  helpings: [Helping],
+  count: Int,
+  tubs: Map<Int, Tub>,
+  conditions: Conditions,
+  now: Minute,
+  meals: [Meal],
+) -> Bool {
+  opaque
+
+  count <= meals.size
+    and is_sound(helpings, tubs, conditions, now, meals)
+    and (every it in helpings { it.meal < count })
+    and every at in 0..count {
+      is_not_overfed(helpings, at, meals[at])
+        and has_ready_first(helpings, at, meals, tubs, conditions, now)
+        and has_choice_first(helpings, at, meals[at], tubs, conditions, now)
+        and is_filled(helpings, at, meals[at], tubs, conditions, now)
+    }
+}
+
+// The meal at `index` still needs `wanted` portions, and what holds for the earlier ones hasn't
+// been undone by those that it has.
+spec fn is_part_filled(
+  helpings: [Helping],
+  index: Int,
+  wanted: Int,
+  tubs: Map<Int, Tub>,
+  conditions: Conditions,
+  now: Minute,
+  meals: [Meal],
+) -> Bool {
+  is_sound(helpings, tubs, conditions, now, meals)
+    and (every it in helpings { it.meal <= index })
+    and meal_total(helpings, index) + wanted == meals[index].portions
+    and (every at in 0..=index { has_ready_first(helpings, at, meals, tubs, conditions, now) })
+    and (every at in 0..=index {
+      has_choice_first(helpings, at, meals[at], tubs, conditions, now)
+    })
+    and every at in 0..index { is_filled(helpings, at, meals[at], tubs, conditions, now) }
+}
+
+// Each offer is honest, and every container that has some for this meal makes one.
+spec fn are_on_offer(
+  found: [Offer],
+  tubs: Map<Int, Tub>,
+  meal: Meal,
+  helpings: [Helping],
+  conditions: Conditions,
+  now: Minute,
+) -> Bool {
+  (every it in found {
+    tubs.has(it.tub) and is_honest(it, tubs[it.tub], meal, helpings, conditions, now)
+  })
+    and every number, tub in tubs {
+      if is_available(number, tub, meal, helpings, conditions, now) {
+        any it in found { it.tub == number }
+      }
+    }
+}
+
+// It's all or part of one of the offers, and passes over neither the meal's choice nor ready soup
+// that goes before it.
+spec fn is_fair_pick(best: Offer, found: [Offer], meals: [Meal], index: Int, now: Minute) -> Bool {
+  is_offered = any whole in found {
+    best.portions <= whole.portions and best == Offer { ..whole, portions: best.portions }
+  }
+
+  choice = meals[index].choice
+  is_choice_first = best.soup == choice or every it in found { it.soup != choice }
+  is_ready_first = best.thaw_at is none or every it in found {
+    if goes_before(it.soup, best.soup, meals, index, now) { it.thaw_at is not none }
+  }
+
+  is_offered and is_choice_first and is_ready_first
+}
+
+// But for the portions, it's as if the helping had been put at the end.
+spec fn is_added(helpings: [Helping], before: [Helping], helping: Helping) -> Bool {
+  tubs_add_up = every tub: Int {
+    tub_total(helpings, tub)
+      == tub_total(before, tub) + if tub == helping.tub { helping.portions } else { 0 }
+  }
+
+  meals_add_up = every meal: Int {
+    meal_total(helpings, meal)
+      == meal_total(before, meal) + if meal == helping.meal { helping.portions } else { 0 }
+  }
+
+  has_nothing_else = every it in helpings {
+    it == helping or any was in before { it == Helping { ..was, portions: it.portions } }
+  }
+
+  keeps_earlier_meals = are_fed_alike(helpings, before, helping.meal)
+    and every meal in 0..helping.meal {
+      helpings.filter(it => it.meal <= meal) == before.filter(it => it.meal <= meal)
+    }
+
+  keeps_other_tubs = every tub: Int {
+    if tub != helping.tub {
+      helpings.first_where(it => it.tub == tub) == before.first_where(it => it.tub == tub)
+    }
+  }
+
+  tubs_add_up and meals_add_up and has_nothing_else and keeps_earlier_meals and keeps_other_tubs
+}
+
+// The meal has all that it asks for, and all of that is its choice if it made one.
+spec fn is_satisfied(helpings: [Helping], index: Int, meal: Meal) -> Bool {
+  meal_total(helpings, index) >= meal.portions
+    and (meal.choice is none or soup_total(helpings, index, meal.choice) >= meal.portions)
+}
+
+spec fn are_fed_alike(helpings: [Helping], other: [Helping], count: Int) -> Bool {
+  every index in 0..count {
+    meal_total(helpings, index) == meal_total(other, index) and every soup: Soup? {
+      soup_total(helpings, index, soup) == soup_total(other, index, soup)
+    }
+  }
+}
+
+// Serving a meal from the best offer keeps every promise so far.
+proof fn one_helping_more(
+  helpings: [Helping],
+  before: [Helping],
+  best: Offer,
+  found: [Offer],
+  index: Size,
+  wanted: Size,
+  tubs: Map<Int, Tub>,
+  conditions: Conditions,
+  now: Minute,
+  meals: [Meal],
+) {
+  spec helping = best.helping(index, min(wanted, best.portions))
+
+  require index < meals.size and are_in_order(meals, now)
+  require is_part_filled(before, index, wanted, tubs, conditions, now, meals)
+  require are_on_offer(found, tubs, meals[index], before, conditions, now)
+  require is_fair_pick(best, found, meals, index, now) and is_added(helpings, before, helping)
+
+  claim is_part_filled(helpings, index, wanted - helping.portions, tubs, conditions, now, meals)
+
+  // The new helping changes nothing for the meals before this one.
+  prove every at in 0..index {
+    helpings.filter(it => it.meal <= at) == before.filter(it => it.meal <= at)
+  }
+
+  prove helpings.filter(it => it.meal <= index) == helpings
+    and before.filter(it => it.meal <= index) == before
+  prove is_sound(helpings, tubs, conditions, now, meals)
+  prove has_ready_first(helpings, index, meals, tubs, conditions, now)
+  prove has_choice_first(helpings, index, meals[index], tubs, conditions, now)
+}
 
 proof fn filled_leaves_none_frozen(
   helpings: [Helping],
@@ -23,33 +192,6 @@ proof fn filled_leaves_none_frozen(
     }
   } by {
     offers.no_time_is_better(number, tub, meal, so_far, conditions, now)
-  }
-}
-
-// No meal is shorter, or has less of its own choice, than it would with every later meal at "Any".
-pub proof fn later_choices_give_way(
-  index: Size,
-  tubs: Map<Int, Tub>,
-  conditions: Conditions,
-  now: Minute,
-  meals: [Meal],
-  recent: [Soup],
-) {
-  require index < meals.size and are_in_order(meals, now)
-  claim if plan(tubs, conditions, now, meals, recent) returns chosen
-      and plan(tubs, conditions, now, any_from(meals, index + 1), recent) returns plain {
-    is_as_well_fed(chosen, plain, index, meals[index])
-  }
-
-  relaxed = any_from(meals, index + 1)
-  prove are_in_order(relaxed, now)
-  if plan(tubs, conditions, now, meals, recent) returns _
-      and plan(tubs, conditions, now, relaxed, recent) returns plain {
-    prove any_from(meals, meals.size) == meals and any_from(relaxed, index + 1) == relaxed
-    later_meals_take_nothing(index, meals.size, tubs, conditions, now, meals, recent)
-    plain_meals_change_nothing(index + 1, meals.size, tubs, conditions, now, relaxed, recent)
-    prove soup_total(plain, index, meals[index].choice) <= meal_total(plain, index)
-    prove soup_total(plain, index, none) == 0
   }
 }
 
