@@ -1,5 +1,8 @@
-import test_tabs { css, open_blank_tab, open_tab }
-import ./helpers { leave, meal_lines, numbers_in }
+import test_tabs { css, open_blank_tab, open_tab, wait }
+import ./helpers {
+  begin_taking, leave, log_cut, log_light_going, meal_lines, numbers_in, save, set_limit,
+  with_two_containers,
+}
 
 with test_tabs
 
@@ -124,4 +127,36 @@ test "someone who has only the message, and does as it says, keeps the limit on 
     expect out.size == 1 and not served.is_empty()
     for hour in served { expect 0 <= hour - out[0] <= limit }
   }
+}
+
+test "the week marks what a cut or a limit rearranges, but not what's taken out or put back" {
+  set_time_limit(120s)
+  tab = with_two_containers()
+  log_light_going(tab)
+  leave(tab, 5h)
+  tab.click("The light is back")
+  tab.type("Came back", "2027-03-06T14:00")
+  tab.click("Up NEPA!")
+  expect tab.count(css(".meal.changed")) > 0
+
+  begin_taking(tab, 1, 4, "Shared")
+  save(tab)
+  expect tab.count(css(".meal.changed")) == 0
+  for step in ["Put some back", css(".servings button"), "Put it back"] { tab.click(step) }
+  wait(6s)
+  tab.click("Close")
+  expect tab.count(css(".meal.changed")) == 0 and numbers_in(tab, "fridge") == [1]
+
+  set_limit(tab, "In the fridge without power", 2)
+  expect tab.count(css(".meal.changed")) > 0
+  tab.reload()
+  for step in ["Power cut", "Logged cuts (1)", "Remove the cut of Sat 6 Mar, 11 am", "Remove it"] {
+    tab.click(step)
+  }
+
+  tab.click("Close")
+  expect tab.count(css(".meal.changed")) > 0
+  tab.reload()
+  log_cut(tab, "6 h")
+  expect tab.count(css(".meal.changed")) > 0
 }
